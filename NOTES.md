@@ -1,0 +1,13 @@
+# Notes
+
+## Open questions
+- **What if the office holds a ticket that the elevator never issued?** SPEC.md only covers a subset. For now that range is refused, and nothing in it is named. The stray ticket isn't named either.
+- **How large can a ticket number be?** The sums can't tell apart two numbers that differ by the prime, so numbers run from 0 to one below it. That covers every number of 18 digits.
+
+## Rules that must always hold
+1. If the office holds some of an elevator's tickets, and is short by no more than the capacity, it's told exactly which ones are missing.
+2. A larger shortfall leads to a split, and never to a guess.
+3. A split leaves out no issued ticket and covers none twice, and splitting comes to an end.
+4. A summary is the same size however many tickets it covers.
+5. A damaged summary, or a ticket that was never issued, doesn't get a wrong ticket named or crash the office.
+6. A ticket or a summary that arrives twice, late or out of order doesn't change the answer.
