@@ -1,0 +1,32 @@
+import random
+import ./plain
+
+fn values(elements: [Element]) -> List<Int> { elements.map(each => Int(each.value())) }
+
+test "the sums of 2 and 3, worked by hand" {
+  var sums = List.filled(5, zero)
+  add(edit sums, 2)
+  add(edit sums, 3)
+  expect values(sums) == [5, 13, 35, 97, 275]
+  expect values(polynomial(sums[..2])) == [6, field.prime - 5, 1]
+}
+
+test "both ways of adding agree with the plain sums, at the edges of a block and a stride" {
+  var rng = random.new(1)
+  for size in [0, 1, 31, 32, 33, 70] {
+    for count in [0, 1, 2, 3, 4, 5, 15, 16, 17, 40] {
+      numbers = List.filled_by(size, _ => Residue(rng.below(field.prime)))
+      var singly = List.filled(count, zero), together = List.filled(count, zero)
+      for number in numbers { add(edit singly, number) }
+      add_all(edit together, numbers)
+      expect values(singly) == plain.power_sums(numbers, count)
+      expect together == singly
+    }
+  }
+}
+
+test "the polynomial has the numbers as its roots" (numbers: List<Residue>) {
+  var sums = List.filled(numbers.size, zero)
+  add_all(edit sums, numbers)
+  expect values(polynomial(sums)) == plain.polynomial_with_roots(numbers)
+}
