@@ -1,0 +1,134 @@
+// Finds the roots of a polynomial by the tangent Graeffe method (Grenet, van der Hoeven and Lecerf,
+// 2015).
+//
+// A Graeffe step turns a polynomial into one whose roots are the squares of its roots. Since
+// prime - 1 is 27 * 2^56, some fifty steps drive every root but 0 into a small group of roots of
+// unity, whose members can all be tried. A second polynomial, the tangent, starts as the derivative
+// and follows along, and its value at such a member tells which root landed there.
+//
+// Roots that land on the same member hide each other. They're left for another round, which shifts
+// them first so that they land somewhere else.
+
+import ./field { Element, dot, element, one, zero }
+import ./polynomials
+
+// prime - 1 is odd_factor * 2^max_steps.
+const odd_factor = 27
+const max_steps = 56
+
+// Its powers are all the numbers but zero.
+const generator = element(5)
+const generator_inverse = field.inverses([generator])[0]
+
+// With this many members for each root, a round finds over three quarters of the roots on average.
+const members_per_root = 4
+
+// Any number but zero would do. Its multiples run through every possible shift, and while the group
+// is larger than the degree, some shift leaves a root by itself. So the rounds come to an end.
+const shift_per_round = element(0x13c6_ef37_2fe9_4f82)
+
+// Returns the roots of a monic polynomial, in no particular order. Returns none unless it has as
+// many different roots as its degree. It takes about 45 * degree^2 products.
+pub fn find(monic: [Element]) -> List<Element>? {
+  require monic.last() == one
+
+  // The roots of `rest` are those that haven't been found, each lowered by `shift`.
+  var rest = copy monic, shift = zero, found = List<Element>()
+  while rest.size > 2 {
+    isolated = isolated_roots(rest)
+    if isolated.is_empty() and not polynomials.has_all_its_roots(rest) { return none }
+    for root in isolated {
+      polynomials.remove_root(edit rest, root)
+      found.push(root.plus(shift))
+    }
+
+    polynomials.shift(edit rest, shift_per_round)
+    shift = shift.plus(shift_per_round)
+  }
+
+  if rest.size == 2 { found.push(shift.minus(rest[0])) }
+  found
+}
+
+// Returns the roots that land on a member of the group by themselves.
+fn isolated_roots(monic: [Element]) -> List<Element> {
+  require monic.size > 2
+
+  var steps = max_steps, group_size = odd_factor
+  while group_size < members_per_root * (monic.size - 1) {
+    steps -= 1
+    group_size *= 2
+  }
+
+  var image = Image { terms: copy monic, tangent: polynomials.derivative(monic) }
+  image.take_graeffe_steps(steps)
+  image.original_roots(steps, group_size)
+}
+
+// A polynomial and its tangent, after some Graeffe steps. Each step leaves out a factor of 2 from
+// the tangent, which would only cancel in `original_roots`.
+type Image { terms: List<Element>, tangent: List<Element> }
+
+// Each step replaces f(x) by the even terms of f(-x) * f(x), and the tangent t(x)
+// by those of f(-x) * t(x).
+fn Image.take_graeffe_steps(edit self, steps: Int) {
+  var mirrored = copy @terms, next = copy self
+  degree = @terms.size - 1
+  for _ in 0..steps {
+    // This is f(-x) from its highest term down, so that each new term is a dot product.
+    for k, term in @terms {
+      mirrored[degree - k] = if k % 2 == 0 { term } else { term.negated() }
+    }
+
+    for k in 0..=degree {
+      reach = min(k, degree - k)
+      row = mirrored[degree - k - reach..degree - k + reach + 1]
+      next.tangent[k] = dot(row, @tangent[k - reach..k + reach + 1])
+
+      // The products on the two sides of the middle one are the same.
+      side = dot(row[..reach], @terms[k - reach..k])
+      next.terms[k] = side.plus(side).plus(row[reach].times(@terms[k]))
+    }
+
+    swap(edit self, edit next)
+  }
+}
+
+// Tries each member m of the group. If it's a simple root of f, the root that it came from is
+// m * f'(m) / tangent(m). If it's a repeated one, tangent(m) is zero.
+//
+// With w as the group's generator and T(n) = n(n - 1)/2, w^(ik) is w^T(i + k) / w^T(i) / w^T(k).
+// So once term k is divided by w^T(k), a value at w^i is a dot product with a window on one table
+// (Bluestein's trick). That leaves a factor of w^T(i), which cancels in the quotient.
+fn Image.original_roots(take self, steps: Int, group_size: Size) -> List<Element> {
+  size = @terms.size
+  table = triangular_powers(generator.power(u64(1) << steps), group_size + size)
+  weights = triangular_powers(generator_inverse.power(u64(1) << steps), size)
+  terms = List.filled_by(size, k => @terms[k].times(weights[k]))
+  tangent = List.filled_by(size, k => @tangent[k].times(weights[k]))
+  slope = List.filled_by(size, k => terms[k].times(element(k)))
+
+  var numerators = List<Element>(), denominators = List<Element>()
+  for i in 0..group_size {
+    window = table[i..i + size]
+    if dot(terms, window) != zero { continue }
+    denominator = dot(tangent, window)
+    if denominator == zero { continue }
+    numerators.push(dot(slope, window))
+    denominators.push(denominator)
+  }
+
+  for i, inverse in field.inverses(denominators) { numerators[i] = numerators[i].times(inverse) }
+  numerators
+}
+
+// Returns base^(n(n - 1)/2) for each n below count.
+fn triangular_powers(base: Element, count: Size) -> List<Element> {
+  var powers = List.filled(count, one), ratio = one
+  for n in 1..count {
+    powers[n] = powers[n - 1].times(ratio)
+    ratio = ratio.times(base)
+  }
+
+  powers
+}

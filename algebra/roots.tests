@@ -1,0 +1,56 @@
+import random
+import ./field { Residue }
+import ./plain
+
+fn elements(numbers: [Int]) -> List<Element> { numbers.map(n => element(n)) }
+
+fn roots_of(polynomial: [Int]) -> List<Int>? {
+  found = try find(elements(polynomial))
+  found.map(root => Int(root.value())).sorted()
+}
+
+fn finds_again(roots: [Int]) -> Bool {
+  roots_of(plain.polynomial_with_roots(roots)) == roots.sorted()
+}
+
+test "different roots are all found, and a repeated one is refused" (roots: List<Residue>) {
+  if Set.of(roots).size == roots.size {
+    expect finds_again(roots)
+  } else {
+    expect roots_of(plain.polynomial_with_roots(roots)) is none
+  }
+}
+
+test "roots are found at each degree where the group or a dot product grows" {
+  var rng = random.new(2)
+  for degree in [0, 1, 2, 3, 6, 7, 13, 14, 27, 28, 31, 32, 33, 54, 55, 64, 65, 130] {
+    expect finds_again(List.filled_by(degree, _ => rng.below(field.prime)))
+    expect finds_again(List.filled_by(degree, i => i))
+  }
+}
+
+// A number and its negative have the same square, and so do all that differ by a root of unity.
+test "roots that hide each other in the first round are found later" {
+  unit = generator.power(u64(field.prime - 1) / 16)
+  roots = List.filled_by(16, i => Int(element(77).times(unit.power(u64(i))).value()))
+  expect isolated_roots(elements(plain.polynomial_with_roots(roots))).is_empty()
+  expect finds_again(roots)
+  expect finds_again([0, 1, field.prime - 1])
+}
+
+// The rounds would mend a slip that only made them find less, so that's tested here.
+test "one round finds most of the roots" {
+  roots = List.filled_by(100, i => 5000 + i)
+  expect isolated_roots(elements(plain.polynomial_with_roots(roots))).size >= 70
+}
+
+test "a polynomial with a factor that has no root is refused" (roots: List<Residue>) {
+  no_root: List<Int> = [field.prime - 5, 0, 1]
+  expect roots_of(plain.product(no_root, plain.polynomial_with_roots(roots))) is none
+}
+
+test "a repeated root is refused" {
+  for roots in [[0, 0], [9, 9], [9, 9, 9], [1, 2, 3, 2], [0, 5, 0]] {
+    expect roots_of(plain.polynomial_with_roots(roots)) is none
+  }
+}
