@@ -1,0 +1,48 @@
+// Ranges of ticket numbers, and how they're split.
+
+part of tickets
+
+// It includes both ends.
+pub data TicketRange { first: Ticket, last: Ticket } where first <= last
+
+TicketRange is Shown {
+  fn text(self) -> Text { "tickets {@first} to {@last}" }
+}
+
+pub const all_tickets: TicketRange = TicketRange { first: 0, last: max_ticket }
+
+pub fn TicketRange.has(self, ticket: Ticket) -> Bool { @first <= ticket <= @last }
+
+// How many numbers the range has.
+pub fn TicketRange.size(self) -> Int { @last - @first + 1 }
+
+// Cuts the range into at most `max_parts` parts, in order. All but the last are of one size.
+fn TicketRange.split(self, max_parts: Int) -> List<TicketRange> {
+  require 2 <= max_parts <= @size()
+
+  claim is_tiled_by(self, result)
+  claim result.size <= max_parts
+  claim every part in result { 2 * part.size() <= @size() + 1 }
+
+  part_size = @size().ceil_div(max_parts)
+  var parts = List<TicketRange>(), first: Int = @first
+  while first <= @last {
+    invariant first == min(@first + parts.size * part_size, @last + 1)
+    invariant parts.size <= max_parts
+    invariant parts.is_empty() or is_tiled_by(TicketRange { first: @first, last: first - 1 }, parts)
+
+    last = min(first + part_size - 1, @last)
+    parts.push(TicketRange { first, last })
+    first = last + 1
+  }
+
+  parts
+}
+
+// Whether the parts run from one end of the whole to the other, with no gap and no overlap.
+pub spec fn is_tiled_by(whole: TicketRange, parts: [TicketRange]) -> Bool {
+  parts.size > 0
+    and parts[0].first == whole.first
+    and parts[parts.size - 1].last == whole.last
+    and every i in 1..parts.size { parts[i].first == parts[i - 1].last + 1 }
+}

@@ -1,0 +1,16 @@
+fn between(first: Ticket, last: Ticket) -> TicketRange { TicketRange { first, last } }
+
+expect between(10, 19).split(3) == [between(10, 13), between(14, 17), between(18, 19)]
+expect all_tickets.split(2) == [between(0, max_ticket / 2), between(max_ticket / 2 + 1, max_ticket)]
+expect "{between(3, 8)}" == "tickets 3 to 8"
+
+test "each number of a range is in exactly one part" {
+  for size in 2..20 {
+    for max_parts in 2..=size {
+      parts = between(5, 4 + size).split(max_parts)
+      for ticket in 0..30 {
+        expect parts.count(part => part.has(ticket)) == Int(5 <= ticket < 5 + size)
+      }
+    }
+  }
+}
