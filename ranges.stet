@@ -16,6 +16,14 @@ pub fn TicketRange.has(self, ticket: Ticket) -> Bool { @first <= ticket <= @last
 // How many numbers the range has.
 pub fn TicketRange.size(self) -> Int { @last - @first + 1 }
 
+// Returns the smallest range that has the ticket, and all of `span` if there is one.
+fn widened(span: TicketRange?, ticket: Ticket) -> TicketRange {
+  TicketRange {
+    first: min(span?.first else ticket, ticket),
+    last: max(span?.last else ticket, ticket),
+  }
+}
+
 // Cuts the range into at most `max_parts` parts, in order. All but the last are of one size.
 fn TicketRange.split(self, max_parts: Int) -> List<TicketRange> {
   require 2 <= max_parts <= @size()

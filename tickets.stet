@@ -3,12 +3,21 @@
 
 pub module
 
-part ranges
+part ranges, summary
 
-import ./algebra/field
+import ./algebra/field { Element }
+import ./algebra/power_sums
 
 // The sums can't tell a number from one that's larger by the prime, so the numbers stop below it.
 // That leaves room for any number of 18 digits.
 pub const max_ticket = field.prime - 1
 
-pub type Ticket = Int where 0 <= it <= max_ticket
+// An Int from 0 to max_ticket.
+pub type Ticket = field.Residue
+
+// A summary's bytes have 16 bits for its capacity.
+pub const max_capacity = 65_535
+
+// How many missing tickets one summary can name. Each adds 8 bytes to it, and the time that it
+// takes to name them grows with the square of their number.
+pub type Capacity = Int where 1 <= it <= max_capacity

@@ -12,6 +12,8 @@ pub type Residue = Int where 0 <= it < prime
 // A number in Montgomery form: it's stored times 2^64, so that a product needs no division.
 pub type Element { scaled: Reduced }
 
+pub Element is Equal
+
 type Reduced = u64 where it < modulus
 
 const modulus: u64 = prime

@@ -1,0 +1,79 @@
+// The running sums that each end keeps.
+
+part of tickets
+
+// Sums up the tickets in one range, in a fixed amount of memory.
+//
+// It doesn't remember the tickets, so it can't notice one that's added twice.
+pub type Summary {
+  pub readonly range: TicketRange,
+  pub readonly count: Int,
+
+  // From the lowest ticket to the highest. A split divides this, and not the whole range, so that
+  // no rounds are spent on numbers that nobody used.
+  span: TicketRange?,
+
+  // The sum of the tickets' hashes. Different sets of small numbers often have the same first few
+  // power sums, as 1, 5, 6 and 2, 3, 7 do, so those can't confirm an answer by themselves.
+  fingerprint: u64,
+
+  // The sums of the tickets raised to the powers 1, 2 and so on, up to the capacity.
+  sums: List<Element>,
+} where count >= 0, 1 <= sums.size <= max_capacity
+
+pub Summary is Equal
+
+pub fn Summary.new(capacity: Capacity, range: TicketRange = all_tickets) -> Summary {
+  claim result.capacity() == capacity and result.count == 0 and result.range == range
+
+  Summary { range, count: 0, span: none, fingerprint: 0, sums: List.filled(capacity, field.zero) }
+}
+
+// Sums up those of the tickets that are in the range. They can be in any order.
+pub fn Summary.of(
+  tickets: [Ticket],
+  capacity: Capacity,
+  range: TicketRange = all_tickets,
+) -> Summary {
+  claim result.capacity() == capacity and result.range == range
+
+  var summary = Summary.new(capacity, range)
+  summary.add_all(tickets)
+  summary
+}
+
+pub fn Summary.capacity(self) -> Capacity { @sums.size }
+
+// Adds a ticket, if it's in the summary's range.
+pub fn Summary.add(edit self, ticket: Ticket) {
+  claim @capacity() == (old self).capacity() and @range == old @range
+  claim @count == old @count + Int(@range.has(ticket))
+
+  if not @range.has(ticket) { return }
+  @tally(ticket)
+  power_sums.add(edit @sums, ticket)
+}
+
+// Does what `add` does for each ticket, and is faster.
+pub fn Summary.add_all(edit self, tickets: [Ticket]) {
+  claim @capacity() == (old self).capacity() and @range == old @range
+
+  covered = tickets.filter(ticket => @range.has(ticket))
+  for ticket in covered { @tally(ticket) }
+  power_sums.add_all(edit @sums, covered)
+}
+
+// Adds a ticket to everything but the power sums.
+fn Summary.tally(edit self, ticket: Ticket) {
+  @count += 1
+  @span = widened(@span, ticket)
+  @fingerprint = @fingerprint +% hash(ticket)
+}
+
+// This is SplitMix64's output function. Both ends have to use the same one.
+fn hash(ticket: Ticket) -> u64 {
+  var mixed = u64(ticket) +% 0x9e37_79b9_7f4a_7c15
+  mixed = (mixed ^ (mixed >> 30)) *% 0xbf58_476d_1ce4_e5b9
+  mixed = (mixed ^ (mixed >> 27)) *% 0x94d0_49bb_1331_11eb
+  mixed ^ (mixed >> 31)
+}

@@ -1,0 +1,31 @@
+import ./algebra/plain
+
+// This is SplitMix64's first output for the seed 0.
+expect hash(0) == 0xe220_a839_7b1d_cdaf
+
+test "a summary has the plain sums of the tickets in its range" (
+  tickets: List<Ticket>,
+  range: TicketRange,
+  extra_capacity: u8,
+) {
+  summary = Summary.of(tickets, 1 + Int(extra_capacity), range)
+  inside = tickets.filter(ticket => range.first <= ticket <= range.last)
+  expect summary.count == inside.size
+  expect summary.span?.first == inside.min() and summary.span?.last == inside.max()
+  expect summary.sums.map(sum => Int(sum.value())) == plain.power_sums(inside, summary.capacity())
+}
+
+test "running sums equal those made at once, in any order" (
+  tickets: List<Ticket>,
+  range: TicketRange,
+) {
+  var running = Summary.new(7, range)
+  for ticket in reverse tickets { running.add(ticket) }
+  expect running == Summary.of(tickets, 7, range)
+}
+
+test "the fingerprint tells apart sets that have the same power sums" {
+  left = Summary.of([1, 5, 6], 2)
+  right = Summary.of([2, 3, 7], 2)
+  expect left.sums == right.sums and left.fingerprint != right.fingerprint
+}
