@@ -13,6 +13,10 @@ pub const all_tickets: TicketRange = TicketRange { first: 0, last: max_ticket }
 
 pub fn TicketRange.has(self, ticket: Ticket) -> Bool { @first <= ticket <= @last }
 
+fn TicketRange.covers(self, other: TicketRange) -> Bool {
+  @first <= other.first and other.last <= @last
+}
+
 // How many numbers the range has.
 pub fn TicketRange.size(self) -> Int { @last - @first + 1 }
 

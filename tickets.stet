@@ -3,10 +3,11 @@
 
 pub module
 
-part ranges, summary
+part ranges, summary, comparison
 
 import ./algebra/field { Element }
 import ./algebra/power_sums
+import ./algebra/roots
 
 // The sums can't tell a number from one that's larger by the prime, so the numbers stop below it.
 // That leaves room for any number of 18 digits.
