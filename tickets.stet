@@ -3,8 +3,9 @@
 
 pub module
 
-part ranges, summary, comparison
+part ranges, summary, comparison, wire
 
+import crc
 import ./algebra/field { Element }
 import ./algebra/power_sums
 import ./algebra/roots

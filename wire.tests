@@ -1,0 +1,83 @@
+import codec
+
+fn sample() -> Summary { Summary.of([2, 3], 2, TicketRange { first: 1, last: 9 }) }
+
+fn with_checksum(body: [u8]) -> List<u8> { concat([body, crc.crc32(0, body).le_bytes()]) }
+
+// Returns the sample's bytes with one number changed, and a checksum that's right for them.
+fn forged(at: Size, number: u64) -> List<u8> {
+  var body = sample().to_bytes()
+  body.truncate(body.size - 4)
+  body.store_le64(at, number)
+  with_checksum(body)
+}
+
+test "the format, as worked out by another program" {
+  fields = [
+    "010200",
+    "01000000000000000900000000000000",
+    "0200000000000000",
+    "02000000000000000300000000000000",
+    "bbe698f7c24a63b4",
+    "05000000000000000d00000000000000",
+    "ee697b66",
+  ]
+
+  expect codec.hex(sample().to_bytes()) == fields.join("")
+}
+
+test "a summary reads back the same" (tickets: List<Ticket>, range: TicketRange, extra: u8) {
+  summary = Summary.of(tickets, 1 + Int(extra), range)
+  expect Summary.from_bytes(summary.to_bytes()) == summary
+}
+
+test "a summary of the largest capacity reads back the same" {
+  summary = Summary.of([0, max_ticket], max_capacity)
+  expect Summary.from_bytes(summary.to_bytes()) == summary
+}
+
+test "a summary that's cut short, too long or wrong in any bit is refused" {
+  bytes = sample().to_bytes()
+  for size in 0..bytes.size { expect Summary.from_bytes(bytes[..size]) fails :damaged }
+  expect Summary.from_bytes(bytes + [0]) fails :damaged
+  for bit in 0..8 * bytes.size {
+    var flipped = copy bytes
+    flipped[bit / 8] ^= u8(1) << (bit % 8)
+    expect Summary.from_bytes(flipped) fails :damaged
+  }
+}
+
+test "a right checksum doesn't excuse an impossible summary" {
+  for (at, number) in [
+    (capacity_at, 0),
+    (capacity_at, 3),
+    (range_at, 10),
+    (range_at + 8, field.prime),
+    (count_at, field.prime + 1),
+    (span_at, 0),
+    (span_at, 4),
+    (span_at + 8, 10),
+    (sums_at + 8, field.prime),
+  ] {
+    expect Summary.from_bytes(forged(at, u64(number))) fails :impossible
+  }
+
+  expect Summary.from_bytes(with_checksum([1])) fails :impossible
+  expect Summary.from_bytes(with_checksum([2])) fails :unknown_version(2)
+}
+
+test "a number that's wrong despite the checksum never gets a wrong ticket named" (number: u64) {
+  at = each(
+    range_at,
+    range_at + 8,
+    count_at,
+    span_at,
+    span_at + 8,
+    fingerprint_at,
+    sums_at,
+    sums_at + 8,
+  )
+  issued = Summary.from_bytes(forged(at, number)) catch _ { return }
+  outcome = compare(issued, Summary.of([2], 2, issued.range)) catch _ { return }
+  if outcome is :missing(named) { expect named == [3] }
+}
