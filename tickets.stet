@@ -3,9 +3,10 @@
 
 pub module
 
-part ranges, summary, comparison, wire
+part ranges, summary, comparison, wire, ledger
 
 import crc
+import sorted { SortedSet }
 import ./algebra/field { Element }
 import ./algebra/power_sums
 import ./algebra/roots
