@@ -10,4 +10,9 @@
 3. A split leaves out no issued ticket and covers none twice, and splitting comes to an end.
 4. A summary is the same size however many tickets it covers.
 5. A damaged summary, or a ticket that was never issued, doesn't get a wrong ticket named or crash the office.
-6. A ticket or a summary that arrives twice, late or out of order doesn't change the answer.
+6. A ticket that arrives twice counts once, and summaries that are lost, repeated or out of order don't change the answer.
+
+## Other rules
+- The ranges of a split run from the elevator's lowest ticket to its highest. Tickets that it issues after that summary wait for the next search.
+- A split has two parts for each capacity's worth of missing tickets, or fewer if that leaves no part with more numbers than the capacity. It never has more than 256.
+- A ticket is named if it was missing when its range was compared, even if it has arrived since.

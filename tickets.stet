@@ -3,7 +3,7 @@
 
 pub module
 
-part ranges, summary, comparison, wire, ledger
+part ranges, summary, comparison, wire, ledger, search
 
 import crc
 import sorted { SortedSet }

@@ -1,0 +1,119 @@
+import random
+
+fn ledger_of(tickets: [Ticket], capacity: Capacity) -> Ledger {
+  var ledger = Ledger.new(capacity)
+  for ticket in tickets { _ = ledger.record(ticket) }
+  ledger
+}
+
+fn numbered(first: Ticket, count: Size) -> List<Ticket> { List.filled_by(count, i => first + i) }
+
+data Finished { missing: List<Ticket>, rounds: Int }
+
+// Runs a search over a perfect link.
+fn finish(issued: [Ticket], received: [Ticket], capacity: Capacity) -> Finished {
+  elevator = ledger_of(issued, capacity)
+  office = ledger_of(received, capacity)
+  var search = Search.new(), rounds = 0
+  loop {
+    if search.missing() is some(missing) { return Finished { missing, rounds } }
+    rounds += 1
+    for range in search.wanted() {
+      search.receive(Summary.from_bytes(elevator.summary(range).to_bytes()), office)
+    }
+  }
+}
+
+test "a search names exactly the missing tickets, however many there are" (
+  arrivals: Map<Ticket, Bool>,
+  extra_capacity: u8,
+) {
+  lost = arrivals.keys().filter(ticket => arrivals.get(ticket) == false)
+  received = arrivals.keys().filter(ticket => not lost.has(ticket))
+  expect finish(arrivals.keys(), received, 1 + Int(extra_capacity) % 4).missing == lost.sorted()
+}
+
+// The parts have 60 numbers, and then 12 at the outage's two edges, which takes one more split.
+test "a long outage is named in four rounds" {
+  issued = numbered(2027_01_06_0000, 3000)
+  expect finish(issued, issued[..700] + issued[900..], 8)
+    == Finished { missing: issued[700..900], rounds: 4 }
+}
+
+test "a day that was lost whole is named" {
+  issued = numbered(max_ticket - 599, 600)
+  expect finish(issued, [], each(1, 2, 16)).missing == issued
+}
+
+test "a search ends however unevenly the numbers are spread" {
+  issued: List<Ticket> = List.filled_by(61, i => 1 << i)
+  finished = finish(issued, [], 1)
+  expect finished.missing == issued and finished.rounds <= 62
+}
+
+test "a stray ticket is refused wherever it is, and however many are missing" {
+  issued: List<Ticket> = List.filled_by(40, i => 10 + 2 * i)
+  for stray in [0, 11, 49, 87, 500] {
+    for lost in [0, 1, 4, 5, 30, 40] {
+      expect finish(issued, issued[lost..] + [stray], 4) fails Mismatch.not_a_subset(_)
+    }
+  }
+}
+
+test "a stray ticket doesn't keep the other ranges from being named" {
+  elevator = ledger_of([10, 11, 15, 20, 22, 24], 2)
+  office = ledger_of([21, 22, 24], 2)
+  var search = Search.new(), refusals = 0
+  search.receive(elevator.summary(), office)
+  for range in search.wanted() {
+    search.receive(elevator.summary(range), office) catch _ { refusals += 1 }
+  }
+
+  expect refusals == 1 and search.wanted() == [TicketRange { first: 20, last: 24 }]
+  expect search.missing() is none and search.named_so_far() == [10, 11, 15]
+}
+
+test "a summary that a newer ticket overtook is refused, and a fresh one is accepted" {
+  var elevator = ledger_of([1, 2, 3], 4), search = Search.new()
+  stale = elevator.summary()
+  _ = elevator.record(4)
+  office = ledger_of([1, 4], 4)
+  expect search.receive(stale, office) fails :not_a_subset(_)
+  search.receive(elevator.summary(), office)
+  expect search.missing() == [2, 3]
+}
+
+test "a search of one range names only the tickets in it" {
+  range = TicketRange { first: 3, last: 5 }
+  var search = Search.new(range)
+  search.receive(ledger_of(numbered(1, 9), 4).summary(range), ledger_of([1, 4], 4))
+  expect search.missing() == [3, 5]
+}
+
+test "summaries that are lost, repeated or out of order don't change the answer" (seed: Int) {
+  var rng = random.new(seed)
+  issued = numbered(500, 60)
+  lost = issued.filter(_ => rng.chance(0.3))
+  elevator = ledger_of(issued, 3)
+  office = ledger_of(issued.filter(ticket => not lost.has(ticket)), 3)
+
+  // Any summary that was ever sent may arrive in any later round.
+  var search = Search.new(), sent = List<Summary>()
+  while search.missing() is none {
+    for range in search.wanted() { sent.push(elevator.summary(range)) }
+    rng.shuffle(edit sent)
+    for summary in sent[..rng.below(sent.size + 1)] { search.receive(summary, office) }
+    expect search.named_so_far().all(ticket => lost.has(ticket))
+  }
+
+  expect search.missing() == lost
+}
+
+test "a ticket that arrives before its range is compared isn't named" {
+  elevator = ledger_of(numbered(1, 8), 2)
+  var office = ledger_of([1, 2, 5, 6], 2), search = Search.new()
+  search.receive(elevator.summary(), office)
+  _ = office.record(7)
+  for range in search.wanted() { search.receive(elevator.summary(range), office) }
+  expect search.missing() == [3, 4, 8]
+}
