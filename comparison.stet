@@ -33,7 +33,7 @@ Mismatch is Shown {
 // Compares the elevator's summary with the office's. If their capacities differ, the smaller
 // counts.
 pub fn compare(issued: Summary, received: Summary) -> Outcome fails Mismatch {
-  spec is_over_capacity = issued.count - received.count > shared_capacity(issued, received)
+  spec is_over_capacity = issued.count - received.count > min(issued.sums.size, received.sums.size)
 
   // A larger shortfall leads to a split and never to a guess, and nothing else leads to one.
   claim if succeeds { (result is :split(_)) == is_over_capacity }
@@ -41,13 +41,15 @@ pub fn compare(issued: Summary, received: Summary) -> Outcome fails Mismatch {
     succeeds
   }
 
-  // A split loses no number that the elevator used, and each part has at most half of them.
+  // A split loses no number that the elevator used, and each part is at most half as wide, rounded
+  // up.
   claim if succeeds and result is :split(parts) {
     issued.span is some(span) and is_tiled_by(span, parts) and every part in parts {
       part.size() < span.size() and 2 * part.size() <= span.size() + 1
     }
   }
 
+  // This holds because every answer is checked before it's returned.
   claim if succeeds and result is :missing(named) { makes_up_difference(named, issued, received) }
 
   if issued.range != received.range { fail :different_ranges }

@@ -47,7 +47,10 @@ pub fn Summary.capacity(self) -> Capacity { @sums.size }
 // Adds a ticket, if it's in the summary's range.
 pub fn Summary.add(edit self, ticket: Ticket) {
   claim @capacity() == (old self).capacity() and @range == old @range
-  claim @count == old @count + Int(@range.has(ticket))
+  claim @count == old @count + Int(@range.first <= ticket <= @range.last)
+  claim every number: Ticket {
+    if (old self).spans(number) or number == ticket and @range.has(ticket) { @spans(number) }
+  }
 
   if not @range.has(ticket) { return }
   @tally(ticket)
@@ -57,9 +60,26 @@ pub fn Summary.add(edit self, ticket: Ticket) {
 // Does what `add` does for each ticket, and is faster.
 pub fn Summary.add_all(edit self, tickets: [Ticket]) {
   claim @capacity() == (old self).capacity() and @range == old @range
+  claim @count == old @count + tickets.count(ticket => @range.first <= ticket <= @range.last)
+  claim every ticket in tickets {
+    if @range.has(ticket) { @spans(ticket) }
+  }
+
+  claim every number: Ticket {
+    if (old self).spans(number) { @spans(number) }
+  }
 
   covered = tickets.filter(ticket => @range.has(ticket))
-  for ticket in covered { @tally(ticket) }
+  for at, ticket in covered {
+    invariant @count == old @count + at
+    invariant every done in covered[..at] { @spans(done) }
+    invariant every number: Ticket {
+      if (old self).spans(number) { @spans(number) }
+    }
+
+    @tally(ticket)
+  }
+
   power_sums.add_all(edit @sums, covered)
 }
 
@@ -68,6 +88,11 @@ fn Summary.tally(edit self, ticket: Ticket) {
   @count += 1
   @span = widened(@span, ticket)
   @fingerprint = @fingerprint +% hash(ticket)
+}
+
+// Whether a split of this summary would cover the number.
+pub spec fn Summary.spans(self, number: Ticket) -> Bool {
+  @span is some(span) and span.first <= number <= span.last
 }
 
 // This is SplitMix64's output function. Both ends have to use the same one.

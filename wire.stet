@@ -42,7 +42,7 @@ Unreadable is Shown {
 
 pub fn Summary.to_bytes(self) -> List<u8> {
   // The size depends on the capacity alone.
-  claim result.size == 55 + 8 * @capacity()
+  claim result.size == 55 + 8 * @sums.size
 
   var bytes: List<u8> = [format_version]
   bytes.put_le16(u16(@capacity()))

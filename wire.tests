@@ -81,3 +81,5 @@ test "a number that's wrong despite the checksum never gets a wrong ticket named
   outcome = compare(issued, Summary.of([2], 2, issued.range)) catch _ { return }
   if outcome is :missing(named) { expect named == [3] }
 }
+
+expect "{Unreadable.unknown_version(2)}" == "the summary is in version 2 of the format"
