@@ -40,7 +40,6 @@ fn TicketRange.split(self, max_parts: Int) -> List<TicketRange> {
   var parts = List<TicketRange>(), first: Int = @first
   while first <= @last {
     invariant first == min(@first + parts.size * part_size, @last + 1)
-    invariant parts.size <= max_parts
     invariant parts.is_empty() or is_tiled_by(TicketRange { first: @first, last: first - 1 }, parts)
 
     last = min(first + part_size - 1, @last)

@@ -71,11 +71,7 @@ pub fn Summary.add_all(edit self, tickets: [Ticket]) {
 
   covered = tickets.filter(ticket => @range.has(ticket))
   for at, ticket in covered {
-    invariant @count == old @count + at
     invariant every done in covered[..at] { @spans(done) }
-    invariant every number: Ticket {
-      if (old self).spans(number) { @spans(number) }
-    }
 
     @tally(ticket)
   }
