@@ -68,7 +68,7 @@ The time to name tickets grows with the square of their number, so a capacity of
 ## What's proved, checked and tested
 
 **Proved,** for calls that return:
-- If the two counts differ by more than the capacity, `compare` names no ticket. It splits, unless the summaries are of different ranges, or their counts or their lowest and highest tickets rule out a subset. It splits at no other time.
+- If the office's count is short by more than the capacity, `compare` names no ticket. It splits, unless the summaries are of different ranges, or their counts or their lowest and highest tickets rule out a subset. It splits at no other time.
 - A summary counts each ticket that's added in its range, and its span includes that ticket. A split covers the elevator's span with no gap or overlap, and each part is at most half as wide, rounded up.
 - A summary's bytes number 55 plus 8 times its capacity, and adding tickets doesn't change its capacity.
 - A reply that isn't wanted, or that's refused, leaves a search as it was.
