@@ -1,3 +1,6 @@
+import random
+import ./arrivals { any_arrivals, any_range }
+
 test "a ticket counts once, however often it arrives" (arrivals: List<u8>) {
   var ledger = Ledger.new(5), seen = List<Ticket>()
   for number in arrivals {
@@ -19,4 +22,39 @@ test "a range's summary has the tickets at both its ends, and none beyond them" 
       expect ledger.summary(range) == Summary.of(tickets, 3, range)
     }
   }
+}
+
+// The plain version of a ledger is a Set, and `Summary.of`.
+fn agrees_with_a_set(arrived: [Ticket], capacity: Capacity, edit rng: random.Rng) -> Bool {
+  var ledger = Ledger.new(capacity), seen = Set<Ticket>()
+  for ticket in arrived {
+    if ledger.has(ticket) != seen.has(ticket) { return false }
+    if ledger.record(ticket) != seen.add(ticket) { return false }
+  }
+
+  ranges = [all_tickets, any_range(edit rng, arrived), any_range(edit rng, arrived)]
+  arrived.all(ticket => ledger.has(ticket) and not ledger.record(ticket))
+    and ranges.all(range => ledger.summary(range) == Summary.of(seen.keys(), capacity, range))
+}
+
+test "a ledger agrees with a plain set, wherever its tickets fall" (seed: Int) {
+  var rng = random.new(seed)
+  expect agrees_with_a_set(any_arrivals(edit rng, 300), 1 + rng.below(8), edit rng)
+}
+
+test "a ledger agrees with a plain set on days that outgrow its window" {
+  var rng = random.new(4)
+  for _ in 0..12 {
+    expect agrees_with_a_set(any_arrivals(edit rng, 9000), 3, edit rng)
+  }
+}
+
+test "the window follows a long day, so that few of its tickets are summed one by one" {
+  var ledger = Ledger.new(2), outside = 0
+  for ticket in 70_000..90_000 {
+    outside += Int(not ledger.window.covers(ticket))
+    _ = ledger.record(ticket)
+  }
+
+  expect outside < 300
 }

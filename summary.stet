@@ -79,6 +79,9 @@ pub fn Summary.add_all(edit self, tickets: [Ticket]) {
   power_sums.add_all(edit @sums, covered)
 }
 
+// Adds runs of consecutive tickets, which must be in its range.
+fn Summary.add_runs(edit self, runs: [TicketRange]) { @add_all(tickets_in(runs)) }
+
 // Adds a ticket to everything but the power sums.
 fn Summary.tally(edit self, ticket: Ticket) {
   @count += 1

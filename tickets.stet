@@ -3,10 +3,12 @@
 
 pub module
 
-part ranges, summary, comparison, wire, ledger, search
+part ranges, summary, comparison, wire, blocks, window, ledger, search
 
 import crc
-import sorted { SortedSet }
+import hint
+import masks
+import sorted { SortedMap }
 import ./algebra/field { Element }
 import ./algebra/power_sums
 import ./algebra/roots
