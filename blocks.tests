@@ -5,7 +5,7 @@ test "blocks become the fewest runs that have their tickets in a range" (
 ) {
   blocks = random_blocks.first_items(4) + [each(0, u64.max_value(), u64(1) << 63), u64.max_value()]
   range = TicketRange { first: Int(first), last: Int(first) + Int(length) }
-  var runs = List<TicketRange>(), expected = List<Ticket>()
+  var runs = List<Run>(), expected = List<Ticket>()
   for block, bits in blocks {
     push_block(edit runs, block, bits, range)
     for bit in 0..64 {
@@ -14,6 +14,6 @@ test "blocks become the fewest runs that have their tickets in a range" (
     }
   }
 
-  expect tickets_in(runs) == expected
+  expect run_sums.numbers_in(runs) == expected
   for i in 1..runs.size { expect runs[i].first > runs[i - 1].last + 1 }
 }

@@ -66,7 +66,7 @@ fn Settled.leaves_room(self, window: Window, block: Int) -> Bool {
 }
 
 fn Settled.take_in(edit self, window: Window) {
-  var runs = List<TicketRange>()
+  var runs = List<Run>()
   for nth in 0..window_blocks {
     block = window.first_block() + nth
     bits = window.bits(nth)
@@ -87,7 +87,7 @@ pub fn Ledger.has(self, ticket: Ticket) -> Bool {
 // range's.
 pub fn Ledger.summary(self, range: TicketRange = all_tickets) -> Summary {
   if range == all_tickets and @settled is some(settled) {
-    var whole = copy settled.running, latest = List<TicketRange>()
+    var whole = copy settled.running, latest = List<Run>()
     @window.push_runs(edit latest, range)
     whole.add_runs(latest)
     return whole
@@ -99,8 +99,8 @@ pub fn Ledger.summary(self, range: TicketRange = all_tickets) -> Summary {
 }
 
 // Returns the tickets in the range as the fewest runs, in rising order.
-fn Ledger.runs(self, range: TicketRange) -> List<TicketRange> {
-  var runs = List<TicketRange>()
+fn Ledger.runs(self, range: TicketRange) -> List<Run> {
+  var runs = List<Run>()
   if @settled is some(settled) {
     blocks = settled.blocks.iter().at_least(block_of(range.first)).at_most(block_of(range.last))
     for (block, bits) in blocks.less_than(@window.first_block()).pairs() {

@@ -79,25 +79,23 @@ pub fn Summary.add_all(edit self, tickets: [Ticket]) {
   power_sums.add_all(edit @sums, covered)
 }
 
-// Adds runs of consecutive tickets, which must be in its range.
-fn Summary.add_runs(edit self, runs: [TicketRange]) { @add_all(tickets_in(runs)) }
+// Adds runs of consecutive tickets. They must be in its range, and in rising order.
+fn Summary.add_runs(edit self, runs: [Run]) {
+  ends = span_of(runs) else return
+  @count += runs.sum(run => run.size())
+  @span = widened(widened(@span, ends.first), ends.last)
+  @fingerprint = @fingerprint +% fingerprint_of(runs)
+  run_sums.add(edit @sums, runs)
+}
 
 // Adds a ticket to everything but the power sums.
 fn Summary.tally(edit self, ticket: Ticket) {
   @count += 1
   @span = widened(@span, ticket)
-  @fingerprint = @fingerprint +% hash(ticket)
+  @fingerprint = @fingerprint +% hash(u64(ticket))
 }
 
 // Whether a split of this summary would cover the number.
 pub spec fn Summary.spans(self, number: Ticket) -> Bool {
   @span is some(span) and span.first <= number <= span.last
-}
-
-// This is SplitMix64's output function. Both ends have to use the same one.
-fn hash(ticket: Ticket) -> u64 {
-  var mixed = u64(ticket) +% 0x9e37_79b9_7f4a_7c15
-  mixed = (mixed ^ (mixed >> 30)) *% 0xbf58_476d_1ce4_e5b9
-  mixed = (mixed ^ (mixed >> 27)) *% 0x94d0_49bb_1331_11eb
-  mixed ^ (mixed >> 31)
 }

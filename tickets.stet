@@ -3,7 +3,7 @@
 
 pub module
 
-part ranges, summary, comparison, wire, blocks, window, ledger, search
+part ranges, fingerprint, summary, comparison, wire, blocks, window, ledger, search
 
 import crc
 import hint
@@ -12,6 +12,7 @@ import sorted { SortedMap }
 import ./algebra/field { Element }
 import ./algebra/power_sums
 import ./algebra/roots
+import ./algebra/run_sums { Run }
 
 // The sums can't tell a number from one that's larger by the prime, so the numbers stop below it.
 // That leaves room for any number of 18 digits.

@@ -48,7 +48,7 @@ inline fn Window.bits(self, nth: Size) -> u64 {
 }
 
 // Adds its tickets in the range to runs that are all below it.
-simd fn Window.push_runs(self, edit runs: List<TicketRange>, range: TicketRange) {
+simd fn Window.push_runs(self, edit runs: List<Run>, range: TicketRange) {
   first = @first_block()
   for nth in max(block_of(range.first) - first, 0)..min(
     block_of(range.last) + 1 - first,
