@@ -10,13 +10,13 @@ pub const prime = 27 * (1 << 56) + 1
 pub type Residue = Int where 0 <= it < prime
 
 // A number in Montgomery form: it's stored times 2^64, so that a product needs no division.
-pub type Element { scaled: Reduced }
+pub type Element { internal scaled: Reduced }
 
 pub Element is Equal
 
-type Reduced = u64 where it < modulus
+internal type Reduced = u64 where it < modulus
 
-const modulus: u64 = prime
+internal const modulus: u64 = prime
 
 // The prime's inverse modulo 2^64, since (1 + x)(1 - x) is 1 - x^2, and here x^2 wraps to 0.
 const modulus_inverse: u64 = 2 -% modulus
@@ -31,7 +31,10 @@ const largest_product = i128(prime - 1) * (prime - 1)
 pub const zero = Element { scaled: 0 }
 pub const one = Element { scaled: Reduced(radix) }
 
-pub fn element(n: Residue) -> Element { Element { scaled: Reduced(n) }.times(radix_squared) }
+// Its powers are all the numbers but zero.
+pub const generator = element(5)
+
+pub inline fn element(n: Residue) -> Element { Element { scaled: Reduced(n) }.times(radix_squared) }
 
 pub fn Element.value(self) -> Residue { Residue(reduce(0, @scaled).scaled) }
 
@@ -46,7 +49,8 @@ pub inline fn Element.minus(self, other: Element) -> Element {
 pub inline fn Element.negated(self) -> Element { zero.minus(self) }
 
 pub inline fn Element.times(self, other: Element) -> Element {
-  reduce(Reduced(@scaled.mul_high(other.scaled)), @scaled *% other.scaled)
+  product = i128(@scaled) * i128(other.scaled)
+  reduce(u64(product >> 64), u64.wrap(product))
 }
 
 pub fn Element.power(self, exponent: u64) -> Element {
@@ -116,4 +120,4 @@ inline fn reduce(high: Reduced, low: u64) -> Element {
 
 // Subtracts the limit if n has reached it. Otherwise the difference wraps to more than n, so `min`
 // makes the choice without a branch, which would be mispredicted half the time.
-inline fn subtract_once(n: u64, limit: u64) -> u64 { min(n, n -% limit) }
+internal inline fn subtract_once(n: u64, limit: u64) -> u64 { min(n, n -% limit) }

@@ -9,15 +9,13 @@
 // Roots that land on the same member hide each other. They're left for another round, which shifts
 // them first so that they land somewhere else.
 
-import ./field { Element, dot, element, one, zero }
+import ./field { Element, dot, element, generator, one, zero }
 import ./polynomials
 
 // prime - 1 is odd_factor * 2^max_steps.
 const odd_factor = 27
 const max_steps = 56
 
-// Its powers are all the numbers but zero.
-const generator = element(5)
 const generator_inverse = field.inverses([generator])[0]
 
 // With this many members for each root, a round finds over three quarters of the roots on average.

@@ -1,0 +1,130 @@
+// Multiplies a long series by a fixed one that has only even terms, with a number-theoretic
+// transform.
+//
+// A series is a list of rows, from its lowest terms. That makes it a polynomial in y = x^8, whose
+// coefficients are rows. Only y is transformed, so the lanes never mix until the products, which
+// are each of two polynomials in x, modulo x^8 - y.
+
+import arrays
+import ./field { Element, element, one, zero }
+import ./rows { Row, minus, narrow, plus, repeated, times, widen, width, zeros }
+
+pub const most_rows = 256
+
+// Block b of each level is split by roots[b], so they're roots of unity in bit-reversed order.
+const roots = roots_of_unity(most_rows)
+const inverse_roots = field.inverses(roots)
+
+// The transform of a fixed series, for one number of rows.
+pub type Kernel { points: List<Point> }
+
+// The series' terms in x^0, x^2, x^4 and x^6 at one value of y, and those terms times y.
+type Point { terms: [Element; 4], wrapped: [Element; 4] }
+
+// Prepares the series whose term in x^(2j) is even_terms[j].
+pub fn Kernel.of(even_terms: [Element], row_count: Size) -> Kernel {
+  require row_count.is_power_of_two(),
+    2 <= row_count <= most_rows,
+    2 * even_terms.size <= width * row_count
+
+  // Going there and back multiplies by the number of rows.
+  scale = field.inverses([element(row_count)])[0]
+  var series = List.filled(row_count, zeros)
+  for j, term in even_terms { series[j / 4][j % 4] = term.times(scale).scaled }
+  transform(edit series)
+
+  points = List.filled_by(row_count, at => {
+    y = if at % 2 == 0 { roots[at / 2] } else { roots[at / 2].negated() }
+    terms = arrays.map([0, 1, 2, 3], k => rows.to_element(series[at][k]))
+    Point { terms, wrapped: arrays.map(terms, term => term.times(y)) }
+  })
+
+  Kernel { points }
+}
+
+pub fn Kernel.row_count(self) -> Size { @points.size }
+
+// Multiplies the series by the kernel's. Terms past the last row wrap around to the first.
+pub simd fn Kernel.multiply(self, edit series: [Row]) {
+  require series.size == @points.size
+
+  transform(edit series)
+  for at, edit row in series { row = @points[at].times(row) }
+  transform_back(edit series)
+}
+
+inline fn Point.times(self, row: Row) -> Row {
+  low = narrow(plus(@term_times(0, row), @term_times(1, row)))
+  high = narrow(plus(@term_times(2, row), @term_times(3, row)))
+  narrow(plus(low, high))
+}
+
+// Multiplying by x^(2j) moves each lane up, and those that pass the top come round times y.
+inline fn Point.term_times(self, j: Size, row: Row) -> Row {
+  require j < 4
+
+  var moved = zeros
+  for k in 0..width { moved[k] = row[(k + width - 2 * j) % width] }
+  (term, wrapped) = (@terms[j], @wrapped[j])
+  times(widen(moved), rows.row_of(k => if k < 2 * j { wrapped } else { term }))
+}
+
+// Evaluates the polynomial at each root of unity, by Cooley and Tukey's butterflies.
+inline fn transform(edit series: [Row]) {
+  var half = series.size / 2, blocks = 1
+  while half > 0 {
+    add_and_subtract(edit series[..half], edit series[half..2 * half])
+    for block in 1..blocks {
+      root = repeated(roots[block])
+      start = 2 * half * block
+      for at in start..start + half {
+        (low, high) = (series[at], times(widen(series[at + half]), root))
+        series[at] = narrow(plus(low, high))
+        series[at + half] = narrow(minus(low, high))
+      }
+    }
+
+    (half, blocks) = (half / 2, blocks * 2)
+  }
+}
+
+// Undoes `transform`, apart from a factor of the number of rows.
+inline fn transform_back(edit series: [Row]) {
+  var half = 1, blocks = series.size / 2
+  while blocks > 0 {
+    add_and_subtract(edit series[..half], edit series[half..2 * half])
+    for block in 1..blocks {
+      root = repeated(inverse_roots[block])
+      start = 2 * half * block
+      for at in start..start + half {
+        (low, high) = (series[at], series[at + half])
+        series[at] = narrow(plus(low, high))
+        series[at + half] = times(minus(low, high), root)
+      }
+    }
+
+    (half, blocks) = (half * 2, blocks / 2)
+  }
+}
+
+// The root for a level's first block is 1, so it needs no products.
+inline fn add_and_subtract(edit lows: [Row], edit highs: [Row]) {
+  require lows.size == highs.size
+
+  for at in 0..lows.size {
+    (low, high) = (lows[at], highs[at])
+    lows[at] = narrow(plus(low, high))
+    highs[at] = narrow(minus(low, high))
+  }
+}
+
+// Returns half of the roots of that order. The others are their negatives.
+fn roots_of_unity(order: Size) -> List<Element> {
+  var found: List<Element> = [one]
+  while 2 * found.size < order {
+    next = field.generator.power(u64((field.prime - 1) / (4 * found.size)))
+    found.append(found.map(root => root.times(next)))
+  }
+
+  found
+}

@@ -1,0 +1,87 @@
+// Arithmetic on eight numbers at once, in vector registers.
+//
+// Vectors can only multiply 32 bits by 32. But the prime's low half is 1, so a Montgomery product
+// takes just six of those. Nothing is reduced further than the next step needs.
+
+import ./field { Element, modulus, subtract_once }
+
+pub const width = 8
+
+// Each lane has a number in Montgomery form, as an Element does, but it may be too large by the
+// prime. In a WideRow, it may be too large by up to three times the prime.
+pub type Row = [Lane; width]
+pub type WideRow = [WideLane; width]
+
+pub type Lane = u64 where it < 2 * modulus
+pub type WideLane = u64 where it < 4 * modulus
+
+const modulus_high = modulus >> 32
+
+pub const zeros: Row = [0; width]
+
+pub inline fn row_of(item: fn(Int) -> Element) -> Row {
+  var row = zeros
+  for k in 0..width { row[k] = item(k).scaled }
+  row
+}
+
+pub inline fn repeated(item: Element) -> Row { row_of(_ => item) }
+
+pub inline fn to_element(lane: Lane) -> Element { Element { scaled: subtract_once(lane, modulus) } }
+
+pub inline fn widen(row: Row) -> WideRow {
+  var wide: WideRow = [0; width]
+  for k in 0..width { wide[k] = row[k] }
+  wide
+}
+
+pub inline fn narrow(wide: WideRow) -> Row {
+  var row = zeros
+  for k in 0..width { row[k] = subtract_once(wide[k], 2 * modulus) }
+  row
+}
+
+pub inline fn plus(left: Row, right: Row) -> WideRow {
+  var row: WideRow = [0; width]
+  for k in 0..width { row[k] = left[k] + right[k] }
+  row
+}
+
+pub inline fn minus(left: Row, right: Row) -> WideRow {
+  var row: WideRow = [0; width]
+  for k in 0..width { row[k] = left[k] + 2 * modulus - right[k] }
+  row
+}
+
+pub inline fn times(left: WideRow, right: Row) -> Row {
+  var row = zeros
+  for k in 0..width { row[k] = product(left[k], right[k]) }
+  row
+}
+
+// Divides the product by 2^32 twice, each time by subtracting the multiple of the prime that clears
+// its low half. The prime is added first, so that nothing is negative.
+inline fn product(a: WideLane, b: Lane) -> Lane {
+  bottom = low(a) * low(b)
+  crossed = low(a) * (b >> 32) + (a >> 32) * low(b)
+  middle = crossed + modulus + (bottom >> 32) - low(bottom) * modulus_high
+  (a >> 32) * (b >> 32) + modulus + (middle >> 32) - low(middle) * modulus_high
+}
+
+inline fn low(n: u64) -> u64 { n & 0xffff_ffff }
+
+// Returns the powers of a number from the first to the eighth.
+pub inline fn powers(first: Element) -> [Element; width] {
+  second = first.times(first)
+  (third, fourth) = (second.times(first), second.times(second))
+  [
+    first,
+    second,
+    third,
+    fourth,
+    fourth.times(first),
+    fourth.times(second),
+    fourth.times(third),
+    fourth.times(fourth),
+  ]
+}
