@@ -25,6 +25,12 @@ pub inline fn row_of(item: fn(Int) -> Element) -> Row {
   row
 }
 
+pub inline fn load(items: [Element], at: Size) -> Row {
+  require at + width <= items.size
+
+  row_of(k => items[at + k])
+}
+
 pub inline fn repeated(item: Element) -> Row { row_of(_ => item) }
 
 pub inline fn to_element(lane: Lane) -> Element { Element { scaled: subtract_once(lane, modulus) } }

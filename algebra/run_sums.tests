@@ -28,9 +28,18 @@ test "runs at both ends of the field have the plain sums, however many are wante
   }
 }
 
+test "runs have the plain sums on both sides of each kernel's limit" {
+  runs = [
+    Run { first: 5, last: 6 },
+    Run { first: 70, last: 79 },
+    Run { first: 1 << 60, last: (1 << 60) + 8 },
+  ]
+  expect agrees_with_plain_sums(runs, each(128, 256, 512, 1024) + each(-1, 0, 1))
+}
+
 // Each power below prime - 1 adds up to zero over all the numbers.
 test "the longest run's sums are zero" {
-  var sums = List.filled(63, zero)
+  var sums = List.filled(each(63, 1024), zero)
   add(edit sums, [Run { first: 0, last: field.prime - 1 }])
   expect sums.all(sum => sum == zero)
 }
