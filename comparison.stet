@@ -37,7 +37,9 @@ pub fn compare(issued: Summary, received: Summary) -> Outcome fails Mismatch {
 
   // A larger shortfall leads to a split and never to a guess, and nothing else leads to one.
   claim if succeeds { (result is :split(_)) == is_over_capacity }
-  claim if is_over_capacity and issued.range == received.range and could_hold(issued, received) {
+  claim if is_over_capacity
+      and issued.range == received.range
+      and could_hold(issued, received.count, received.span) {
     succeeds
   }
 
@@ -53,17 +55,11 @@ pub fn compare(issued: Summary, received: Summary) -> Outcome fails Mismatch {
   claim if succeeds and result is :missing(named) { makes_up_difference(named, issued, received) }
 
   if issued.range != received.range { fail :different_ranges }
-  if not could_hold(issued, received) { fail :not_a_subset(issued.range) }
+  if not could_hold(issued, received.count, received.span) { fail :not_a_subset(issued.range) }
 
   shortfall = issued.count - received.count
   capacity = shared_capacity(issued, received)
-  if shortfall > capacity {
-    span = issued.span else panic("a summary that has tickets has a span")
-
-    // A part needn't have fewer numbers than the capacity, even if all of them are missing.
-    parts_needed = min(split_margin * shortfall, span.size()).ceil_div(capacity)
-    return :split(span.split(min(parts_needed, max_split_parts)))
-  }
+  if shortfall > capacity { return :split(parts_to_ask_for(issued, shortfall, capacity)) }
 
   differences = List.filled_by(shortfall, k => issued.sums[k].minus(received.sums[k]))
   found = roots.find(power_sums.polynomial(differences)) else fail :not_a_subset(issued.range)
@@ -72,15 +68,27 @@ pub fn compare(issued: Summary, received: Summary) -> Outcome fails Mismatch {
   :missing(named)
 }
 
+inline fn parts_to_ask_for(
+  issued: Summary,
+  shortfall: Int,
+  capacity: Capacity,
+) -> List<TicketRange> {
+  span = issued.span else panic("a summary that has tickets has a span")
+
+  // A part needn't have fewer numbers than the capacity, even if all of them are missing.
+  parts_needed = min(split_margin * shortfall, span.size()).ceil_div(capacity)
+  span.split(min(parts_needed, max_split_parts))
+}
+
 fn shared_capacity(left: Summary, right: Summary) -> Capacity {
   min(left.capacity(), right.capacity())
 }
 
 // Whether the counts and spans allow that the office has a subset, with nothing added twice.
-fn could_hold(issued: Summary, received: Summary) -> Bool {
-  span = issued.span else return issued.count == 0 and received.count == 0
-  if received.span is some(held) and not span.covers(held) { return false }
-  received.count <= issued.count <= span.size()
+fn could_hold(issued: Summary, received_count: Int, received_span: TicketRange?) -> Bool {
+  span = issued.span else return issued.count == 0 and received_count == 0
+  if received_span is some(held) and not span.covers(held) { return false }
+  received_count <= issued.count <= span.size()
 }
 
 // Whether the office's summary would be the elevator's, once the named tickets had arrived. If the

@@ -19,7 +19,7 @@ pub fn Search.receive(edit self, issued: Summary, office: Ledger) fails Mismatch
   claim if fails or not (old @pending).has(issued.range) { identical(self, old self) }
 
   if not @pending.has(issued.range) { return }
-  outcome = compare(issued, office.summary(issued.range))
+  outcome = office.compare_with(issued)
   _ = @pending.swap_remove(issued.range)
   match outcome {
     :missing(tickets) => @named.extend(tickets)

@@ -3,7 +3,7 @@
 
 pub module
 
-part ranges, fingerprint, summary, comparison, wire, blocks, window, ledger, search
+part ranges, fingerprint, summary, comparison, wire, blocks, window, ledger, gaps, search
 
 import crc
 import hint

@@ -22,7 +22,7 @@ internal const modulus: u64 = prime
 const modulus_inverse: u64 = 2 -% modulus
 
 const radix = (i128(1) << 64) % prime
-const radix_squared = Element { scaled: Reduced(radix * radix % prime) }
+internal const radix_squared = Element { scaled: Reduced(radix * radix % prime) }
 
 // How many products `dot` adds up between reductions.
 const lazy_terms = 32

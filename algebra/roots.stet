@@ -9,8 +9,9 @@
 // Roots that land on the same member hide each other. They're left for another round, which shifts
 // them first so that they land somewhere else.
 
-import ./field { Element, dot, element, generator, one, zero }
+import ./field { Element, Residue, dot, element, generator, one, zero }
 import ./polynomials
+import ./rows { width }
 
 // prime - 1 is odd_factor * 2^max_steps.
 const odd_factor = 27
@@ -46,6 +47,46 @@ pub fn find(monic: [Element]) -> List<Element>? {
 
   if rest.size == 2 { found.push(shift.minus(rest[0])) }
   found
+}
+
+// Divides the candidates into those that are roots and those that aren't, and keeps their order.
+// It takes one product for each candidate and term, in vectors.
+pub simd fn among(monic: [Element], candidates: [Residue]) -> (List<Residue>, List<Residue>) {
+  var found = List<Residue>(), others = List<Residue>()
+  found.reserve_exact(candidates.size)
+  for group in candidates.chunks(4 * width) {
+    var is_root: u32 = 0
+    match group.size.ceil_div(width) {
+      1 => is_root = roots_in<1>(monic, group)
+      2 => is_root = roots_in<2>(monic, group)
+      3 => is_root = roots_in<3>(monic, group)
+      else => is_root = roots_in<4>(monic, group)
+    }
+
+    for i, candidate in group {
+      if (is_root >> i) & 1 == 1 { found.push(candidate) } else { others.push(candidate) }
+    }
+  }
+
+  (found, others)
+}
+
+// Returns a bit for each candidate, by Horner's rule on n rows side by side.
+inline fn roots_in<n>(monic: [Element], group: [Residue]) -> u32 {
+  var points = [rows.zeros; n], values = [rows.widen(rows.repeated(one)); n]
+  for r in 0..n { points[r] = rows.of_numbers(group[width * r..]) }
+  for term in reverse monic[..monic.size - 1] {
+    for r in 0..n {
+      values[r] = rows.plus(rows.times(values[r], points[r]), rows.repeated(term))
+    }
+  }
+
+  var is_root: u32 = 0
+  for r in 0..n {
+    is_root |= u32(rows.zero_lanes(rows.narrow(values[r]))) << (width * r)
+  }
+
+  is_root
 }
 
 // Returns the roots that land on a member of the group by themselves.

@@ -1,5 +1,4 @@
 import random
-import ./field { Residue }
 import ./plain
 
 fn elements(numbers: [Int]) -> List<Element> { numbers.map(n => element(n)) }
@@ -52,5 +51,14 @@ test "a polynomial with a factor that has no root is refused" (roots: List<Resid
 test "a repeated root is refused" {
   for roots in [[0, 0], [9, 9], [9, 9, 9], [1, 2, 3, 2], [0, 5, 0]] {
     expect roots_of(plain.polynomial_with_roots(roots)) is none
+  }
+}
+
+test "the roots among some candidates are told from the rest, in groups of each size" {
+  for count in 0..=70 {
+    candidates = List.filled_by(count, i => Residue(if i % 2 == 0 { i } else { field.prime - i }))
+    roots = candidates.filter(n => n % 3 != 1)
+    expect among(elements(plain.polynomial_with_roots(roots + [1001])), candidates)
+      == (roots, candidates.filter(n => n % 3 == 1))
   }
 }

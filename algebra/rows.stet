@@ -3,7 +3,7 @@
 // Vectors can only multiply 32 bits by 32. But the prime's low half is 1, so a Montgomery product
 // takes just six of those. Nothing is reduced further than the next step needs.
 
-import ./field { Element, modulus, subtract_once }
+import ./field { Element, Residue, modulus, subtract_once }
 
 pub const width = 8
 
@@ -29,6 +29,26 @@ pub inline fn load(items: [Element], at: Size) -> Row {
   require at + width <= items.size
 
   row_of(k => items[at + k])
+}
+
+// Converts the first eight numbers, and fills any lanes past their end with zeros.
+pub inline fn of_numbers(numbers: [Residue]) -> Row {
+  var row: WideRow = [0; width]
+  for k in 0..width {
+    row[k] = if k < numbers.size { u64(numbers[k]) } else { 0 }
+  }
+
+  times(row, repeated(field.radix_squared))
+}
+
+// Returns a bit for each lane whose number is zero.
+pub inline fn zero_lanes(row: Row) -> u8 {
+  var bits: u8 = 0
+  for k in 0..width {
+    bits |= if to_element(row[k]).scaled == 0 { u8(1) << k } else { 0 }
+  }
+
+  bits
 }
 
 pub inline fn repeated(item: Element) -> Row { row_of(_ => item) }
