@@ -1,13 +1,15 @@
 // Multiplies a long series by a fixed one that has only even terms, with a number-theoretic
 // transform.
 //
-// A series is a list of rows, from its lowest terms. That makes it a polynomial in y = x^8, whose
+// A series is listed from its lowest term. Taken in rows, it is a polynomial in y = x^8, whose
 // coefficients are rows. Only y is transformed, so the lanes never mix until the products, which
 // are each of two polynomials in x, modulo x^8 - y.
 
 import arrays
 import ./field { Element, element, one, zero }
-import ./rows { Row, minus, narrow, plus, repeated, times, widen, width, zeros }
+import ./rows {
+  Lane, Row, load_lanes, minus, narrow, plus, repeated, store, times, widen, width, zeros,
+}
 
 pub const most_rows = 256
 
@@ -29,13 +31,13 @@ pub fn Kernel.of(even_terms: [Element], row_count: Size) -> Kernel {
 
   // Going there and back multiplies by the number of rows.
   scale = field.inverses([element(row_count)])[0]
-  var series = List.filled(row_count, zeros)
-  for j, term in even_terms { series[j / 4][j % 4] = term.times(scale).scaled }
+  var series: List<Lane> = List.filled(width * row_count, 0)
+  for j, term in even_terms { series[2 * j] = term.times(scale).scaled }
   transform(edit series)
 
   points = List.filled_by(row_count, at => {
     y = if at % 2 == 0 { roots[at / 2] } else { roots[at / 2].negated() }
-    terms = arrays.map([0, 1, 2, 3], k => rows.to_element(series[at][k]))
+    terms = arrays.map([0, 2, 4, 6], k => rows.to_element(series[width * at + k]))
     Point { terms, wrapped: arrays.map(terms, term => term.times(y)) }
   })
 
@@ -45,11 +47,14 @@ pub fn Kernel.of(even_terms: [Element], row_count: Size) -> Kernel {
 pub fn Kernel.row_count(self) -> Size { @points.size }
 
 // Multiplies the series by the kernel's. Terms past the last row wrap around to the first.
-pub simd fn Kernel.multiply(self, edit series: [Row]) {
-  require series.size == @points.size
+pub simd fn Kernel.multiply(self, edit series: [Lane]) {
+  require series.size == width * @points.size
 
   transform(edit series)
-  for at, edit row in series { row = @points[at].times(row) }
+  for at, point in @points {
+    store(edit series, width * at, point.times(load_lanes(series, width * at)))
+  }
+
   transform_back(edit series)
 }
 
@@ -70,17 +75,17 @@ inline fn Point.term_times(self, j: Size, row: Row) -> Row {
 }
 
 // Evaluates the polynomial at each root of unity, by Cooley and Tukey's butterflies.
-inline fn transform(edit series: [Row]) {
+inline fn transform(edit series: [Lane]) {
   var half = series.size / 2, blocks = 1
-  while half > 0 {
+  while half >= width {
     add_and_subtract(edit series[..half], edit series[half..2 * half])
     for block in 1..blocks {
       root = repeated(roots[block])
       start = 2 * half * block
-      for at in start..start + half {
-        (low, high) = (series[at], times(widen(series[at + half]), root))
-        series[at] = narrow(plus(low, high))
-        series[at + half] = narrow(minus(low, high))
+      for at in start..start + half by width {
+        (low, high) = (load_lanes(series, at), times(widen(load_lanes(series, at + half)), root))
+        store(edit series, at, narrow(plus(low, high)))
+        store(edit series, at + half, narrow(minus(low, high)))
       }
     }
 
@@ -89,17 +94,17 @@ inline fn transform(edit series: [Row]) {
 }
 
 // Undoes `transform`, apart from a factor of the number of rows.
-inline fn transform_back(edit series: [Row]) {
-  var half = 1, blocks = series.size / 2
+inline fn transform_back(edit series: [Lane]) {
+  var half = width, blocks = series.size / (2 * width)
   while blocks > 0 {
     add_and_subtract(edit series[..half], edit series[half..2 * half])
     for block in 1..blocks {
       root = repeated(inverse_roots[block])
       start = 2 * half * block
-      for at in start..start + half {
-        (low, high) = (series[at], series[at + half])
-        series[at] = narrow(plus(low, high))
-        series[at + half] = times(minus(low, high), root)
+      for at in start..start + half by width {
+        (low, high) = (load_lanes(series, at), load_lanes(series, at + half))
+        store(edit series, at, narrow(plus(low, high)))
+        store(edit series, at + half, times(minus(low, high), root))
       }
     }
 
@@ -108,13 +113,13 @@ inline fn transform_back(edit series: [Row]) {
 }
 
 // The root for a level's first block is 1, so it needs no products.
-inline fn add_and_subtract(edit lows: [Row], edit highs: [Row]) {
+inline fn add_and_subtract(edit lows: [Lane], edit highs: [Lane]) {
   require lows.size == highs.size
 
-  for at in 0..lows.size {
-    (low, high) = (lows[at], highs[at])
-    lows[at] = narrow(plus(low, high))
-    highs[at] = narrow(minus(low, high))
+  for at in 0..lows.size by width {
+    (low, high) = (load_lanes(lows, at), load_lanes(highs, at))
+    store(edit lows, at, narrow(plus(low, high)))
+    store(edit highs, at, narrow(minus(low, high)))
   }
 }
 

@@ -13,9 +13,7 @@ test "a product agrees with the plain one, wrapped around" {
     expected[k % size] = (expected[k % size] + term) % field.prime
   }
 
-  var series = List.filled_by(row_count, at => rows.row_of(k => element(terms[width * at + k])))
+  var series: List<Lane> = terms.map(term => Lane(element(term).scaled))
   Kernel.of(even_terms.map(term => element(term)), row_count).multiply(edit series)
-  for k, term in expected {
-    expect rows.to_element(series[k / width][k % width]).value() == term
-  }
+  for k, term in expected { expect rows.to_element(series[k]).value() == term }
 }

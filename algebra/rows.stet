@@ -31,6 +31,29 @@ pub inline fn load(items: [Element], at: Size) -> Row {
   row_of(k => items[at + k])
 }
 
+pub inline fn load_lanes(lanes: [Lane], at: Size) -> Row {
+  require at + width <= lanes.size
+
+  var row = zeros
+  for k in 0..width { row[k] = lanes[at + k] }
+  row
+}
+
+pub inline fn store(edit lanes: [Lane], at: Size, row: Row) {
+  require at + width <= lanes.size
+
+  for k in 0..width { lanes[at + k] = row[k] }
+}
+
+// Adds the row to the first eight items, or to all of them if there are fewer.
+pub inline fn add_to(edit items: [Element], row: Row) {
+  if items.size >= width {
+    for k in 0..width { items[k] = items[k].plus(to_element(row[k])) }
+  } else {
+    for k, edit item in items { item = item.plus(to_element(row[k])) }
+  }
+}
+
 // Converts the first eight numbers, and fills any lanes past their end with zeros.
 pub inline fn of_numbers(numbers: [Residue]) -> Row {
   var row: WideRow = [0; width]

@@ -12,7 +12,7 @@
 import ./convolution { Kernel }
 import ./field { Element, Residue, dot, element, one, zero }
 import ./power_sums
-import ./rows { Row, minus, narrow, plus, repeated, times, widen, width }
+import ./rows { Lane, Row, minus, narrow, plus, repeated, times, widen, width }
 
 // It includes both ends.
 pub data Run { first: Residue, last: Residue } where first <= last
@@ -22,9 +22,8 @@ pub inline fn Run.size(self) -> Int { @last - @first + 1 }
 // A shorter run is quicker to sum number by number.
 const shortest_for_formula = 8
 
-// The most sums that `weights` covers, and the most edge powers of one parity that those need.
-const most_weighted = 63
-const most_terms = most_weighted / 2 + 1
+// Up to this many sums, it's quickest to apply the formula as it stands.
+const most_weighted = 48
 
 // The most that the kernels cover. More sums than this are made number by number.
 const most_transformed = width * convolution.most_rows / 2
@@ -35,9 +34,10 @@ const factorials = factorials_to(most_transformed + width)
 const inverse_factorials = field.inverses(factorials)
 const series = reciprocal_series(most_transformed / 2 + 1)
 
-// Row k - 1 has the formula's factors for the kth sum, from the lowest n.
-const weights: List<[Element; most_terms]> =
-  List.filled_by(most_weighted, row => weights_for(row + 1))
+// weights[r][j] has the jth factor of the formula for each sum in row r.
+const weights: List<List<Row>> = List.filled_by(most_weighted / width, r => {
+  List.filled_by(width * (r + 1) / 2 + 1, j => rows.row_of(lane => weight(width * r + lane + 1, j)))
+})
 
 // One for each power of two, from the fewest rows that are ever needed.
 const kernels: List<Kernel> =
@@ -78,29 +78,26 @@ inline fn Run.edges(self) -> (Element, Element) {
   (element(@last).plus(half), element(@first).minus(half))
 }
 
-// Adds the long runs, with a dot product for each sum.
+// Adds the long runs, with a product for each term of the formula.
 simd fn add_by_weights(edit sums: [Element], runs: [Run]) {
   require sums.size <= most_weighted
 
-  // These have u^n - v^n for n = 1, 3, 5 and so on, and for n = 2, 4, 6 and so on.
-  var odd = [zero; most_terms], even = [zero; most_terms]
+  // Lane width + n - 1 has u^n - v^n, and the zeros below stand for the terms that a sum lacks.
+  var edges: [Lane; most_weighted + 2 * width] = [0; most_weighted + 2 * width]
+  used = sums.size.ceil_div(width)
   for run in runs {
-    if not is_long(run) { continue }
-    (u, v) = run.edges()
-    (u_squared, v_squared) = (u.times(u), v.times(v))
-    var u_odd = u, v_odd = v, u_even = u_squared, v_even = v_squared
-    for i in 0..=sums.size / 2 {
-      odd[i] = odd[i].plus(u_odd.minus(v_odd))
-      even[i] = even[i].plus(u_even.minus(v_even))
-      (u_odd, u_even) = (u_odd.times(u_squared), u_even.times(u_squared))
-      (v_odd, v_even) = (v_odd.times(v_squared), v_even.times(v_squared))
-    }
+    if is_long(run) { add_edge_powers(edit edges[width..width * (used + 2)], run) }
   }
 
-  for row, edit sum in sums {
-    terms = (row + 1) / 2 + 1
-    edges = if row % 2 == 0 { even[..terms] } else { odd[..terms] }
-    sum = sum.plus(dot(weights[row][..terms], edges))
+  for r in 0..used {
+    var total = rows.zeros
+    for j, factors in weights[r] {
+      total = narrow(
+        plus(total, times(widen(rows.load_lanes(edges, width * (r + 1) + 1 - 2 * j)), factors))
+      )
+    }
+
+    rows.add_to(edit sums[width * r..], total)
   }
 }
 
@@ -111,43 +108,52 @@ simd fn add_by_transform(edit sums: [Element], runs: [Run]) {
     else panic("too many sums for any kernel")
 
   // The term in x^k is (u^n - v^n) / n! for n = k + 1, and then it's the kth sum over k!.
-  var terms = List.filled(kernel.row_count(), rows.zeros)
-  used = sums.size / width + 1
+  var terms: List<Lane> = List.filled(width * kernel.row_count(), 0)
+  end = (sums.size + 1).round_up(width)
   for run in runs {
-    if is_long(run) { add_edge_powers(edit terms[..used], run) }
+    if is_long(run) { add_edge_powers(edit terms[..end], run) }
   }
 
-  for at, edit row in terms[..used] {
-    row = times(widen(row), rows.load(inverse_factorials, width * at + 1))
+  for at in 0..end by width {
+    rows.store(
+      edit terms,
+      at,
+      times(widen(rows.load_lanes(terms, at)), rows.load(inverse_factorials, at + 1)),
+    )
   }
 
   // Terms past the last sum could wrap around onto those that are wanted.
-  terms[used - 1][sums.size % width + 1..].fill(0)
+  terms[sums.size + 1..end].fill(0)
   kernel.multiply(edit terms)
-  for at, edit row in terms[..used] { row = times(widen(row), rows.load(factorials, width * at)) }
-  for k in 1..=sums.size {
-    sums[k - 1] = sums[k - 1].plus(rows.to_element(terms[k / width][k % width]))
+  for at in 0..sums.size by width {
+    rows.add_to(
+      edit sums[at..],
+      times(widen(rows.load_lanes(terms, at + 1)), rows.load(factorials, at + 1)),
+    )
   }
 }
 
-inline fn add_edge_powers(edit terms: [Row], run: Run) {
+inline fn add_edge_powers(edit terms: [Lane], run: Run) {
   (u, v) = run.edges()
   (u_powers, v_powers) = (rows.powers(u), rows.powers(v))
   var u_row = rows.load(u_powers, 0), v_row = rows.load(v_powers, 0)
   (u_step, v_step) = (repeated(u_powers[width - 1]), repeated(v_powers[width - 1]))
-  for edit row in terms {
-    row = narrow(plus(row, narrow(minus(u_row, v_row))))
-    (u_row, v_row) = (times(widen(u_row), u_step), times(widen(v_row), v_step))
+  for at in 0..=terms.size - width by width {
+    if at > 0 {
+      (u_row, v_row) = (times(widen(u_row), u_step), times(widen(v_row), v_step))
+    }
+
+    rows.store(
+      edit terms,
+      at,
+      narrow(plus(rows.load_lanes(terms, at), narrow(minus(u_row, v_row)))),
+    )
   }
 }
 
-fn weights_for(k: Size) -> [Element; most_terms] {
-  var row = [zero; most_terms]
-  for j in 0..=k / 2 {
-    row[k / 2 - j] = factorials[k].times(series[j]).times(inverse_factorials[k + 1 - 2 * j])
-  }
-
-  row
+fn weight(k: Size, j: Size) -> Element {
+  if 2 * j > k { return zero }
+  factorials[k].times(series[j]).times(inverse_factorials[k + 1 - 2 * j])
 }
 
 fn factorials_to(last: Size) -> List<Element> {

@@ -39,7 +39,7 @@ test "runs have the plain sums on both sides of each kernel's limit" {
 
 // Each power below prime - 1 adds up to zero over all the numbers.
 test "the longest run's sums are zero" {
-  var sums = List.filled(each(63, 1024), zero)
+  var sums = List.filled(each(48, 1024), zero)
   add(edit sums, [Run { first: 0, last: field.prime - 1 }])
   expect sums.all(sum => sum == zero)
 }
