@@ -74,7 +74,7 @@ fn gaps_in(whole: Run, held: [Run]) -> List<Run> {
 // check.
 fn is_all_but(issued: Summary, whole: Run, unused: [Ticket], unused_sums: [Element]) -> Bool {
   var fingerprint = fingerprint_of([whole])
-  for number in unused { fingerprint = fingerprint -% hash(u64(number)) }
+  for number in unused { fingerprint = fingerprint -% hash(number) }
   if fingerprint != issued.fingerprint or whole.size() - unused.size != issued.count {
     return false
   }

@@ -92,7 +92,7 @@ fn Summary.add_runs(edit self, runs: [Run]) {
 fn Summary.tally(edit self, ticket: Ticket) {
   @count += 1
   @span = widened(@span, ticket)
-  @fingerprint = @fingerprint +% hash(u64(ticket))
+  @fingerprint = @fingerprint +% hash(ticket)
 }
 
 // Whether a split of this summary would cover the number.
