@@ -88,6 +88,8 @@ pub fn inverses(numbers: [Element]) -> List<Element> {
 pub inline fn dot(left: [Element], right: [Element]) -> Element {
   require left.size == right.size
 
+  if left.size <= lazy_terms { return short_dot(left, right) }
+
   var total = zero
   for start in 0..left.size by lazy_terms {
     end = min(start + lazy_terms, left.size)

@@ -64,6 +64,13 @@ pub inline fn of_numbers(numbers: [Residue]) -> Row {
   times(row, repeated(field.radix_squared))
 }
 
+pub inline fn sum_of_lanes(row: Row) -> Element {
+  var reduced: [field.Reduced; width] = [0; width], total = u64(0)
+  for k in 0..width { reduced[k] = to_element(row[k]).scaled }
+  for k in 0..width { total += reduced[k] }
+  to_element(subtract_once(subtract_once(total, 4 * modulus), 2 * modulus))
+}
+
 // Returns a bit for each lane whose number is zero.
 pub inline fn zero_lanes(row: Row) -> u8 {
   var bits: u8 = 0

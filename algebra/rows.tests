@@ -9,6 +9,7 @@ fn agrees_with_elements(a: u64, b: u64) -> Bool {
   }
 
   times(wide, row).all(lane => to_element(lane) == left.times(right))
+    and sum_of_lanes(row) == right.times(field.element(width))
     and narrow(plus(narrow(wide), row)).all(lane => to_element(lane) == left.plus(right))
     and narrow(minus(narrow(wide), row)).all(lane => to_element(lane) == left.minus(right))
 }
