@@ -8,6 +8,9 @@ const blocks_before_first = 8
 // The window follows the tickets to a block that has got this many.
 const busy_block_tickets = 8
 
+// A list of runs starts with room for this many, so that it seldom has to grow.
+const usual_runs = 32
+
 // Keeps the tickets as well as their running sums, so that it can notice a repeated one, and sum up
 // any range that a split asks for.
 //
@@ -19,26 +22,24 @@ pub type Ledger { capacity: Capacity, window: Window, settled: Box<Settled>? }
 type Settled { blocks: SortedMap<Int, u64>, running: Summary }
 
 pub fn Ledger.new(capacity: Capacity) -> Ledger {
-  Ledger { capacity, window: Window.nowhere(), settled: none }
+  Ledger { capacity, window: Window.unplaced(), settled: none }
 }
 
 // Records a ticket. Returns false, and changes nothing, if it was already there.
 pub inline fn Ledger.record(edit self, ticket: Ticket) -> Bool {
-  if not @window.covers(ticket) {
+  if not @window.is_in_front(ticket) {
     hint.cold_path()
     return @record_elsewhere(ticket)
   }
 
-  @window.add(ticket)
+  @window.add_in_front(ticket)
 }
 
 fn Ledger.record_elsewhere(edit self, ticket: Ticket) -> Bool {
   hint.no_inline()
   block = block_of(ticket)
-  if @window.is_nowhere() {
-    @window.move_to(max(block - blocks_before_first, 0))
-    return @window.add(ticket)
-  }
+  if not @window.is_placed() { @window.move_to(max(block - blocks_before_first, 0)) }
+  if @window.covers(ticket) { return @window.add(ticket) }
 
   if @settled is none {
     @settled = Box.of(Settled { blocks: SortedMap.new(), running: Summary.new(@capacity) })
@@ -61,14 +62,14 @@ fn Ledger.record_elsewhere(edit self, ticket: Ticket) -> Bool {
 
 // Whether the window could start at the block, and not cover any ticket that's been recorded.
 fn Settled.leaves_room(self, window: Window, block: Int) -> Bool {
-  (block - window.first_block()).abs() >= window_blocks
+  (block - window.first_block).abs() >= window_blocks
     and not @blocks.iter().at_least(block).less_than(block + window_blocks).any((_, _) => true)
 }
 
 fn Settled.take_in(edit self, window: Window) {
   var runs = List<Run>()
   for nth in 0..window_blocks {
-    block = window.first_block() + nth
+    block = window.first_block + nth
     bits = window.bits(nth)
     if bits != 0 { _ = @blocks.put(block, bits) }
     push_block(edit runs, block, bits, all_tickets)
@@ -101,14 +102,15 @@ pub fn Ledger.summary(self, range: TicketRange = all_tickets) -> Summary {
 // Returns the tickets in the range as the fewest runs, in rising order.
 fn Ledger.runs(self, range: TicketRange) -> List<Run> {
   var runs = List<Run>()
+  runs.reserve(usual_runs)
   if @settled is some(settled) {
     blocks = settled.blocks.iter().at_least(block_of(range.first)).at_most(block_of(range.last))
-    for (block, bits) in blocks.less_than(@window.first_block()).pairs() {
+    for (block, bits) in blocks.less_than(@window.first_block).pairs() {
       push_block(edit runs, block, bits, range)
     }
 
     @window.push_runs(edit runs, range)
-    for (block, bits) in blocks.at_least(@window.first_block()).pairs() {
+    for (block, bits) in blocks.at_least(@window.first_block).pairs() {
       push_block(edit runs, block, bits, range)
     }
   } else {
