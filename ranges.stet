@@ -38,6 +38,7 @@ fn TicketRange.split(self, max_parts: Int) -> List<TicketRange> {
 
   part_size = @size().ceil_div(max_parts)
   var parts = List<TicketRange>(), first: Int = @first
+  parts.reserve_exact(max_parts)
   while first <= @last {
     invariant first == min(@first + parts.size * part_size, @last + 1)
     invariant parts.is_empty() or is_tiled_by(TicketRange { first: @first, last: first - 1 }, parts)

@@ -117,3 +117,24 @@ test "a ticket that arrives before its range is compared isn't named" {
   for range in search.wanted() { search.receive(elevator.summary(range), office) }
   expect search.missing() == [3, 4, 8]
 }
+
+test "only a summary of exactly a wanted range moves a search on" {
+  elevator = ledger_of(numbered(2, 8), 1)
+  office = ledger_of([2, 3, 6, 7, 8], 1)
+  var search = Search.new(TicketRange { first: 1, last: 10 })
+  while search.wanted().first() is some(next) {
+    for first in 0..12 {
+      for last in first..12 {
+        range = TicketRange { first, last }
+        var tried = copy search
+        tried.receive(elevator.summary(range), office)
+        expect (tried.wanted() != search.wanted()) == search.wanted().has(range)
+      }
+    }
+
+    search.receive(elevator.summary(next), office)
+    expect search.wanted().map(range => range.first).is_sorted()
+  }
+
+  expect search.missing() == [4, 5, 9]
+}
