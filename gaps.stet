@@ -60,6 +60,7 @@ fn name_in_gaps(
 // Returns the runs of the whole that aren't held.
 fn gaps_in(whole: Run, held: [Run]) -> List<Run> {
   var gaps = List<Run>(), first: Int = whole.first
+  gaps.reserve_exact(held.size + 1)
   for run in held {
     if first < run.first { gaps.push(Run { first, last: run.first - 1 }) }
     first = run.last + 1

@@ -12,6 +12,7 @@ import sorted { SortedMap }
 import ./algebra/field { Element }
 import ./algebra/power_sums
 import ./algebra/roots
+import ./algebra/rows
 import ./algebra/run_sums { Run }
 
 // The sums can't tell a number from one that's larger by the prime, so the numbers stop below it.

@@ -44,16 +44,37 @@ pub fn Summary.to_bytes(self) -> List<u8> {
   // The size depends on the capacity alone.
   claim result.size == 55 + 8 * @sums.size
 
-  var bytes: List<u8> = [format_version]
-  bytes.put_le16(u16(@capacity()))
-  for number in [@range.first, @range.last, @count, @span?.first else 0, @span?.last else 0] {
-    bytes.put_le64(u64(number))
+  checksum_at = sums_at + 8 * @sums.size
+  var bytes = List.filled(checksum_at + checksum_size, u8(0))
+  bytes[0] = format_version
+  bytes.store_le16(capacity_at, u16(@capacity()))
+  write_range(edit bytes, range_at, @range)
+  bytes.store_le64(count_at, u64(@count))
+  if @span is some(span) { write_range(edit bytes, span_at, span) }
+  bytes.store_le64(fingerprint_at, @fingerprint)
+  write_sums(edit bytes[sums_at..checksum_at], @sums)
+  bytes.store_le32(checksum_at, crc.crc32(0, bytes[..checksum_at]))
+  bytes
+}
+
+fn write_range(edit bytes: [u8], at: Size, range: TicketRange) {
+  require at + 16 <= bytes.size
+
+  bytes.store_le64(at, u64(range.first))
+  bytes.store_le64(at + 8, u64(range.last))
+}
+
+simd fn write_sums(edit bytes: [u8], sums: [Element]) {
+  require bytes.size == 8 * sums.size
+
+  var at: Size = 0
+  while at + rows.width <= sums.size {
+    values = rows.values(rows.load(sums, at))
+    for k in 0..rows.width { bytes.store_le64(8 * (at + k), values[k]) }
+    at += rows.width
   }
 
-  bytes.put_le64(@fingerprint)
-  for sum in @sums { bytes.put_le64(u64(sum.value())) }
-  bytes.put_le32(crc.crc32(0, bytes))
-  bytes
+  for k in at..sums.size { bytes.store_le64(8 * k, u64(sums[k].value())) }
 }
 
 pub fn Summary.from_bytes(bytes: [u8]) -> Summary fails Unreadable {
@@ -74,7 +95,7 @@ pub fn Summary.from_bytes(bytes: [u8]) -> Summary fails Unreadable {
   if count > u64(all_tickets.size()) or count > 0 and not range.covers(ends) { fail :impossible }
 
   var sums = List.filled(capacity, field.zero)
-  for k, edit sum in sums { sum = field.element(read_residue(body, sums_at + 8 * k)) }
+  read_sums(body[sums_at..], edit sums)
   Summary {
     range,
     count: Int(count),
@@ -82,6 +103,21 @@ pub fn Summary.from_bytes(bytes: [u8]) -> Summary fails Unreadable {
     fingerprint: body.load_le64(fingerprint_at),
     sums,
   }
+}
+
+simd fn read_sums(bytes: [u8], edit sums: [Element]) fails Unreadable {
+  require bytes.size == 8 * sums.size
+
+  var at: Size = 0
+  while at + rows.width <= sums.size {
+    var values = [u64(0); rows.width]
+    for k in 0..rows.width { values[k] = bytes.load_le64(8 * (at + k)) }
+    row = rows.of_values(values) else fail :impossible
+    for k in 0..rows.width { sums[at + k] = rows.to_element(row[k]) }
+    at += rows.width
+  }
+
+  for k in at..sums.size { sums[k] = field.element(read_residue(bytes, 8 * k)) }
 }
 
 fn read_range(body: [u8], at: Size) -> TicketRange fails Unreadable {

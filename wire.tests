@@ -66,6 +66,20 @@ test "a right checksum doesn't excuse an impossible summary" {
   expect Summary.from_bytes(with_checksum([2])) fails :unknown_version(2)
 }
 
+test "each sum is written as its value, and refused unless it's below the prime" {
+  summary = Summary.of([2, max_ticket], 19)
+  too_large = each(u64(field.prime), u64.max_value())
+  for k, sum in summary.sums {
+    var body = summary.to_bytes()
+    body.truncate(body.size - 4)
+    expect body.load_le64(sums_at + 8 * k) == u64(sum.value())
+    body.store_le64(sums_at + 8 * k, field.prime - 1)
+    expect Summary.from_bytes(with_checksum(body)).sums[k].value() == field.prime - 1
+    body.store_le64(sums_at + 8 * k, too_large)
+    expect Summary.from_bytes(with_checksum(body)) fails :impossible
+  }
+}
+
 test "a number that's wrong despite the checksum never gets a wrong ticket named" (number: u64) {
   at = each(
     range_at,

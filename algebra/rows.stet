@@ -64,6 +64,25 @@ pub inline fn of_numbers(numbers: [Residue]) -> Row {
   times(row, repeated(field.radix_squared))
 }
 
+// Converts eight numbers from outside. Returns none unless they're all below the prime.
+pub inline fn of_values(numbers: [u64; width]) -> Row? {
+  var row: WideRow = [0; width], too_large: u8 = 0
+  for k in 0..width {
+    too_large |= if numbers[k] >= modulus { u8(1) << k } else { 0 }
+  }
+
+  if too_large != 0 { return none }
+  for k in 0..width { row[k] = numbers[k] }
+  times(row, repeated(field.radix_squared))
+}
+
+// Returns each lane's `Element.value`.
+pub inline fn values(row: Row) -> [u64; width] {
+  var numbers = [u64(0); width]
+  for k in 0..width { numbers[k] = to_element(product(row[k], 1)).scaled }
+  numbers
+}
+
 pub inline fn sum_of_lanes(row: Row) -> Element {
   var reduced: [field.Reduced; width] = [0; width], total = u64(0)
   for k in 0..width { reduced[k] = to_element(row[k]).scaled }

@@ -64,6 +64,7 @@ pub fn add(edit sums: [Element], runs: [Run]) {
 
 pub fn numbers_in(runs: [Run]) -> List<Residue> {
   var numbers = List<Residue>()
+  numbers.reserve_exact(runs.sum(run => run.size()))
   for run in runs { push_numbers(edit numbers, run) }
   numbers
 }
