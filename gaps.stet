@@ -48,9 +48,14 @@ fn name_in_gaps(
   run_sums.add(edit unused_sums, [whole])
   for k, edit sum in unused_sums { sum = sum.minus(issued.sums[k]) }
 
+  // After an outage the office may hold nothing in the range, and then has nothing to subtract.
   gaps = gaps_in(whole, held)
-  var differences = List.filled_by(shortfall, k => unused_sums[k].negated())
-  run_sums.add(edit differences, gaps)
+  var differences = copy issued.sums[..shortfall]
+  if not held.is_empty() {
+    for k, edit difference in differences { difference = unused_sums[k].negated() }
+    run_sums.add(edit differences, gaps)
+  }
+
   (named, unused) = roots.among(power_sums.polynomial(differences), run_sums.numbers_in(gaps))
 
   if named.size != shortfall or not is_all_but(issued, whole, unused, unused_sums) { return none }

@@ -113,7 +113,7 @@ simd fn read_sums(bytes: [u8], edit sums: [Element]) fails Unreadable {
     var values = [u64(0); rows.width]
     for k in 0..rows.width { values[k] = bytes.load_le64(8 * (at + k)) }
     row = rows.of_values(values) else fail :impossible
-    for k in 0..rows.width { sums[at + k] = rows.to_element(row[k]) }
+    rows.store_elements(edit sums, at, row)
     at += rows.width
   }
 

@@ -52,6 +52,8 @@ pub fn find(monic: [Element]) -> List<Element>? {
 // Divides the candidates into those that are roots and those that aren't, and keeps their order.
 // It takes one product for each candidate and term, in vectors.
 pub simd fn among(monic: [Element], candidates: [Residue]) -> (List<Residue>, List<Residue>) {
+  require monic.size > 0
+
   var found = List<Residue>(), others = List<Residue>()
   found.reserve_exact(candidates.size)
   for group in candidates.chunks(4 * width) {
@@ -73,6 +75,8 @@ pub simd fn among(monic: [Element], candidates: [Residue]) -> (List<Residue>, Li
 
 // Returns a bit for each candidate, by Horner's rule on n rows side by side.
 inline fn roots_in<n>(monic: [Element], group: [Residue]) -> u32 {
+  require monic.size > 0
+
   var points = [rows.zeros; n], values = [rows.widen(rows.repeated(one)); n]
   for r in 0..n { points[r] = rows.of_numbers(group[width * r..]) }
   for term in reverse monic[..monic.size - 1] {

@@ -3,7 +3,7 @@
 // Vectors can only multiply 32 bits by 32. But the prime's low half is 1, so a Montgomery product
 // takes just six of those. Nothing is reduced further than the next step needs.
 
-import ./field { Element, Residue, modulus, subtract_once }
+import ./field { Element, Reduced, Residue, modulus, subtract_once }
 
 pub const width = 8
 
@@ -45,10 +45,17 @@ pub inline fn store(edit lanes: [Lane], at: Size, row: Row) {
   for k in 0..width { lanes[at + k] = row[k] }
 }
 
+pub inline fn store_elements(edit items: [Element], at: Size, row: Row) {
+  require at + width <= items.size
+
+  numbers = reduced(row)
+  for k in 0..width { items[at + k] = Element { scaled: numbers[k] } }
+}
+
 // Adds the row to the first eight items, or to all of them if there are fewer.
 pub inline fn add_to(edit items: [Element], row: Row) {
   if items.size >= width {
-    for k in 0..width { items[k] = items[k].plus(to_element(row[k])) }
+    store_elements(edit items, 0, narrow(plus(load(items, 0), row)))
   } else {
     for k, edit item in items { item = item.plus(to_element(row[k])) }
   }
@@ -84,9 +91,14 @@ pub inline fn values(row: Row) -> [u64; width] {
 }
 
 pub inline fn sum_of_lanes(row: Row) -> Element {
-  var reduced: [field.Reduced; width] = [0; width], total = u64(0)
-  for k in 0..width { reduced[k] = to_element(row[k]).scaled }
-  for k in 0..width { total += reduced[k] }
+  numbers = reduced(row)
+  var total = u64(0)
+  for k in 0..width {
+    invariant total <= u64(k) * (modulus - 1)
+
+    total += numbers[k]
+  }
+
   to_element(subtract_once(subtract_once(total, 4 * modulus), 2 * modulus))
 }
 
@@ -103,6 +115,13 @@ pub inline fn zero_lanes(row: Row) -> u8 {
 pub inline fn repeated(item: Element) -> Row { row_of(_ => item) }
 
 pub inline fn to_element(lane: Lane) -> Element { Element { scaled: subtract_once(lane, modulus) } }
+
+// A loop that makes Elements isn't vectorized, so this has a loop of its own.
+inline fn reduced(row: Row) -> [Reduced; width] {
+  var numbers: [Reduced; width] = [0; width]
+  for k in 0..width { numbers[k] = subtract_once(row[k], modulus) }
+  numbers
+}
 
 pub inline fn widen(row: Row) -> WideRow {
   var wide: WideRow = [0; width]
