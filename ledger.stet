@@ -8,6 +8,9 @@ const blocks_before_first = 8
 // The window follows the tickets to a block that has got this many.
 const busy_block_tickets = 8
 
+// Tickets outside the window are summed this many at a time, side by side.
+const batch_size = 32
+
 // A list of runs starts with room for this many, so that it seldom has to grow.
 const usual_runs = 32
 
@@ -18,8 +21,9 @@ const usual_runs = 32
 // the running sums when it moves on, and until then each summary adds them to a copy.
 pub type Ledger { capacity: Capacity, window: Window, settled: Box<Settled>? }
 
-// The tickets outside the window, and their running sums. No block is empty.
-type Settled { blocks: SortedMap<Int, u64>, running: Summary }
+// The tickets outside the window, and the running sums of all but those that are pending. No block
+// is empty.
+type Settled { blocks: SortedMap<Int, u64>, running: Summary, pending: List<Ticket> = [] }
 
 pub fn Ledger.new(capacity: Capacity) -> Ledger {
   Ledger { capacity, window: Window.unplaced(), settled: none }
@@ -50,7 +54,11 @@ fn Ledger.record_elsewhere(edit self, ticket: Ticket) -> Bool {
   if bits & bit_of(ticket) != 0 { return false }
   bits |= bit_of(ticket)
   is_busy = bits.count_ones() == busy_block_tickets
-  settled.running.add(ticket)
+  settled.pending.push(ticket)
+  if settled.pending.size == batch_size {
+    settled.running.add_all(settled.pending)
+    settled.pending.clear()
+  }
 
   if is_busy and settled.leaves_room(@window, block + 1) {
     settled.take_in(@window)
@@ -91,6 +99,7 @@ pub fn Ledger.summary(self, range: TicketRange = all_tickets) -> Summary {
     var whole = copy settled.running, latest = List<Run>()
     @window.push_runs(edit latest, range)
     whole.add_runs(latest)
+    whole.add_all(settled.pending)
     return whole
   }
 

@@ -58,3 +58,12 @@ test "the window follows a long day, so that few of its tickets are summed one b
 
   expect outside < 300
 }
+
+test "scattered tickets are in the summary whether or not their batch is full" {
+  var ledger = Ledger.new(3), seen = List<Ticket>()
+  for nth in 0..2 * batch_size + 2 {
+    seen.push(1_000_000 * nth)
+    expect ledger.record(1_000_000 * nth)
+    expect ledger.summary() == Summary.of(seen, 3)
+  }
+}
