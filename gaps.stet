@@ -11,6 +11,12 @@ const max_blocks_to_pass = 1024
 
 // Returns what `compare(issued, @summary(issued.range))` would.
 fn Ledger.compare_with(self, issued: Summary) -> Outcome fails Mismatch {
+  claim if succeeds and result is :split(parts) {
+    issued.span is some(span) and is_tiled_by(span, parts) and every part in parts {
+      part.size() < span.size() and 2 * part.size() <= span.size() + 1
+    }
+  }
+
   is_too_long = issued.range == all_tickets and (@settled?.blocks.size else 0) > max_blocks_to_pass
   if not is_too_long {
     held = @runs(issued.range)

@@ -31,16 +31,12 @@ pub fn Ledger.new(capacity: Capacity) -> Ledger {
 
 // Records a ticket. Returns false, and changes nothing, if it was already there.
 pub inline fn Ledger.record(edit self, ticket: Ticket) -> Bool {
-  if not @window.is_in_front(ticket) {
-    hint.cold_path()
-    return @record_elsewhere(ticket)
-  }
-
+  if not @window.is_in_front(ticket) { return @record_elsewhere(ticket) }
   @window.add_in_front(ticket)
 }
 
-fn Ledger.record_elsewhere(edit self, ticket: Ticket) -> Bool {
-  hint.no_inline()
+// As a `simd` function it stays out of line, which keeps the caller's loop small.
+simd fn Ledger.record_elsewhere(edit self, ticket: Ticket) -> Bool {
   block = block_of(ticket)
   if not @window.is_placed() { @window.move_to(max(block - blocks_before_first, 0)) }
   if @window.covers(ticket) { return @window.add(ticket) }

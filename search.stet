@@ -31,6 +31,7 @@ pub fn Search.wanted(self) -> List<TicketRange> {
   ranges
 }
 
+// allow(may-not-terminate): each level's ranges are half as wide, so there are at most 63.
 fn Search.push_wanted(self, branches: [Branch], edit ranges: List<TicketRange>) {
   for branch in branches {
     match branch.progress {
@@ -90,6 +91,7 @@ pub fn Search.named_so_far(self) -> List<Ticket> {
   named
 }
 
+// allow(may-not-terminate): each level's ranges are half as wide, so there are at most 63.
 fn Search.push_named(self, branches: [Branch], edit named: List<Ticket>) {
   for branch in branches {
     match branch.progress {

@@ -6,7 +6,6 @@ pub module
 part ranges, fingerprint, summary, comparison, wire, blocks, window, ledger, gaps, search
 
 import crc
-import hint
 import masks
 import sorted { SortedMap }
 import ./algebra/field { Element }

@@ -5,7 +5,6 @@
 // coefficients are rows. Only y is transformed, so the lanes never mix until the products, which
 // are each of two polynomials in x, modulo x^8 - y.
 
-import arrays
 import ./field { Element, element, one, zero }
 import ./rows {
   Lane, Row, load_lanes, minus, narrow, plus, repeated, store, times, widen, width, zeros,
@@ -37,8 +36,13 @@ pub fn Kernel.of(even_terms: [Element], row_count: Size) -> Kernel {
 
   points = List.filled_by(row_count, at => {
     y = if at % 2 == 0 { roots[at / 2] } else { roots[at / 2].negated() }
-    terms = arrays.map([0, 2, 4, 6], k => rows.to_element(series[width * at + k]))
-    Point { terms, wrapped: arrays.map(terms, term => term.times(y)) }
+    var point = Point { terms: [zero; 4], wrapped: [zero; 4] }
+    for j in 0..4 {
+      point.terms[j] = rows.to_element(series[width * at + 2 * j])
+      point.wrapped[j] = point.terms[j].times(y)
+    }
+
+    point
   })
 
   Kernel { points }
