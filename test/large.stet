@@ -24,7 +24,34 @@ fn names_a_day_of_a_million() -> Bool {
   search.missing() == lost
 }
 
+// Tests run vector code a lane at a time, so this runs each way of summing a run as it's built.
+fn ledger_sums_agree(capacity: tickets.Capacity) -> Bool {
+  numbers: List<Ticket> = List.filled_by(6000, i => max_ticket - 6000 + i)
+  issued = numbers.filter(ticket => ticket % 1500 != 0)
+  lost = issued.filter(ticket => ticket % 97 == 0 or max_ticket - 900 <= ticket < max_ticket - 500)
+  var elevator = Ledger.new(capacity), office = Ledger.new(capacity)
+  for ticket in issued {
+    _ = elevator.record(ticket)
+    if not lost.has(ticket) { _ = office.record(ticket) }
+  }
+
+  var search = Search.new()
+  while search.missing() is none {
+    for range in search.wanted() {
+      reply = Summary.from_bytes(elevator.summary(range).to_bytes())
+      if reply != Summary.of(issued, capacity, range) { return false }
+      search.receive(reply, office)
+    }
+  }
+
+  search.missing() == lost
+}
+
 fn main() {
+  for capacity in [1, 32, 48, 49, 512, 1024, 1025] {
+    if not ledger_sums_agree(capacity) { panic("wrong from a ledger of capacity {capacity}") }
+  }
+
   if not names_from_one_summary(3000, 2048, 2048) { panic("wrong for 2,048 missing tickets") }
   if not names_from_one_summary(500, 100, max_capacity) { panic("wrong at the largest capacity") }
   if not names_a_day_of_a_million() { panic("wrong for a day of a million tickets") }
