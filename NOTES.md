@@ -3,6 +3,8 @@
 ## Open questions
 - **What if the office holds a ticket that the elevator never issued?** SPEC.md only covers a subset. For now that range is refused, and nothing in it is named. The stray ticket isn't named either.
 - **How large can a ticket number be?** The sums can't tell apart two numbers that differ by the prime, so numbers run from 0 to one below it. That covers every number of 18 digits.
+- **May the running sums lag behind the tickets?** SPEC.md says that each end keeps running sums. A `Summary` updates them with each ticket. A ledger holds back its latest tickets to sum them in runs, and adds them to each summary that it's asked for, so every summary is up to date.
+- **Must a search always go through the polynomial?** Where an elevator's tickets are consecutive, the gaps in the office's ledger are already the answer. SPEC.md calls for the polynomial's roots, so a search still builds it, and names only its roots.
 
 ## Rules that must always hold
 1. If the office holds some of an elevator's tickets, and is short by no more than the capacity, it's told exactly which ones are missing.

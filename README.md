@@ -53,32 +53,42 @@ If you store the tickets yourself, you don't need a ledger. Keep a `Summary.new(
 
 ## Speed
 
-The prime is 27 × 2⁵⁶ + 1. Newton's identities give the polynomial, and the tangent Graeffe method finds its roots (algebra/roots.stet). bench/main.stet measured these on one core of a shared Xeon server.
+The prime is 27 × 2⁵⁶ + 1. Newton's identities give the polynomial, and the tangent Graeffe method finds its roots (algebra/roots.stet). Ledgers are much quicker when tickets are nearly consecutive:
+
+- A ledger keeps a bit for each number near its latest tickets (window.stet), and sums a whole run of them at once, by Faulhaber's formula (algebra/run_sums.stet). That takes a capacity of at most 1,024.
+- A search tries the numbers that the office lacks as the polynomial's roots (gaps.stet). If there are too many of those, it calls `compare`.
+
+These were measured on one core of a shared Xeon server with AVX-512. The harvest is bench/harvest.stet, and the rest are bench/main.stet.
 
 | Job | Time |
 |-|-|
-| Naming 8, 32, 256 or 4,096 tickets from one summary | 22 µs, 105 µs, 4.4 ms or 1 s |
-| Naming 65,535 from one summary, which is the most | About 4 minutes |
-| Recording a ticket, at capacity 32 | 0.2 to 0.6 µs |
-| Finding 200 lost of 2,000, at capacity 32 | 1.3 ms, in 2 rounds and 4 KB of summaries |
-| Finding 10,000 lost of a million, at capacity 32 | 0.3 s, in 3 rounds and 293 KB of summaries |
+| A harvest of 200 elevators for 30 days, which is 10 million tickets | 12 ms to record at both ends and 80 ms to search, in 1.1 MB. Without AVX-512, searching takes 110 ms. |
+| Recording a ticket, at capacity 32 | Under 1 ns in that harvest, and 0.1 µs if a million come in no order |
+| Finding 200 lost of 2,000, at capacity 32 | 35 µs, in 2 rounds and 4 KB of summaries |
+| Finding 10,000 lost of a million, at capacity 32 | 3 ms, in 3 rounds and 293 KB of summaries |
+| Naming 8, 32, 256 or 4,096 tickets with `compare` | 14 µs, 75 µs, 3 ms or 0.7 s |
+| Naming 65,535 with `compare`, which is the most | About 3 minutes |
 
 The time to name tickets grows with the square of their number, so a capacity of 16 to 64 suits most days.
+
+`ledger.summary()` sums the latest tickets afresh on each call, up to about 4,000 of them, so call it when you need one and not after every ticket. A ledger takes 1 KB. Outside its window, it takes another 16 bytes or so for each block of 64 numbers that has a ticket.
 
 ## What's proved, checked and tested
 
 **Proved,** for calls that return:
 - If the office's count is short by more than the capacity, `compare` names no ticket. It splits, unless the summaries are of different ranges, or their counts or their lowest and highest tickets rule out a subset. It splits at no other time.
-- A summary counts each ticket that's added in its range, and its span includes that ticket. A split covers the elevator's span with no gap or overlap, and each part is at most half as wide, rounded up.
-- A summary's bytes number 55 plus 8 times its capacity, and adding tickets doesn't change its capacity.
-- A reply that isn't wanted, or that's refused, leaves a search as it was.
+- A summary counts each ticket that `add` or `add_all` gives it in its range, and its span includes that ticket.
+- A split, by `compare` or in a search, covers the elevator's span with no gap or overlap, and each part is at most half as wide, rounded up.
+- A summary's bytes number 55 plus 8 times its capacity, and `add` and `add_all` don't change its capacity.
+- A reply that's refused, or that a search doesn't find among its wanted ranges, leaves the search as it was. Finding it is only tested.
 
 It's also proved that no bytes can make `Summary.from_bytes` panic.
 
-**Checked on every call:** tickets are only named if adding them to the office's summary gives the elevator's. That takes in the count, the span, the power sums and a 64-bit sum of hashes. So a stray ticket could only cause a wrong answer if the hashes matched by chance.
+**Checked on every call:** tickets are only named if they and the office's tickets together have the elevator's summary. That takes in the count, the span, the power sums and a 64-bit sum of hashes. So a stray ticket could only cause a wrong answer if the hashes matched by chance.
 
 **Only tested:**
 - That exactly the missing tickets are named when the shortfall is within capacity. The arithmetic, the power sums and the roots are tested against plain versions, and `compare` on generated sets and on every pair of sets of six tickets.
+- That a ledger's summary is the one that `Summary.of` would make, and that a search names, splits or refuses a range just as `compare` would. Both have faster code of their own, so the proofs about `add`, `add_all` and when `compare` splits don't cover them.
 - That finding roots comes to an end, and that `compare` doesn't panic.
 - That a summary reads back the same, and that a damaged one is refused.
 - That a ledger counts a ticket once, and that a whole search ends with the right answer, over a link that loses, repeats and reorders replies. test/large.stet runs a day of a million tickets.
