@@ -4,6 +4,10 @@
 // in an i128 before they're reduced. The large power of two in it is what makes roots quick to
 // find.
 
+part proofs/field
+
+import ./modular { add_mod, differ_by_multiple, mod, multiply_mod, subtract_mod }
+
 pub const prime = 27 * (1 << 56) + 1
 
 // A number as it's written outside this module.
@@ -34,28 +38,79 @@ pub const one = Element { scaled: Reduced(radix) }
 // Its powers are all the numbers but zero.
 pub const generator = element(5)
 
-pub inline fn element(n: Residue) -> Element { Element { scaled: Reduced(n) }.times(radix_squared) }
+// The inverse of 2^64.
+const radix_inverse = 27 * 27 * (1 << 48)
 
-pub fn Element.value(self) -> Residue { Residue(reduce(0, @scaled).scaled) }
+// The number that's meant by one in Montgomery form, however far that's been reduced.
+pub spec fn unscaled(scaled: Int) -> Int {
+  opaque
+
+  claim 0 <= result < prime and mod(result) == result
+
+  mod(scaled * radix_inverse)
+}
+
+pub spec fn Element.number(self) -> Int { unscaled(@scaled) }
+
+pub inline fn element(n: Residue) -> Element {
+  claim result.number() == n by { entering_the_form(n) }
+
+  Element { scaled: Reduced(n) }.times(radix_squared)
+}
+
+pub fn Element.value(self) -> Residue {
+  claim result == @number()
+
+  Residue(reduce(0, @scaled).scaled)
+}
 
 pub inline fn Element.plus(self, other: Element) -> Element {
+  claim result.number() == add_mod(@number(), other.number()) by {
+    unscaled_sum(@scaled, other.scaled, result.scaled)
+  }
+
   Element { scaled: subtract_once(@scaled + other.scaled, modulus) }
 }
 
 pub inline fn Element.minus(self, other: Element) -> Element {
+  claim result.number() == subtract_mod(@number(), other.number()) by {
+    unscaled_difference(@scaled, other.scaled, result.scaled)
+  }
+
   Element { scaled: subtract_once(@scaled + modulus - other.scaled, modulus) }
 }
 
-pub inline fn Element.negated(self) -> Element { zero.minus(self) }
+pub inline fn Element.negated(self) -> Element {
+  claim result.number() == mod(-@number()) by { constants() }
+
+  zero.minus(self)
+}
 
 pub inline fn Element.times(self, other: Element) -> Element {
-  product = i128(@scaled) * i128(other.scaled)
+  claim result.number() == multiply_mod(@number(), other.number()) by {
+    unscaled_product(@scaled, other.scaled)
+  }
+
+  product = wide_product(self, other)
   reduce(u64(product >> 64), u64.wrap(product))
 }
 
+inline fn wide_product(left: Element, right: Element) -> i128 {
+  claim 0 <= result <= largest_product
+
+  i128(left.scaled) * i128(right.scaled)
+}
+
 pub fn Element.power(self, exponent: u64) -> Element {
+  claim result.number() == mod(@number().power(exponent))
+
+  proof constants()
   var product = one, square = self
   for bit in 0..exponent.bit_width() {
+    invariant product.number() == mod(@number().power(Int(exponent) % (1 << bit)))
+    invariant square.number() == mod(@number().power(1 << bit))
+
+    proof one_more_bit(@number(), exponent, bit)
     if (exponent >> bit) & 1 == 1 { product = product.times(square) }
     square = square.times(square)
   }
@@ -83,16 +138,30 @@ pub fn inverses(numbers: [Element]) -> List<Element> {
   slots
 }
 
+// The sum of left[i] * right[i], for each i below the count.
+pub spec fn products(left: [Element], right: [Element], count: Int) -> Int {
+  require count <= left.size, count <= right.size
+
+  if count <= 0 { return 0 }
+  products(left, right, count - 1) + left[count - 1].number() * right[count - 1].number()
+}
+
 // Returns the sum of left[i] * right[i]. It's several times as fast as `times` and `plus` would be,
 // so the hot loops are all arranged to go through it.
 pub inline fn dot(left: [Element], right: [Element]) -> Element {
   require left.size == right.size
 
+  claim result.number() == mod(products(left, right, left.size))
+
   if left.size <= lazy_terms { return short_dot(left, right) }
 
+  proof constants()
   var total = zero
   for start in 0..left.size by lazy_terms {
+    invariant total.number() == mod(products(left, right, start))
+
     end = min(start + lazy_terms, left.size)
+    proof products_of_slices(left, right, start, end, end - start)
     total = total.plus(short_dot(left[start..end], right[start..end]))
   }
 
@@ -102,24 +171,43 @@ pub inline fn dot(left: [Element], right: [Element]) -> Element {
 inline fn short_dot(left: [Element], right: [Element]) -> Element {
   require left.size == right.size, left.size <= lazy_terms
 
+  claim result.number() == mod(products(left, right, left.size))
+
   var total = i128(0)
   for i in 0..left.size {
     invariant 0 <= total <= i * largest_product
+    invariant unscaled(unscaled(total)) == mod(products(left, right, i))
 
-    total += i128(left[i].scaled) * i128(right[i].scaled)
+    proof one_more_product(total, left[i].scaled, right[i].scaled)
+    total += wide_product(left[i], right[i])
   }
+
+  reduce_sum(total)
+}
+
+inline fn reduce_sum(total: i128) -> Element {
+  require 0 <= total <= lazy_terms * largest_product
+
+  claim result.scaled == unscaled(total)
 
   // The high half is below four times the prime.
   high = subtract_once(u64(total >> 64), 2 * modulus)
+  proof same_number(total, Int(subtract_once(high, modulus)) * (1 << 64) + u64.wrap(total))
   reduce(subtract_once(high, modulus), u64.wrap(total))
 }
 
 // Divides high * 2^64 + low by 2^64, by subtracting the multiple of the prime that clears `low`.
 inline fn reduce(high: Reduced, low: u64) -> Element {
+  claim result.scaled == unscaled(Int(high) * (1 << 64) + low)
+
   multiple_high = (low *% modulus_inverse).mul_high(modulus)
   Element { scaled: subtract_once(high + modulus - multiple_high, modulus) }
 }
 
 // Subtracts the limit if n has reached it. Otherwise the difference wraps to more than n, so `min`
 // makes the choice without a branch, which would be mispredicted half the time.
-internal inline fn subtract_once(n: u64, limit: u64) -> u64 { min(n, n -% limit) }
+internal inline fn subtract_once(n: u64, limit: u64) -> u64 {
+  claim result == if n < limit { n } else { n - limit }
+
+  min(n, n -% limit)
+}

@@ -1,0 +1,84 @@
+// What the claims mean by arithmetic modulo the prime. None of this is ever run.
+//
+// Proofs work with exact numbers, and only take the remainder at the end. The lemmas that have an
+// `about` move each `mod` outward, so that no proof has to.
+
+import ./field { prime }
+
+pub spec fn mod(n: Int) -> Int {
+  opaque
+
+  claim 0 <= result < prime
+  claim if 0 <= n < prime { result == n }
+
+  n.floor_mod(prime)
+}
+
+pub spec fn add_mod(a: Int, b: Int) -> Int {
+  opaque
+
+  mod(a + b)
+}
+
+pub spec fn subtract_mod(a: Int, b: Int) -> Int {
+  opaque
+
+  mod(a - b)
+}
+
+pub spec fn multiply_mod(a: Int, b: Int) -> Int {
+  opaque
+
+  mod(a * b)
+}
+
+pub proof fn same_remainder(a: Int, b: Int) {
+  claim (mod(a) == mod(b)) == ((a - b) % prime == 0) by {
+    unfold mod(a)
+    unfold mod(b)
+  }
+}
+
+pub proof fn differ_by_multiple(a: Int, b: Int, times: Int) {
+  require a == b + times * prime
+  claim mod(a) == mod(b) by { same_remainder(a, b) }
+}
+
+pub proof fn sum_of_remainders(a: Int, b: Int) {
+  about add_mod(mod(a), mod(b))
+  claim add_mod(mod(a), mod(b)) == mod(a + b)
+
+  unfold add_mod(mod(a), mod(b))
+  unfold mod(a)
+  unfold mod(b)
+  differ_by_multiple(a + b, mod(a) + mod(b), a.floor_div(prime) + b.floor_div(prime))
+}
+
+pub proof fn difference_of_remainders(a: Int, b: Int) {
+  about subtract_mod(mod(a), mod(b))
+  claim subtract_mod(mod(a), mod(b)) == mod(a - b)
+
+  unfold subtract_mod(mod(a), mod(b))
+  unfold mod(a)
+  unfold mod(b)
+  differ_by_multiple(a - b, mod(a) - mod(b), a.floor_div(prime) - b.floor_div(prime))
+}
+
+pub proof fn product_of_remainders(a: Int, b: Int) {
+  about multiply_mod(mod(a), mod(b))
+  claim multiply_mod(mod(a), mod(b)) == mod(a * b)
+
+  unfold multiply_mod(mod(a), mod(b))
+  (i, j) = (a.floor_div(prime), b.floor_div(prime))
+  prove a == mod(a) + i * prime by { unfold mod(a) }
+  prove b == mod(b) + j * prime by { unfold mod(b) }
+  differ_by_multiple(a * b, mod(a) * mod(b), i * b + j * mod(a))
+}
+
+pub proof fn product_of_powers(x: Int, i: Int, j: Int) {
+  require i >= 0, j >= 0
+  claim multiply_mod(mod(x.power(i)), mod(x.power(j))) == mod(x.power(i + j))
+
+  power_of_sum(x, i, j)
+  product_of_remainders(x.power(i), x.power(j))
+}

@@ -1,0 +1,132 @@
+// Why arithmetic in Montgomery form is arithmetic modulo the prime.
+
+part of field
+
+pub proof fn constants() {
+  claim zero.number() == 0 and one.number() == 1 and mod(0) == 0 and mod(1) == 1
+
+  unfold unscaled(0)
+  unfold unscaled(one.scaled)
+  unfold mod(one.scaled * radix_inverse)
+}
+
+proof fn scaling_again(n: Int) {
+  claim multiply_mod(unscaled(n), mod(radix)) == mod(n)
+
+  unfold unscaled(n)
+  modular.product_of_remainders(n * radix_inverse, radix)
+  differ_by_multiple(n * radix_inverse * radix, n, n * (radix * radix_inverse / prime))
+}
+
+// Each number has only one Element.
+pub proof fn same_element(a: Element, b: Element) {
+  claim (a.number() == b.number()) == (a == b)
+
+  scaling_again(a.scaled)
+  scaling_again(b.scaled)
+}
+
+internal proof fn same_number(a: Int, b: Int) {
+  require (a - b) % prime == 0
+  claim unscaled(a) == unscaled(b)
+
+  unfold unscaled(a)
+  unfold unscaled(b)
+  differ_by_multiple(a * radix_inverse, b * radix_inverse, (a - b) / prime * radix_inverse)
+}
+
+internal proof fn unscaled_sum(a: Int, b: Int, sum: Int) {
+  require (a + b - sum) % prime == 0
+  claim unscaled(sum) == add_mod(unscaled(a), unscaled(b))
+
+  same_number(a + b, sum)
+  unfold unscaled(a)
+  unfold unscaled(b)
+  unfold unscaled(a + b)
+  modular.sum_of_remainders(a * radix_inverse, b * radix_inverse)
+}
+
+internal proof fn unscaled_difference(a: Int, b: Int, difference: Int) {
+  require (a - b - difference) % prime == 0
+  claim unscaled(difference) == subtract_mod(unscaled(a), unscaled(b))
+
+  same_number(a - b, difference)
+  unfold unscaled(a)
+  unfold unscaled(b)
+  unfold unscaled(a - b)
+  modular.difference_of_remainders(a * radix_inverse, b * radix_inverse)
+}
+
+// A product has the factor of 2^64 twice.
+internal proof fn unscaled_product(a: Int, b: Int) {
+  claim unscaled(unscaled(a * b)) == multiply_mod(unscaled(a), unscaled(b))
+
+  unfold unscaled(a)
+  unfold unscaled(b)
+  unfold unscaled(a * b)
+  unfold unscaled(unscaled(a * b))
+  unfold multiply_mod(unscaled(a * b), radix_inverse)
+  modular.product_of_remainders(a * radix_inverse, b * radix_inverse)
+  modular.product_of_remainders(a * b * radix_inverse, radix_inverse)
+}
+
+internal proof fn entering_the_form(n: Residue) {
+  claim multiply_mod(unscaled(n), radix_squared.number()) == n
+
+  unfold unscaled(n)
+  unfold unscaled(radix_squared.scaled)
+  unfold mod(radix_squared.scaled * radix_inverse)
+  scaling_again(n)
+}
+
+proof fn one_more_product(total: Int, a: Int, b: Int) {
+  claim unscaled(unscaled(total + a * b))
+    == add_mod(unscaled(unscaled(total)), multiply_mod(unscaled(a), unscaled(b)))
+
+  unscaled_product(a, b)
+  unscaled_sum(total, a * b, total + a * b)
+  unfold add_mod(unscaled(total), unscaled(a * b))
+  unfold mod(unscaled(total) + unscaled(a * b))
+  unscaled_sum(unscaled(total), unscaled(a * b), unscaled(total + a * b))
+}
+
+proof fn products_of_slices(left: [Element], right: [Element], start: Int, end: Int, count: Int) {
+  require 0 <= start <= end <= left.size, end <= right.size, 0 <= count <= end - start
+  claim products(left, right, start + count)
+    == products(left, right, start) + products(left[start..end], right[start..end], count)
+}
+
+proof fn one_more_bit(base: Int, exponent: u64, bit: Int) {
+  require 0 <= bit < 64
+
+  spec low = Int(exponent) % (1 << bit)
+  spec square = mod(base.power(1 << bit))
+  claim mod(base.power(1 << (bit + 1))) == multiply_mod(square, square)
+  claim mod(base.power(Int(exponent) % (1 << (bit + 1))))
+    == if (exponent >> bit) & 1 == 1 {
+      multiply_mod(mod(base.power(low)), square)
+    } else {
+      mod(base.power(low))
+    }
+
+  modular.product_of_powers(base, 1 << bit, 1 << bit)
+  modular.product_of_powers(base, low, 1 << bit)
+  prove Int(exponent) % (1 << (bit + 1))
+      == low + if (exponent >> bit) & 1 == 1 { 1 << bit } else { 0 } by {
+    cases bit
+  }
+}
+
+internal proof fn divided_by_radix(n: Int, quotient: Int, multiple: Int) {
+  require quotient * (1 << 64) == n + multiple * prime
+  claim unscaled(n) == mod(quotient) and mod(quotient) == quotient.floor_mod(prime)
+
+  same_number(n, quotient * (1 << 64))
+  unfold unscaled(quotient * (1 << 64))
+  differ_by_multiple(
+    quotient * (1 << 64) * radix_inverse,
+    quotient,
+    quotient * ((1 << 64) * radix_inverse / prime),
+  )
+  unfold mod(quotient)
+}
