@@ -40,9 +40,43 @@ Unreadable is Shown {
   }
 }
 
+// Whether the bytes are the summary's, by the table at the top of this file.
+spec fn is_encoding(bytes: [u8], summary: Summary) -> Bool {
+  bytes.size == 55 + 8 * summary.sums.size
+    and has_right_checksum(bytes)
+    and bytes[0] == 1
+    and bytes.load_le16(1) == summary.sums.size
+    and bytes.load_le64(3) == summary.range.first
+    and bytes.load_le64(11) == summary.range.last
+    and bytes.load_le64(19) == summary.count
+    and bytes.load_le64(27) == (summary.span?.first else 0)
+    and bytes.load_le64(35) == (summary.span?.last else 0)
+    and bytes.load_le64(43) == summary.fingerprint
+    and every k, sum in summary.sums { bytes.load_le64(51 + 8 * k) == sum.number() }
+}
+
+spec fn has_right_checksum(bytes: [u8]) -> Bool {
+  bytes.size > 4 and bytes.load_le32(bytes.size - 4) == crc.crc32(0, bytes[..bytes.size - 4])
+}
+
+// Whether some set of tickets could have the summary's count and span.
+spec fn is_possible(summary: Summary) -> Bool {
+  summary.count <= max_ticket + 1
+    and (summary.span is none) == (summary.count == 0)
+    and if summary.span is some(span) {
+      summary.range.first <= span.first and span.last <= summary.range.last
+    }
+}
+
+pub proof fn summary_reads_back(summary: Summary) {
+  require is_possible(summary)
+  claim Summary.from_bytes(summary.to_bytes()) == summary
+}
+
 pub fn Summary.to_bytes(self) -> List<u8> {
   // The size depends on the capacity alone.
   claim result.size == 55 + 8 * @sums.size
+  claim is_encoding(result, self)
 
   checksum_at = sums_at + 8 * @sums.size
   var bytes = List.filled(checksum_at + checksum_size, u8(0))
@@ -67,18 +101,43 @@ fn write_range(edit bytes: [u8], at: Size, range: TicketRange) {
 simd fn write_sums(edit bytes: [u8], sums: [Element]) {
   require bytes.size == 8 * sums.size
 
+  claim every k, sum in sums { bytes.load_le64(8 * k) == sum.number() }
+
   var at: Size = 0
   while at + rows.width <= sums.size {
+    invariant at <= sums.size and every i in 0..at { bytes.load_le64(8 * i) == sums[i].number() }
+
     values = rows.values(rows.load(sums, at))
-    for k in 0..rows.width { bytes.store_le64(8 * (at + k), values[k]) }
+    for k in 0..rows.width {
+      invariant every i in 0..at + k { bytes.load_le64(8 * i) == sums[i].number() }
+
+      bytes.store_le64(8 * (at + k), values[k])
+    }
+
     at += rows.width
   }
 
-  for k in at..sums.size { bytes.store_le64(8 * k, u64(sums[k].value())) }
+  for k in at..sums.size {
+    invariant every i in 0..k { bytes.load_le64(8 * i) == sums[i].number() }
+
+    bytes.store_le64(8 * k, u64(sums[k].value()))
+  }
 }
 
 pub fn Summary.from_bytes(bytes: [u8]) -> Summary fails Unreadable {
   claim never panics
+  claim (fails :damaged) == not has_right_checksum(bytes)
+  claim every summary: Summary {
+    if is_encoding(bytes, summary) and is_possible(summary) { succeeds and result == summary }
+  } by {
+    if succeeds and summary.sums.size == result.sums.size {
+      prove every k, sum in summary.sums {
+        (sum.number() == result.sums[k].number()) == (sum == result.sums[k])
+      } by {
+        field.same_element(sum, result.sums[k])
+      }
+    }
+  }
 
   if bytes.size <= checksum_size { fail :damaged }
   body = bytes[..bytes.size - checksum_size]
@@ -108,8 +167,15 @@ pub fn Summary.from_bytes(bytes: [u8]) -> Summary fails Unreadable {
 simd fn read_sums(bytes: [u8], edit sums: [Element]) fails Unreadable {
   require bytes.size == 8 * sums.size
 
+  claim succeeds == every k in 0..sums.size { bytes.load_le64(8 * k) < field.prime }
+  claim if succeeds {
+    every k, sum in sums { sum.number() == bytes.load_le64(8 * k) }
+  }
+
   var at: Size = 0
   while at + rows.width <= sums.size {
+    invariant at <= sums.size and every i in 0..at { sums[i].number() == bytes.load_le64(8 * i) }
+
     var values = [u64(0); rows.width]
     for k in 0..rows.width { values[k] = bytes.load_le64(8 * (at + k)) }
     row = rows.of_values(values) else fail :impossible
@@ -117,7 +183,11 @@ simd fn read_sums(bytes: [u8], edit sums: [Element]) fails Unreadable {
     at += rows.width
   }
 
-  for k in at..sums.size { sums[k] = field.element(read_residue(bytes, 8 * k)) }
+  for k in at..sums.size {
+    invariant every i in 0..k { sums[i].number() == bytes.load_le64(8 * i) }
+
+    sums[k] = field.element(read_residue(bytes, 8 * k))
+  }
 }
 
 fn read_range(body: [u8], at: Size) -> TicketRange fails Unreadable {
