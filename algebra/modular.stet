@@ -82,3 +82,10 @@ pub proof fn product_of_powers(x: Int, i: Int, j: Int) {
   power_of_sum(x, i, j)
   product_of_remainders(x.power(i), x.power(j))
 }
+
+pub proof fn adding_to_remainder(a: Int, b: Int) {
+  claim mod(mod(a) + b) == mod(a + b) by {
+    unfold mod(a)
+    differ_by_multiple(a + b, mod(a) + b, a.floor_div(prime))
+  }
+}

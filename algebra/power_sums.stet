@@ -2,8 +2,11 @@
 //
 // In a list of sums, the item at index k is the sum of the numbers raised to the power k + 1.
 
-import ./field { Element, Residue, dot, element, one, zero }
-import ./rows { narrow, plus, repeated, times, widen, width }
+part proofs/power_sums
+
+import ./field { Element, Residue, dot, element, one, unscaled, zero }
+import ./modular { add_mod, mod, multiply_mod }
+import ./rows { Row, narrow, plus, repeated, times, widen, width }
 
 // With fewer numbers than this, most of a row would be idle.
 const fewest_for_rows = 3
@@ -11,44 +14,132 @@ const fewest_for_rows = 3
 // Working these out takes longer than all the rest of a small polynomial.
 const known_factors = newton_factors(1024)
 
+pub spec fn power_sum(numbers: [Int], exponent: Int) -> Int {
+  numbers.sum(number => number.power(exponent))
+}
+
+// Whether the sums are those from before, with the powers of the numbers added.
+pub spec fn has_gained(sums: [Element], before: [Element], numbers: [Int]) -> Bool {
+  sums.size == before.size and every k in 0..sums.size {
+    sums[k].number() == mod(before[k].number() + power_sum(numbers, k + 1))
+  }
+}
+
 // Adds the powers of one number.
 pub simd fn add(edit sums: [Element], number: Residue) {
+  claim has_gained(sums, old sums, [number])
+
   powers = rows.powers(element(number))
   var row = rows.load(powers, 0)
   step = repeated(powers[width - 1])
   for at in 0..sums.size by width {
+    invariant rows.has_powers(row, number, max(at - width, 0))
+    invariant every k in 0..sums.size {
+      sums[k].number()
+        == if k < at {
+          add_mod((old sums)[k].number(), mod(number.power(k + 1)))
+        } else {
+          (old sums)[k].number()
+        }
+    }
+
     if at > 0 { row = times(widen(row), step) }
+    prove every k in 0..width { unscaled(row[k]) == mod(number.power(at + k + 1)) } by {
+      if at > 0 { modular.product_of_powers(number, at - width + k + 1, width) }
+    }
+
     rows.add_to(edit sums[at..], row)
   }
 }
 
 // Adds the powers of many numbers, faster than `add` would.
 pub simd fn add_all(edit sums: [Element], numbers: [Residue]) {
-  for group in numbers.chunks(4 * width) {
-    if group.size < fewest_for_rows {
-      for number in group { add(edit sums, number) }
-      continue
+  claim has_gained(sums, old sums, numbers)
+
+  for at in 0..numbers.size by 4 * width {
+    invariant has_gained(sums, old sums, numbers[..at])
+
+    end = min(at + 4 * width, numbers.size)
+    spec before = sums
+    add_few(edit sums, numbers[at..end])
+    proof gained_more(sums, before, old sums, numbers[..at], numbers[at..end])
+  }
+}
+
+inline fn add_few(edit sums: [Element], group: [Residue]) {
+  require group.size <= 4 * width
+
+  claim has_gained(sums, old sums, group)
+
+  if group.size < fewest_for_rows {
+    for at, number in group {
+      invariant has_gained(sums, old sums, group[..at])
+
+      spec before = sums
+      add(edit sums, number)
+      proof gained_more(sums, before, old sums, group[..at], [number])
     }
 
-    match group.size.ceil_div(width) {
-      1 => add_group<1>(edit sums, group)
-      2 => add_group<2>(edit sums, group)
-      3 => add_group<3>(edit sums, group)
-      else => add_group<4>(edit sums, group)
-    }
+    return
+  }
+
+  match group.size.ceil_div(width) {
+    1 => add_group<1>(edit sums, group)
+    2 => add_group<2>(edit sums, group)
+    3 => add_group<3>(edit sums, group)
+    else => add_group<4>(edit sums, group)
   }
 }
 
 // Each number has a lane in one of n rows. Lanes that are left over have zeros, which add nothing.
 inline fn add_group<n>(edit sums: [Element], group: [Residue]) {
+  require width * (n - 1) <= group.size <= width * n
+
+  claim has_gained(sums, old sums, group)
+
   var bases = [rows.zeros; n]
-  for r in 0..n { bases[r] = rows.of_numbers(group[width * r..]) }
+  for r in 0..n {
+    invariant every i in 0..r { has_lane_powers(bases[i], group, i, 1) }
+
+    bases[r] = rows.of_numbers(group[width * r..])
+  }
+
   var powers = copy bases
-  for edit sum in sums {
+  for k, edit sum in sums {
+    invariant every i in 0..n { has_lane_powers(powers[i], group, i, k + 1) }
+    invariant every i in 0..sums.size {
+      sums[i].number()
+        == if i < k {
+          mod((old sums)[i].number() + power_sum(group, i + 1))
+        } else {
+          (old sums)[i].number()
+        }
+    }
+
     var total = powers[0]
-    for r in 1..n { total = narrow(plus(total, powers[r])) }
+    for r in 1..n {
+      invariant has_lane_sums(total, group, r, k + 1)
+
+      spec before = total
+      total = narrow(plus(total, powers[r]))
+      proof next_lane_sums(total, before, powers[r], group, r, k + 1)
+    }
+
+    proof all_lanes(total, group, n, k + 1)
     sum = sum.plus(rows.sum_of_lanes(total))
-    for r in 0..n { powers[r] = times(widen(powers[r]), bases[r]) }
+    prove sum.number() == mod((old sums)[k].number() + power_sum(group, k + 1)) by {
+      modular.sum_of_remainders((old sums)[k].number(), power_sum(group, k + 1))
+    }
+
+    for r in 0..n {
+      invariant every i in 0..n {
+        has_lane_powers(powers[i], group, i, if i < r { k + 2 } else { k + 1 })
+      }
+
+      spec before = powers[r]
+      powers[r] = times(widen(powers[r]), bases[r])
+      proof next_lane_powers(powers[r], before, bases[r], group, r, k + 1)
+    }
   }
 }
 

@@ -265,6 +265,11 @@ inline fn product(a: WideLane, b: Lane) -> Lane {
 
 inline fn low(n: u64) -> u64 { n & 0xffff_ffff }
 
+// Whether the row has the next eight powers of a number, after skipping some.
+pub spec fn has_powers(row: Row, number: Int, skipped: Int) -> Bool {
+  every k in 0..width { unscaled(row[k]) == mod(number.power(skipped + k + 1)) }
+}
+
 // Returns the powers of a number from the first to the eighth.
 pub inline fn powers(first: Element) -> [Element; width] {
   claim every k in 0..width { result[k].number() == mod(first.number().power(k + 1)) } by {
