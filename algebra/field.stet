@@ -7,6 +7,7 @@
 part proofs/field
 
 import ./modular { add_mod, differ_by_multiple, mod, multiply_mod, subtract_mod }
+import ./primality
 
 pub const prime = 27 * (1 << 56) + 1
 
@@ -122,15 +123,33 @@ pub fn Element.power(self, exponent: u64) -> Element {
 pub fn inverses(numbers: [Element]) -> List<Element> {
   require not numbers.has(zero)
 
+  claim result.size == numbers.size
+  claim every i, number in numbers { multiply_mod(result[i].number(), number.number()) == 1 }
+
   // Each slot first holds the product of the numbers before it.
+  proof constants()
   var slots = List.filled(numbers.size, one), product = one
   for i, number in numbers {
+    invariant product.number() == mod(product_of(numbers, i)) and product.number() != 0
+    invariant every j in 0..i { slots[j].number() == mod(product_of(numbers, j)) }
+
+    proof same_element(number, zero)
+    proof modular.product_of_remainders(product_of(numbers, i), number.number())
+    proof primality.no_zero_divisors(product_of(numbers, i), number.number())
     slots[i] = product
     product = product.times(number)
   }
 
   var inverse = product.power(modulus - 2)
+  proof inverse_by_power(product_of(numbers, numbers.size))
   for i, number in reverse numbers {
+    invariant mod(inverse.number() * product_of(numbers, i)) == 1
+    invariant every j in 0..i { slots[j].number() == mod(product_of(numbers, j)) }
+    invariant every j in i..numbers.size {
+      multiply_mod(slots[j].number(), numbers[j].number()) == 1
+    }
+
+    proof one_more_inverse(inverse.number(), product_of(numbers, i), number.number())
     slots[i] = slots[i].times(inverse)
     inverse = inverse.times(number)
   }

@@ -89,3 +89,10 @@ pub proof fn adding_to_remainder(a: Int, b: Int) {
     differ_by_multiple(a + b, mod(a) + b, a.floor_div(prime))
   }
 }
+
+pub proof fn same_difference(a: Int, b: Int) {
+  claim (mod(a) == mod(b)) == (mod(a - b) == 0)
+
+  same_remainder(a, b)
+  same_remainder(a - b, 0)
+}

@@ -130,3 +130,34 @@ internal proof fn divided_by_radix(n: Int, quotient: Int, multiple: Int) {
   )
   unfold mod(quotient)
 }
+
+// The product of the first few numbers.
+spec fn product_of(numbers: [Element], count: Int) -> Int {
+  require count <= numbers.size
+
+  if count <= 0 { 1 } else { product_of(numbers, count - 1) * numbers[count - 1].number() }
+}
+
+proof fn inverse_by_power(n: Int) {
+  require mod(n) != 0
+  claim mod(mod(mod(n).power(prime - 2)) * n) == 1
+
+  x = mod(n)
+  primality.power_of_the_prime(x)
+  prove x.power(prime) == x.power(prime - 2) * x * x by { unfold x.power(prime) 2 }
+  primality.cancel(x.power(prime - 2) * x, 1, x)
+  modular.product_of_remainders(x.power(prime - 2), x)
+  modular.product_of_remainders(mod(x.power(prime - 2)), n)
+}
+
+proof fn one_more_inverse(inverse: Int, before: Int, number: Int) {
+  require mod(inverse) == inverse, mod(number) == number, mod(inverse * (before * number)) == 1
+  claim multiply_mod(multiply_mod(mod(before), inverse), number) == 1
+  claim mod(multiply_mod(inverse, number) * before) == 1
+
+  modular.product_of_remainders(before, inverse)
+  modular.product_of_remainders(before * inverse, number)
+  modular.product_of_remainders(inverse, number)
+  modular.product_of_remainders(mod(inverse * number), before)
+  modular.product_of_remainders(inverse * number, before)
+}
