@@ -96,3 +96,12 @@ pub proof fn same_difference(a: Int, b: Int) {
   same_remainder(a, b)
   same_remainder(a - b, 0)
 }
+
+// A number can be replaced by any other that has the same remainder.
+pub proof fn substitute(rest: Int, factor: Int, a: Int, b: Int) {
+  require mod(a) == mod(b)
+  claim mod(rest + factor * a) == mod(rest + factor * b)
+
+  same_remainder(a, b)
+  differ_by_multiple(rest + factor * a, rest + factor * b, factor * ((a - b) / prime))
+}

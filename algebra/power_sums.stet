@@ -2,14 +2,20 @@
 //
 // In a list of sums, the item at index k is the sum of the numbers raised to the power k + 1.
 
-part proofs/power_sums
+part proofs/power_sums, proofs/newton
 
+import ./evaluation { has_just_roots, numbers_of, product_at, value_at }
 import ./field { Element, Residue, dot, element, one, unscaled, zero }
 import ./modular { add_mod, mod, multiply_mod }
+import ./primality
 import ./rows { Row, narrow, plus, repeated, times, widen, width }
 
 // With fewer numbers than this, most of a row would be idle.
 const fewest_for_rows = 3
+
+// -1/k for each k from 1 up.
+type NewtonFactors { items: List<Element> }
+  claim are_newton_factors(@items)
 
 // Working these out takes longer than all the rest of a small polynomial.
 const known_factors = newton_factors(1024)
@@ -23,6 +29,10 @@ pub spec fn has_gained(sums: [Element], before: [Element], numbers: [Int]) -> Bo
   sums.size == before.size and every k in 0..sums.size {
     sums[k].number() == mod(before[k].number() + power_sum(numbers, k + 1))
   }
+}
+
+pub spec fn are_sums_of(sums: [Element], numbers: [Int]) -> Bool {
+  every k in 0..sums.size { sums[k].number() == mod(power_sum(numbers, k + 1)) }
 }
 
 // Adds the powers of one number.
@@ -146,13 +156,24 @@ inline fn add_group<n>(edit sums: [Element], group: [Residue]) {
 // Given the first n power sums of n numbers, returns the monic polynomial that has those numbers as
 // its roots, lowest coefficient first.
 pub fn polynomial(sums: [Element]) -> List<Element> {
-  if sums.size <= known_factors.size { return solve_newton(sums, known_factors[..sums.size]) }
-  solve_newton(sums, newton_factors(sums.size))
+  claim result.size == sums.size + 1 and result[sums.size] == one
+  claim every numbers: List<Residue> {
+    if numbers.size == sums.size and are_sums_of(sums, numbers) {
+      has_just_roots(numbers_of(result), numbers)
+    }
+  }
+
+  if sums.size <= known_factors.items.size {
+    return solve_newton(sums, known_factors.items[..sums.size])
+  }
+
+  solve_newton(sums, newton_factors(sums.size).items)
 }
 
-// Returns -1/k for each k from 1 to count.
-fn newton_factors(count: Size) -> List<Element> {
-  field.inverses(List.filled_by(count, k => element(k + 1).negated()))
+fn newton_factors(count: Size) -> NewtonFactors {
+  claim result.items.size == count
+
+  NewtonFactors { items: field.inverses(List.filled_by(count, k => element(k + 1).negated())) }
 }
 
 // With c(k) as the kth coefficient below the top one, Newton's identities say that c(k) is -1/k
@@ -160,33 +181,79 @@ fn newton_factors(count: Size) -> List<Element> {
 simd fn solve_newton(sums: [Element], factors: [Element]) -> List<Element> {
   require factors.size == sums.size
 
+  proved require are_newton_factors(factors)
+  claim result.size == sums.size + 1 and result[sums.size] == one
+  claim every numbers: List<Residue> {
+    if numbers.size == sums.size and are_sums_of(sums, numbers) {
+      has_just_roots(numbers_of(result), numbers)
+    }
+  } by {
+    if numbers.size == sums.size and are_sums_of(sums, numbers) {
+      newton_gives_the_roots(result, sums, factors, numbers)
+    }
+  }
+
+  proof field.constants()
   degree = sums.size
   var coefficients = List.filled(degree + 1, one)
 
   // The coefficients come a row at a time, after a first few that don't fill one.
   var done = degree % width
   for i in 0..done {
+    invariant coefficients[degree] == one and has_top_terms(coefficients, sums, factors, i)
+
+    proof next_term(sums, factors, i + 1, sums[i].number(), coefficients[degree - i..degree])
     total = sums[i].plus(dot(sums[..i], coefficients[degree - i..degree]))
     coefficients[degree - i - 1] = total.times(factors[i])
   }
 
   while done < degree {
-    var from_earlier = rows.load(sums, done)
-    for j in 1..=done {
-      product = times(widen(rows.load(sums, done - j)), repeated(coefficients[degree - j]))
-      from_earlier = narrow(plus(from_earlier, product))
-    }
+    invariant 0 <= done <= degree and (degree - done) % width == 0
+    invariant coefficients[degree] == one and has_top_terms(coefficients, sums, factors, done)
 
-    // This row's own coefficients depend on each other, so they come one by one, from the top.
-    var own = [zero; width]
-    for i in 0..width {
-      total = rows.to_element(from_earlier[i]).plus(dot(sums[..i], own[width - i..]))
-      own[width - i - 1] = total.times(factors[done + i])
-    }
-
+    own = next_row(coefficients, sums, factors, done)
     done += width
     coefficients[degree - done..degree - done + width].copy_from(own)
   }
 
   coefficients
+}
+
+// Returns the row of coefficients below those that are done.
+inline fn next_row(
+  coefficients: [Element],
+  sums: [Element],
+  factors: [Element],
+  done: Size,
+) -> [Element; width] {
+  require done + width <= sums.size, factors.size == sums.size, coefficients.size == sums.size + 1
+
+  proved require has_top_terms(coefficients, sums, factors, done)
+  claim every i in 0..width {
+    result[i].number() == mod(newton_term(sums, factors, done + width - i))
+  }
+
+  var from_earlier = rows.load(sums, done)
+  for j in 1..done + 1 {
+    invariant has_newton_sums(from_earlier, sums, factors, done, j)
+
+    spec before = from_earlier
+    product = times(widen(rows.load(sums, done - j)), repeated(coefficients[sums.size - j]))
+    from_earlier = narrow(plus(from_earlier, product))
+    proof next_newton_sums(from_earlier, before, sums, factors, done, j)
+  }
+
+  // This row's own coefficients depend on each other, so they come one by one, from the top.
+  var own = [zero; width]
+  for i in 0..width {
+    invariant every at in width - i..width {
+      own[at].number() == mod(newton_term(sums, factors, done + width - at))
+    }
+
+    proof next_term(sums, factors, done + i + 1, unscaled(from_earlier[i]), own[width - i..])
+    total = rows.to_element(from_earlier[i]).plus(dot(sums[..i], own[width - i..]))
+    own[width - i - 1] = total.times(factors[done + i])
+  }
+
+  own
 }
