@@ -3,20 +3,20 @@ import ./plain
 
 fn elements(numbers: [Int]) -> List<Element> { numbers.map(n => element(n)) }
 
-fn roots_of(polynomial: [Int]) -> List<Int>? {
+fn sorted_roots(polynomial: [Int]) -> List<Int>? {
   found = try find(elements(polynomial))
   found.map(root => Int(root.value())).sorted()
 }
 
 fn finds_again(roots: [Int]) -> Bool {
-  roots_of(plain.polynomial_with_roots(roots)) == roots.sorted()
+  sorted_roots(plain.polynomial_with_roots(roots)) == roots.sorted()
 }
 
 test "different roots are all found, and a repeated one is refused" (roots: List<Residue>) {
   if Set.of(roots).size == roots.size {
     expect finds_again(roots)
   } else {
-    expect roots_of(plain.polynomial_with_roots(roots)) is none
+    expect sorted_roots(plain.polynomial_with_roots(roots)) is none
   }
 }
 
@@ -45,12 +45,12 @@ test "one round finds most of the roots" {
 
 test "a polynomial with a factor that has no root is refused" (roots: List<Residue>) {
   no_root: List<Int> = [field.prime - 5, 0, 1]
-  expect roots_of(plain.product(no_root, plain.polynomial_with_roots(roots))) is none
+  expect sorted_roots(plain.product(no_root, plain.polynomial_with_roots(roots))) is none
 }
 
 test "a repeated root is refused" {
   for roots in [[0, 0], [9, 9], [9, 9, 9], [1, 2, 3, 2], [0, 5, 0]] {
-    expect roots_of(plain.polynomial_with_roots(roots)) is none
+    expect sorted_roots(plain.polynomial_with_roots(roots)) is none
   }
 }
 

@@ -53,7 +53,7 @@ proof fn one_more_pass(
   unfold is_shifted(terms[start..], given[start..], amount)
 }
 
-proof fn horner_step(terms: [Element], k: Int, x: Int) {
+pub proof fn horner_step(terms: [Element], k: Int, x: Int) {
   require 0 <= k < terms.size, mod(x) == x
 
   spec higher = value_at(numbers_of(terms)[k + 1..], x)
