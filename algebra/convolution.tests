@@ -14,6 +14,7 @@ test "a product agrees with the plain one, wrapped around" {
   }
 
   var series: List<Lane> = terms.map(term => Lane(element(term).scaled))
-  Kernel.of(even_terms.map(term => element(term)), row_count).multiply(edit series)
+  factor = even_terms.map(term => element(term))
+  Kernel.of(factor, row_count).multiply(edit series, proof_only(spread(factor, size)))
   for k, term in expected { expect rows.to_element(series[k]).value() == term }
 }

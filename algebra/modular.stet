@@ -105,3 +105,15 @@ pub proof fn substitute(rest: Int, factor: Int, a: Int, b: Int) {
   same_remainder(a, b)
   differ_by_multiple(rest + factor * a, rest + factor * b, factor * ((a - b) / prime))
 }
+
+pub proof fn power_of_same(a: Int, b: Int, exponent: Int) {
+  require mod(a) == mod(b)
+  decreases exponent
+  claim mod(a.power(exponent)) == mod(b.power(exponent))
+
+  if exponent > 0 {
+    power_of_same(a, b, exponent - 1)
+    product_of_remainders(a, a.power(exponent - 1))
+    product_of_remainders(b, b.power(exponent - 1))
+  }
+}

@@ -44,6 +44,39 @@ pub proof fn power_of_the_prime(x: Int) {
   }
 }
 
+// The numbers whose (2^level)th power is 1. There are that many of them.
+pub spec fn roots_of_one(level: Int) -> [Int] {
+  require 1 <= level <= 56
+
+  range_list(0, 1 << level).map(i => power_modulo(witness.power(1 << (56 - level)), i, prime))
+}
+
+pub proof fn roots_of_one_differ(level: Int) {
+  require 1 <= level <= 56
+
+  spec roots = roots_of_one(level)
+  claim roots.size == 1 << level and roots.all_distinct(x => x)
+  claim every x in roots { 0 <= x < prime and mod(x.power(1 << level)) == 1 }
+
+  base = witness.power(1 << (56 - level))
+  witness_is_right()
+  squares_are_powers(witness, 55)
+  shift_of_sum(56 - level, level - 1)
+  shift_of_sum(level - 1, 1)
+  power_of_power(witness, 1 << (56 - level), 1 << (level - 1))
+  powers_differ(base, level - 1, prime)
+  remainder_of_power(base, 1 << (level - 1), 1 << (level - 1), prime)
+  prove every i, x in roots { 0 <= x < prime and mod(x.power(1 << level)) == 1 } by {
+    power_of_remainder(base, i, prime)
+    power_of_remainder(base.power(i), 1 << level, prime)
+    power_of_power(base, i, 1 << level)
+    power_of_power(base, 1 << level, i)
+    power_of_remainder(base.power(1 << level), i, prime)
+    power_of_one(i)
+    unfold mod(x.power(1 << level))
+  }
+}
+
 // If a * b were a multiple of the prime, (prime % a) * b would be a smaller one.
 proof fn product_is_not_a_multiple(a: Int, b: Int) {
   require 0 < a < prime, 0 < b < prime

@@ -18,6 +18,8 @@ pub type WideLane = u64 where it < 4 * modulus
 
 const modulus_high = modulus >> 32
 
+pub spec fn numbers_in(lanes: [Lane]) -> [Int] { lanes.map(lane => unscaled(lane)) }
+
 pub const zeros: Row = [0; width]
 
 pub inline fn row_of(item: fn(Int) -> Element) -> Row {

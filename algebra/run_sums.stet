@@ -39,9 +39,31 @@ const weights: List<List<Row>> = List.filled_by(most_weighted / width, r => {
   List.filled_by(width * (r + 1) / 2 + 1, j => rows.row_of(lane => weight(width * r + lane + 1, j)))
 })
 
+// The transform of as much of the series as its rows have room for.
+type SeriesKernel { kernel: Kernel }
+  claim @kernel.is_for(series_for(@kernel.row_count()))
+
+spec fn series_for(row_count: Int) -> [Int] {
+  convolution.spread(
+    series[..min(max(width * row_count / 4 + 1, 0), series.size)],
+    width * row_count,
+  )
+}
+
+fn SeriesKernel.of(row_count: Size) -> SeriesKernel {
+  require row_count is 16 | 32 | 64 | 128 | 256
+
+  SeriesKernel { kernel: Kernel.of(series[..=width * row_count / 4], row_count) }
+}
+
 // One for each power of two, from the fewest rows that are ever needed.
-const kernels: List<Kernel> =
-  [16, 32, 64, 128, 256].map(row_count => Kernel.of(series[..=width * row_count / 4], row_count))
+const kernels: List<SeriesKernel> = [
+  SeriesKernel.of(16),
+  SeriesKernel.of(32),
+  SeriesKernel.of(64),
+  SeriesKernel.of(128),
+  SeriesKernel.of(256),
+]
 
 // Adds the powers of each number in the runs.
 pub fn add(edit sums: [Element], runs: [Run]) {
@@ -105,8 +127,9 @@ simd fn add_by_weights(edit sums: [Element], runs: [Run]) {
 // Adds the long runs, with one product of two series for all the sums.
 simd fn add_by_transform(edit sums: [Element], runs: [Run]) {
   // Only the product's last term wraps around, and it lands on the sum for k = 0, which isn't used.
-  kernel = kernels.first_where(kernel => width * kernel.row_count() >= 2 * sums.size)
+  found = kernels.first_where(each => width * each.kernel.row_count() >= 2 * sums.size)
     else panic("too many sums for any kernel")
+  kernel = found.kernel
 
   // The term in x^k is (u^n - v^n) / n! for n = k + 1, and then it's the kth sum over k!.
   var terms: List<Lane> = List.filled(width * kernel.row_count(), 0)
@@ -125,7 +148,7 @@ simd fn add_by_transform(edit sums: [Element], runs: [Run]) {
 
   // Terms past the last sum could wrap around onto those that are wanted.
   terms[sums.size + 1..end].fill(0)
-  kernel.multiply(edit terms)
+  kernel.multiply(edit terms, proof_only(series_for(kernel.row_count())))
   for at in 0..sums.size by width {
     rows.add_to(
       edit sums[at..],

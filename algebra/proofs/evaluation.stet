@@ -243,3 +243,14 @@ pub proof fn products_convolve(
 
   if count > 0 { products_convolve(left, right, a, b, k, start, count - 1) }
 }
+
+pub proof fn value_of_multiple(c: [Int], factor: Int, a: [Int], x: Int) {
+  require c.size == a.size, every k in 0..c.size { c[k] == modular.multiply_mod(a[k], factor) }
+  claim mod(value_at(c, x)) == mod(factor * value_at(a, x))
+
+  prove every k in 0..c.size { mod(c[k]) == mod(factor * a[k]) } by {
+    unfold modular.multiply_mod(a[k], factor)
+  }
+
+  value_of_combination(c, factor, a, 0, [], x)
+}

@@ -161,3 +161,18 @@ proof fn one_more_inverse(inverse: Int, before: Int, number: Int) {
   modular.product_of_remainders(mod(inverse * number), before)
   modular.product_of_remainders(inverse * number, before)
 }
+
+// A test of a product that the prover can work out on constants.
+internal spec fn is_scaled_product(a: Int, b: Int, product: Int) -> Bool {
+  (a * b - product * (1 << 64)) % prime == 0
+}
+
+internal proof fn scaled_product(a: Int, b: Int, product: Int) {
+  require is_scaled_product(a, b, product)
+  claim mod(unscaled(a) * unscaled(b)) == unscaled(product)
+
+  divided_by_radix(a * b, product, (product * (1 << 64) - a * b) / prime)
+  same_number(mod(product), product)
+  unscaled_product(a, b)
+  unfold multiply_mod(unscaled(a), unscaled(b))
+}
