@@ -117,3 +117,11 @@ pub proof fn power_of_same(a: Int, b: Int, exponent: Int) {
     product_of_remainders(b, b.power(exponent - 1))
   }
 }
+
+pub proof fn add_multiples(sum: Int, same_sum: Int, factor: Int, a: Int, b: Int) {
+  require mod(sum) == mod(same_sum), mod(a) == mod(b)
+  claim mod(sum + factor * a) == mod(same_sum + factor * b)
+
+  substitute(sum, factor, a, b)
+  substitute(factor * b, 1, sum, same_sum)
+}

@@ -1,16 +1,11 @@
 // Power sums of runs of consecutive numbers, in a time that doesn't depend on their lengths.
 //
-// This is Faulhaber's formula, taken at midpoints. A run's edges are u = last + 1/2 and
-// v = first - 1/2, and its sum of e^(tx) is (e^(ux) - e^(vx)) / (2 sinh(x/2)). Comparing the terms
-// in x^k, its kth power sum is
-//
-//   k! * the sum over j of b(j) * (u^n - v^n) / n!, where n = k + 1 - 2j
-//
-// and b(j) is the term in x^(2j) of x / (2 sinh(x/2)). That's linear in the powers of the edges, so
-// those are added up for all the runs first.
+// Faulhaber's formula is linear in the powers of a run's edges, so those are added up for all the
+// runs first.
 
 import ./convolution { Kernel }
-import ./field { Element, Residue, dot, element, one, zero }
+import ./faulhaber { factorials, half, max_power, series }
+import ./field { Element, Residue, element, zero }
 import ./power_sums
 import ./rows { Lane, Row, minus, narrow, plus, repeated, times, widen, width }
 
@@ -25,15 +20,6 @@ const shortest_for_formula = 8
 // Up to this many sums, it's quickest to apply the formula as it stands.
 const most_weighted = 48
 
-// The most that the kernels cover. More sums than this are made number by number.
-const most_transformed = width * convolution.most_rows / 2
-
-const half = element((field.prime + 1) / 2)
-
-const factorials = factorials_to(most_transformed + width)
-const inverse_factorials = field.inverses(factorials)
-const series = reciprocal_series(most_transformed / 2 + 1)
-
 // weights[r][j] has the jth factor of the formula for each sum in row r.
 const weights: List<List<Row>> = List.filled_by(most_weighted / width, r => {
   List.filled_by(width * (r + 1) / 2 + 1, j => rows.row_of(lane => weight(width * r + lane + 1, j)))
@@ -45,7 +31,7 @@ type SeriesKernel { kernel: Kernel }
 
 spec fn series_for(row_count: Int) -> [Int] {
   convolution.spread(
-    series[..min(max(width * row_count / 4 + 1, 0), series.size)],
+    series.terms[..min(max(width * row_count / 4 + 1, 0), series.terms.size)],
     width * row_count,
   )
 }
@@ -53,7 +39,7 @@ spec fn series_for(row_count: Int) -> [Int] {
 fn SeriesKernel.of(row_count: Size) -> SeriesKernel {
   require row_count is 16 | 32 | 64 | 128 | 256
 
-  SeriesKernel { kernel: Kernel.of(series[..=width * row_count / 4], row_count) }
+  SeriesKernel { kernel: Kernel.of(series.terms[..=width * row_count / 4], row_count) }
 }
 
 // One for each power of two, from the fewest rows that are ever needed.
@@ -67,7 +53,8 @@ const kernels: List<SeriesKernel> = [
 
 // Adds the powers of each number in the runs.
 pub fn add(edit sums: [Element], runs: [Run]) {
-  has_formula = sums.size <= most_transformed
+  // More sums than the tables cover are made number by number.
+  has_formula = sums.size <= max_power
   var loose = List<Residue>(), has_long_run = false
   for run in runs {
     if has_formula and is_long(run) { has_long_run = true } else { push_numbers(edit loose, run) }
@@ -142,7 +129,7 @@ simd fn add_by_transform(edit sums: [Element], runs: [Run]) {
     rows.store(
       edit terms,
       at,
-      times(widen(rows.load_lanes(terms, at)), rows.load(inverse_factorials, at + 1)),
+      times(widen(rows.load_lanes(terms, at)), rows.load(factorials.inverses, at + 1)),
     )
   }
 
@@ -152,7 +139,7 @@ simd fn add_by_transform(edit sums: [Element], runs: [Run]) {
   for at in 0..sums.size by width {
     rows.add_to(
       edit sums[at..],
-      times(widen(rows.load_lanes(terms, at + 1)), rows.load(factorials, at + 1)),
+      times(widen(rows.load_lanes(terms, at + 1)), rows.load(factorials.values, at + 1)),
     )
   }
 }
@@ -177,24 +164,5 @@ inline fn add_edge_powers(edit terms: [Lane], run: Run) {
 
 fn weight(k: Size, j: Size) -> Element {
   if 2 * j > k { return zero }
-  factorials[k].times(series[j]).times(inverse_factorials[k + 1 - 2 * j])
-}
-
-fn factorials_to(last: Size) -> List<Element> {
-  var products = List.filled(last + 1, one)
-  for n in 1..=last { products[n] = products[n - 1].times(element(n)) }
-  products
-}
-
-// Returns b(0), b(1) and so on. They invert 2 sinh(x/2) / x, whose terms are 1 / (4^j * (2j + 1)!).
-fn reciprocal_series(count: Size) -> List<Element> {
-  mirrored = List
-    .filled_by(count, j => half.power(u64(2 * j)).times(inverse_factorials[2 * j + 1]))
-    .reversed()
-  var terms = List.filled(count, one)
-  for j in 1..count {
-    terms[j] = dot(terms[..j], mirrored[count - 1 - j..count - 1]).negated()
-  }
-
-  terms
+  factorials.values[k].times(series.terms[j]).times(factorials.inverses[k + 1 - 2 * j])
 }

@@ -254,3 +254,137 @@ pub proof fn value_of_multiple(c: [Int], factor: Int, a: [Int], x: Int) {
 
   value_of_combination(c, factor, a, 0, [], x)
 }
+
+pub proof fn lowest_factor_apart(a: [Int], b: [Int], k: Int) {
+  claim product_term(a, b, k)
+    == term_of(a, 0) * term_of(b, k) + product_term(higher_terms(a), b, k - 1)
+  claim product_term(a, b, -1) == 0
+
+  if a.size > 0 { first_factor_apart(a, b, k, a.size) }
+  product_window(a, b, -1, 0, 0)
+}
+
+// Whether c is u * a + v * b, as far as the kth term.
+pub spec fn combines_to(k: Int, c: [Int], u: Int, a: [Int], v: Int, b: [Int]) -> Bool {
+  every i in 0..k + 1 {
+    mod(term_of(c, i)) == mod(u * term_of(a, i) + v * term_of(b, i))
+  }
+}
+
+// A product is linear in each factor.
+pub proof fn product_of_combination(
+  k: Int,
+  c: [Int],
+  u: Int,
+  a: [Int],
+  v: Int,
+  b: [Int],
+  other: [Int],
+) {
+  require k >= 0, combines_to(k, c, u, a, v, b)
+  claim mod(product_term(c, other, k))
+    == mod(u * product_term(a, other, k) + v * product_term(b, other, k))
+  claim mod(product_term(other, c, k))
+    == mod(u * product_term(other, a, k) + v * product_term(other, b, k))
+
+  first_factor_combines(k, c, u, a, v, b, other, k + 1)
+  second_factor_combines(k, c, u, a, v, b, other, other.size)
+  product_window(c, other, k, 0, k + 1)
+  product_window(a, other, k, 0, k + 1)
+  product_window(b, other, k, 0, k + 1)
+}
+
+proof fn first_factor_combines(
+  k: Int,
+  c: [Int],
+  u: Int,
+  a: [Int],
+  v: Int,
+  b: [Int],
+  other: [Int],
+  end: Int,
+) {
+  require combines_to(k, c, u, a, v, b), 0 <= end <= k + 1
+  decreases end
+  claim mod(convolved(c, other, k, 0, end))
+    == mod(u * convolved(a, other, k, 0, end) + v * convolved(b, other, k, 0, end))
+
+  if end > 0 {
+    i = end - 1
+    first_factor_combines(k, c, u, a, v, b, other, i)
+    modular.add_multiples(
+      convolved(c, other, k, 0, i),
+      u * convolved(a, other, k, 0, i) + v * convolved(b, other, k, 0, i),
+      term_of(other, k - i),
+      term_of(c, i),
+      u * term_of(a, i) + v * term_of(b, i),
+    )
+  }
+}
+
+proof fn second_factor_combines(
+  k: Int,
+  c: [Int],
+  u: Int,
+  a: [Int],
+  v: Int,
+  b: [Int],
+  other: [Int],
+  end: Int,
+) {
+  require combines_to(k, c, u, a, v, b), 0 <= end
+  decreases end
+  claim mod(convolved(other, c, k, 0, end))
+    == mod(u * convolved(other, a, k, 0, end) + v * convolved(other, b, k, 0, end))
+
+  if end > 0 {
+    i = end - 1
+    second_factor_combines(k, c, u, a, v, b, other, i)
+    modular.add_multiples(
+      convolved(other, c, k, 0, i),
+      u * convolved(other, a, k, 0, i) + v * convolved(other, b, k, 0, i),
+      term_of(other, i),
+      term_of(c, k - i),
+      u * term_of(a, k - i) + v * term_of(b, k - i),
+    )
+  }
+}
+
+pub spec fn is_product_to(k: Int, c: [Int], a: [Int], b: [Int]) -> Bool {
+  every i in 0..k + 1 { mod(term_of(c, i)) == mod(product_term(a, b, i)) }
+}
+
+pub proof fn products_associate(k: Int, a: [Int], b: [Int], c: [Int], ab: [Int], bc: [Int]) {
+  require k >= -1, is_product_to(k, ab, a, b), is_product_to(k, bc, b, c)
+  decreases k + 1
+  claim mod(product_term(ab, c, k)) == mod(product_term(a, bc, k))
+
+  lowest_factor_apart(ab, c, k)
+  lowest_factor_apart(a, bc, k)
+  if k >= 0 {
+    (lowest, rest) = (term_of(a, 0), product_terms(higher_terms(a), b, k))
+    products_associate(k - 1, higher_terms(a), b, c, rest, bc)
+    prove every i in 0..k + 1 {
+      mod(term_of(ab, i)) == mod(lowest * term_of(b, i) + 1 * term_of([0] + rest, i))
+    } by {
+      lowest_factor_apart(a, b, i)
+      lowest_factor_apart(higher_terms(a), b, 0)
+    }
+
+    product_of_combination(k, ab, lowest, b, 1, [0] + rest, c)
+    lowest_factor_apart([0] + rest, c, k)
+    prove higher_terms([0] + rest) == rest
+    modular.add_multiples(
+      product_term(rest, c, k - 1),
+      product_term(higher_terms(a), bc, k - 1),
+      lowest,
+      product_term(b, c, k),
+      term_of(bc, k),
+    )
+  }
+}
+
+// Multiplying by 1 changes nothing.
+pub proof fn product_with_one(k: Int, b: [Int]) {
+  claim product_term([1], b, k) == term_of(b, k) by { unfold convolved([1], b, k, 0, 1) 2 }
+}
