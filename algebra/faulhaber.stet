@@ -11,11 +11,11 @@ part proofs/faulhaber
 
 import ./convolution { spread }
 import ./evaluation { convolved, higher_terms, numbers_of, product_term, product_terms, term_of }
-import ./field { Element, dot, element, one, zero }
+import ./field { Element, dot, element, one, unscaled, zero }
 import ./modular { mod, multiply_mod }
 import ./power_sums { power_sum }
 import ./primality
-import ./rows { width }
+import ./rows { Row, width }
 
 // The highest power that the tables cover, which is the most that a transform has room for.
 pub const max_power = width * convolution.most_rows / 2
@@ -83,4 +83,38 @@ fn sinh_term(j: Size) -> Element {
   }
 
   half.power(u64(2 * j)).times(factorials.inverses[2 * j + 1])
+}
+
+// Returns n! and the seven factorials after it.
+pub inline fn factorials_from(n: Size) -> Row {
+  require n + width <= factorial_count
+
+  claim every k in 0..width { unscaled(result[k]) == factorial(n + k) }
+
+  row = rows.load(factorials.values, n)
+  proof row_of_table(row, factorials.values, n)
+  prove every k in 0..width {
+    term_of(numbers_of(factorials.values), n + k) == factorial(n + k)
+  } by {
+    unfold factorial(n + k)
+  }
+
+  row
+}
+
+// Returns their inverses.
+pub inline fn inverse_factorials_from(n: Size) -> Row {
+  require n + width <= factorial_count
+
+  claim every k in 0..width { unscaled(result[k]) == inverse_factorial(n + k) }
+
+  row = rows.load(factorials.inverses, n)
+  proof row_of_table(row, factorials.inverses, n)
+  prove every k in 0..width {
+    term_of(numbers_of(factorials.inverses), n + k) == inverse_factorial(n + k)
+  } by {
+    unfold inverse_factorial(n + k)
+  }
+
+  row
 }

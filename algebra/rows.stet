@@ -272,6 +272,17 @@ pub spec fn has_powers(row: Row, number: Int, skipped: Int) -> Bool {
   every k in 0..width { unscaled(row[k]) == mod(number.power(skipped + k + 1)) }
 }
 
+pub proof fn next_powers(next: Row, row: Row, number: Int, skipped: Int) {
+  require skipped >= width, has_powers(row, number, skipped - width)
+  require every k in 0..width {
+    unscaled(next[k]) == multiply_mod(unscaled(row[k]), mod(number.power(width)))
+  }
+
+  claim every k in 0..width { unscaled(next[k]) == mod(number.power(skipped + k + 1)) } by {
+    modular.product_of_powers(number, skipped - width + k + 1, width)
+  }
+}
+
 // Returns the powers of a number from the first to the eighth.
 pub inline fn powers(first: Element) -> [Element; width] {
   claim every k in 0..width { result[k].number() == mod(first.number().power(k + 1)) } by {

@@ -406,3 +406,8 @@ pub proof fn formula_sums_a_run(first: Int, last: Int, k: Int) {
     )
   }
 }
+
+proof fn row_of_table(row: Row, table: [Element], n: Int) {
+  require 0 <= n, n + width <= table.size, every k in 0..width { row[k] == table[n + k].scaled }
+  claim every k in 0..width { unscaled(row[k]) == term_of(numbers_of(table), n + k) }
+}
