@@ -37,15 +37,15 @@ test "a shortfall of exactly the capacity is named, and one more is split" {
   }
 }
 
-fn members(bits: Int) -> List<Ticket> { run_of(0, 6).filter(ticket => (bits >> ticket) & 1 == 1) }
+fn subset(bits: Int) -> List<Ticket> { run_of(0, 6).filter(ticket => (bits >> ticket) & 1 == 1) }
 
 test "of all pairs of sets of six tickets, only a subset gets tickets named" {
   capacity = each(1, 2, 3, 6)
   for issued in 0..64 {
     for received in 0..64 {
-      shortfall = members(issued).size - members(received).size
+      shortfall = subset(issued).size - subset(received).size
       is_subset = received & ~issued == 0
-      outcome = compare_lists(members(issued), members(received), capacity) catch e {
+      outcome = compare_lists(subset(issued), subset(received), capacity) catch e {
         expect not is_subset and e == :not_a_subset(all_tickets)
         continue
       }
@@ -53,7 +53,7 @@ test "of all pairs of sets of six tickets, only a subset gets tickets named" {
       if shortfall > capacity {
         expect outcome is :split(_)
       } else {
-        expect is_subset and outcome == :missing(members(issued & ~received))
+        expect is_subset and outcome == :missing(subset(issued & ~received))
       }
     }
   }

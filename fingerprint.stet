@@ -11,6 +11,8 @@ const hash_lanes = 16
 
 // This is SplitMix64's output function. Both ends have to use the same one.
 inline fn hash(ticket: Ticket) -> u64 {
+  claim result == seed_hash(ticket + hash_offset) by { unfold seed_hash(ticket + hash_offset) }
+
   seed = u64(ticket) + hash_offset
   finish_hash((seed ^ (seed >> first_shift)) *% first_factor)
 }
@@ -20,21 +22,63 @@ inline fn finish_hash(started: u64) -> u64 {
   mixed ^ (mixed >> 31)
 }
 
+// The exact sum of the tickets' hashes. A fingerprint is its low 64 bits.
+spec fn hash_sum(tickets: [Int]) -> Int { tickets.sum(ticket => seed_hash(ticket + hash_offset)) }
+
+spec fn seed_hash(seed: Int) -> Int {
+  opaque
+
+  claim 0 <= result < 1 << 64
+
+  if not 0 <= seed < 1 << 64 { return 0 }
+  finish_hash((u64(seed) ^ (u64(seed) >> first_shift)) *% first_factor)
+}
+
+spec fn low_bits(n: Int) -> Int { n.floor_mod(1 << 64) }
+
 simd fn fingerprint_of(runs: [Run]) -> u64 {
+  claim result == low_bits(hash_sum(members(runs)))
+
   var total = u64(0)
-  for run in runs {
-    if run.size() < hash_lanes / 2 {
-      for ticket in run.first..=run.last { total = total +% hash(ticket) }
-      continue
+  for at, run in runs {
+    invariant total == low_bits(hash_sum(members(runs[..at])))
+
+    prove members(runs[..at + 1]) == members(runs[..at]) + range_list(run.first, run.last + 1) by {
+      prove runs[..at + 1][..at] == runs[..at]
     }
 
-    var start = u64(run.first) + hash_offset
-    end = u64(run.last) + hash_offset + 1
-    while start < end {
-      stop = min(end, (start | ((1 << first_shift) - 1)) + 1)
-      total = total +% hash_seeds(start, stop)
-      start = stop
+    total = total +% hash_run(run)
+  }
+
+  total
+}
+
+inline fn hash_run(run: Run) -> u64 {
+  claim result == low_bits(hash_sum(range_list(run.first, run.last + 1))) by {
+    seeds_of_tickets(run.first, run.last + 1)
+  }
+
+  spec first = run.first + hash_offset
+  var total = u64(0)
+  if run.size() < hash_lanes / 2 {
+    for ticket in run.first..run.last + 1 {
+      invariant total == low_bits(seed_sum(first, ticket + hash_offset))
+
+      total = total +% hash(ticket)
     }
+
+    return total
+  }
+
+  var start = u64(run.first) + hash_offset
+  end = u64(run.last) + hash_offset + 1
+  while start < end {
+    invariant first <= start <= end and total == low_bits(seed_sum(first, start))
+
+    stop = min(end, start.round_down(1 << first_shift) + (1 << first_shift))
+    total = total +% hash_seeds(start, stop)
+    proof seed_sums_join(first, start, stop)
+    start = stop
   }
 
   total
@@ -44,7 +88,10 @@ simd fn fingerprint_of(runs: [Run]) -> u64 {
 // step flips the same bits of each. Then the first product is a part for the group plus a part for
 // the lane, and needs no vector multiplication.
 inline fn hash_seeds(start: u64, end: u64) -> u64 {
-  require start < end
+  require start < end, end <= u64(max_ticket) + hash_offset + 1
+
+  proved require start / (1 << first_shift) == (end - 1) / (1 << first_shift)
+  claim result == low_bits(seed_sum(start, end))
 
   flips = start >> first_shift
   var lane_parts = [u64(0); hash_lanes], totals = [u64(0); hash_lanes]
@@ -55,7 +102,18 @@ inline fn hash_seeds(start: u64, end: u64) -> u64 {
   group_flips = flips.round_down(hash_lanes)
   var group = start.round_down(hash_lanes)
   while group < end {
+    invariant group % hash_lanes == 0 and start - hash_lanes < group < end + hash_lanes
+    invariant low_bits(lane_sum(totals, hash_lanes)) == low_bits(seed_sum(start, min(group, end)))
+
+    spec before = totals
     group_part = (group ^ group_flips) *% first_factor
+    prove every k in 0..hash_lanes {
+      finish_hash(group_part +% lane_parts[k]) == seed_hash(group + k)
+        and (group | u64(k)) == group + k
+    } by {
+      hash_in_parts(group, k, flips)
+    }
+
     if start <= group and end - group >= hash_lanes {
       for k in 0..hash_lanes {
         totals[k] = totals[k] +% finish_hash(group_part +% lane_parts[k])
@@ -67,10 +125,16 @@ inline fn hash_seeds(start: u64, end: u64) -> u64 {
       }
     }
 
+    proof one_more_group(totals, before, group, start, end, hash_lanes)
     group += hash_lanes
   }
 
   var total = u64(0)
-  for k in 0..hash_lanes { total = total +% totals[k] }
+  for k in 0..hash_lanes {
+    invariant total == low_bits(lane_sum(totals, k))
+
+    total = total +% totals[k]
+  }
+
   total
 }

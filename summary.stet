@@ -23,8 +23,44 @@ pub type Summary {
 
 pub Summary is Equal
 
+// Whether it sums up just these tickets.
+pub spec fn Summary.is_of(self, tickets: [Int]) -> Bool {
+  @count == tickets.size
+    and (every ticket in tickets { @range.first <= ticket <= @range.last })
+    and is_widened(@span, none, tickets)
+    and @fingerprint == low_bits(hash_sum(tickets))
+    and power_sums.are_sums_of(@sums, tickets)
+}
+
+// Whether it's the earlier summary with these tickets added. The smaller capacity counts.
+pub spec fn Summary.adds_to(self, earlier: Summary, tickets: [Int]) -> Bool {
+  @range == earlier.range
+    and @count == earlier.count + tickets.size
+    and (every ticket in tickets { @range.first <= ticket <= @range.last })
+    and is_widened(@span, earlier.span, tickets)
+    and @fingerprint == low_bits(earlier.fingerprint + hash_sum(tickets))
+    and every k in 0..min(@sums.size, earlier.sums.size) {
+      @sums[k].number() == mod(earlier.sums[k].number() + power_sum(tickets, k + 1))
+    }
+}
+
+// Whether the span is the smallest that has the tickets, and all of the earlier span.
+spec fn is_widened(span: TicketRange?, earlier: TicketRange?, tickets: [Int]) -> Bool {
+  ends = span else return earlier is none and tickets.is_empty()
+  (every ticket in tickets { ends.first <= ticket <= ends.last })
+    and ends.first <= (earlier?.first else ends.first)
+    and ends.last >= (earlier?.last else ends.last)
+    and (tickets.has(ends.first) or earlier?.first == ends.first)
+    and (tickets.has(ends.last) or earlier?.last == ends.last)
+}
+
+pub spec fn those_in(range: TicketRange, tickets: [Ticket]) -> [Ticket] {
+  tickets.filter(ticket => range.first <= ticket <= range.last)
+}
+
 pub fn Summary.new(capacity: Capacity, range: TicketRange = all_tickets) -> Summary {
   claim result.capacity() == capacity and result.count == 0 and result.range == range
+  claim result.is_of([]) by { field.constants() }
 
   Summary { range, count: 0, span: none, fingerprint: 0, sums: List.filled(capacity, field.zero) }
 }
@@ -36,9 +72,12 @@ pub fn Summary.of(
   range: TicketRange = all_tickets,
 ) -> Summary {
   claim result.capacity() == capacity and result.range == range
+  claim result.is_of(those_in(range, tickets))
 
   var summary = Summary.new(capacity, range)
+  spec empty = summary
   summary.add_all(tickets)
+  proof summary_grows(summary, empty, [], those_in(range, tickets))
   summary
 }
 
@@ -51,6 +90,8 @@ pub fn Summary.add(edit self, ticket: Ticket) {
   claim every number: Ticket {
     if (old self).spans(number) or number == ticket and @range.has(ticket) { @spans(number) }
   }
+
+  claim if @range.has(ticket) { @adds_to(old self, [ticket]) } else { self == old self }
 
   if not @range.has(ticket) { return }
   @tally(ticket)
@@ -69,9 +110,13 @@ pub fn Summary.add_all(edit self, tickets: [Ticket]) {
     if (old self).spans(number) { @spans(number) }
   }
 
+  claim @adds_to(old self, those_in(@range, tickets))
+
   covered = tickets.filter(ticket => @range.has(ticket))
+  prove covered == those_in(@range, tickets)
   for at, ticket in covered {
-    invariant every done in covered[..at] { @spans(done) }
+    invariant @count == old @count + at and is_widened(@span, old @span, covered[..at])
+    invariant @fingerprint == low_bits(old @fingerprint + hash_sum(covered[..at]))
 
     @tally(ticket)
   }

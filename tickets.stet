@@ -4,15 +4,17 @@
 pub module
 
 part ranges, fingerprint, summary, comparison, wire, blocks, window, ledger, gaps, search
+part proofs/fingerprint, proofs/summary
 
 import crc
 import masks
 import sorted { SortedMap }
 import ./algebra/field { Element }
-import ./algebra/power_sums
+import ./algebra/modular { mod }
+import ./algebra/power_sums { power_sum }
 import ./algebra/roots
 import ./algebra/rows
-import ./algebra/run_sums { Run }
+import ./algebra/run_sums { Run, members }
 
 // The sums can't tell a number from one that's larger by the prime, so the numbers stop below it.
 // That leaves room for any number of 18 digits.

@@ -1,0 +1,50 @@
+// How summaries of lists of tickets relate to each other.
+
+part of tickets
+
+proof fn totals_join(first: [Int], second: [Int], k: Int) {
+  claim hash_sum(first + second) == hash_sum(first) + hash_sum(second)
+  claim power_sum(first + second, k) == power_sum(first, k) + power_sum(second, k)
+}
+
+// A summary of all the tickets is one of the earlier tickets with the rest added, and the reverse.
+pub proof fn summary_grows(summary: Summary, earlier: Summary, first: [Int], second: [Int]) {
+  require earlier.is_of(first), summary.range == earlier.range
+  claim if summary.is_of(first + second) { summary.adds_to(earlier, second) }
+  claim if summary.adds_to(earlier, second) and summary.sums.size <= earlier.sums.size {
+    summary.is_of(first + second)
+  }
+
+  totals_join(first, second, 0)
+  prove every k in 0..min(summary.sums.size, earlier.sums.size) {
+    mod(earlier.sums[k].number() + power_sum(second, k + 1))
+      == mod(power_sum(first + second, k + 1))
+  } by {
+    totals_join(first, second, k + 1)
+    modular.adding_to_remainder(power_sum(first, k + 1), power_sum(second, k + 1))
+  }
+
+  spans_join(summary.span, earlier.span, first, second)
+}
+
+proof fn spans_join(span: TicketRange?, earlier: TicketRange?, first: [Int], second: [Int]) {
+  require is_widened(earlier, none, first)
+  claim is_widened(span, earlier, second) == is_widened(span, none, first + second)
+}
+
+proof fn totals_ignore_order(tickets: [Int], others: [Int], k: Int) {
+  require is_permutation(tickets, others)
+  claim hash_sum(tickets) == hash_sum(others) and power_sum(tickets, k) == power_sum(others, k)
+}
+
+pub proof fn summary_ignores_order(summary: Summary, tickets: [Int], others: [Int]) {
+  require summary.is_of(tickets), is_permutation(tickets, others)
+  claim summary.is_of(others)
+
+  totals_ignore_order(tickets, others, 0)
+  prove every k in 0..summary.sums.size {
+    power_sum(tickets, k + 1) == power_sum(others, k + 1)
+  } by {
+    totals_ignore_order(tickets, others, k + 1)
+  }
+}
