@@ -33,26 +33,30 @@ Mismatch is Shown {
 // Compares the elevator's summary with the office's. If their capacities differ, the smaller
 // counts.
 pub fn compare(issued: Summary, received: Summary) -> Outcome fails Mismatch {
-  spec is_over_capacity = issued.count - received.count > min(issued.sums.size, received.sums.size)
+  spec capacity_shared = min(issued.sums.size, received.sums.size)
+  spec is_over_capacity = issued.count - received.count > capacity_shared
+  spec is_comparable =
+    issued.range == received.range and may_be_subset(issued, received.count, received.span)
 
   // A larger shortfall leads to a split and never to a guess, and nothing else leads to one.
   claim if succeeds { (result is :split(_)) == is_over_capacity }
-  claim if is_over_capacity
-      and issued.range == received.range
-      and could_hold(issued, received.count, received.span) {
-    succeeds
-  }
-
-  // A split loses no number that the elevator used, and each part is at most half as wide, rounded
-  // up.
-  claim if succeeds and result is :split(parts) {
-    issued.span is some(span) and is_tiled_by(span, parts) and every part in parts {
-      part.size() < span.size() and 2 * part.size() <= span.size() + 1
-    }
-  }
+  claim if is_over_capacity and is_comparable { succeeds }
+  claim if succeeds and result is :split(parts) { is_split_of(issued, parts) }
 
   // This holds because every answer is checked before it's returned.
-  claim if succeeds and result is :missing(named) { makes_up_difference(named, issued, received) }
+  claim if succeeds and result is :missing(named) {
+    is_rising(named) and issued.adds_to(received, named)
+  }
+
+  // If a few tickets are all that the office lacks, they're the answer.
+  claim every lost: List<Ticket> {
+    if is_comparable
+        and is_rising(lost)
+        and lost.size <= capacity_shared
+        and issued.adds_to(received, lost) {
+      succeeds and result is :missing(named) and named == lost
+    }
+  }
 
   if issued.range != received.range { fail :different_ranges }
   if not could_hold(issued, received.count, received.span) { fail :not_a_subset(issued.range) }
@@ -62,10 +66,87 @@ pub fn compare(issued: Summary, received: Summary) -> Outcome fails Mismatch {
   if shortfall > capacity { return :split(parts_to_ask_for(issued, shortfall, capacity)) }
 
   differences = List.filled_by(shortfall, k => issued.sums[k].minus(received.sums[k]))
-  found = roots.find(power_sums.polynomial(differences)) else fail :not_a_subset(issued.range)
-  named: List<Ticket> = found.map(root => root.value()).sorted()
+  prove every lost: List<Ticket> {
+    if issued.adds_to(received, lost) { power_sums.are_sums_of(differences, lost) }
+  } by {
+    sums_of_the_difference(differences, issued, received, lost)
+  }
+
+  named = tickets_with_sums(differences) else fail :not_a_subset(issued.range)
   if not makes_up_difference(named, issued, received) { fail :not_a_subset(issued.range) }
   :missing(named)
+}
+
+pub spec fn is_rising(tickets: [Int]) -> Bool {
+  every j in 0..tickets.size {
+    every i in 0..j { tickets[i] < tickets[j] }
+  }
+}
+
+// Whether the office's count and span leave it possible that it has a subset of the elevator's
+// tickets, and the elevator's span has room for its count.
+pub spec fn may_be_subset(issued: Summary, count: Int, span: TicketRange?) -> Bool {
+  count <= issued.count and match issued.span {
+    none => issued.count == 0 and count == 0
+    some(ends) => issued.count <= ends.last - ends.first + 1
+      and ends.first <= (span?.first else ends.first)
+      and (span?.last else ends.last) <= ends.last
+  }
+}
+
+// A split loses no number that the elevator used, and each part is at most half as wide, rounded
+// up.
+pub spec fn is_split_of(issued: Summary, parts: [TicketRange]) -> Bool {
+  issued.span is some(span)
+    and is_tiled_by(span, parts)
+    and parts.size <= 256
+    and every part in parts {
+      part.size() < span.size() and 2 * part.size() <= span.size() + 1
+    }
+}
+
+// Returns as many different tickets as there are sums, in rising order.
+fn tickets_with_sums(sums: [Element]) -> List<Ticket>? {
+  require sums.size <= max_capacity
+
+  claim if result is some(named) { is_rising(named) }
+  claim every lost: List<Ticket> {
+    if is_rising(lost) and lost.size == sums.size and power_sums.are_sums_of(sums, lost) {
+      result == lost
+    }
+  }
+
+  polynomial = power_sums.polynomial(sums)
+  prove every lost: List<Ticket> {
+    if is_rising(lost) and has_just_roots(numbers_of(polynomial), lost) {
+      evaluation.roots_of(numbers_of(polynomial)).size >= lost.size
+    }
+  } by {
+    enough_roots(numbers_of(polynomial), lost)
+  }
+
+  found = try roots.find(polynomial)
+  values: List<Ticket> = found.map(root => root.value())
+  prove values == numbers_of(found)
+  spec unsorted = values
+  named = values.sorted()
+  prove every lost: List<Ticket> {
+    if is_rising(lost)
+        and lost.size == named.size
+        and has_just_roots(numbers_of(polynomial), lost) {
+      named == lost
+    }
+  } by {
+    same_roots_in_order(numbers_of(polynomial), unsorted, named, lost)
+  }
+
+  for i in 1..named.size {
+    invariant is_rising(named[..min(i, named.size)])
+
+    if named[i - 1] >= named[i] { return none }
+  }
+
+  named
 }
 
 inline fn parts_to_ask_for(
@@ -73,7 +154,10 @@ inline fn parts_to_ask_for(
   shortfall: Int,
   capacity: Capacity,
 ) -> List<TicketRange> {
-  span = issued.span else panic("a summary that has tickets has a span")
+  proved require issued.span is some(ends) and capacity < shortfall <= ends.size()
+  claim is_split_of(issued, result)
+
+  span = issued.span else never
 
   // A part needn't have fewer numbers than the capacity, even if all of them are missing.
   parts_needed = min(split_margin * shortfall, span.size()).ceil_div(capacity)
@@ -86,6 +170,8 @@ fn shared_capacity(left: Summary, right: Summary) -> Capacity {
 
 // Whether the counts and spans allow that the office has a subset, with nothing added twice.
 fn could_hold(issued: Summary, received_count: Int, received_span: TicketRange?) -> Bool {
+  claim result == may_be_subset(issued, received_count, received_span)
+
   span = issued.span else return issued.count == 0 and received_count == 0
   if received_span is some(held) and not span.covers(held) { return false }
   received_count <= issued.count <= span.size()
@@ -94,8 +180,12 @@ fn could_hold(issued: Summary, received_count: Int, received_span: TicketRange?)
 // Whether the office's summary would be the elevator's, once the named tickets had arrived. If the
 // office doesn't have a subset, the polynomial may still have roots, and this is what refuses them.
 fn makes_up_difference(named: [Ticket], issued: Summary, received: Summary) -> Bool {
+  proved require issued.range == received.range
+  claim result == issued.adds_to(received, named)
+
   var completed = copy received
   completed.add_all(named)
+  proof one_completion(completed, issued, received, named)
   capacity = shared_capacity(issued, received)
   named.size == issued.count - received.count
     and completed.count == issued.count

@@ -4,11 +4,12 @@
 pub module
 
 part ranges, fingerprint, summary, comparison, wire, blocks, window, ledger, gaps, search
-part proofs/fingerprint, proofs/summary
+part proofs/fingerprint, proofs/summary, proofs/comparison
 
 import crc
 import masks
 import sorted { SortedMap }
+import ./algebra/evaluation { has_just_roots, numbers_of }
 import ./algebra/field { Element }
 import ./algebra/modular { mod }
 import ./algebra/power_sums { power_sum }
