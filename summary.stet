@@ -20,6 +20,8 @@ pub type Summary {
   // The sums of the tickets raised to the powers 1, 2 and so on, up to the capacity.
   sums: List<Element>,
 } where count >= 0, 1 <= sums.size <= max_capacity
+  claim (@span is none) == (@count == 0)
+  claim if @span is some(span) { @range.first <= span.first and span.last <= @range.last }
 
 pub Summary is Equal
 
@@ -126,8 +128,12 @@ pub fn Summary.add_all(edit self, tickets: [Ticket]) {
 
 // Adds runs of consecutive tickets. They must be in its range, and in rising order.
 fn Summary.add_runs(edit self, runs: [Run]) {
+  proved require is_rising(members(runs))
+  proved require every ticket in members(runs) { @range.first <= ticket <= @range.last }
+  claim @adds_to(old self, members(runs)) and @sums.size == old @sums.size
+
   ends = span_of(runs) else return
-  @count += runs.sum(run => run.size())
+  @count += count_in(runs)
   @span = widened(widened(@span, ends.first), ends.last)
   @fingerprint = @fingerprint +% fingerprint_of(runs)
   run_sums.add(edit @sums, runs)
@@ -135,6 +141,8 @@ fn Summary.add_runs(edit self, runs: [Run]) {
 
 // Adds a ticket to everything but the power sums.
 fn Summary.tally(edit self, ticket: Ticket) {
+  proved require @range.has(ticket)
+
   @count += 1
   @span = widened(@span, ticket)
   @fingerprint = @fingerprint +% hash(ticket)

@@ -4,7 +4,7 @@
 pub module
 
 part ranges, fingerprint, summary, comparison, wire, blocks, window, ledger, gaps, search
-part proofs/fingerprint, proofs/summary, proofs/comparison
+part proofs/fingerprint, proofs/summary, proofs/comparison, proofs/blocks
 
 import crc
 import masks

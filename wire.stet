@@ -59,17 +59,9 @@ spec fn has_right_checksum(bytes: [u8]) -> Bool {
   bytes.size > 4 and bytes.load_le32(bytes.size - 4) == crc.crc32(0, bytes[..bytes.size - 4])
 }
 
-// Whether some set of tickets could have the summary's count and span.
-spec fn is_possible(summary: Summary) -> Bool {
-  summary.count <= max_ticket + 1
-    and (summary.span is none) == (summary.count == 0)
-    and if summary.span is some(span) {
-      summary.range.first <= span.first and span.last <= summary.range.last
-    }
-}
-
+// Only tickets that were added twice can make a larger count, which is refused as `:impossible`.
 pub proof fn summary_reads_back(summary: Summary) {
-  require is_possible(summary)
+  require summary.count <= max_ticket + 1
   claim Summary.from_bytes(summary.to_bytes()) == summary
 }
 
@@ -128,7 +120,9 @@ pub fn Summary.from_bytes(bytes: [u8]) -> Summary fails Unreadable {
   claim never panics
   claim (fails :damaged) == not has_right_checksum(bytes)
   claim every summary: Summary {
-    if is_encoding(bytes, summary) and is_possible(summary) { succeeds and result == summary }
+    if is_encoding(bytes, summary) and summary.count <= max_ticket + 1 {
+      succeeds and result == summary
+    }
   } by {
     if succeeds and summary.sums.size == result.sums.size {
       prove every k, sum in summary.sums {

@@ -48,3 +48,38 @@ pub proof fn summary_ignores_order(summary: Summary, tickets: [Int], others: [In
     totals_ignore_order(tickets, others, k + 1)
   }
 }
+
+proof fn summary_of_same_set(summary: Summary, tickets: [Int], rising: [Int]) {
+  require summary.is_of(tickets), evaluation.is_distinct(tickets), is_rising(rising)
+  require (every ticket in tickets { rising.has(ticket) }),
+    every ticket in rising { tickets.has(ticket) }
+  claim summary.is_of(rising)
+
+  same_set_is_permutation(tickets, rising)
+  summary_ignores_order(summary, tickets, rising)
+}
+
+proof fn same_set_is_permutation(left: [Int], right: [Int]) {
+  require evaluation.is_distinct(left), evaluation.is_distinct(right)
+  require (every number in left { right.has(number) }), every number in right { left.has(number) }
+  claim is_permutation(left, right)
+
+  prove every number in left + right { left.count_of(number) == right.count_of(number) } by {
+    counted_once(left, number)
+    counted_once(right, number)
+  }
+}
+
+proof fn counted_once(numbers: [Int], number: Int) {
+  require evaluation.is_distinct(numbers)
+  decreases numbers.size
+  claim numbers.count_of(number) == Int(numbers.has(number))
+
+  if numbers.size > 0 { counted_once(numbers[..numbers.size - 1], number) }
+}
+
+proof fn still_distinct(first: [Int], middle: [Int], last: [Int]) {
+  require evaluation.is_distinct(first + last), is_rising(middle)
+  require every number in middle { not (first + last).has(number) }
+  claim evaluation.is_distinct(first + middle + last)
+}

@@ -1,0 +1,41 @@
+// Facts about blocks of bits, and about lists of runs.
+
+part of tickets
+
+proof fn lowest_run(bits: u64, carried: u64) {
+  require bits != 0, carried == bits +% (u64(1) << bits.trailing_zeros())
+
+  spec (low, high) = (bits.trailing_zeros(), carried.trailing_zeros())
+  claim low < high and (bits & carried) < bits and has_bit(bits, low) by bits
+  claim every k in 0..64 {
+    (k >= high or has_bit(bits, k) == (k >= low))
+      and has_bit(bits & carried, k) == (k >= high and has_bit(bits, k))
+  } by bits
+}
+
+proof fn setting_a_bit(bits: u64, at: Int) {
+  require 0 <= at < 64
+  claim (bits & (u64(1) << at) != 0) == has_bit(bits, at) by bits
+  claim every k in 0..64 {
+    has_bit(bits | (u64(1) << at), k) == (k == at or has_bit(bits, k))
+  } by bits
+}
+
+proof fn ends_of_runs(runs: [Run]) {
+  decreases runs.size
+
+  spec all = members(runs)
+  claim all.is_empty() == runs.is_empty()
+  claim if runs.size > 0 {
+    all[0] == runs[0].first and all[all.size - 1] == runs[runs.size - 1].last
+  }
+
+  if runs.size > 0 { ends_of_runs(runs[..runs.size - 1]) }
+}
+
+proof fn size_of_runs(runs: [Run]) {
+  decreases runs.size
+  claim members(runs).size == runs.sum(run => run.size())
+
+  if runs.size > 0 { size_of_runs(runs[..runs.size - 1]) }
+}
