@@ -11,17 +11,39 @@ const max_blocks_to_pass = 1024
 
 // Returns what `compare(issued, @summary(issued.range))` would.
 fn Ledger.compare_with(self, issued: Summary) -> Outcome fails Mismatch {
-  claim if succeeds and result is :split(parts) {
-    issued.span is some(span) and is_tiled_by(span, parts) and every part in parts {
-      part.size() < span.size() and 2 * part.size() <= span.size() + 1
+  spec received = @tickets_in(issued.range)
+  spec capacity_shared = min(issued.sums.size, @capacity)
+
+  // A larger shortfall leads to a split and never to a guess, and nothing else leads to one.
+  claim if succeeds {
+    (result is :split(_)) == (issued.count - received.size > capacity_shared)
+  }
+
+  claim if succeeds and result is :split(parts) { is_split_of(issued, parts) }
+
+  // This holds because every answer is checked before it's returned.
+  claim if succeeds and result is :missing(named) {
+    is_rising(named) and issued.agrees_with(received + named, capacity_shared)
+  }
+
+  // If the office has a subset it's never refused, and what's named is just what it lacks.
+  claim every lost: List<Ticket> {
+    if is_short_by(issued, received, lost) {
+      succeeds and if result is :missing(named) { named == lost }
     }
   }
 
   is_too_long = issued.range == all_tickets and (@settled?.blocks.size else 0) > max_blocks_to_pass
   if not is_too_long {
     held = @runs(issued.range)
-    count = held.sum(run => run.size())
-    if not could_hold(issued, count, span_of(held)) { fail :not_a_subset(issued.range) }
+    (count, span) = (count_in(held), span_of(held))
+    prove every lost: List<Ticket> {
+      if is_short_by(issued, received, lost) { may_be_subset(issued, count, span) }
+    } by {
+      shortfall_is_possible(issued, span, received, lost)
+    }
+
+    if not could_hold(issued, count, span) { fail :not_a_subset(issued.range) }
 
     shortfall = issued.count - count
     capacity = min(issued.capacity(), @capacity)
@@ -29,7 +51,40 @@ fn Ledger.compare_with(self, issued: Summary) -> Outcome fails Mismatch {
     if name_in_gaps(issued, held, shortfall, capacity) is some(named) { return :missing(named) }
   }
 
-  compare(issued, @summary(issued.range))
+  own = @summary(issued.range)
+  prove every lost: List<Ticket> {
+    if is_short_by(issued, received, lost) {
+      may_be_subset(issued, own.count, own.span) and issued.adds_to(own, lost)
+    }
+  } by {
+    shortfall_is_possible(issued, own.span, received, lost)
+    summary_grows(issued, own, received, lost)
+  }
+
+  prove every named: List<Ticket> {
+    if issued.adds_to(own, named) { issued.agrees_with(received + named, capacity_shared) }
+  } by {
+    completion_agrees(issued, own, received, named)
+  }
+
+  compare(issued, own)
+}
+
+// Whether the elevator's summary is of the office's tickets and some others, which were lost.
+pub spec fn is_short_by(issued: Summary, received: [Int], lost: [Int]) -> Bool {
+  is_rising(lost)
+    and (every ticket in lost { not received.has(ticket) })
+    and issued.is_of(received + lost)
+}
+
+// Like `is_of`, for only the first few sums.
+pub spec fn Summary.agrees_with(self, tickets: [Int], capacity: Int) -> Bool {
+  @count == tickets.size
+    and is_widened(@span, none, tickets)
+    and @fingerprint == low_bits(hash_sum(tickets))
+    and every k in 0..min(capacity, @sums.size) {
+      @sums[k].number() == mod(power_sum(tickets, k + 1))
+    }
 }
 
 // Names the missing tickets in rising order. Returns none if the gaps are too wide to try, or if
@@ -45,39 +100,132 @@ fn name_in_gaps(
 ) -> List<Ticket>? {
   require shortfall <= capacity <= issued.sums.size
 
+  spec received = members(held)
+  proved require is_rising(received) and issued.count == received.size + shortfall
+  proved require every ticket in received {
+    issued.span is some(ends) and ends.first <= ticket <= ends.last
+  }
+
+  claim if result is some(named) {
+    is_rising(named) and issued.agrees_with(received + named, capacity)
+  }
+
+  claim every lost: List<Ticket> {
+    if is_short_by(issued, received, lost) and result is some(named) { named == lost }
+  }
+
   span = try issued.span
   if span.size() - issued.count > max_candidates_per_root * shortfall { return none }
 
   // The sums of the numbers in the span that the elevator didn't issue.
   whole = Run { first: span.first, last: span.last }
-  var unused_sums = List.filled(capacity, field.zero)
-  run_sums.add(edit unused_sums, [whole])
-  for k, edit sum in unused_sums { sum = sum.minus(issued.sums[k]) }
+  unused_sums = sums_left_over(whole, issued.sums[..capacity])
 
   // After an outage the office may hold nothing in the range, and then has nothing to subtract.
   gaps = gaps_in(whole, held)
+  proof same_set_is_permutation(received + members(gaps), numbers_of_run(whole))
   var differences = copy issued.sums[..shortfall]
   if not held.is_empty() {
-    for k, edit difference in differences { difference = unused_sums[k].negated() }
-    run_sums.add(edit differences, gaps)
+    differences = sums_of_gaps_less(gaps, unused_sums[..shortfall])
   }
 
-  (named, unused) = roots.among(power_sums.polynomial(differences), run_sums.numbers_in(gaps))
+  prove every lost: List<Ticket> {
+    if is_short_by(issued, received, lost) { power_sums.are_sums_of(differences, lost) }
+  } by {
+    if not held.is_empty() {
+      gaps_less_unused(differences, unused_sums, issued, whole, received, members(gaps), lost)
+    }
+  }
+
+  (polynomial, candidates) = (power_sums.polynomial(differences), run_sums.numbers_in(gaps))
+  (named, unused) = roots.among(polynomial, candidates)
+  proof candidates_are_divided(polynomial, candidates)
+  prove every lost: List<Ticket> {
+    if is_short_by(issued, received, lost) { named == lost }
+  } by {
+    roots_are_the_lost(polynomial, candidates, lost)
+  }
 
   if named.size != shortfall or not is_all_but(issued, whole, unused, unused_sums) { return none }
+  proof all_but_unused(issued, whole, received, candidates, named, unused, unused_sums)
   named
+}
+
+// Returns the whole run's sums less the given ones.
+inline fn sums_left_over(whole: Run, sums: [Element]) -> List<Element> {
+  claim result.size == sums.size and is_left_over(result, whole, sums)
+
+  proof field.constants()
+  var left = List.filled(sums.size, field.zero)
+  run_sums.add(edit left, [whole])
+  prove members([whole]) == numbers_of_run(whole)
+  for k, edit sum in left {
+    invariant every i in 0..left.size {
+      left[i].number()
+        == mod(power_sum(numbers_of_run(whole), i + 1) - if i < k { sums[i].number() } else { 0 })
+    }
+
+    proof modular.difference_of_remainders(
+      power_sum(numbers_of_run(whole), k + 1),
+      sums[k].number(),
+    )
+    sum = sum.minus(sums[k])
+  }
+
+  left
+}
+
+inline fn sums_of_gaps_less(gaps: [Run], sums: [Element]) -> List<Element> {
+  claim result.size == sums.size
+  claim every k in 0..sums.size {
+    result[k].number() == mod(mod(-sums[k].number()) + power_sum(members(gaps), k + 1))
+  }
+
+  var differences = sums.map(sum => sum.negated())
+  run_sums.add(edit differences, gaps)
+  differences
 }
 
 // Returns the runs of the whole that aren't held.
 fn gaps_in(whole: Run, held: [Run]) -> List<Run> {
+  proved require is_rising(members(held))
+  proved require every ticket in members(held) { whole.first <= ticket <= whole.last }
+  claim are_gaps(members(result), whole.first, whole.last + 1, members(held))
+
   var gaps = List<Run>(), first: Int = whole.first
   gaps.reserve_exact(held.size + 1)
-  for run in held {
+  for at, run in held {
+    invariant whole.first <= first <= whole.last + 1
+    invariant first == if at == 0 { whole.first } else { held[at - 1].last + 1 }
+    invariant are_gaps(members(gaps), whole.first, first, members(held[..at]))
+
+    spec before = gaps
     if first < run.first { gaps.push(Run { first, last: run.first - 1 }) }
+    proof run_follows_the_last(held, at)
+    proof one_more_gap(
+      gaps,
+      before,
+      whole.first,
+      first,
+      run.first,
+      run.last + 1,
+      members(held[..at]),
+    )
     first = run.last + 1
   }
 
+  spec before = gaps
   if first <= whole.last { gaps.push(Run { first, last: whole.last }) }
+  prove held[..held.size] == held
+  proof one_more_gap(
+    gaps,
+    before,
+    whole.first,
+    first,
+    whole.last + 1,
+    whole.last + 1,
+    members(held),
+  )
   gaps
 }
 
@@ -85,8 +233,17 @@ fn gaps_in(whole: Run, held: [Run]) -> List<Run> {
 // office would still lack once the named tickets had arrived, so it's `makes_up_difference`'s
 // check.
 fn is_all_but(issued: Summary, whole: Run, unused: [Ticket], unused_sums: [Element]) -> Bool {
+  claim if result { leaves_out(issued, whole, unused, unused_sums) }
+
+  proof field.constants()
+  prove members([whole]) == numbers_of_run(whole)
   var fingerprint = fingerprint_of([whole])
-  for number in unused { fingerprint = fingerprint -% hash(number) }
+  for at, number in unused {
+    invariant fingerprint == low_bits(hash_sum(numbers_of_run(whole)) - hash_sum(unused[..at]))
+
+    fingerprint = fingerprint -% hash(number)
+  }
+
   if fingerprint != issued.fingerprint or whole.size() - unused.size != issued.count {
     return false
   }

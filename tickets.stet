@@ -4,7 +4,7 @@
 pub module
 
 part ranges, fingerprint, summary, comparison, wire, blocks, window, ledger, gaps, search
-part proofs/fingerprint, proofs/summary, proofs/comparison, proofs/blocks
+part proofs/fingerprint, proofs/summary, proofs/comparison, proofs/blocks, proofs/gaps
 
 import crc
 import masks
