@@ -51,6 +51,13 @@ fn TicketRange.split(self, max_parts: Int) -> List<TicketRange> {
   parts
 }
 
+// Whether each range is wholly below the next.
+pub spec fn are_in_order(ranges: [TicketRange]) -> Bool {
+  every j in 0..ranges.size {
+    every i in 0..j { ranges[i].last < ranges[j].first }
+  }
+}
+
 // Whether the parts run from one end of the whole to the other, with no gap and no overlap.
 pub spec fn is_tiled_by(whole: TicketRange, parts: [TicketRange]) -> Bool {
   parts.size > 0

@@ -7,9 +7,11 @@ part of tickets
 //
 // Its ranges make a tree, whose root is the first. A walk of that meets them in rising order, so
 // nothing has to be sorted.
-pub type Search { tree: List<Branch>, wanted_count: Int } where tree.size > 0
+pub type Search { tree: List<Branch>, wanted_count: Size } where tree.size > 0
+  claim is_tree(@tree)
+  claim @wanted_count == @tree.count(branch => branch.progress is :wanted)
 
-type Branch { range: TicketRange, progress: Progress }
+type Branch { range: TicketRange, progress: Progress, parent: ProofOnly<Int> }
 
 type Progress =
   | wanted
@@ -17,27 +19,72 @@ type Progress =
   // Its parts are side by side in the tree, from `start` up to `end`.
   | split(Parts)
 
-type Parts { start: Size, end: Size }
+type Parts { start: Size, end: Size } where start < end
+
+pub spec fn Search.wants(self, range: TicketRange) -> Bool {
+  any branch in @tree { branch.progress is :wanted and branch.range == range }
+}
+
+pub spec fn Search.has_named(self, ticket: Ticket) -> Bool {
+  any branch in @tree { branch.progress is :named(tickets) and tickets.has(ticket) }
+}
+
+// Whether the number is in a range that's still wanted.
+pub spec fn Search.awaits(self, ticket: Ticket) -> Bool {
+  any branch in @tree { branch.progress is :wanted and branch.range.has(ticket) }
+}
+
+// Whether the number is in a range that's wanted or finished.
+pub spec fn Search.covers(self, ticket: Ticket) -> Bool {
+  any branch in @tree {
+    branch.progress is not :split(_) and branch.range.has(ticket)
+  }
+}
+
+// Whether it has named nothing but lost tickets, and is still waiting to hear about the others.
+pub spec fn Search.is_on_track(self, lost: [Ticket]) -> Bool {
+  (every ticket: Ticket { not @has_named(ticket) or lost.has(ticket) })
+    and every ticket in lost { @has_named(ticket) or @awaits(ticket) }
+}
 
 pub fn Search.new(range: TicketRange = all_tickets) -> Search {
-  Search { tree: [Branch { range, progress: :wanted }], wanted_count: 1 }
+  claim every other: TicketRange { result.wants(other) == (other == range) }
+  claim every ticket: Ticket { result.covers(ticket) == range.has(ticket) }
+  claim every lost: List<Ticket> {
+    if lost.all(ticket => range.has(ticket)) { result.is_on_track(lost) }
+  }
+
+  Search { tree: [Branch { range, progress: :wanted, parent: proof_only(0) }], wanted_count: 1 }
 }
 
 // Returns the ranges whose summaries are still needed, in rising order.
 pub fn Search.wanted(self) -> List<TicketRange> {
+  claim every range: TicketRange { result.has(range) == @wants(range) }
+  claim are_in_order(result)
+
   var ranges = List<TicketRange>()
   ranges.reserve_exact(@wanted_count)
-  @push_wanted(@tree[..1], edit ranges)
+  @push_wanted(Parts { start: 0, end: 1 }, edit ranges)
+  proof walk_of_whole_tree(@tree)
+  proof wanted_in_order(@tree, leaves(@tree, 0, 1))
   ranges
 }
 
-// allow(may-not-terminate): each level's ranges are half as wide, so there are at most 63.
-fn Search.push_wanted(self, branches: [Branch], edit ranges: List<TicketRange>) {
-  for branch in branches {
-    match branch.progress {
-      :wanted => ranges.push(branch.range)
+// Each level's ranges are half as wide, so there are at most 63 levels.
+fn Search.push_wanted(self, parts: Parts, edit ranges: List<TicketRange>) {
+  decreases max(@tree.size - parts.start, 0)
+  proved require parts.end <= @tree.size
+  claim terminates
+  claim ranges == old ranges + wanted_among(@tree, leaves(@tree, parts.start, parts.end))
+
+  for at in parts.start..parts.end {
+    invariant ranges == old ranges + wanted_among(@tree, leaves(@tree, parts.start, at))
+
+    proof one_more_branch(@tree, parts.start, at)
+    match @tree[at].progress {
+      :wanted => ranges.push(@tree[at].range)
       :named(_) => {}
-      :split(parts) => @push_wanted(@tree[parts.start..parts.end], edit ranges)
+      :split(inner) => @push_wanted(inner, edit ranges)
     }
   }
 }
@@ -45,29 +92,129 @@ fn Search.push_wanted(self, branches: [Branch], edit ranges: List<TicketRange>) 
 // Compares one of the elevator's summaries with the office's ledger. One that isn't wanted, such as
 // a second copy, is ignored. If this fails, nothing has changed, and the range is still wanted.
 pub fn Search.receive(edit self, issued: Summary, office: Ledger) fails Mismatch {
-  claim if fails or (old self).find_wanted(issued.range) is none { identical(self, old self) }
+  spec is_wanted = (old self).wants(issued.range)
+  spec received = office.tickets_in(issued.range)
+
+  claim if fails or not is_wanted { identical(self, old self) }
+  claim is_wanted or succeeds
+
+  // The range is done with, and any that take its place are a split of it.
+  claim if succeeds { not @wants(issued.range) }
+  claim every range: TicketRange {
+    if @wants(range) and not (old self).wants(range) {
+      issued.count - received.size > min(issued.sums.size, office.capacity)
+        and range.size() < issued.range.size()
+        and 2 * range.size() <= issued.range.size() + 1
+    }
+  }
+
+  // It only stops covering numbers that the elevator's span leaves out.
+  claim every ticket: Ticket {
+    if (old self).covers(ticket) and (issued.spans(ticket) or not issued.range.has(ticket)) {
+      @covers(ticket)
+    }
+  }
+
+  // A true summary keeps it on track, whenever and however often it arrives.
+  claim every lost: List<Ticket> {
+    if (old self).is_on_track(lost)
+        and is_short_by(issued, received, those_in(issued.range, lost)) {
+      succeeds and @is_on_track(lost)
+    }
+  }
 
   at = @find_wanted(issued.range) else return
-  match take office.compare_with(issued) {
-    :missing(tickets) => @tree[at].progress = :named(tickets)
+  prove every lost: List<Ticket> { those_in(issued.range, lost).size <= lost.size }
+  outcome = office.compare_with(issued)
+  spec answer = outcome
+  match take outcome {
+    :missing(tickets) => {
+      prove every ticket in tickets {
+        (received + tickets).has(ticket) and issued.range.has(ticket)
+      }
+
+      @tree[at].progress = :named(tickets)
+      proof naming_keeps_the_tree(@tree, old @tree, at)
+    }
     :split(parts) => {
-      @tree[at].progress = :split(Parts { start: @tree.size, end: @tree.size + parts.size })
-      @tree.reserve(parts.size)
-      for range in parts { @tree.push(Branch { range, progress: :wanted }) }
+      proof parts_are_in_order(issued, parts)
+      add_parts(edit @tree, at, parts)
+      proof splitting_keeps_the_tree(@tree, old @tree, at, parts)
       @wanted_count += parts.size
     }
   }
 
   @wanted_count -= 1
+  proof what_changed(@tree, old @tree, at, issued, answer)
+  prove every lost: List<Ticket> {
+    if (old self).is_on_track(lost)
+        and is_short_by(issued, received, those_in(issued.range, lost)) {
+      @is_on_track(lost)
+    }
+  } by {
+    prove every ticket in those_in(issued.range, lost) {
+      (received + those_in(issued.range, lost)).has(ticket) and issued.spans(ticket)
+    }
+
+    still_on_track(self, old self, at, issued, answer, lost)
+  }
+}
+
+inline fn add_parts(edit tree: List<Branch>, at: Size, parts: [TicketRange]) {
+  require at < tree.size, 0 < parts.size <= max_split_parts
+
+  claim is_split_at(tree, old tree, at, parts)
+  claim tree.count(branch => branch.progress is :wanted)
+    == (old tree).count(branch => branch.progress is :wanted)
+      + parts.size
+      - Int((old tree)[at].progress is :wanted)
+
+  tree[at].progress = :split(Parts { start: tree.size, end: tree.size + parts.size })
+  tree.reserve(parts.size)
+  spec marked = tree
+  for done, range in parts {
+    invariant tree.size == marked.size + done and identical(tree[..marked.size], marked)
+    invariant every i in marked.size..tree.size { is_new_part(tree[i], parts[i - marked.size], at) }
+    invariant tree.count(branch => branch.progress is :wanted)
+      == marked.count(branch => branch.progress is :wanted) + done
+
+    tree.push(Branch { range, progress: :wanted, parent: proof_only(at) })
+  }
 }
 
 // Returns the range's place in the tree, if it's wanted.
 fn Search.find_wanted(self, range: TicketRange) -> Size? {
+  claim (result is not none) == @wants(range)
+  claim if result is some(at) { at < @tree.size and is_wanted_at(@tree, at, range) }
+
   var at: Size = 0
+  prove every i in 0..@tree.size { is_under(@tree, i, 0) } by { all_are_under_the_root(@tree, i) }
   while @tree[at].progress is :split(parts) {
+    invariant at < @tree.size
+    invariant every i in 0..@tree.size {
+      if is_wanted_at(@tree, i, range) { is_under(@tree, i, at) }
+    }
+
+    decreases @tree.size - at
+
+    proof parts_are_in_the_tree(@tree, at)
     before = @tree[parts.start..parts.end].partition_point(part => part.range.last < range.first)
+    prove every i in 0..@tree.size {
+      if is_wanted_at(@tree, i, range) {
+        parts.start + before < parts.end and is_under(@tree, i, parts.start + before)
+      }
+    } by {
+      only_one_part_leads_there(@tree, at, i, parts.start + before)
+    }
+
     at = parts.start + before
     if at == parts.end { return none }
+  }
+
+  prove every i in 0..@tree.size {
+    if is_under(@tree, i, at) { i == at }
+  } by {
+    if i != at { toward_a_descendant(@tree, i, at) }
   }
 
   if @tree[at].progress is :wanted and @tree[at].range == range { at } else { none }
@@ -75,11 +222,24 @@ fn Search.find_wanted(self, range: TicketRange) -> Size? {
 
 // Returns all the missing tickets in rising order, or none while a range is still wanted.
 pub fn Search.missing(self) -> List<Ticket>? {
+  claim (result is none) == any range: TicketRange { @wants(range) }
+  claim if result is some(named) { is_rising(named) }
+  claim every lost: List<Ticket> {
+    if is_rising(lost) and @is_on_track(lost) and result is some(named) { named == lost }
+  } by {
+    if result is some(named) { same_rising_lists(named, lost) }
+  }
+
+  proof count_range(@tree, branch => branch.progress is :wanted)
+  prove every branch in @tree { branch.progress is not :wanted or @wants(branch.range) }
   if @wanted_count == 0 { @named_so_far() } else { none }
 }
 
 // Returns the tickets that are known to be missing, in rising order. There may be more.
 pub fn Search.named_so_far(self) -> List<Ticket> {
+  claim every ticket: Ticket { result.has(ticket) == @has_named(ticket) }
+  claim is_rising(result)
+
   var named = List<Ticket>()
   named.reserve_exact(@tree.sum(branch => if branch.progress is :named(tickets) {
     tickets.size
@@ -87,17 +247,26 @@ pub fn Search.named_so_far(self) -> List<Ticket> {
     0
   }))
 
-  @push_named(@tree[..1], edit named)
+  @push_named(Parts { start: 0, end: 1 }, edit named)
+  proof walk_of_whole_tree(@tree)
+  proof named_in_order(@tree, leaves(@tree, 0, 1))
   named
 }
 
-// allow(may-not-terminate): each level's ranges are half as wide, so there are at most 63.
-fn Search.push_named(self, branches: [Branch], edit named: List<Ticket>) {
-  for branch in branches {
-    match branch.progress {
+fn Search.push_named(self, parts: Parts, edit named: List<Ticket>) {
+  decreases max(@tree.size - parts.start, 0)
+  proved require parts.end <= @tree.size
+  claim terminates
+  claim named == old named + named_among(@tree, leaves(@tree, parts.start, parts.end))
+
+  for at in parts.start..parts.end {
+    invariant named == old named + named_among(@tree, leaves(@tree, parts.start, at))
+
+    proof one_more_branch(@tree, parts.start, at)
+    match @tree[at].progress {
       :wanted => {}
       :named(tickets) => named.extend(tickets)
-      :split(parts) => @push_named(@tree[parts.start..parts.end], edit named)
+      :split(inner) => @push_named(inner, edit named)
     }
   }
 }

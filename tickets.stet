@@ -4,7 +4,12 @@
 pub module
 
 part ranges, fingerprint, summary, comparison, wire, blocks, window, ledger, gaps, search
-part proofs/fingerprint, proofs/summary, proofs/comparison, proofs/blocks, proofs/gaps
+part proofs/fingerprint
+part proofs/summary
+part proofs/comparison
+part proofs/blocks
+part proofs/gaps
+part proofs/search
 
 import crc
 import masks
