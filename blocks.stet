@@ -94,7 +94,7 @@ inline fn count_in(runs: [Run]) -> Int {
   proved require is_rising(members(runs))
   claim result == members(runs).size and result <= max_ticket + 1
 
-  proof size_of_runs(runs)
+  proof run_sums.size_of_runs(runs)
   proof pigeonhole_in_range(members(runs), ticket => ticket, 0, max_ticket + 1)
   runs.sum(run => run.size())
 }

@@ -137,6 +137,7 @@ fn name_in_gaps(
     }
   }
 
+  proof pigeonhole_in_range(members(gaps), ticket => ticket, 0, max_ticket + 1)
   (polynomial, candidates) = (power_sums.polynomial(differences), run_sums.numbers_in(gaps))
   (named, unused) = roots.among(polynomial, candidates)
   proof candidates_are_divided(polynomial, candidates)

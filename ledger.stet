@@ -177,6 +177,7 @@ fn Settled.take_in(edit self, window: Window) {
   var runs = List<Run>()
   window.push_runs(edit runs, all_tickets)
   store_blocks(edit @blocks, window)
+  proof count_is_bounded(@running, @summed, @pending)
   @running.add_runs(runs)
   proof summary_grows(@running, old @running, @summed, members(runs))
   proof still_distinct(@summed, members(runs), @pending)
@@ -223,6 +224,7 @@ pub fn Ledger.summary(self, range: TicketRange = all_tickets) -> Summary {
   if range == all_tickets and @settled is some(settled) {
     var whole = copy settled.running, latest = List<Run>()
     @window.push_runs(edit latest, range)
+    proof count_is_bounded(whole, settled.summed, settled.pending)
     whole.add_runs(latest)
     proof summary_grows(whole, settled.running, settled.summed, members(latest))
     spec earlier = whole

@@ -70,7 +70,7 @@ pub fn Search.wanted(self) -> List<TicketRange> {
   ranges
 }
 
-// Each level's ranges are half as wide, so there are at most 63 levels.
+// allow(deep-input): each level's ranges are half as wide, so there are at most 63.
 fn Search.push_wanted(self, parts: Parts, edit ranges: List<TicketRange>) {
   decreases max(@tree.size - parts.start, 0)
   proved require parts.end <= @tree.size
@@ -241,18 +241,13 @@ pub fn Search.named_so_far(self) -> List<Ticket> {
   claim is_rising(result)
 
   var named = List<Ticket>()
-  named.reserve_exact(@tree.sum(branch => if branch.progress is :named(tickets) {
-    tickets.size
-  } else {
-    0
-  }))
-
   @push_named(Parts { start: 0, end: 1 }, edit named)
   proof walk_of_whole_tree(@tree)
   proof named_in_order(@tree, leaves(@tree, 0, 1))
   named
 }
 
+// allow(deep-input): each level's ranges are half as wide, so there are at most 63.
 fn Search.push_named(self, parts: Parts, edit named: List<Ticket>) {
   decreases max(@tree.size - parts.start, 0)
   proved require parts.end <= @tree.size

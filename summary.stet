@@ -128,7 +128,7 @@ pub fn Summary.add_all(edit self, tickets: [Ticket]) {
 
 // Adds runs of consecutive tickets. They must be in its range, and in rising order.
 fn Summary.add_runs(edit self, runs: [Run]) {
-  proved require is_rising(members(runs))
+  proved require is_rising(members(runs)) and @count <= max_ticket + 1
   proved require every ticket in members(runs) { @range.first <= ticket <= @range.last }
   claim @adds_to(old self, members(runs)) and @sums.size == old @sums.size
 

@@ -3,6 +3,9 @@
 
 pub module
 
+// A bad summary mustn't crash the office, so each index, sum and conversion has to be proved.
+must only panic explicitly
+
 part ranges, fingerprint, summary, comparison, wire, blocks, window, ledger, gaps, search
 part proofs/fingerprint
 part proofs/summary

@@ -121,8 +121,7 @@ pub fn Element.power(self, exponent: u64) -> Element {
 
 // Returns the inverse of each number, for one exponentiation in all and three products each.
 pub fn inverses(numbers: [Element]) -> List<Element> {
-  require not numbers.has(zero)
-
+  proved require not numbers.has(zero)
   claim result.size == numbers.size
   claim every i, number in numbers { multiply_mod(result[i].number(), number.number()) == 1 }
 

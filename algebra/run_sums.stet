@@ -77,8 +77,10 @@ pub fn add(edit sums: [Element], runs: [Run]) {
 }
 
 pub fn numbers_in(runs: [Run]) -> List<Residue> {
+  proved require members(runs).size <= field.prime
   claim result == members(runs)
 
+  proof size_of_runs(runs)
   var numbers = List<Residue>()
   numbers.reserve_exact(runs.sum(run => run.size()))
   for at, run in runs {

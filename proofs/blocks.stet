@@ -32,10 +32,3 @@ proof fn ends_of_runs(runs: [Run]) {
 
   if runs.size > 0 { ends_of_runs(runs[..runs.size - 1]) }
 }
-
-proof fn size_of_runs(runs: [Run]) {
-  decreases runs.size
-  claim members(runs).size == runs.sum(run => run.size())
-
-  if runs.size > 0 { size_of_runs(runs[..runs.size - 1]) }
-}

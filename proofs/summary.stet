@@ -83,3 +83,12 @@ proof fn still_distinct(first: [Int], middle: [Int], last: [Int]) {
   require every number in middle { not (first + last).has(number) }
   claim evaluation.is_distinct(first + middle + last)
 }
+
+proof fn count_is_bounded(summary: Summary, tickets: [Int], others: [Int]) {
+  require summary.is_of(tickets), evaluation.is_distinct(tickets + others)
+  claim summary.count <= max_ticket + 1
+
+  prove every i in 0..tickets.size { (tickets + others)[i] == tickets[i] }
+
+  pigeonhole_in_range(tickets, ticket => ticket, 0, max_ticket + 1)
+}

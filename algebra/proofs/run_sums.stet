@@ -380,3 +380,10 @@ proof fn product_has_the_sums(
     modular.product_of_remainders(product_term(formula_terms(), edge_series(runs), k), factorial(k))
   }
 }
+
+pub proof fn size_of_runs(runs: [Run]) {
+  decreases runs.size
+  claim members(runs).size == runs.sum(run => run.size())
+
+  if runs.size > 0 { size_of_runs(runs[..runs.size - 1]) }
+}
