@@ -138,3 +138,29 @@ test "only a summary of exactly a wanted range moves a search on" {
 
   expect search.missing() == [4, 5, 9]
 }
+
+// The tickets are far apart, so the search has to find the polynomial's roots the long way.
+test "a summary with made-up sums is refused, and the true one is still accepted" (seed: Int) {
+  var rng = random.new(seed)
+  issued: List<Ticket> = List.filled_by(20, i => 1_000_000 * i)
+  lost = 1 + rng.below(8)
+  office = ledger_of(issued[lost..], 8)
+  right = Summary.of(issued, 8)
+  wrong = Summary { ..right, sums: List.filled_by(8, _ => field.element(rng.below(field.prime))) }
+
+  var search = Search.new()
+  expect search.receive(Summary.from_bytes(wrong.to_bytes()), office) fails :not_a_subset(_)
+  search.receive(right, office)
+  expect search.missing() == issued[..lost]
+}
+
+test "made-up summaries can't make a search's tree deep" {
+  var search = Search.new(), depth = 0
+  office = Ledger.new(1)
+  while search.wanted().first() is some(range) and range.size() > 1 {
+    search.receive(Summary { ..Summary.new(1, range), count: 2, span: range }, office)
+    depth += 1
+  }
+
+  expect depth <= 63 and search.missing() is none and search.named_so_far() == []
+}

@@ -62,3 +62,28 @@ test "the roots among some candidates are told from the rest, in groups of each 
       == (roots, candidates.filter(n => n % 3 == 1))
   }
 }
+
+// Nothing is proved about the Graeffe steps, and a forged summary can give them any polynomial.
+test "any polynomial at all has its roots found or is refused" (lower: List<Residue>) {
+  terms: List<Int> = lower.first_items(12).map(term => Int(term)) + [1]
+  if sorted_roots(terms) is some(found) { expect plain.polynomial_with_roots(found) == terms }
+}
+
+// The steps square these factors' roots into the field, where they could pass for true ones.
+test "a factor whose roots are only outside the field is refused, beside any others" {
+  degree = each(2, 3, 4, 6, 8, 16, 27)
+  no_root: List<Int> = [field.prime - 5] + List.filled(degree - 1, 0) + [1]
+  for others in [0, 1, 2, 9] {
+    factor = plain.polynomial_with_roots(List.filled_by(others, i => 5 * i))
+    expect sorted_roots(plain.product(no_root, factor)) is none
+    expect sorted_roots(plain.product(plain.product(no_root, no_root), factor)) is none
+  }
+}
+
+test "each way of repeating a few small roots is refused" {
+  for choice in 1..256 {
+    roots = List.filled_by(4, i => List.filled((choice >> (2 * i)) & 3, i)).flat_map(same => same)
+    expected = if Set.of(roots).size == roots.size { roots } else { none }
+    expect sorted_roots(plain.polynomial_with_roots(roots)) == expected
+  }
+}
