@@ -26,6 +26,7 @@ inline fn push_block(edit runs: List<Run>, block: Int, bits: u64, range: TicketR
   require -window_blocks <= block <= max_block + window_blocks
 
   proved require rise_below(runs, block * block_size)
+  claim terminates
   claim rise_below(runs, (block + 1) * block_size)
   claim every ticket: Ticket {
     members(runs).has(ticket)

@@ -47,6 +47,33 @@ pub spec fn Search.is_on_track(self, lost: [Ticket]) -> Bool {
     and every ticket in lost { @has_named(ticket) or @awaits(ticket) }
 }
 
+pub proof fn ranges_never_overlap(search: Search, i: Int, j: Int) {
+  require 0 <= i < j < search.tree.size, is_leaf(search.tree[i]), is_leaf(search.tree[j])
+
+  spec (one, other) = (search.tree[i].range, search.tree[j].range)
+  claim one.last < other.first or other.last < one.first by { leaves_are_apart(search.tree, i, j) }
+}
+
+// What an elevator's ledger replies is a true summary, as `receive` means it.
+pub proof fn ledger_replies_truly(
+  reply: Summary,
+  elevator: Ledger,
+  office: Ledger,
+  lost: List<Ticket>,
+) {
+  require reply.is_of(elevator.tickets_in(reply.range)), is_rising(lost)
+  require every ticket: Ticket {
+    elevator.holds(ticket) == (office.holds(ticket) or lost.has(ticket))
+      and not (office.holds(ticket) and lost.has(ticket))
+  }
+
+  spec (received, lacking) = (office.tickets_in(reply.range), those_in(reply.range, lost))
+  claim is_short_by(reply, received, lacking)
+
+  same_set_is_permutation(elevator.tickets_in(reply.range), received + lacking)
+  summary_ignores_order(reply, elevator.tickets_in(reply.range), received + lacking)
+}
+
 pub fn Search.new(range: TicketRange = all_tickets) -> Search {
   claim every other: TicketRange { result.wants(other) == (other == range) }
   claim every ticket: Ticket { result.covers(ticket) == range.has(ticket) }
@@ -105,6 +132,14 @@ pub fn Search.receive(edit self, issued: Summary, office: Ledger) fails Mismatch
       issued.count - received.size > min(issued.sums.size, office.capacity)
         and range.size() < issued.range.size()
         and 2 * range.size() <= issued.range.size() + 1
+    }
+  }
+
+  // A shortfall that's over capacity gets nothing named, and no name is ever taken back.
+  claim every ticket: Ticket {
+    if (old self).has_named(ticket)
+        or issued.count - received.size > min(issued.sums.size, office.capacity) {
+      @has_named(ticket) == (old self).has_named(ticket)
     }
   }
 
@@ -184,6 +219,7 @@ inline fn add_parts(edit tree: List<Branch>, at: Size, parts: [TicketRange]) {
 
 // Returns the range's place in the tree, if it's wanted.
 fn Search.find_wanted(self, range: TicketRange) -> Size? {
+  claim terminates
   claim (result is not none) == @wants(range)
   claim if result is some(at) { at < @tree.size and is_wanted_at(@tree, at, range) }
 
