@@ -75,20 +75,29 @@ The time to name tickets grows with the square of their number, so a capacity of
 
 ## What's proved, checked and tested
 
-**Proved,** for calls that return:
-- If the office's count is short by more than the capacity, `compare` names no ticket. It splits, unless the summaries are of different ranges, or their counts or their lowest and highest tickets rule out a subset. It splits at no other time.
-- A summary counts each ticket that `add` or `add_all` gives it in its range, and its span includes that ticket.
-- A split, by `compare` or in a search, covers the elevator's span with no gap or overlap, and each part is at most half as wide, rounded up.
-- A summary's bytes number 55 plus 8 times its capacity, and `add` and `add_all` don't change its capacity.
-- A reply that's refused, or that a search doesn't find among its wanted ranges, leaves the search as it was. Finding it is only tested.
+The proofs cover the code that runs, at every capacity, including its vector arithmetic, Faulhaber's formula and the transform. They're about calls that return. The lemmas are in proofs/ and algebra/, and a reader can skip them: `stet doc FILE --code` prints a file without its proofs.
 
-It's also proved that no bytes can make `Summary.from_bytes` panic.
+**Proved:**
+- **Ledgers.** A ledger holds just the tickets that it was given, and `record` returns false just for a repeat. Its summary of any range has the count, span, fingerprint and power sums of its tickets in that range, each counted once.
+- **Summaries.** `Summary.of`, `add` and `add_all` add just the tickets that are in range, and keep the capacity. A summary's bytes number 55 plus 8 times its capacity, follow the format in wire.stet, and read back as the same summary, unless tickets added twice have made its count larger than the prime. Bytes are refused as `:damaged` just when their checksum is absent or wrong.
+- **Naming.** If the office has a subset of the elevator's tickets, it's never refused. If it's short by no more than the capacity, exactly the missing tickets are named. That holds for `compare`, and for the comparison that a search runs.
+- **Splitting.** For any summary at all, a comparison that isn't refused splits if the counts differ by more than the capacity, and at no other time. The parts cover the elevator's span with no gap or overlap, there are at most 256, and each is at most half as wide, rounded up.
+- **Searches.** Whatever replies arrive:
+  - A reply that's refused, or isn't for a range in `wanted()`, changes nothing. Any other finishes its range, or replaces it with ranges at most half as wide, rounded up.
+  - The wanted and finished ranges never overlap. They cover the search's range, apart from numbers outside the span of a summary that it accepted.
+  - No ticket is named twice, and `missing()` gives an answer just when nothing is wanted.
+- **A search's answer.** If the replies are true, the office has a subset, and the same tickets stay lost throughout, then no reply is refused and `missing()` gives exactly the lost tickets, however replies are lost, repeated or reordered. That's proved a call at a time, by `Search.is_on_track`.
+- **Crashes.** No bytes can make `Summary.from_bytes` panic. No index, sum or conversion in the package can fail, apart from a summary's count after about 7 × 10¹⁸ additions.
 
-**Checked on every call:** tickets are only named if they and the office's tickets together have the elevator's summary. That takes in the count, the span, the power sums and a 64-bit sum of hashes. So a stray ticket could only cause a wrong answer if the hashes matched by chance.
+**Checked on every call:**
+- Tickets are only named if they're all different, and they and the office's tickets together have the elevator's summary. That takes in the count, the span, the power sums and a 64-bit sum of hashes. So a stray ticket or a wrong summary could only get a wrong ticket named if the hashes matched by chance.
+- Each root that the Graeffe steps propose is checked as it's divided out. A wrong one would panic, and that's the package's only call of `panic`.
 
 **Only tested:**
-- That exactly the missing tickets are named when the shortfall is within capacity. The arithmetic, the power sums and the roots are tested against plain versions, and `compare` on generated sets and on every pair of sets of six tickets.
-- That a ledger's summary is the one that `Summary.of` would make, and that a search names, splits or refuses a range just as `compare` would. Both have faster code of their own, so the proofs about `add`, `add_all` and when `compare` splits don't cover them.
-- That finding roots comes to an end, and that `compare` doesn't panic.
-- That a summary reads back the same, and that a damaged one is refused.
-- That a ledger counts a ticket once, and that a whole search ends with the right answer, over a link that loses, repeats and reorders replies. test/large.stet runs a day of a million tickets.
+- That the Graeffe steps propose only true roots, and enough of them for `roots.find` to end. `compare` uses them, and so does a search when the office's gaps are wide. They're tested on true summaries, on made-up sums, and on polynomials with repeated roots or too few.
+- That a whole search comes to an end, though each reply is proved to narrow it. The walk of a search's tree is proved to end, but not to be shallow.
+- That the checksum catches damage. Every cut and every flipped bit of a sample is refused.
+- That the hash is SplitMix64's, that a split has two parts for each capacity's worth, and that a search tries the gaps before it falls back on `compare`.
+- That the built program agrees. test/large.stet runs each way of summing, and a day of a million tickets.
+
+`stet add` counts 3 calls of `panic`, 3 guards and 3 loops, from a quicker look than `stet prove` takes. Those that remain after the proofs are the ones above, and a limit of 2⁴⁸ entries in the sorted map.
