@@ -67,12 +67,7 @@ inline fn push_block(edit runs: List<Run>, block: Int, bits: u64, range: TicketR
 
 // Adds a run at the end, and joins it to the one before if they touch.
 inline fn push_run(edit runs: List<Run>, run: Run) {
-  claim members(runs) == members(old runs) + range_list(run.first, run.last + 1) by {
-    prove runs[..runs.size - 1] == (old runs)[..runs.size - 1]
-    if runs.size == (old runs).size {
-      range_list_join(runs[runs.size - 1].first, run.first, run.last + 1)
-    }
-  }
+  claim members(runs) == members(old runs) + range_list(run.first, run.last + 1)
 
   if runs.last() is some(before) and before.last + 1 == run.first {
     runs[runs.size - 1] = Run { first: before.first, last: run.last }
@@ -86,7 +81,6 @@ inline fn span_of(runs: [Run]) -> TicketRange? {
   proved require is_rising(members(runs))
   claim is_widened(result, none, members(runs))
 
-  proof ends_of_runs(runs)
   TicketRange { first: (try runs.first()).first, last: (try runs.last()).last }
 }
 

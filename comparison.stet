@@ -127,7 +127,6 @@ fn tickets_with_sums(sums: [Element]) -> List<Ticket>? {
 
   found = try roots.find(polynomial)
   values: List<Ticket> = found.map(root => root.value())
-  prove values == numbers_of(found)
   spec unsorted = values
   named = values.sorted()
   prove every lost: List<Ticket> {
@@ -141,8 +140,6 @@ fn tickets_with_sums(sums: [Element]) -> List<Ticket>? {
   }
 
   for i in 1..named.size {
-    invariant is_rising(named[..min(i, named.size)])
-
     if named[i - 1] >= named[i] { return none }
   }
 

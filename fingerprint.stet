@@ -11,7 +11,7 @@ const hash_lanes = 16
 
 // This is SplitMix64's output function. Both ends have to use the same one.
 inline fn hash(ticket: Ticket) -> u64 {
-  claim result == seed_hash(ticket + hash_offset) by { unfold seed_hash(ticket + hash_offset) }
+  claim result == seed_hash(ticket + hash_offset)
 
   seed = u64(ticket) + hash_offset
   finish_hash((seed ^ (seed >> first_shift)) *% first_factor)
@@ -43,10 +43,6 @@ simd fn fingerprint_of(runs: [Run]) -> u64 {
   for at, run in runs {
     invariant total == low_bits(hash_sum(members(runs[..at])))
 
-    prove members(runs[..at + 1]) == members(runs[..at]) + range_list(run.first, run.last + 1) by {
-      prove runs[..at + 1][..at] == runs[..at]
-    }
-
     total = total +% hash_run(run)
   }
 
@@ -61,11 +57,7 @@ inline fn hash_run(run: Run) -> u64 {
   spec first = run.first + hash_offset
   var total = u64(0)
   if run.size() < hash_lanes / 2 {
-    for ticket in run.first..run.last + 1 {
-      invariant total == low_bits(seed_sum(first, ticket + hash_offset))
-
-      total = total +% hash(ticket)
-    }
+    for ticket in run.first..run.last + 1 { total = total +% hash(ticket) }
 
     return total
   }
@@ -77,7 +69,6 @@ inline fn hash_run(run: Run) -> u64 {
 
     stop = min(end, start.round_down(1 << first_shift) + (1 << first_shift))
     total = total +% hash_seeds(start, stop)
-    proof seed_sums_join(first, start, stop)
     start = stop
   }
 
@@ -102,7 +93,6 @@ inline fn hash_seeds(start: u64, end: u64) -> u64 {
   group_flips = flips.round_down(hash_lanes)
   var group = start.round_down(hash_lanes)
   while group < end {
-    invariant group % hash_lanes == 0 and start - hash_lanes < group < end + hash_lanes
     invariant low_bits(lane_sum(totals, hash_lanes)) == low_bits(seed_sum(start, min(group, end)))
 
     spec before = totals

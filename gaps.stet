@@ -57,7 +57,6 @@ fn Ledger.compare_with(self, issued: Summary) -> Outcome fails Mismatch {
       may_be_subset(issued, own.count, own.span) and issued.adds_to(own, lost)
     }
   } by {
-    shortfall_is_possible(issued, own.span, received, lost)
     summary_grows(issued, own, received, lost)
   }
 
@@ -137,7 +136,6 @@ fn name_in_gaps(
     }
   }
 
-  proof pigeonhole_in_range(members(gaps), ticket => ticket, 0, max_ticket + 1)
   (polynomial, candidates) = (power_sums.polynomial(differences), run_sums.numbers_in(gaps))
   (named, unused) = roots.among(polynomial, candidates)
   proof candidates_are_divided(polynomial, candidates)
@@ -159,7 +157,6 @@ inline fn sums_left_over(whole: Run, sums: [Element]) -> List<Element> {
   proof field.constants()
   var left = List.filled(sums.size, field.zero)
   run_sums.add(edit left, [whole])
-  prove members([whole]) == numbers_of_run(whole)
   for k, edit sum in left {
     invariant every i in 0..left.size {
       left[i].number()
@@ -196,9 +193,7 @@ fn gaps_in(whole: Run, held: [Run]) -> List<Run> {
   var gaps = List<Run>(), first: Int = whole.first
   gaps.reserve_exact(held.size + 1)
   for at, run in held {
-    invariant whole.first <= first <= whole.last + 1
     invariant first == if at == 0 { whole.first } else { held[at - 1].last + 1 }
-    invariant are_gaps(members(gaps), whole.first, first, members(held[..at]))
 
     spec before = gaps
     if first < run.first { gaps.push(Run { first, last: run.first - 1 }) }
@@ -217,7 +212,6 @@ fn gaps_in(whole: Run, held: [Run]) -> List<Run> {
 
   spec before = gaps
   if first <= whole.last { gaps.push(Run { first, last: whole.last }) }
-  prove held[..held.size] == held
   proof one_more_gap(
     gaps,
     before,
@@ -237,7 +231,6 @@ fn is_all_but(issued: Summary, whole: Run, unused: [Ticket], unused_sums: [Eleme
   claim if result { leaves_out(issued, whole, unused, unused_sums) }
 
   proof field.constants()
-  prove members([whole]) == numbers_of_run(whole)
   var fingerprint = fingerprint_of([whole])
   for at, number in unused {
     invariant fingerprint == low_bits(hash_sum(numbers_of_run(whole)) - hash_sum(unused[..at]))

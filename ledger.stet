@@ -116,7 +116,6 @@ fn Settled.new(capacity: Capacity) -> Settled {
   claim result.running.sums.size == capacity
     and every ticket: Ticket { not map_holds(result.blocks, ticket) }
 
-  proof zero_has_no_bits()
   Settled { blocks: SortedMap.new(), running: Summary.new(capacity) }
 }
 
@@ -130,7 +129,6 @@ inline fn Settled.add(edit self, ticket: Ticket) -> Int? {
 
   in_block = try mark(edit @blocks, ticket)
   @pending.push(ticket)
-  prove @summed + @pending == old @summed + old @pending + [ticket]
   if @pending.size == batch_size {
     @running.add_all(@pending)
     prove those_in(all_tickets, @pending) == @pending
@@ -162,7 +160,6 @@ fn Settled.leaves_room(self, window: Window, block: BlockNumber) -> Bool {
     @is_clear_of(block) and (block - window.first_block).abs() >= window_blocks
   }
 
-  proof zero_has_no_bits()
   (block - window.first_block).abs() >= window_blocks
     and not @blocks.iter().at_least(block).less_than(block + window_blocks).any((_, _) => true)
 }
@@ -212,7 +209,6 @@ pub fn Ledger.has(self, ticket: Ticket) -> Bool {
   if @window.covers(ticket) { return @window.has(ticket) }
   settled = @settled else return false
   bits = settled.blocks.get(block_of(ticket)) else 0
-  proof setting_a_bit(bits, ticket % block_size)
   bits & bit_of(ticket) != 0
 }
 
@@ -244,9 +240,7 @@ pub fn Ledger.summary(self, range: TicketRange = all_tickets) -> Summary {
   }
 
   var summary = Summary.new(@capacity, range)
-  spec empty = summary
   summary.add_runs(@runs(range))
-  proof summary_grows(summary, empty, [], @tickets_in(range))
   summary
 }
 
@@ -297,8 +291,6 @@ fn push_blocks(
   (low, high) = (max(start, block_of(range.first)), min(end, block_of(range.last) + 1))
   within = blocks.iter().at_least(low).less_than(high)
   spec all = within.entries()
-  proof within.is_ascending_when_valid()
-  proof zero_has_no_bits()
   prove every entry in all {
     low <= entry.key < high and blocks.get(entry.key) == entry.value
   }
@@ -324,7 +316,6 @@ fn push_blocks(
           or range.has(ticket) and start <= block_of(ticket) < next and map_holds(blocks, ticket))
     }
 
-    prove identical(entry, all[done])
     push_block(edit runs, entry.key, entry.value, range)
     spec done += 1
     spec next = entry.key + 1

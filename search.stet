@@ -71,7 +71,6 @@ pub proof fn ledger_replies_truly(
   claim is_short_by(reply, received, lacking)
 
   same_set_is_permutation(elevator.tickets_in(reply.range), received + lacking)
-  summary_ignores_order(reply, elevator.tickets_in(reply.range), received + lacking)
 }
 
 pub fn Search.new(range: TicketRange = all_tickets) -> Search {
@@ -105,8 +104,6 @@ fn Search.push_wanted(self, parts: Parts, edit ranges: List<TicketRange>) {
   claim ranges == old ranges + wanted_among(@tree, leaves(@tree, parts.start, parts.end))
 
   for at in parts.start..parts.end {
-    invariant ranges == old ranges + wanted_among(@tree, leaves(@tree, parts.start, at))
-
     proof one_more_branch(@tree, parts.start, at)
     match @tree[at].progress {
       :wanted => ranges.push(@tree[at].range)
@@ -159,15 +156,10 @@ pub fn Search.receive(edit self, issued: Summary, office: Ledger) fails Mismatch
   }
 
   at = @find_wanted(issued.range) else return
-  prove every lost: List<Ticket> { those_in(issued.range, lost).size <= lost.size }
   outcome = office.compare_with(issued)
   spec answer = outcome
   match take outcome {
     :missing(tickets) => {
-      prove every ticket in tickets {
-        (received + tickets).has(ticket) and issued.range.has(ticket)
-      }
-
       @tree[at].progress = :named(tickets)
       proof naming_keeps_the_tree(@tree, old @tree, at)
     }
@@ -181,18 +173,6 @@ pub fn Search.receive(edit self, issued: Summary, office: Ledger) fails Mismatch
 
   @wanted_count -= 1
   proof what_changed(@tree, old @tree, at, issued, answer)
-  prove every lost: List<Ticket> {
-    if (old self).is_on_track(lost)
-        and is_short_by(issued, received, those_in(issued.range, lost)) {
-      @is_on_track(lost)
-    }
-  } by {
-    prove every ticket in those_in(issued.range, lost) {
-      (received + those_in(issued.range, lost)).has(ticket) and issued.spans(ticket)
-    }
-
-    still_on_track(self, old self, at, issued, answer, lost)
-  }
 }
 
 inline fn add_parts(edit tree: List<Branch>, at: Size, parts: [TicketRange]) {
@@ -206,13 +186,7 @@ inline fn add_parts(edit tree: List<Branch>, at: Size, parts: [TicketRange]) {
 
   tree[at].progress = :split(Parts { start: tree.size, end: tree.size + parts.size })
   tree.reserve(parts.size)
-  spec marked = tree
-  for done, range in parts {
-    invariant tree.size == marked.size + done and identical(tree[..marked.size], marked)
-    invariant every i in marked.size..tree.size { is_new_part(tree[i], parts[i - marked.size], at) }
-    invariant tree.count(branch => branch.progress is :wanted)
-      == marked.count(branch => branch.progress is :wanted) + done
-
+  for range in parts {
     tree.push(Branch { range, progress: :wanted, parent: proof_only(at) })
   }
 }
@@ -226,14 +200,8 @@ fn Search.find_wanted(self, range: TicketRange) -> Size? {
   var at: Size = 0
   prove every i in 0..@tree.size { is_under(@tree, i, 0) } by { all_are_under_the_root(@tree, i) }
   while @tree[at].progress is :split(parts) {
-    invariant at < @tree.size
-    invariant every i in 0..@tree.size {
-      if is_wanted_at(@tree, i, range) { is_under(@tree, i, at) }
-    }
-
     decreases @tree.size - at
 
-    proof parts_are_in_the_tree(@tree, at)
     before = @tree[parts.start..parts.end].partition_point(part => part.range.last < range.first)
     prove every i in 0..@tree.size {
       if is_wanted_at(@tree, i, range) {
@@ -266,7 +234,6 @@ pub fn Search.missing(self) -> List<Ticket>? {
     if result is some(named) { same_rising_lists(named, lost) }
   }
 
-  proof count_range(@tree, branch => branch.progress is :wanted)
   prove every branch in @tree { branch.progress is not :wanted or @wants(branch.range) }
   if @wanted_count == 0 { @named_so_far() } else { none }
 }
@@ -291,8 +258,6 @@ fn Search.push_named(self, parts: Parts, edit named: List<Ticket>) {
   claim named == old named + named_among(@tree, leaves(@tree, parts.start, parts.end))
 
   for at in parts.start..parts.end {
-    invariant named == old named + named_among(@tree, leaves(@tree, parts.start, at))
-
     proof one_more_branch(@tree, parts.start, at)
     match @tree[at].progress {
       :wanted => {}

@@ -62,7 +62,7 @@ pub spec fn those_in(range: TicketRange, tickets: [Ticket]) -> [Ticket] {
 
 pub fn Summary.new(capacity: Capacity, range: TicketRange = all_tickets) -> Summary {
   claim result.capacity() == capacity and result.count == 0 and result.range == range
-  claim result.is_of([]) by { field.constants() }
+  claim result.is_of([])
 
   Summary { range, count: 0, span: none, fingerprint: 0, sums: List.filled(capacity, field.zero) }
 }
@@ -77,9 +77,7 @@ pub fn Summary.of(
   claim result.is_of(those_in(range, tickets))
 
   var summary = Summary.new(capacity, range)
-  spec empty = summary
   summary.add_all(tickets)
-  proof summary_grows(summary, empty, [], those_in(range, tickets))
   summary
 }
 
@@ -115,7 +113,6 @@ pub fn Summary.add_all(edit self, tickets: [Ticket]) {
   claim @adds_to(old self, those_in(@range, tickets))
 
   covered = tickets.filter(ticket => @range.has(ticket))
-  prove covered == those_in(@range, tickets)
   for at, ticket in covered {
     invariant @count == old @count + at and is_widened(@span, old @span, covered[..at])
     invariant @fingerprint == low_bits(old @fingerprint + hash_sum(covered[..at]))

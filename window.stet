@@ -57,7 +57,6 @@ fn Window.move_to(edit self, block: Int) {
 
   claim @first_block == block and every ticket: Ticket { not @holds(ticket) }
 
-  proof zero_has_no_bits()
   self = Window {
     first_block: block,
     blocks: [0; window_blocks],
@@ -80,7 +79,6 @@ fn Window.has(self, ticket: Ticket) -> Bool {
 
   claim result == @holds(ticket)
 
-  proof setting_a_bit(@blocks[block_of(ticket) - @first_block], ticket % block_size)
   if @is_in_front(ticket) { return @flags[ticket - @front] != 0 }
   @blocks[block_of(ticket) - @first_block] & bit_of(ticket) != 0
 }
@@ -116,7 +114,6 @@ fn Window.add(edit self, ticket: Ticket) -> Bool {
   if ticket >= @front { return @add_in_front(ticket) }
 
   is_new = not @has(ticket)
-  proof setting_a_bit(@blocks[nth], ticket % block_size)
   @blocks[nth] |= bit_of(ticket)
   is_new
 }
@@ -131,10 +128,6 @@ simd fn Window.advance_to(edit self, nth: Size) {
 
   passed = @blocks_passed()
   for at in 0..front_blocks {
-    invariant every i in 0..window_blocks {
-      passed <= i < passed + at or @blocks[i] == (old @blocks)[i]
-    }
-
     invariant every i in 0..at * block_size {
       has_bit(@blocks[passed + i / block_size], i % block_size) == (@flags[i] != 0)
     }
@@ -149,10 +142,6 @@ simd fn Window.advance_to(edit self, nth: Size) {
 
     bits = @blocks[nth + at]
     for k in 0..block_size {
-      invariant every i in 0..at * block_size + k {
-        has_bit(@blocks[nth + i / block_size], i % block_size) == (@flags[i] != 0)
-      }
-
       @flags[at * block_size + k] = if (bits >> k) & 1 == 1 { 1 } else { 0 }
     }
   }
@@ -191,11 +180,9 @@ simd fn Window.push_runs(self, edit runs: List<Run>, range: TicketRange) {
       == (members(old runs).has(ticket) or range.has(ticket) and @holds(ticket))
   }
 
-  proof zero_has_no_bits()
   start = max(block_of(range.first) - @first_block, 0)
   end = min(block_of(range.last) + 1 - @first_block, @blocks_passed() + front_blocks)
   for nth in start..end {
-    invariant rise_below(runs, (@first_block + min(nth, window_blocks)) * block_size)
     invariant every ticket: Ticket {
       members(runs).has(ticket)
         == (members(old runs).has(ticket)

@@ -50,18 +50,7 @@ pub fn Kernel.of(even_terms: [Element], row_count: Size) -> Kernel {
   scale = field.inverses([element(row_count)])[0]
   proof field.constants()
   var series: List<Lane> = List.filled(width * row_count, 0)
-  for j, term in even_terms {
-    invariant every k in 0..series.size {
-      unscaled(series[k])
-        == if k % 2 == 0 and k < 2 * j {
-          multiply_mod(even_terms[k / 2].number(), scale.number())
-        } else {
-          0
-        }
-    }
-
-    series[2 * j] = term.times(scale).scaled
-  }
+  for j, term in even_terms { series[2 * j] = term.times(scale).scaled }
 
   spec factor = spread(even_terms, width * row_count)
   spec scaled = numbers_in(series)
@@ -112,7 +101,6 @@ pub simd fn Kernel.multiply(self, edit series: [Lane], factor: ProofOnly<List<In
     invariant every i in width * at..series.size { series[i] == transformed[i] }
     invariant every b in 0..at { agrees(block_of(series, width, b), b, @points.size, product) }
 
-    spec before = series
     row = load_lanes(series, width * at)
     multiplied = point.times(row, proof_only(y_of(at)))
     store(edit series, width * at, multiplied)
@@ -127,16 +115,10 @@ pub simd fn Kernel.multiply(self, edit series: [Lane], factor: ProofOnly<List<In
       factor,
       given,
     )
-    prove every b in 0..at { block_of(series, width, b) == block_of(before, width, b) }
   }
 
   transform_back(edit series, proof_only(Target { terms: product }))
   proof wrapped_around(numbers_in(series), product, @points.size)
-  prove every k in 0..series.size {
-    unscaled(series[k]) == mod(product[k] + product[k + series.size])
-  } by {
-    prove numbers_in(series)[k] == unscaled(series[k])
-  }
 }
 
 inline fn Point.times(self, row: Row, y: ProofOnly<Int>) -> Row {
@@ -213,8 +195,6 @@ inline fn transform_back(edit series: [Lane], target: ProofOnly<Target>) {
     add_and_subtract(edit series[..half], edit series[half..size])
     proof first_block_joined(series, level, half, blocks, target.terms)
     for block in 1..blocks {
-      invariant is_joined_below(series, half, blocks, block, target.terms)
-
       spec before = series
       start = size * block
       join_block(
@@ -227,8 +207,6 @@ inline fn transform_back(edit series: [Lane], target: ProofOnly<Target>) {
 
     (half, halves) = (size, blocks)
   }
-
-  prove block_of(series, half, 0) == numbers_in(series)
 }
 
 inline fn split_block(edit lows: [Lane], edit highs: [Lane], root: Element) {
@@ -281,9 +259,6 @@ inline fn add_and_subtract(edit lows: [Lane], edit highs: [Lane]) {
 
   for at in 0..lows.size by width {
     invariant every i in at..lows.size { lows[i] == (old lows)[i] and highs[i] == (old highs)[i] }
-    invariant every i in 0..at {
-      is_sum_and_difference(lows[i], highs[i], (old lows)[i], (old highs)[i])
-    }
 
     (low, high) = (load_lanes(lows, at), load_lanes(highs, at))
     store(edit lows, at, narrow(plus(low, high)))

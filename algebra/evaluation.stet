@@ -64,6 +64,5 @@ pub proof fn product_vanishes_at_roots(roots: [Int], x: Int) {
   if roots.last() is some(last) {
     product_vanishes_at_roots(roots[..roots.size - 1], x)
     primality.no_zero_divisors(product_at(roots[..roots.size - 1], x), x - last)
-    modular.same_difference(x, last)
   }
 }

@@ -42,11 +42,7 @@ fn Factorials.new() -> Factorials {
   proof field.constants()
   var values = List.filled(factorial_count, one)
   for n in 1..factorial_count {
-    invariant are_factorials(values, n)
-    invariant every k in 0..values.size { values[k] != zero }
-
     values[n] = values[n - 1].times(element(n))
-    proof modular.product_of_remainders(values[n - 1].number(), n)
     proof primality.no_zero_divisors(values[n - 1].number(), n)
     proof field.same_element(values[n - 1], zero)
   }
@@ -57,12 +53,9 @@ fn Factorials.new() -> Factorials {
 // The series inverts 2 sinh(x/2) / x.
 fn Series.new() -> Series {
   mirrored = List.filled_by(series_size, j => sinh_term(series_size - 1 - j))
-  proof field.constants()
   var terms = List.filled(series_size, one)
   proof first_term_inverts(terms)
   for j in 1..series_size {
-    invariant inverts_sinh(terms, j)
-
     spec before = terms
     row = mirrored[series_size - 1 - j..series_size - 1]
     proof evaluation.products_convolve(terms[..j], row, numbers_of(terms), sinh_terms(), j, 0, j)
@@ -79,7 +72,6 @@ fn sinh_term(j: Size) -> Element {
 
   claim result.number() == mod(sinh_terms()[j]) by {
     modular.product_of_remainders(half.number().power(2 * j), inverse_factorial(2 * j + 1))
-    unfold inverse_factorial(2 * j + 1)
   }
 
   half.power(u64(2 * j)).times(factorials.inverses[2 * j + 1])
@@ -92,12 +84,6 @@ pub inline fn factorials_from(n: Size) -> Row {
   claim every k in 0..width { unscaled(result[k]) == factorial(n + k) }
 
   row = rows.load(factorials.values, n)
-  proof row_of_table(row, factorials.values, n)
-  prove every k in 0..width {
-    term_of(numbers_of(factorials.values), n + k) == factorial(n + k)
-  } by {
-    unfold factorial(n + k)
-  }
 
   row
 }
@@ -109,12 +95,6 @@ pub inline fn inverse_factorials_from(n: Size) -> Row {
   claim every k in 0..width { unscaled(result[k]) == inverse_factorial(n + k) }
 
   row = rows.load(factorials.inverses, n)
-  proof row_of_table(row, factorials.inverses, n)
-  prove every k in 0..width {
-    term_of(numbers_of(factorials.inverses), n + k) == inverse_factorial(n + k)
-  } by {
-    unfold inverse_factorial(n + k)
-  }
 
   row
 }

@@ -66,23 +66,19 @@ pub fn Element.value(self) -> Residue {
 }
 
 pub inline fn Element.plus(self, other: Element) -> Element {
-  claim result.number() == add_mod(@number(), other.number()) by {
-    unscaled_sum(@scaled, other.scaled, result.scaled)
-  }
+  claim result.number() == add_mod(@number(), other.number())
 
   Element { scaled: subtract_once(@scaled + other.scaled, modulus) }
 }
 
 pub inline fn Element.minus(self, other: Element) -> Element {
-  claim result.number() == subtract_mod(@number(), other.number()) by {
-    unscaled_difference(@scaled, other.scaled, result.scaled)
-  }
+  claim result.number() == subtract_mod(@number(), other.number())
 
   Element { scaled: subtract_once(@scaled + modulus - other.scaled, modulus) }
 }
 
 pub inline fn Element.negated(self) -> Element {
-  claim result.number() == mod(-@number()) by { constants() }
+  claim result.number() == mod(-@number())
 
   zero.minus(self)
 }
@@ -105,7 +101,6 @@ inline fn wide_product(left: Element, right: Element) -> i128 {
 pub fn Element.power(self, exponent: u64) -> Element {
   claim result.number() == mod(@number().power(exponent))
 
-  proof constants()
   var product = one, square = self
   for bit in 0..exponent.bit_width() {
     invariant product.number() == mod(@number().power(Int(exponent) % (1 << bit)))
@@ -143,7 +138,6 @@ pub fn inverses(numbers: [Element]) -> List<Element> {
   proof inverse_by_power(product_of(numbers, numbers.size))
   for i, number in reverse numbers {
     invariant mod(inverse.number() * product_of(numbers, i)) == 1
-    invariant every j in 0..i { slots[j].number() == mod(product_of(numbers, j)) }
     invariant every j in i..numbers.size {
       multiply_mod(slots[j].number(), numbers[j].number()) == 1
     }
@@ -173,7 +167,6 @@ pub inline fn dot(left: [Element], right: [Element]) -> Element {
 
   if left.size <= lazy_terms { return short_dot(left, right) }
 
-  proof constants()
   var total = zero
   for start in 0..left.size by lazy_terms {
     invariant total.number() == mod(products(left, right, start))

@@ -32,12 +32,7 @@ pub spec fn multiply_mod(a: Int, b: Int) -> Int {
   mod(a * b)
 }
 
-pub proof fn same_remainder(a: Int, b: Int) {
-  claim (mod(a) == mod(b)) == ((a - b) % prime == 0) by {
-    unfold mod(a)
-    unfold mod(b)
-  }
-}
+pub proof fn same_remainder(a: Int, b: Int) { claim (mod(a) == mod(b)) == ((a - b) % prime == 0) }
 
 pub proof fn differ_by_multiple(a: Int, b: Int, times: Int) {
   require a == b + times * prime
@@ -48,31 +43,21 @@ pub proof fn sum_of_remainders(a: Int, b: Int) {
   about add_mod(mod(a), mod(b))
   claim add_mod(mod(a), mod(b)) == mod(a + b)
 
-  unfold add_mod(mod(a), mod(b))
-  unfold mod(a)
-  unfold mod(b)
   differ_by_multiple(a + b, mod(a) + mod(b), a.floor_div(prime) + b.floor_div(prime))
 }
 
 pub proof fn difference_of_remainders(a: Int, b: Int) {
   about subtract_mod(mod(a), mod(b))
   claim subtract_mod(mod(a), mod(b)) == mod(a - b)
-
-  unfold subtract_mod(mod(a), mod(b))
-  unfold mod(a)
-  unfold mod(b)
-  differ_by_multiple(a - b, mod(a) - mod(b), a.floor_div(prime) - b.floor_div(prime))
 }
 
 pub proof fn product_of_remainders(a: Int, b: Int) {
   about multiply_mod(mod(a), mod(b))
   claim multiply_mod(mod(a), mod(b)) == mod(a * b)
 
-  unfold multiply_mod(mod(a), mod(b))
   (i, j) = (a.floor_div(prime), b.floor_div(prime))
-  prove a == mod(a) + i * prime by { unfold mod(a) }
-  prove b == mod(b) + j * prime by { unfold mod(b) }
-  differ_by_multiple(a * b, mod(a) * mod(b), i * b + j * mod(a))
+  prove a == mod(a) + i * prime
+  prove b == mod(b) + j * prime
 }
 
 pub proof fn product_of_powers(x: Int, i: Int, j: Int) {
@@ -80,30 +65,16 @@ pub proof fn product_of_powers(x: Int, i: Int, j: Int) {
   claim multiply_mod(mod(x.power(i)), mod(x.power(j))) == mod(x.power(i + j))
 
   power_of_sum(x, i, j)
-  product_of_remainders(x.power(i), x.power(j))
 }
 
-pub proof fn adding_to_remainder(a: Int, b: Int) {
-  claim mod(mod(a) + b) == mod(a + b) by {
-    unfold mod(a)
-    differ_by_multiple(a + b, mod(a) + b, a.floor_div(prime))
-  }
-}
+pub proof fn adding_to_remainder(a: Int, b: Int) { claim mod(mod(a) + b) == mod(a + b) }
 
-pub proof fn same_difference(a: Int, b: Int) {
-  claim (mod(a) == mod(b)) == (mod(a - b) == 0)
-
-  same_remainder(a, b)
-  same_remainder(a - b, 0)
-}
+pub proof fn same_difference(a: Int, b: Int) { claim (mod(a) == mod(b)) == (mod(a - b) == 0) }
 
 // A number can be replaced by any other that has the same remainder.
 pub proof fn substitute(rest: Int, factor: Int, a: Int, b: Int) {
   require mod(a) == mod(b)
   claim mod(rest + factor * a) == mod(rest + factor * b)
-
-  same_remainder(a, b)
-  differ_by_multiple(rest + factor * a, rest + factor * b, factor * ((a - b) / prime))
 }
 
 pub proof fn power_of_same(a: Int, b: Int, exponent: Int) {
@@ -123,5 +94,4 @@ pub proof fn add_multiples(sum: Int, same_sum: Int, factor: Int, a: Int, b: Int)
   claim mod(sum + factor * a) == mod(same_sum + factor * b)
 
   substitute(sum, factor, a, b)
-  substitute(factor * b, 1, sum, same_sum)
 }

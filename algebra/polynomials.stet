@@ -27,14 +27,9 @@ pub fn shift(edit polynomial: [Element], amount: Element) {
   proof constant_is_shifted(polynomial[polynomial.size - 1..], amount)
   for start in reverse 0..polynomial.size - 1 {
     invariant polynomial[..start] == (old polynomial)[..start]
-    invariant polynomial[polynomial.size - 1] == (old polynomial)[polynomial.size - 1]
-    invariant is_shifted(polynomial[start..], (old polynomial)[start..], amount)
 
     spec before = polynomial
     for k in start..polynomial.size - 1 {
-      invariant every i in 0..polynomial.size { start <= i < k or polynomial[i] == before[i] }
-      invariant every i in start..k { is_stepped(polynomial[i], before[i], before[i + 1], amount) }
-
       polynomial[k] = polynomial[k].plus(polynomial[k + 1].times(amount))
     }
 
@@ -66,7 +61,6 @@ pub fn remove_root(edit polynomial: List<Element>, root: Element) {
   proof field.constants()
   var carry = zero
   for k, edit term in reverse polynomial {
-    invariant every i in 0..k { polynomial[i] == (old polynomial)[i] }
     invariant carry.number() == mod(value_at(numbers_of(old polynomial)[k..], root.number()))
     invariant every i in k..polynomial.size {
       polynomial[i].number() == mod(value_at(numbers_of(old polynomial)[i + 1..], root.number()))
@@ -77,7 +71,6 @@ pub fn remove_root(edit polynomial: List<Element>, root: Element) {
   }
 
   if carry != zero { panic("a number that was taken for a root isn't one") }
-  proof horner_step(old polynomial, polynomial.size - 1, root.number())
   proof field.same_element(polynomial[polynomial.size - 2], one)
   _ = polynomial.pop()
 }
@@ -96,8 +89,6 @@ pub fn has_all_its_roots(monic: [Element]) -> Bool {
   proof first_power(x, monic)
   var power = x
   for bit in reverse 0..prime_bits - 1 {
-    invariant power.size == monic.size - 1 and is_power_at_roots(power, monic, prime >> bit)
-
     spec before = power
     var next = square(power)
     spec squared = next
@@ -151,8 +142,6 @@ fn remainder(take terms: List<Element>, monic: [Element]) -> List<Element> {
 
   // This is long division, by columns. It leaves the quotient in the terms from `degree` up.
   for k in reverse 0..terms.size {
-    invariant terms.size == dividend.size and is_divided_from(terms, dividend, monic[..degree], k)
-
     spec before = terms
     prove mirrored.reversed() == monic[..degree]
     terms[k] = terms[k].minus(term_of_product(terms[degree..], mirrored, k))

@@ -70,9 +70,7 @@ pub simd fn add_all(edit sums: [Element], numbers: [Residue]) {
     invariant has_gained(sums, old sums, numbers[..at])
 
     end = min(at + 4 * width, numbers.size)
-    spec before = sums
     add_few(edit sums, numbers[at..end])
-    proof gained_more(sums, before, old sums, numbers[..at], numbers[at..end])
   }
 }
 
@@ -85,9 +83,7 @@ inline fn add_few(edit sums: [Element], group: [Residue]) {
     for at, number in group {
       invariant has_gained(sums, old sums, group[..at])
 
-      spec before = sums
       add(edit sums, number)
-      proof gained_more(sums, before, old sums, group[..at], [number])
     }
 
     return
@@ -193,7 +189,6 @@ simd fn solve_newton(sums: [Element], factors: [Element]) -> List<Element> {
     }
   }
 
-  proof field.constants()
   degree = sums.size
   var coefficients = List.filled(degree + 1, one)
 
@@ -208,9 +203,6 @@ simd fn solve_newton(sums: [Element], factors: [Element]) -> List<Element> {
   }
 
   while done < degree {
-    invariant 0 <= done <= degree and (degree - done) % width == 0
-    invariant coefficients[degree] == one and has_top_terms(coefficients, sums, factors, done)
-
     own = next_row(coefficients, sums, factors, done)
     done += width
     coefficients[degree - done..degree - done + width].copy_from(own)
@@ -235,8 +227,6 @@ inline fn next_row(
 
   var from_earlier = rows.load(sums, done)
   for j in 1..done + 1 {
-    invariant has_newton_sums(from_earlier, sums, factors, done, j)
-
     spec before = from_earlier
     product = times(widen(rows.load(sums, done - j)), repeated(coefficients[sums.size - j]))
     from_earlier = narrow(plus(from_earlier, product))
@@ -246,10 +236,6 @@ inline fn next_row(
   // This row's own coefficients depend on each other, so they come one by one, from the top.
   var own = [zero; width]
   for i in 0..width {
-    invariant every at in width - i..width {
-      own[at].number() == mod(newton_term(sums, factors, done + width - at))
-    }
-
     proof next_term(sums, factors, done + i + 1, unscaled(from_earlier[i]), own[width - i..])
     total = rows.to_element(from_earlier[i]).plus(dot(sums[..i], own[width - i..]))
     own[width - i - 1] = total.times(factors[done + i])

@@ -13,9 +13,6 @@ const witness = Int(5).pow(27) % prime
 pub proof fn no_zero_divisors(a: Int, b: Int) {
   claim (mod(a * b) == 0) == (mod(a) == 0 or mod(b) == 0)
 
-  modular.product_of_remainders(a, b)
-  unfold modular.multiply_mod(mod(a), mod(b))
-  unfold mod(mod(a) * mod(b))
   if mod(a) > 0 and mod(b) > 0 { product_is_not_a_multiple(mod(a), mod(b)) }
 }
 
@@ -23,9 +20,7 @@ pub proof fn cancel(a: Int, b: Int, factor: Int) {
   require mod(a * factor) == mod(b * factor), mod(factor) != 0
   claim mod(a) == mod(b)
 
-  modular.same_difference(a * factor, b * factor)
   no_zero_divisors(a - b, factor)
-  modular.same_difference(a, b)
 }
 
 // Fermat's little theorem.
@@ -39,8 +34,6 @@ pub proof fn power_of_the_prime(x: Int) {
     binomial_theorem(x - 1, prime)
     inner_terms_vanish(x - 1, prime)
     top_choice(prime)
-    modular.same_remainder((x - 1).power(prime), x - 1)
-    modular.same_remainder(x.power(prime), x)
   }
 }
 
@@ -63,7 +56,6 @@ pub proof fn roots_of_one_differ(level: Int) {
   squares_are_powers(witness, 55)
   shift_of_sum(56 - level, level - 1)
   shift_of_sum(level - 1, 1)
-  power_of_power(witness, 1 << (56 - level), 1 << (level - 1))
   powers_differ(base, level - 1, prime)
   remainder_of_power(base, 1 << (level - 1), 1 << (level - 1), prime)
   prove every i, x in roots { 0 <= x < prime and mod(x.power(1 << level)) == 1 } by {
@@ -87,10 +79,8 @@ proof fn product_is_not_a_multiple(a: Int, b: Int) {
     if prime % a == 0 {
       divisor_is_large(a, prime / a)
       divisor_is_large(prime / a, a)
-      product_grows(1 << 56, 1 << 56, a, prime / a)
     } else {
       product_is_not_a_multiple(prime % a, b)
-      prove (prime % a) * b == (b - (prime / a) * (a * b / prime)) * prime
     }
   }
 }
@@ -99,11 +89,7 @@ proof fn divisor_is_large(divisor: Int, cofactor: Int) {
   require divisor > 1, divisor * cofactor == prime
   claim divisor >= 1 << 56
 
-  witness_is_right()
   squares_are_powers(witness, 55)
-  spec power = witness.power(1 << 55)
-  prove power == (cofactor * (power / prime + 1) - 1) * divisor + divisor - 1
-  has_remainder(power, divisor, cofactor * (power / prime + 1) - 1, divisor - 1)
   powers_differ(witness, 55, divisor)
   pigeonhole_in_range(range_list(0, 1 << 56), i => power_modulo(witness, i, divisor), 0, divisor)
 }
@@ -112,9 +98,7 @@ spec fn squared(base: Int, times: Int) -> Int {
   if times <= 0 { base } else { squared(base * base % prime, times - 1) }
 }
 
-proof fn witness_is_right() {
-  claim squared(witness, 55) == prime - 1 by { unfold squared(witness, 55) 56 }
-}
+proof fn witness_is_right() { claim squared(witness, 55) == prime - 1 }
 
 proof fn squares_are_powers(base: Int, times: Int) {
   require 0 <= base < prime, 0 <= times
@@ -132,7 +116,6 @@ proof fn power_of_square(base: Int, level: Int) {
   require level > 0
   claim (base * base).power(1 << (level - 1)) == base.power(1 << level)
 
-  shift_of_sum(level - 1, 1)
   power_of_product(base, base, 1 << (level - 1))
   power_of_sum(base, 1 << (level - 1), 1 << (level - 1))
 }
@@ -164,7 +147,6 @@ proof fn two_powers_differ(base: Int, level: Int, modulus: Int, i: Int, j: Int) 
   remainder_of_power(base, i, rest, modulus)
   remainder_of_power(base, j, rest, modulus)
   remainder_of_power(base, 1 << level, 1 << level, modulus)
-  has_remainder((modulus - 1) * (modulus - 1), modulus, modulus - 2, 1)
   power_is_not_one(base, level, modulus, i + rest)
 }
 
@@ -175,16 +157,12 @@ proof fn power_is_not_one(base: Int, level: Int, modulus: Int, exponent: Int) {
   claim base.power(exponent) % modulus != 1
 
   if exponent % 2 == 0 {
-    shift_of_sum(level - 1, 1)
     power_of_square(base, level)
     power_is_not_one(base * base, level - 1, modulus, exponent / 2)
     power_of_product(base, base, exponent / 2)
     power_of_sum(base, exponent / 2, exponent / 2)
   } else {
     power_of_power(base, exponent, 1 << level)
-    power_of_power(base, 1 << level, exponent)
-    power_of_remainder(base, exponent, modulus)
-    power_of_remainder(base, 1 << level, modulus)
     power_of_remainder(base.power(exponent), 1 << level, modulus)
     power_of_remainder(base.power(1 << level), exponent, modulus)
     odd_power_of_minus_one(modulus, exponent)
@@ -196,11 +174,7 @@ proof fn odd_power_of_minus_one(modulus: Int, exponent: Int) {
   require modulus > 2, exponent >= 0
   claim (modulus - 1).power(exponent) % modulus == if exponent % 2 == 0 { 1 } else { modulus - 1 }
 
-  if exponent > 0 {
-    odd_power_of_minus_one(modulus, exponent - 1)
-    remainder_of_power(modulus - 1, exponent - 1, 1, modulus)
-    has_remainder((modulus - 1) * (modulus - 1), modulus, modulus - 2, 1)
-  }
+  if exponent > 0 { odd_power_of_minus_one(modulus, exponent - 1) }
 }
 
 pub proof fn power_of_one(exponent: Int) { claim Int(1).power(exponent) == 1 }
@@ -212,20 +186,6 @@ proof fn remainder_of_power(base: Int, i: Int, j: Int, modulus: Int) {
   claim base.power(i + j) % modulus == (a % modulus) * (b % modulus) % modulus
 
   power_of_sum(base, i, j)
-  power_of_remainder(base, i, modulus)
-  power_of_remainder(base, j, modulus)
-  small = (a % modulus) * (b % modulus)
-  has_remainder(
-    a * b,
-    modulus,
-    (a / modulus) * b + (a % modulus) * (b / modulus) + small / modulus,
-    small % modulus,
-  )
-}
-
-proof fn has_remainder(n: Int, modulus: Int, quotient: Int, remainder: Int) {
-  require n >= 0, 0 <= remainder < modulus, n == quotient * modulus + remainder
-  claim n % modulus == remainder
 }
 
 // Pascal's triangle.
@@ -287,9 +247,6 @@ proof fn inner_terms_vanish(x: Int, count: Int) {
     k = count - 1
     inner_terms_vanish(x, k)
     choosing_one_first(prime, k)
-    modular.same_remainder(k * choose(prime, k), 0)
     no_zero_divisors(k, choose(prime, k))
-    no_zero_divisors(choose(prime, k), x.power(k))
-    modular.same_remainder(choose(prime, k) * x.power(k), 0)
   }
 }

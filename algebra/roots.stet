@@ -51,15 +51,11 @@ pub fn find(monic: [Element]) -> List<Element>? {
   var rest = copy monic, shift = zero, found = List<Element>()
   while rest.size > 2 {
     invariant 0 < rest.size <= monic.size and rest.last() == one
-    invariant accounts_for(monic, found, rest, shift)
 
     isolated = isolated_roots(rest)
     proof no_more_roots(monic, found, rest, shift)
     if isolated.is_empty() and not polynomials.has_all_its_roots(rest) { return none }
     for root in isolated {
-      invariant 0 < rest.size <= monic.size and rest.last() == one
-      invariant accounts_for(monic, found, rest, shift)
-
       spec before = rest
       polynomials.remove_root(edit rest, root)
       proof one_more_found(monic, found, before, rest, shift, root)
@@ -88,7 +84,6 @@ pub simd fn among(monic: [Element], candidates: [Residue]) -> (List<Residue>, Li
   var found = List<Residue>(), others = List<Residue>()
   found.reserve_exact(candidates.size)
   for at in 0..candidates.size by 4 * width {
-    invariant found == roots_among(monic, candidates[..at])
     invariant others == others_among(monic, candidates[..at])
 
     group = candidates[at..min(at + 4 * width, candidates.size)]
@@ -143,10 +138,6 @@ inline fn roots_in<n>(monic: [Element], group: [Residue]) -> u32 {
     points[r] = rows.of_numbers(group[width * r..])
   }
 
-  prove every r in 0..n { has_values(values[r], monic, monic.size - 1, group, r) } by {
-    top_values(values[r], monic, group, r)
-  }
-
   for k, term in reverse monic[..monic.size - 1] {
     invariant every r in 0..n { has_values(values[r], monic, k, group, r) }
 
@@ -163,8 +154,6 @@ inline fn roots_in<n>(monic: [Element], group: [Residue]) -> u32 {
 
   var bits: u32 = 0
   for r in 0..n {
-    invariant marks_roots_below(bits, monic, group, width * r)
-
     zeros = rows.zero_lanes(rows.narrow(values[r]))
     proof one_more_row(bits, zeros, values[r], monic, group, r)
     bits |= u32(zeros) << (width * r)
@@ -202,8 +191,6 @@ fn Image.take_graeffe_steps(edit self, steps: Int) {
   var mirrored = copy @terms, next = copy self
   degree = @terms.size - 1
   for _ in 0..steps {
-    invariant @terms.size == degree + 1 and next.terms.size == degree + 1
-
     // This is f(-x) from its highest term down, so that each new term is a dot product.
     for k, term in @terms {
       mirrored[degree - k] = if k % 2 == 0 { term } else { term.negated() }
@@ -241,9 +228,6 @@ fn Image.original_roots(take self, steps: Int, group_size: Size) -> List<Element
 
   var numerators = List<Element>(), denominators = List<Element>()
   for i in 0..group_size {
-    invariant numerators.size == denominators.size
-    invariant every k in 0..denominators.size { denominators[k] != zero }
-
     window = table[i..i + size]
     if dot(terms, window) != zero { continue }
     denominator = dot(tangent, window)

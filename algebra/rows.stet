@@ -157,7 +157,6 @@ pub inline fn sum_of_lanes(row: Row) -> Element {
 // Returns a bit for each lane whose number is zero.
 pub inline fn zero_lanes(row: Row) -> u8 {
   claim every k in 0..width { ((result >> k) & 1 == 1) == (unscaled(row[k]) == 0) } by {
-    field.constants()
     field.same_element(to_element(row[k]), field.zero)
   }
 
@@ -176,16 +175,14 @@ pub inline fn repeated(item: Element) -> Row {
 }
 
 pub inline fn to_element(lane: Lane) -> Element {
-  claim result.number() == unscaled(lane) by { field.same_number(lane, result.scaled) }
+  claim result.number() == unscaled(lane)
 
   Element { scaled: subtract_once(lane, modulus) }
 }
 
 // A loop that makes Elements isn't vectorized, so this has a loop of its own.
 inline fn reduced(row: Row) -> [Reduced; width] {
-  claim every k in 0..width { unscaled(result[k]) == unscaled(row[k]) } by {
-    field.same_number(row[k], result[k])
-  }
+  claim every k in 0..width { unscaled(result[k]) == unscaled(row[k]) }
 
   var numbers: [Reduced; width] = [0; width]
   for k in 0..width { numbers[k] = subtract_once(row[k], modulus) }
@@ -201,9 +198,7 @@ pub inline fn widen(row: Row) -> WideRow {
 }
 
 pub inline fn narrow(wide: WideRow) -> Row {
-  claim every k in 0..width { unscaled(result[k]) == unscaled(wide[k]) } by {
-    field.same_number(wide[k], result[k])
-  }
+  claim every k in 0..width { unscaled(result[k]) == unscaled(wide[k]) }
 
   var row = zeros
   for k in 0..width { row[k] = subtract_once(wide[k], 2 * modulus) }
@@ -213,8 +208,6 @@ pub inline fn narrow(wide: WideRow) -> Row {
 pub inline fn plus(left: Row, right: Row) -> WideRow {
   claim every k in 0..width {
     unscaled(result[k]) == add_mod(unscaled(left[k]), unscaled(right[k]))
-  } by {
-    field.unscaled_sum(left[k], right[k], result[k])
   }
 
   var row: WideRow = [0; width]
@@ -256,7 +249,6 @@ inline fn product(a: WideLane, b: Lane) -> Lane {
   crossed = low(a) * (b >> 32) + (a >> 32) * low(b)
   middle = crossed + modulus + (bottom >> 32) - low(bottom) * modulus_high
   top = (a >> 32) * (b >> 32) + modulus + (middle >> 32) - low(middle) * modulus_high
-  prove a * b == bottom + crossed * (1 << 32) + (a >> 32) * (b >> 32) * (1 << 64)
   proof field.divided_by_radix(
     a * b,
     top,
@@ -285,9 +277,7 @@ pub proof fn next_powers(next: Row, row: Row, number: Int, skipped: Int) {
 
 // Returns the powers of a number from the first to the eighth.
 pub inline fn powers(first: Element) -> [Element; width] {
-  claim every k in 0..width { result[k].number() == mod(first.number().power(k + 1)) } by {
-    cases k
-  }
+  claim every k in 0..width { result[k].number() == mod(first.number().power(k + 1)) }
 
   proof {
     x = first.number()

@@ -59,7 +59,6 @@ pub fn add(edit sums: [Element], runs: [Run]) {
       == if has_formula { members_of_kind(runs[..at], false) } else { members(runs[..at]) }
     invariant if has_long_run { has_formula } else { loose == members(runs[..at]) }
 
-    prove runs[..at + 1][..at] == runs[..at]
     if has_formula and is_long(run) { has_long_run = true } else { push_numbers(edit loose, run) }
   }
 
@@ -96,11 +95,7 @@ pub fn numbers_in(runs: [Run]) -> List<Residue> {
 inline fn push_numbers(edit numbers: List<Residue>, run: Run) {
   claim numbers == old numbers + range_list(run.first, run.last + 1)
 
-  for number in run.first..run.last + 1 {
-    invariant numbers == old numbers + range_list(run.first, number)
-
-    numbers.push(number)
-  }
+  for number in run.first..run.last + 1 { numbers.push(number) }
 }
 
 inline fn is_long(run: Run) -> Bool { run.size() >= shortest_for_formula }
@@ -109,8 +104,6 @@ inline fn Run.edges(self) -> (Element, Element) {
   claim result.0.number() == mod(@last + half.number())
   claim result.1.number() == mod(@first - half.number())
 
-  proof modular.sum_of_remainders(@last, half.number())
-  proof modular.difference_of_remainders(@first, half.number())
   (element(@last).plus(half), element(@first).minus(half))
 }
 
@@ -124,18 +117,11 @@ simd fn add_by_weights(edit sums: [Element], runs: [Run]) {
   var edges: [Lane; most_weighted + 2 * width] = [0; most_weighted + 2 * width]
   used = sums.size.ceil_div(width)
   add_edges(edit edges[width..width * (used + 2)], runs)
-  prove every i in width..width * (used + 2) {
-    unscaled(edges[i]) == mod(edge_sum(runs, i - width + 1))
-  }
 
   for r in 0..used {
-    invariant has_gained_below(sums, old sums, runs, width * r)
-
     var total = rows.zeros
     proof no_weights_yet(total, runs, r)
     for j in 0..width * (r + 1) / 2 + 1 {
-      invariant has_weighted_sums(total, runs, r, j)
-
       spec before = total
       (powers, factors) =
         (rows.load_lanes(edges, width * (r + 1) + 1 - 2 * j), weights.by_row[r][j])
@@ -181,7 +167,6 @@ inline fn divide_by_factorials(edit terms: [Lane], runs: ProofOnly<List<Run>>) {
   claim every i in 0..terms.size { unscaled(terms[i]) == mod(edge_term(runs, i)) }
 
   for at in 0..terms.size by width {
-    invariant every i in 0..at { unscaled(terms[i]) == mod(edge_term(runs, i)) }
     invariant every i in at..terms.size { terms[i] == (old terms)[i] }
 
     row = times(widen(rows.load_lanes(terms, at)), faulhaber.inverse_factorials_from(at + 1))
@@ -200,14 +185,7 @@ inline fn add_times_factorials(edit sums: [Element], terms: [Lane], runs: ProofO
   claim has_gained(sums, old sums, members_of_kind(runs, true))
 
   for at in 0..sums.size by width {
-    invariant has_gained_below(sums, old sums, runs, at)
-
     row = times(widen(rows.load_lanes(terms, at + 1)), faulhaber.factorials_from(at + 1))
-    prove every lane in 0..min(width, sums.size - at) {
-      unscaled(row[lane]) == mod(power_sum(members_of_kind(runs, true), at + lane + 1))
-    } by {
-      prove is_sum_over_factorial(terms[at + lane + 1], runs, at + lane + 1)
-    }
 
     spec earlier = sums
     rows.add_to(edit sums[at..], row)
@@ -222,13 +200,9 @@ inline fn add_edges(edit terms: [Lane], runs: [Run]) {
   proved require every term in terms { term == 0 }
   claim every i in 0..terms.size { unscaled(terms[i]) == mod(edge_sum(runs, i + 1)) }
 
-  proof field.constants()
   for at, run in runs {
-    invariant every i in 0..terms.size { unscaled(terms[i]) == mod(edge_sum(runs[..at], i + 1)) }
-
     spec before = terms
     if is_long(run) { add_edge_powers(edit terms, run) }
-    prove runs[..at + 1][..at] == runs[..at]
     prove every i in 0..terms.size {
       unscaled(terms[i]) == mod(edge_sum(runs[..at + 1], i + 1))
     } by {
@@ -252,9 +226,6 @@ inline fn add_edge_powers(edit terms: [Lane], run: Run) {
     invariant has_powers(u_row, u.number(), max(at - width, 0))
     invariant has_powers(v_row, v.number(), max(at - width, 0))
     invariant every i in at..terms.size { terms[i] == (old terms)[i] }
-    invariant every i in 0..at {
-      unscaled(terms[i]) == add_mod(unscaled((old terms)[i]), mod(edge_power(run, i + 1)))
-    }
 
     if at > 0 {
       spec (u_before, v_before) = (u_row, v_row)
@@ -291,7 +262,6 @@ fn weight(k: Size, j: Size) -> Element {
 
   claim result.number() == mod(exact_weight(k, j))
 
-  proof field.constants()
   if 2 * j > k { return zero }
   proof {
     faulhaber.table_entries(k)

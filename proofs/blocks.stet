@@ -20,15 +20,3 @@ proof fn setting_a_bit(bits: u64, at: Int) {
     has_bit(bits | (u64(1) << at), k) == (k == at or has_bit(bits, k))
   } by bits
 }
-
-proof fn ends_of_runs(runs: [Run]) {
-  decreases runs.size
-
-  spec all = members(runs)
-  claim all.is_empty() == runs.is_empty()
-  claim if runs.size > 0 {
-    all[0] == runs[0].first and all[all.size - 1] == runs[runs.size - 1].last
-  }
-
-  if runs.size > 0 { ends_of_runs(runs[..runs.size - 1]) }
-}

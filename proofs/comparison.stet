@@ -14,14 +14,7 @@ proof fn sums_of_the_difference(
     difference.number() == modular.subtract_mod(issued.sums[k].number(), received.sums[k].number())
   }
 
-  claim every k in 0..differences.size {
-    differences[k].number() == mod(power_sum(lost, k + 1))
-  } by {
-    modular.difference_of_remainders(
-      received.sums[k].number() + power_sum(lost, k + 1),
-      received.sums[k].number(),
-    )
-  }
+  claim every k in 0..differences.size { differences[k].number() == mod(power_sum(lost, k + 1)) }
 }
 
 proof fn enough_roots(polynomial: [Int], lost: [Ticket]) {
@@ -35,8 +28,6 @@ proof fn same_rising_lists(left: [Int], right: [Int]) {
   require is_rising(left), is_rising(right)
   require (every number in left { right.has(number) }), every number in right { left.has(number) }
   claim left == right
-
-  same_members_sorted(left, right, (a, b) => a < b)
 }
 
 proof fn same_roots_in_order(polynomial: [Int], found: [Ticket], named: [Ticket], lost: [Ticket]) {
@@ -54,17 +45,8 @@ proof fn same_roots_in_order(polynomial: [Int], found: [Ticket], named: [Ticket]
     prove evaluation.is_root(polynomial, ticket) and found.has(ticket)
   }
 
-  prove every ticket in named { lost.has(ticket) } by {
-    prove found.has(ticket) and evaluation.is_root(polynomial, ticket)
-  }
-
   pigeonhole(lost, ticket => ticket, named)
   same_rising_lists(named, lost)
-}
-
-proof fn one_span(left: TicketRange?, right: TicketRange?, earlier: TicketRange?, tickets: [Int]) {
-  require is_widened(left, earlier, tickets)
-  claim is_widened(right, earlier, tickets) == (left == right)
 }
 
 // Adding the same tickets to the same summary can only end one way.
@@ -83,7 +65,6 @@ proof fn one_completion(completed: Summary, issued: Summary, received: Summary, 
   inside = those_in(received.range, named)
   if inside.size == named.size or every ticket in named { received.range.has(ticket) } {
     prove inside == named
-    one_span(completed.span, issued.span, received.span, named)
     prove every k in 0..capacity {
       (completed.sums[k] == issued.sums[k])
         == (completed.sums[k].number() == issued.sums[k].number())

@@ -15,14 +15,6 @@ proof fn seeds_of_tickets(start: Int, end: Int) {
   if start < end { seeds_of_tickets(start, end - 1) }
 }
 
-proof fn seed_sums_join(start: Int, middle: Int, end: Int) {
-  require start <= middle <= end
-  decreases end - middle
-  claim seed_sum(start, end) == seed_sum(start, middle) + seed_sum(middle, end)
-
-  if middle < end { seed_sums_join(start, middle, end - 1) }
-}
-
 proof fn hash_in_parts(group: u64, k: Int, flips: u64) {
   require 0 <= k < hash_lanes, group % hash_lanes == 0, group / (1 << first_shift) == flips
 
@@ -31,10 +23,8 @@ proof fn hash_in_parts(group: u64, k: Int, flips: u64) {
   claim finish_hash(u64(high) *% first_factor +% u64(low) *% first_factor) == seed_hash(group + k)
 
   seed = u64(group + k)
-  prove seed >> first_shift == flips
   flipping_in_parts(group, u64(k), flips)
   product_in_parts(u64(high), u64(low), seed ^ (seed >> first_shift))
-  unfold seed_hash(group + k)
 }
 
 proof fn flipping_in_parts(group: u64, k: u64, flips: u64) {

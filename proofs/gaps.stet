@@ -29,9 +29,6 @@ proof fn completion_agrees(issued: Summary, own: Summary, received: [Int], named
   spans_join(issued.span, own.span, received, named)
   prove every k in 0..capacity {
     issued.sums[k].number() == mod(power_sum(received + named, k + 1))
-  } by {
-    totals_join(received, named, k + 1)
-    modular.adding_to_remainder(power_sum(received, k + 1), power_sum(named, k + 1))
   }
 }
 
@@ -48,12 +45,7 @@ proof fn earlier_runs_come_first(runs: [Run], count: Int) {
   decreases runs.size
   claim members(runs[..count]).is_prefix_of(members(runs))
 
-  if count < runs.size {
-    earlier_runs_come_first(runs[..runs.size - 1], count)
-    prove runs[..runs.size - 1][..count] == runs[..count]
-  } else {
-    prove runs[..count] == runs
-  }
+  if count < runs.size { earlier_runs_come_first(runs[..runs.size - 1], count) }
 }
 
 proof fn run_follows_the_last(runs: [Run], at: Int) {
@@ -64,12 +56,9 @@ proof fn run_follows_the_last(runs: [Run], at: Int) {
   claim members(runs).has(run.first) and members(runs).has(run.last)
   claim at == 0 or runs[at - 1].last < run.first
 
-  prove runs[..at + 1][..at] == runs[..at]
   earlier_runs_come_first(runs, at + 1)
-  ends_of_runs(runs[..at])
   size = members(runs[..at]).size
   prove members(runs)[size] == run.first and members(runs)[size + run.last - run.first] == run.last
-  if at > 0 { prove members(runs)[size - 1] == runs[at - 1].last }
 }
 
 proof fn one_more_gap(
@@ -93,7 +82,6 @@ proof fn one_more_gap(
 
   claim are_gaps(members(gaps), start, next, held + range_list(end, next))
 
-  prove members(gaps) == members(before) + range_list(first, end)
   prove every number in first..end { range_list(first, end).has(number) } by {
     prove range_list(first, end)[number - first] == number
   }
@@ -130,9 +118,7 @@ proof fn gaps_less_unused(
   } by {
     totals_ignore_order(received + gaps, numbers_of_run(whole), k + 1)
     totals_join(received, gaps, k + 1)
-    totals_join(received, lost, k + 1)
     (in_gaps, in_whole) = (power_sum(gaps, k + 1), power_sum(numbers_of_run(whole), k + 1))
-    modular.adding_to_remainder(-unused_sums[k].number(), in_gaps)
     modular.substitute(in_gaps, -1, unused_sums[k].number(), in_whole - issued.sums[k].number())
     modular.substitute(
       in_gaps - in_whole,
@@ -156,7 +142,6 @@ proof fn roots_are_the_lost(polynomial: [Element], candidates: [Ticket], lost: [
   require every ticket in lost { candidates.has(ticket) }
   claim roots.roots_among(polynomial, candidates) == lost
 
-  candidates_are_divided(polynomial, candidates)
   same_rising_lists(roots.roots_among(polynomial, candidates), lost)
 }
 
@@ -186,16 +171,11 @@ proof fn all_but_unused(
 
   (all, kept) = (numbers_of_run(whole), received + named)
   prove is_permutation(all, kept + unused)
-  totals_ignore_order(all, kept + unused, 0)
-  totals_join(kept, unused, 0)
   prove every number in kept + unused { whole.first <= number <= whole.last }
   prove all.has(whole.first) and all.has(whole.last)
-  prove (kept + unused).has(whole.first) and (kept + unused).has(whole.last)
-  prove every number in unused { whole.first < number < whole.last }
   prove every k in 0..unused_sums.size {
     issued.sums[k].number() == mod(power_sum(kept, k + 1))
   } by {
-    totals_ignore_order(all, kept + unused, k + 1)
     totals_join(kept, unused, k + 1)
     modular.substitute(
       power_sum(all, k + 1),

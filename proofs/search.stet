@@ -43,13 +43,6 @@ spec fn is_tree(tree: [Branch]) -> Bool {
   every at in 0..tree.size { is_sound_at(tree, at) }
 }
 
-proof fn parts_are_in_the_tree(tree: [Branch], at: Int) {
-  require is_tree(tree), 0 <= at < tree.size
-  claim if tree[at].progress is :split(parts) { at < parts.start and parts.end <= tree.size }
-
-  unfold is_sound_at(tree, at)
-}
-
 spec fn is_under(tree: [Branch], at: Int, top: Int) -> Bool {
   decreases at
 
@@ -62,7 +55,6 @@ proof fn all_are_under_the_root(tree: [Branch], at: Int) {
   decreases at
   claim is_under(tree, at, 0)
 
-  unfold is_sound_at(tree, at)
   if at > 0 { all_are_under_the_root(tree, tree[at].parent) }
 }
 
@@ -86,8 +78,6 @@ proof fn toward_a_descendant(tree: [Branch], at: Int, top: Int) {
     and is_under(tree, at, part)
     and is_within(tree[at].range, tree[part].range)
 
-  unfold is_sound_at(tree, at)
-  unfold is_sound_at(tree, tree[at].parent)
   if tree[at].parent != top { toward_a_descendant(tree, tree[at].parent, top) }
 }
 
@@ -104,7 +94,6 @@ proof fn only_one_part_leads_there(tree: [Branch], top: Int, at: Int, part: Int)
   claim is_part_of(tree, part, top) and is_under(tree, at, part)
 
   toward_a_descendant(tree, at, top)
-  unfold is_sound_at(tree, top)
 }
 
 // The places of the leaves under the branches from `start` up to `end`, in the order of a walk.
@@ -137,7 +126,6 @@ proof fn walk_is_in_order(tree: [Branch], start: Int, end: Int, low: Int, high: 
 
   if start < end {
     last = tree[end - 1]
-    unfold is_sound_at(tree, end - 1)
     walk_is_in_order(tree, start, end - 1, low, last.range.first - 1)
     if last.progress is :split(parts) {
       walk_is_in_order(tree, parts.start, parts.end, last.range.first, last.range.last)
@@ -155,7 +143,6 @@ proof fn walk_meets_leaf(tree: [Branch], start: Int, end: Int, top: Int, at: Int
     walk_meets_leaf(tree, start, end - 1, top, at)
   } else if at != top {
     toward_a_descendant(tree, at, top)
-    parts_are_in_the_tree(tree, top)
     if tree[top].progress is :split(parts) {
       walk_meets_leaf(tree, parts.start, parts.end, toward(tree, at, top), at)
     }
@@ -186,7 +173,6 @@ proof fn leaves_are_apart(tree: [Branch], i: Int, j: Int) {
   claim tree[i].range.last < tree[j].range.first or tree[j].range.last < tree[i].range.first
 
   walk_of_whole_tree(tree)
-  prove leaves(tree, 0, 1).has(i) and leaves(tree, 0, 1).has(j)
 }
 
 spec fn wanted_at(tree: [Branch], at: Int) -> [TicketRange] {
@@ -220,8 +206,6 @@ proof fn one_more_branch(tree: [Branch], start: Int, at: Int) {
     wanted_among(tree, all) == wanted_among(tree, earlier) + wanted_at(tree, at)
       and named_among(tree, all) == named_among(tree, earlier) + named_at(tree, at)
   }
-
-  parts_are_in_the_tree(tree, at)
 }
 
 proof fn wanted_in_order(tree: [Branch], places: [Int]) {
@@ -233,14 +217,7 @@ proof fn wanted_in_order(tree: [Branch], places: [Int]) {
 
   claim are_in_order(wanted_among(tree, places))
 
-  if places.last() is some(last) {
-    wanted_in_order(tree, places[..places.size - 1])
-    prove wanted_among(tree, places)
-      == wanted_among(tree, places[..places.size - 1]) + wanted_at(tree, last)
-    prove every range in wanted_among(tree, places[..places.size - 1]) {
-      range.last < tree[last].range.first
-    }
-  }
+  if places.last() is some(last) { wanted_in_order(tree, places[..places.size - 1]) }
 }
 
 proof fn named_in_order(tree: [Branch], places: [Int]) {
@@ -262,10 +239,6 @@ proof fn named_in_order(tree: [Branch], places: [Int]) {
       unfold is_sound_at(tree, at)
     }
 
-    prove every ticket in named_among(tree, places[..places.size - 1]) {
-      ticket < tree[last].range.first
-    }
-
     unfold is_sound_at(tree, last)
   }
 }
@@ -279,18 +252,6 @@ spec fn keeps_all_but(tree: [Branch], before: [Branch], at: Int) -> Bool {
   }
 }
 
-proof fn other_branch_is_sound(tree: [Branch], before: [Branch], at: Int, i: Int) {
-  require is_tree(before),
-    keeps_all_but(tree, before, at),
-    is_leaf(before[at]),
-    0 <= i < before.size
-  claim i == at or is_sound_at(tree, i)
-  claim i == 0 or is_part_of(tree, i, tree[i].parent)
-
-  unfold is_sound_at(before, i)
-  unfold is_sound_at(tree, i)
-}
-
 proof fn naming_keeps_the_tree(tree: [Branch], before: [Branch], at: Int) {
   require is_tree(before),
     keeps_all_but(tree, before, at),
@@ -299,10 +260,7 @@ proof fn naming_keeps_the_tree(tree: [Branch], before: [Branch], at: Int) {
   require tree[at].progress is :named(tickets)
     and is_rising(tickets)
     and every ticket in tickets { tree[at].range.has(ticket) }
-  claim every i in 0..tree.size { is_sound_at(tree, i) } by {
-    other_branch_is_sound(tree, before, at, i)
-    unfold is_sound_at(tree, at)
-  }
+  claim every i in 0..tree.size { is_sound_at(tree, i) }
 }
 
 spec fn is_new_part(branch: Branch, range: TicketRange, parent: Int) -> Bool {
@@ -318,21 +276,6 @@ spec fn is_split_at(tree: [Branch], before: [Branch], at: Int, ranges: [TicketRa
     and every i in before.size..tree.size { is_new_part(tree[i], ranges[i - before.size], at) }
 }
 
-proof fn tiles_are_in_order(parts: [TicketRange]) {
-  require parts.size > 0, every i in 1..parts.size { parts[i].first == parts[i - 1].last + 1 }
-  decreases parts.size
-
-  spec (first, last) = (parts[0].first, parts[parts.size - 1].last)
-  claim are_in_order(parts) and every part in parts { first <= part.first and part.last <= last }
-  claim every ticket: Ticket {
-    if first <= ticket <= last {
-      any part in parts { part.has(ticket) }
-    }
-  }
-
-  if parts.size > 1 { tiles_are_in_order(parts[..parts.size - 1]) }
-}
-
 proof fn parts_are_in_order(issued: Summary, parts: [TicketRange]) {
   require is_split_of(issued, parts)
   claim are_in_order(parts) and every part in parts { is_within(part, issued.range) }
@@ -341,17 +284,12 @@ proof fn parts_are_in_order(issued: Summary, parts: [TicketRange]) {
       any part in parts { part.has(ticket) }
     }
   }
-
-  tiles_are_in_order(parts)
 }
 
 proof fn splitting_keeps_the_tree(tree: [Branch], before: [Branch], at: Int, parts: [TicketRange]) {
   require is_tree(before), is_split_at(tree, before, at, parts), is_leaf(before[at])
   require are_in_order(parts), every part in parts { is_within(part, before[at].range) }
-  claim every i in 0..tree.size { is_sound_at(tree, i) } by {
-    if i < before.size { other_branch_is_sound(tree, before, at, i) }
-    if i == at or i >= before.size { unfold is_sound_at(tree, i) }
-  }
+  claim every i in 0..tree.size { is_sound_at(tree, i) }
 }
 
 spec fn is_answered_at(
@@ -394,29 +332,5 @@ proof fn what_changed(
         prove is_new_part(tree[before.size + nth], parts[nth], at)
       }
     }
-  }
-}
-
-proof fn still_on_track(
-  search: Search,
-  before: Search,
-  at: Int,
-  issued: Summary,
-  outcome: Outcome,
-  lost: [Ticket],
-) {
-  require is_answered_at(search.tree, before.tree, at, issued, outcome), before.is_on_track(lost)
-  require every ticket in those_in(issued.range, lost) { issued.spans(ticket) }
-  require if outcome is :missing(named) { named == those_in(issued.range, lost) }
-  claim search.is_on_track(lost)
-
-  what_changed(search.tree, before.tree, at, issued, outcome)
-  prove every ticket: Ticket {
-    if search.has_named(ticket) { before.has_named(ticket) or lost.has(ticket) }
-  }
-
-  prove every ticket in lost { search.has_named(ticket) or search.awaits(ticket) } by {
-    if issued.range.has(ticket) { prove those_in(issued.range, lost).has(ticket) }
-    prove before.has_named(ticket) or before.awaits(ticket)
   }
 }

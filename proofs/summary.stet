@@ -15,7 +15,6 @@ pub proof fn summary_grows(summary: Summary, earlier: Summary, first: [Int], sec
     summary.is_of(first + second)
   }
 
-  totals_join(first, second, 0)
   prove every k in 0..min(summary.sums.size, earlier.sums.size) {
     mod(earlier.sums[k].number() + power_sum(second, k + 1))
       == mod(power_sum(first + second, k + 1))
@@ -23,8 +22,6 @@ pub proof fn summary_grows(summary: Summary, earlier: Summary, first: [Int], sec
     totals_join(first, second, k + 1)
     modular.adding_to_remainder(power_sum(first, k + 1), power_sum(second, k + 1))
   }
-
-  spans_join(summary.span, earlier.span, first, second)
 }
 
 proof fn spans_join(span: TicketRange?, earlier: TicketRange?, first: [Int], second: [Int]) {
@@ -40,13 +37,6 @@ proof fn totals_ignore_order(tickets: [Int], others: [Int], k: Int) {
 pub proof fn summary_ignores_order(summary: Summary, tickets: [Int], others: [Int]) {
   require summary.is_of(tickets), is_permutation(tickets, others)
   claim summary.is_of(others)
-
-  totals_ignore_order(tickets, others, 0)
-  prove every k in 0..summary.sums.size {
-    power_sum(tickets, k + 1) == power_sum(others, k + 1)
-  } by {
-    totals_ignore_order(tickets, others, k + 1)
-  }
 }
 
 proof fn summary_of_same_set(summary: Summary, tickets: [Int], rising: [Int]) {
@@ -56,26 +46,12 @@ proof fn summary_of_same_set(summary: Summary, tickets: [Int], rising: [Int]) {
   claim summary.is_of(rising)
 
   same_set_is_permutation(tickets, rising)
-  summary_ignores_order(summary, tickets, rising)
 }
 
 proof fn same_set_is_permutation(left: [Int], right: [Int]) {
   require evaluation.is_distinct(left), evaluation.is_distinct(right)
   require (every number in left { right.has(number) }), every number in right { left.has(number) }
   claim is_permutation(left, right)
-
-  prove every number in left + right { left.count_of(number) == right.count_of(number) } by {
-    counted_once(left, number)
-    counted_once(right, number)
-  }
-}
-
-proof fn counted_once(numbers: [Int], number: Int) {
-  require evaluation.is_distinct(numbers)
-  decreases numbers.size
-  claim numbers.count_of(number) == Int(numbers.has(number))
-
-  if numbers.size > 0 { counted_once(numbers[..numbers.size - 1], number) }
 }
 
 proof fn still_distinct(first: [Int], middle: [Int], last: [Int]) {
@@ -87,8 +63,6 @@ proof fn still_distinct(first: [Int], middle: [Int], last: [Int]) {
 proof fn count_is_bounded(summary: Summary, tickets: [Int], others: [Int]) {
   require summary.is_of(tickets), evaluation.is_distinct(tickets + others)
   claim summary.count <= max_ticket + 1
-
-  prove every i in 0..tickets.size { (tickets + others)[i] == tickets[i] }
 
   pigeonhole_in_range(tickets, ticket => ticket, 0, max_ticket + 1)
 }

@@ -23,13 +23,10 @@ proof fn root_is_right(block: Int) {
 
   (scaled, parent) = (roots[block].scaled, roots[block / 2].scaled)
   square = if block % 2 == 0 { Int(parent) } else { -Int(parent) }
-  prove field.is_scaled_product(scaled, scaled, square) by { cases block }
-  prove field.is_scaled_product(scaled, inverse_roots[block].scaled, one.scaled) by { cases block }
+  prove field.is_scaled_product(scaled, inverse_roots[block].scaled, one.scaled)
   field.scaled_product(scaled, scaled, square)
-  field.scaled_product(scaled, inverse_roots[block].scaled, one.scaled)
   field.constants()
   field.unscaled_difference(0, parent, -Int(parent))
-  modular.difference_of_remainders(0, unscaled(parent))
 }
 
 spec fn is_level(size: Int, blocks: Int, total: Int) -> Bool {
@@ -62,10 +59,6 @@ spec fn all_agree(series: [Lane], size: Int, blocks: Int, weight: Int, target: [
 
 proof fn whole_agrees(series: [Lane]) {
   claim all_agree(series, series.size, 1, 1, numbers_in(series))
-
-  prove block_of(series, series.size, 0) == numbers_in(series)
-
-  unfold agrees(numbers_in(series), 0, 1, numbers_in(series))
 }
 
 spec fn is_sum_and_difference(sum: Lane, difference: Lane, low: Lane, high: Lane) -> Bool {
@@ -109,11 +102,6 @@ proof fn other_block_is_kept(
 ) {
   require size > 0, differs_only_in(series, before, size * first, size * end), b < first or b >= end
   claim block_of(series, size, b) == block_of(before, size, b)
-
-  if b < first { mul_monotonic(b + 1, first, size) } else { mul_monotonic(end, b, size) }
-  if b >= 0 and size * b + size <= series.size {
-    prove series[size * b..size * b + size] == before[size * b..size * b + size]
-  }
 }
 
 proof fn halves_of_block(series: [Lane], half: Int, blocks: Int, block: Int) {
@@ -125,9 +113,6 @@ proof fn halves_of_block(series: [Lane], half: Int, blocks: Int, block: Int) {
   claim block_of(series, half, 2 * block + 1) == numbers_in(series[start + half..start + 2 * half])
   claim block_of(series, 2 * half, block)
     == block_of(series, half, 2 * block) + block_of(series, half, 2 * block + 1)
-
-  mul_monotonic(block + 1, blocks, 2 * half)
-  mul_nonnegative(block, 2 * half)
 }
 
 proof fn half_agrees(
@@ -144,7 +129,6 @@ proof fn half_agrees(
   require every i in 0..terms.size { mod(terms[i]) == mod(lows[i] + root * highs[i]) }
   claim agrees(terms, child, 1, target)
 
-  unfold agrees(lows + highs, parent, 1, target)
   prove every x in 0..prime {
     if mod(x.power(terms.size)) == y_of(child) {
       mod(value_at(terms, x)) == mod(value_at(target, x))
@@ -156,8 +140,6 @@ proof fn half_agrees(
     evaluation.value_of_combination(terms, 1, lows, root, highs, x)
     modular.substitute(value_at(lows, x), value_at(highs, x), x.power(terms.size), root)
   }
-
-  unfold agrees(terms, child, 1, target)
 }
 
 proof fn one_more_split(
@@ -181,7 +163,6 @@ proof fn one_more_split(
   claim is_split_below(series, half, blocks, block + 1, target)
 
   root_is_right(block)
-  halves_of_block(series, half, blocks, block)
   halves_of_block(before, half, blocks, block)
   (lows, highs) = (block_of(before, half, 2 * block), block_of(before, half, 2 * block + 1))
   (sums, differences) = (block_of(series, half, 2 * block), block_of(series, half, 2 * block + 1))
@@ -207,12 +188,6 @@ proof fn one_more_split(
   prove every b in 0..2 * block { block_of(series, half, b) == block_of(before, half, b) } by {
     other_block_is_kept(series, before, half, 2 * block, 2 * block + 2, b)
   }
-
-  prove every b in block + 1..blocks {
-    block_of(series, 2 * half, b) == block_of(before, 2 * half, b)
-  } by {
-    other_block_is_kept(series, before, 2 * half, block, block + 1, b)
-  }
 }
 
 spec fn has_first_butterflies(series: [Lane], before: [Lane], half: Int) -> Bool {
@@ -223,23 +198,11 @@ spec fn has_first_butterflies(series: [Lane], before: [Lane], half: Int) -> Bool
     }
 }
 
-proof fn times_one(n: Int) {
-  require mod(n) == n
-  claim multiply_mod(n, 1) == n by { unfold multiply_mod(n, 1) }
-}
-
 proof fn first_block_split(series: [Lane], before: [Lane], half: Int, blocks: Int, target: [Int]) {
   require 0 < blocks <= most_rows / 2, series.size == 2 * half * blocks
   require has_first_butterflies(series, before, half),
     all_agree(before, 2 * half, blocks, 1, target)
   claim is_split_below(series, half, blocks, 1, target)
-
-  root_is_right(0)
-  prove every i in 0..half {
-    is_split(series[i], series[i + half], before[i], before[i + half], 1)
-  } by {
-    times_one(unscaled(before[i + half]))
-  }
 
   one_more_split(series, before, half, blocks, 0, target)
 }
@@ -267,10 +230,7 @@ proof fn square_roots(a: Int, b: Int) {
   require mod(a * a) == mod(b * b)
   claim mod(a) == mod(b) or mod(a) == mod(-b)
 
-  modular.same_difference(a * a, b * b)
   primality.no_zero_divisors(a - b, a + b)
-  modular.same_difference(a, b)
-  modular.same_difference(a, -b)
 }
 
 proof fn whole_block_agrees(
@@ -295,8 +255,6 @@ proof fn whole_block_agrees(
 
   root_is_right(block)
   root = roots[block].number()
-  unfold agrees(lows, 2 * block, 2 * weight, target)
-  unfold agrees(highs, 2 * block + 1, 2 * weight, target)
   prove every x in 0..prime {
     if mod(x.power(2 * lows.size)) == y_of(block) {
       mod(weight * value_at(sums + differences, x)) == mod(value_at(target, x))
@@ -316,8 +274,6 @@ proof fn whole_block_agrees(
       modular.substitute(0, weight, value_at(sums + differences, x), 2 * high)
     }
   }
-
-  unfold agrees(sums + differences, block, weight, target)
 }
 
 proof fn one_more_joined(
@@ -346,7 +302,6 @@ proof fn one_more_joined(
 
   claim is_joined_below(series, half, blocks, block + 1, target)
 
-  halves_of_block(series, half, blocks, block)
   halves_of_block(before, half, blocks, block)
   (lows, highs) = (block_of(before, half, 2 * block), block_of(before, half, 2 * block + 1))
   (sums, differences) = (block_of(series, half, 2 * block), block_of(series, half, 2 * block + 1))
@@ -362,23 +317,10 @@ proof fn one_more_joined(
       before[start + i + half],
       inverse,
     )
-    modular.sum_of_remainders(lows[i], highs[i])
-    modular.difference_of_remainders(lows[i], highs[i])
     modular.product_of_remainders(lows[i] - highs[i], inverse)
   }
 
   whole_block_agrees(sums, differences, lows, highs, block, blocks, target)
-  prove every b in 0..block {
-    block_of(series, 2 * half, b) == block_of(before, 2 * half, b)
-  } by {
-    other_block_is_kept(series, before, 2 * half, block, block + 1, b)
-  }
-
-  prove every b in 2 * block + 2..2 * blocks {
-    block_of(series, half, b) == block_of(before, half, b)
-  } by {
-    other_block_is_kept(series, before, half, 2 * block, 2 * block + 2, b)
-  }
 }
 
 proof fn first_block_joined(series: [Lane], before: [Lane], half: Int, blocks: Int, target: [Int]) {
@@ -386,13 +328,6 @@ proof fn first_block_joined(series: [Lane], before: [Lane], half: Int, blocks: I
   require has_first_butterflies(series, before, half),
     all_agree(before, half, 2 * blocks, 2 * blocks, target)
   claim is_joined_below(series, half, blocks, 1, target)
-
-  root_is_right(0)
-  prove every i in 0..half {
-    is_joined(series[i], series[i + half], before[i], before[i + half], 1)
-  } by {
-    times_one(unscaled(series[i + half]))
-  }
 
   one_more_joined(series, before, half, blocks, 0, target)
 }
@@ -473,13 +408,10 @@ proof fn value_of_row_sum(total: Row, left: Row, right: Row, x: Int, a: Int, b: 
 
   prove every k in 0..width {
     mod(unscaled(total[k])) == mod(unscaled(left[k]) + unscaled(right[k]))
-  } by {
-    modular.sum_of_remainders(unscaled(left[k]), unscaled(right[k]))
   }
 
   evaluation.value_of_combination(numbers_in(total), 1, numbers_in(left), 1, numbers_in(right), x)
   modular.sum_of_remainders(value_at(numbers_in(left), x), value_at(numbers_in(right), x))
-  modular.sum_of_remainders(a, b)
 }
 
 spec fn term_at(point: Point, j: Int, x: Int) -> Int {
@@ -500,7 +432,6 @@ proof fn value_of_point(point: Point, x: Int) {
   )
   prove spread(point.terms, width) == [a, 0, b, 0, c, 0, d, 0]
   unfold value_at([a, 0, b, 0, c, 0, d, 0], x) 9
-  unfold x.power(6) 7
 }
 
 proof fn sum_of_rotations(
@@ -538,8 +469,6 @@ proof fn sum_of_rotations(
     value_of_row_sum(total, low, high, x, a + b, c + d)
     value_of_point(point, x)
   }
-
-  unfold is_multiple(numbers_in(total), numbers_in(row), y, spread(point.terms, width))
 }
 
 proof fn multiplied_row(
@@ -561,9 +490,6 @@ proof fn multiplied_row(
 
   claim agrees(product, at, row_count, target)
 
-  unfold agrees(terms, at, 1, given)
-  unfold agrees(small, at, row_count, factor)
-  unfold is_multiple(product, terms, y_of(at), small)
   prove every x in 0..prime {
     if mod(x.power(width)) == y_of(at) {
       mod(row_count * value_at(product, x)) == mod(value_at(target, x))
@@ -574,8 +500,6 @@ proof fn multiplied_row(
     modular.product_of_remainders(row_count * value_at(small, x), value_at(terms, x))
     modular.product_of_remainders(value_at(factor, x), value_at(given, x))
   }
-
-  unfold agrees(product, at, row_count, target)
 }
 
 // There are as many numbers with x^size = 1 as there are terms, so their values decide the terms.
@@ -585,13 +509,12 @@ proof fn wrapped_around(terms: [Int], product: [Int], row_count: Int) {
   claim every k in 0..terms.size { mod(terms[k]) == mod(product[k] + product[k + terms.size]) }
 
   level = u64(terms.size).trailing_zeros()
-  prove 1 <= level <= 56 and 1 << level == terms.size by { cases row_count }
+  prove 1 <= level <= 56 and 1 << level == terms.size
   (low, high) = (product[..terms.size], product[terms.size..])
   folded = range_list(0, terms.size).map(k => term_of(low, k) + term_of(high, k))
   root_is_right(0)
   primality.roots_of_one_differ(level)
   unfold agrees(terms, 0, 1, product)
-  prove product == low + high
   prove every x in primality.roots_of_one(level) {
     mod(value_at(terms, x)) == mod(value_at(folded, x))
   } by {
@@ -640,9 +563,7 @@ proof fn scaled_evenly(scaled: [Int], even_terms: [Element], scale: Int, row_cou
   spec factor = spread(even_terms, scaled.size)
   claim is_scaled_down(scaled, factor, row_count)
 
-  unfold multiply_mod(scale, row_count)
   prove every k in 0..scaled.size { mod(factor[k]) == mod(row_count * scaled[k]) } by {
-    unfold multiply_mod(factor[k], scale)
     modular.substitute(0, row_count, scaled[k], factor[k] * scale)
     modular.substitute(0, factor[k], scale * row_count, 1)
   }
@@ -670,7 +591,6 @@ proof fn even_lanes_suffice(
     }
   } by {
     power_of_product(-1, x, width)
-    prove Int(-1).power(width) == 1 by { unfold Int(-1).power(width) 9 }
     row_agrees_at(row, at, row_count, scaled, factor, x)
     row_agrees_at(row, at, row_count, scaled, factor, -x)
     value_of_even_part(row, x)
@@ -679,8 +599,6 @@ proof fn even_lanes_suffice(
     modular.sum_of_remainders(value_at(factor, x), value_at(factor, -x))
     primality.cancel(row_count * value_at(even, x), value_at(factor, x), 2)
   }
-
-  unfold agrees(even, at, row_count, factor)
 }
 
 proof fn row_agrees_at(row: [Int], at: Int, row_count: Int, scaled: [Int], factor: [Int], x: Int) {
@@ -688,7 +606,6 @@ proof fn row_agrees_at(row: [Int], at: Int, row_count: Int, scaled: [Int], facto
   require mod(x.power(width)) == y_of(at)
   claim mod(row_count * value_at(row, x)) == mod(value_at(factor, x))
 
-  unfold agrees(row, at, 1, scaled)
   modular.power_of_same(x, mod(x), width)
   evaluation.value_at_same_point(row, x, mod(x))
   evaluation.value_at_same_point(scaled, x, mod(x))

@@ -21,8 +21,6 @@ pub proof fn value_of_combination(c: [Int], u: Int, a: [Int], v: Int, b: [Int], 
     prove is_combination(c1, u, a1, v, b1) by { higher_combination(c, u, a, v, b) }
     value_of_combination(c1, u, a1, v, b1, x)
     lowest_term_apart(c, x)
-    lowest_term_apart(a, x)
-    lowest_term_apart(b, x)
     higher = u * value_at(a1, x) + v * value_at(b1, x)
     modular.substitute(term_of(c, 0), x, value_at(c1, x), higher)
     modular.substitute(x * higher, 1, term_of(c, 0), u * term_of(a, 0) + v * term_of(b, 0))
@@ -35,9 +33,6 @@ proof fn higher_combination(c: [Int], u: Int, a: [Int], v: Int, b: [Int]) {
   spec (c1, a1, b1) = (higher_terms(c), higher_terms(a), higher_terms(b))
   claim every k in 0..max(c1.size, max(a1.size, b1.size)) {
     mod(term_of(c1, k)) == mod(u * term_of(a1, k) + v * term_of(b1, k))
-  } by {
-    prove term_of(c1, k) == term_of(c, k + 1)
-    prove term_of(a1, k) == term_of(a, k + 1) and term_of(b1, k) == term_of(b, k + 1)
   }
 }
 
@@ -49,10 +44,7 @@ pub proof fn value_of_joined(low: [Int], high: [Int], x: Int) {
   decreases low.size
   claim value_at(low + high, x) == value_at(low, x) + x.power(low.size) * value_at(high, x)
 
-  if low.size > 0 {
-    value_of_joined(low[1..], high, x)
-    prove (low + high)[1..] == low[1..] + high
-  }
+  if low.size > 0 { value_of_joined(low[1..], high, x) }
 }
 
 pub proof fn value_at_same_point(terms: [Int], x: Int, y: Int) {
@@ -71,26 +63,6 @@ pub proof fn value_at_same_point(terms: [Int], x: Int, y: Int) {
 pub proof fn product_window(a: [Int], b: [Int], k: Int, start: Int, end: Int) {
   require 0 <= start <= max(k - b.size + 1, 0), min(a.size, k + 1) <= end
   claim product_term(a, b, k) == convolved(a, b, k, start, end)
-
-  zeros_below(a, b, k, start, a.size)
-  zeros_above(a, b, k, start, a.size)
-  zeros_above(a, b, k, start, end)
-}
-
-proof fn zeros_below(a: [Int], b: [Int], k: Int, start: Int, end: Int) {
-  require 0 <= start <= max(k - b.size + 1, 0)
-  decreases end
-  claim convolved(a, b, k, 0, end) == convolved(a, b, k, start, end)
-
-  if end > 0 { zeros_below(a, b, k, start, end - 1) }
-}
-
-proof fn zeros_above(a: [Int], b: [Int], k: Int, start: Int, end: Int) {
-  require min(a.size, k + 1) <= end
-  decreases end - min(a.size, k + 1)
-  claim convolved(a, b, k, start, end) == convolved(a, b, k, start, min(a.size, k + 1))
-
-  if end > min(a.size, k + 1) { zeros_above(a, b, k, start, end - 1) }
 }
 
 pub proof fn first_factor_apart(a: [Int], b: [Int], k: Int, end: Int) {
@@ -99,10 +71,7 @@ pub proof fn first_factor_apart(a: [Int], b: [Int], k: Int, end: Int) {
   claim convolved(a, b, k, 0, end)
     == term_of(a, 0) * term_of(b, k) + convolved(higher_terms(a), b, k - 1, 0, end - 1)
 
-  if end > 1 {
-    first_factor_apart(a, b, k, end - 1)
-    prove term_of(higher_terms(a), end - 2) == term_of(a, end - 1)
-  }
+  if end > 1 { first_factor_apart(a, b, k, end - 1) }
 }
 
 pub spec fn product_terms(a: [Int], b: [Int], count: Int) -> [Int] {
@@ -128,7 +97,6 @@ pub proof fn value_of_product(c: [Int], a: [Int], b: [Int], x: Int) {
     }
 
     value_of_combination(c, a[0], b, 1, [0] + rest, x)
-    value_of_joined([0], rest, x)
     modular.substitute(
       a[0] * value_at(b, x),
       x,
@@ -150,10 +118,7 @@ proof fn division_by_factor(terms: [Int], point: Int, x: Int) {
   claim value_at(terms, x)
     == value_at(terms, point) + (x - point) * value_at(quotient(terms, point), x)
 
-  if terms.size > 1 {
-    division_by_factor(terms[1..], point, x)
-    value_of_joined([value_at(terms[1..], point)], quotient(terms[1..], point), x)
-  }
+  if terms.size > 1 { division_by_factor(terms[1..], point, x) }
 }
 
 spec fn is_zero(terms: [Int]) -> Bool {
@@ -165,15 +130,7 @@ proof fn zero_quotient(terms: [Int], point: Int) {
   decreases terms.size
   claim is_zero(terms)
 
-  if terms.size > 1 {
-    prove quotient(terms, point)[0] == value_at(terms[1..], point)
-    prove quotient(terms, point)[1..] == quotient(terms[1..], point)
-    zero_quotient(terms[1..], point)
-  }
-
-  if terms.size > 0 {
-    modular.substitute(terms[0], point, value_at(terms[1..], point), 0)
-  }
+  if terms.size > 1 { zero_quotient(terms[1..], point) }
 }
 
 proof fn too_many_roots(terms: [Int], points: [Int]) {
@@ -186,13 +143,6 @@ proof fn too_many_roots(terms: [Int], points: [Int]) {
     (others, last) = (points[..points.size - 1], points[points.size - 1])
     prove every x in others { is_root(quotient(terms, last), x) } by {
       division_by_factor(terms, last, x)
-      modular.substitute(
-        (x - last) * value_at(quotient(terms, last), x),
-        1,
-        value_at(terms, last),
-        0,
-      )
-      modular.same_difference(x, last)
       primality.no_zero_divisors(x - last, value_at(quotient(terms, last), x))
     }
 
@@ -213,14 +163,9 @@ pub proof fn same_terms(a: [Int], b: [Int], points: [Int]) {
   difference = range_list(0, a.size).map(k => term_of(a, k) - term_of(b, k))
   prove every x in points { is_root(difference, x) } by {
     value_of_combination(difference, 1, a, -1, b, x)
-    modular.same_difference(value_at(a, x), value_at(b, x))
   }
 
   too_many_roots(difference, points)
-  prove every k in 0..a.size { mod(a[k]) == mod(b[k]) } by {
-    prove mod(difference[k]) == 0
-    modular.same_difference(a[k], b[k])
-  }
 }
 
 // A dot product with a mirrored polynomial gives a term of a product.
@@ -248,10 +193,6 @@ pub proof fn value_of_multiple(c: [Int], factor: Int, a: [Int], x: Int) {
   require c.size == a.size, every k in 0..c.size { c[k] == modular.multiply_mod(a[k], factor) }
   claim mod(value_at(c, x)) == mod(factor * value_at(a, x))
 
-  prove every k in 0..c.size { mod(c[k]) == mod(factor * a[k]) } by {
-    unfold modular.multiply_mod(a[k], factor)
-  }
-
   value_of_combination(c, factor, a, 0, [], x)
 }
 
@@ -259,9 +200,6 @@ pub proof fn lowest_factor_apart(a: [Int], b: [Int], k: Int) {
   claim product_term(a, b, k)
     == term_of(a, 0) * term_of(b, k) + product_term(higher_terms(a), b, k - 1)
   claim product_term(a, b, -1) == 0
-
-  if a.size > 0 { first_factor_apart(a, b, k, a.size) }
-  product_window(a, b, -1, 0, 0)
 }
 
 // Whether c is u * a + v * b, as far as the kth term.
@@ -290,8 +228,6 @@ pub proof fn product_of_combination(
   first_factor_combines(k, c, u, a, v, b, other, k + 1)
   second_factor_combines(k, c, u, a, v, b, other, other.size)
   product_window(c, other, k, 0, k + 1)
-  product_window(a, other, k, 0, k + 1)
-  product_window(b, other, k, 0, k + 1)
 }
 
 proof fn first_factor_combines(
@@ -359,7 +295,6 @@ pub proof fn products_associate(k: Int, a: [Int], b: [Int], c: [Int], ab: [Int],
   decreases k + 1
   claim mod(product_term(ab, c, k)) == mod(product_term(a, bc, k))
 
-  lowest_factor_apart(ab, c, k)
   lowest_factor_apart(a, bc, k)
   if k >= 0 {
     (lowest, rest) = (term_of(a, 0), product_terms(higher_terms(a), b, k))
@@ -373,7 +308,6 @@ pub proof fn products_associate(k: Int, a: [Int], b: [Int], c: [Int], ab: [Int],
 
     product_of_combination(k, ab, lowest, b, 1, [0] + rest, c)
     lowest_factor_apart([0] + rest, c, k)
-    prove higher_terms([0] + rest) == rest
     modular.add_multiples(
       product_term(rest, c, k - 1),
       product_term(higher_terms(a), bc, k - 1),
@@ -385,6 +319,4 @@ pub proof fn products_associate(k: Int, a: [Int], b: [Int], c: [Int], ab: [Int],
 }
 
 // Multiplying by 1 changes nothing.
-pub proof fn product_with_one(k: Int, b: [Int]) {
-  claim product_term([1], b, k) == term_of(b, k) by { unfold convolved([1], b, k, 0, 1) 2 }
-}
+pub proof fn product_with_one(k: Int, b: [Int]) { claim product_term([1], b, k) == term_of(b, k) }

@@ -29,10 +29,6 @@ pub proof fn table_entries(n: Int) {
   claim factorials.values[n].number() == factorial(n)
     and factorials.inverses[n].number() == inverse_factorial(n)
   claim mod(factorial(n) * inverse_factorial(n)) == 1
-
-  unfold factorial(n)
-  unfold inverse_factorial(n)
-  unfold multiply_mod(inverse_factorial(n), factorial(n))
 }
 
 proof fn inverse_factorial_step(n: Int) {
@@ -48,19 +44,11 @@ proof fn inverse_factorial_step(n: Int) {
     table_entries(n - 1)
     prove factorial(n) == multiply_mod(factorial(n - 1), n)
     unfold multiply_mod(factorial(n - 1), n)
-    modular.substitute(0, inverse_factorial(n), factorial(n), factorial(n - 1) * n)
-    primality.no_zero_divisors(factorial(n - 1), inverse_factorial(n - 1))
     primality.cancel(n * inverse_factorial(n), inverse_factorial(n - 1), factorial(n - 1))
   }
 }
 
-proof fn half_is_right() {
-  claim mod(2 * half.number()) == 1
-
-  field.constants()
-  field.unscaled_sum(half.scaled, half.scaled, one.scaled)
-  modular.sum_of_remainders(half.number(), half.number())
-}
+proof fn half_is_right() { claim mod(2 * half.number()) == 1 }
 
 // The terms of 2 sinh(x/2) / x in x^0, x^2 and so on.
 spec fn sinh_terms() -> [Int] {
@@ -87,7 +75,6 @@ proof fn first_term_inverts(terms: [Element]) {
 
   inverse_factorial_step(0)
   inverse_factorial_step(1)
-  unfold convolved(numbers_of(terms), sinh_terms(), 0, 0, 1) 2
 }
 
 proof fn only_lower_terms_matter(a: [Int], changed: [Int], b: [Int], k: Int, end: Int) {
@@ -118,7 +105,6 @@ proof fn next_term_inverts(terms: [Element], before: [Element], j: Int) {
   inverse_factorial_step(0)
   inverse_factorial_step(1)
   prove convolved(now, sinh_terms(), j, 0, j + 1) == lower + mod(-mod(lower))
-  modular.add_multiples(lower, mod(lower), 1, mod(-mod(lower)), -mod(lower))
 }
 
 // A series in x^2, as one in x.
@@ -149,7 +135,6 @@ proof fn product_of_spaced(a: [Int], b: [Int], k: Int, end: Int) {
     product_of_spaced(a, b, k, i)
     prove term_of(spaced(a), 2 * i) == term_of(a, i) and term_of(spaced(a), 2 * i + 1) == 0
     prove term_of(spaced(b), k - 2 * i) == if k % 2 == 0 { term_of(b, k / 2 - i) } else { 0 }
-    unfold convolved(spaced(a), spaced(b), k, 0, 2 * end) 2
   }
 }
 
@@ -178,7 +163,6 @@ proof fn derivative_of_exponential(y: Int, n: Int) {
 
   if n > 0 {
     inverse_factorial_step(n)
-    prove y.power(n) == y * y.power(n - 1)
     modular.substitute(0, y.power(n), n * inverse_factorial(n), inverse_factorial(n - 1))
   }
 }
@@ -197,9 +181,7 @@ proof fn derivative_of_product(y: Int, z: Int, n: Int, end: Int) {
     derivative_of_exponential(y, i)
     derivative_of_exponential(z, n - i)
     (earlier, now) = (convolved(a, b, n - 1, 0, i - 1), convolved(a, b, n - 1, 0, i))
-    prove now == earlier + term_of(a, i - 1) * term_of(b, n - i)
     prove convolved(a, b, n - 1, 0, end) == now + term_of(a, i) * term_of(b, n - i - 1)
-    prove convolved(a, b, n, 0, end) == convolved(a, b, n, 0, i) + term_of(a, i) * term_of(b, n - i)
     sum = n * convolved(a, b, n, 0, i)
     modular.add_multiples(
       sum,
@@ -229,13 +211,10 @@ proof fn product_of_exponentials(y: Int, z: Int, n: Int) {
   evaluation.product_window(a, b, n, 0, n + 1)
   if n == 0 {
     inverse_factorial_step(0)
-    unfold convolved(a, b, 0, 0, 1) 2
   } else {
     product_of_exponentials(y, z, n - 1)
     derivative_of_product(y, z, n, n + 1)
     derivative_of_exponential(y + z, n)
-    evaluation.product_window(a, b, n - 1, 0, n)
-    evaluation.product_window(a, b, n - 1, 0, n + 1)
     modular.substitute(0, y + z, product_term(a, b, n - 1), term_of(exponential(y + z), n - 1))
     primality.cancel(product_term(a, b, n), term_of(exponential(y + z), n), n)
   }
@@ -294,8 +273,6 @@ proof fn edges_of_one_number(x: Int, k: Int) {
     edge_terms(-h),
     exponential(x),
   )
-  unfold edge_terms(h)
-  unfold edge_terms(-h)
   evaluation.lowest_factor_apart(exponential(h), exponential(x), k + 1)
   evaluation.lowest_factor_apart(exponential(-h), exponential(x), k + 1)
   product_of_exponentials(h, x, k + 1)
@@ -351,8 +328,6 @@ proof fn formula_for_one_number(x: Int, k: Int) {
 
   evaluation.products_associate(k, formula_terms(), sinh, exponential(x), [1], difference)
   evaluation.product_with_one(k, exponential(x))
-  unfold formula_at(x + h, k)
-  unfold formula_at(x - h, k)
 }
 
 // One number's upper edge is the next one's lower edge.
@@ -362,8 +337,6 @@ proof fn edges_meet(x: Int, k: Int) {
   spec h = half.number()
   claim mod(formula_at(x - 1 + h, k)) == mod(formula_at(x - h, k))
 
-  half_is_right()
-  modular.substitute(x - 1 - h, 1, 2 * h, 1)
   (upper, lower) = (edge_terms(x - 1 + h), edge_terms(x - h))
   prove every i in 0..k + 1 {
     mod(term_of(upper, i)) == mod(1 * term_of(lower, i) + 0 * term_of(lower, i))
@@ -373,8 +346,6 @@ proof fn edges_meet(x: Int, k: Int) {
   }
 
   evaluation.product_of_combination(k, upper, 1, lower, 0, lower, formula_terms())
-  unfold formula_at(x - 1 + h, k)
-  unfold formula_at(x - h, k)
 }
 
 pub proof fn formula_sums_a_run(first: Int, last: Int, k: Int) {
@@ -405,9 +376,4 @@ pub proof fn formula_sums_a_run(first: Int, last: Int, k: Int) {
       last.power(k) * inverse_factorial(k),
     )
   }
-}
-
-proof fn row_of_table(row: Row, table: [Element], n: Int) {
-  require 0 <= n, n + width <= table.size, every k in 0..width { row[k] == table[n + k].scaled }
-  claim every k in 0..width { unscaled(row[k]) == term_of(numbers_of(table), n + k) }
 }

@@ -4,16 +4,11 @@ part of field
 
 pub proof fn constants() {
   claim zero.number() == 0 and one.number() == 1 and mod(0) == 0 and mod(1) == 1
-
-  unfold unscaled(0)
-  unfold unscaled(one.scaled)
-  unfold mod(one.scaled * radix_inverse)
 }
 
 proof fn scaling_again(n: Int) {
   claim multiply_mod(unscaled(n), mod(radix)) == mod(n)
 
-  unfold unscaled(n)
   modular.product_of_remainders(n * radix_inverse, radix)
   differ_by_multiple(n * radix_inverse * radix, n, n * (radix * radix_inverse / prime))
 }
@@ -23,15 +18,12 @@ pub proof fn same_element(a: Element, b: Element) {
   claim (a.number() == b.number()) == (a == b)
 
   scaling_again(a.scaled)
-  scaling_again(b.scaled)
 }
 
 internal proof fn same_number(a: Int, b: Int) {
   require (a - b) % prime == 0
   claim unscaled(a) == unscaled(b)
 
-  unfold unscaled(a)
-  unfold unscaled(b)
   differ_by_multiple(a * radix_inverse, b * radix_inverse, (a - b) / prime * radix_inverse)
 }
 
@@ -40,9 +32,6 @@ internal proof fn unscaled_sum(a: Int, b: Int, sum: Int) {
   claim unscaled(sum) == add_mod(unscaled(a), unscaled(b))
 
   same_number(a + b, sum)
-  unfold unscaled(a)
-  unfold unscaled(b)
-  unfold unscaled(a + b)
   modular.sum_of_remainders(a * radix_inverse, b * radix_inverse)
 }
 
@@ -51,9 +40,6 @@ internal proof fn unscaled_difference(a: Int, b: Int, difference: Int) {
   claim unscaled(difference) == subtract_mod(unscaled(a), unscaled(b))
 
   same_number(a - b, difference)
-  unfold unscaled(a)
-  unfold unscaled(b)
-  unfold unscaled(a - b)
   modular.difference_of_remainders(a * radix_inverse, b * radix_inverse)
 }
 
@@ -61,11 +47,6 @@ internal proof fn unscaled_difference(a: Int, b: Int, difference: Int) {
 internal proof fn unscaled_product(a: Int, b: Int) {
   claim unscaled(unscaled(a * b)) == multiply_mod(unscaled(a), unscaled(b))
 
-  unfold unscaled(a)
-  unfold unscaled(b)
-  unfold unscaled(a * b)
-  unfold unscaled(unscaled(a * b))
-  unfold multiply_mod(unscaled(a * b), radix_inverse)
   modular.product_of_remainders(a * radix_inverse, b * radix_inverse)
   modular.product_of_remainders(a * b * radix_inverse, radix_inverse)
 }
@@ -73,9 +54,6 @@ internal proof fn unscaled_product(a: Int, b: Int) {
 internal proof fn entering_the_form(n: Residue) {
   claim multiply_mod(unscaled(n), radix_squared.number()) == n
 
-  unfold unscaled(n)
-  unfold unscaled(radix_squared.scaled)
-  unfold mod(radix_squared.scaled * radix_inverse)
   scaling_again(n)
 }
 
@@ -84,9 +62,6 @@ proof fn one_more_product(total: Int, a: Int, b: Int) {
     == add_mod(unscaled(unscaled(total)), multiply_mod(unscaled(a), unscaled(b)))
 
   unscaled_product(a, b)
-  unscaled_sum(total, a * b, total + a * b)
-  unfold add_mod(unscaled(total), unscaled(a * b))
-  unfold mod(unscaled(total) + unscaled(a * b))
   unscaled_sum(unscaled(total), unscaled(a * b), unscaled(total + a * b))
 }
 
@@ -112,9 +87,7 @@ proof fn one_more_bit(base: Int, exponent: u64, bit: Int) {
   modular.product_of_powers(base, 1 << bit, 1 << bit)
   modular.product_of_powers(base, low, 1 << bit)
   prove Int(exponent) % (1 << (bit + 1))
-      == low + if (exponent >> bit) & 1 == 1 { 1 << bit } else { 0 } by {
-    cases bit
-  }
+    == low + if (exponent >> bit) & 1 == 1 { 1 << bit } else { 0 }
 }
 
 internal proof fn divided_by_radix(n: Int, quotient: Int, multiple: Int) {
@@ -122,13 +95,11 @@ internal proof fn divided_by_radix(n: Int, quotient: Int, multiple: Int) {
   claim unscaled(n) == mod(quotient) and mod(quotient) == quotient.floor_mod(prime)
 
   same_number(n, quotient * (1 << 64))
-  unfold unscaled(quotient * (1 << 64))
   differ_by_multiple(
     quotient * (1 << 64) * radix_inverse,
     quotient,
     quotient * ((1 << 64) * radix_inverse / prime),
   )
-  unfold mod(quotient)
 }
 
 // The product of the first few numbers.
@@ -144,10 +115,7 @@ proof fn inverse_by_power(n: Int) {
 
   x = mod(n)
   primality.power_of_the_prime(x)
-  prove x.power(prime) == x.power(prime - 2) * x * x by { unfold x.power(prime) 2 }
   primality.cancel(x.power(prime - 2) * x, 1, x)
-  modular.product_of_remainders(x.power(prime - 2), x)
-  modular.product_of_remainders(mod(x.power(prime - 2)), n)
 }
 
 proof fn one_more_inverse(inverse: Int, before: Int, number: Int) {
@@ -157,7 +125,6 @@ proof fn one_more_inverse(inverse: Int, before: Int, number: Int) {
 
   modular.product_of_remainders(before, inverse)
   modular.product_of_remainders(before * inverse, number)
-  modular.product_of_remainders(inverse, number)
   modular.product_of_remainders(mod(inverse * number), before)
   modular.product_of_remainders(inverse * number, before)
 }
@@ -174,5 +141,4 @@ internal proof fn scaled_product(a: Int, b: Int, product: Int) {
   divided_by_radix(a * b, product, (product * (1 << 64) - a * b) / prime)
   same_number(mod(product), product)
   unscaled_product(a, b)
-  unfold multiply_mod(unscaled(a), unscaled(b))
 }

@@ -155,22 +155,7 @@ proof fn sum_with_last_root(roots: [Int], k: Int, count: Int) {
       + true_term(others, count - 1) * last.power(k - count + 1)
 
   outer_terms(others, -1)
-  if count > 0 {
-    sum_with_last_root(roots, k, count - 1)
-    prove power_sum(roots, k - count + 1)
-      == power_sum(others, k - count + 1) + last.power(k - count + 1)
-    prove last.power(k - count + 2) == last * last.power(k - count + 1)
-    prove true_term(roots, count - 1)
-      == true_term(others, count - 1) - last * true_term(others, count - 2)
-    prove true_sum(others, k - 1, count - 1)
-      == true_sum(others, k - 1, count - 2)
-        + true_term(others, count - 2) * power_sum(others, k - count + 1)
-  }
-}
-
-proof fn sum_with_no_roots(roots: [Int], k: Int, count: Int) {
-  require roots.is_empty()
-  claim true_sum(roots, k, count) == 0
+  if count > 0 { sum_with_last_root(roots, k, count - 1) }
 }
 
 proof fn newtons_identity(roots: [Int], k: Int) {
@@ -178,9 +163,7 @@ proof fn newtons_identity(roots: [Int], k: Int) {
   decreases roots.size
   claim true_sum(roots, k, k) == -k * true_term(roots, k)
 
-  if roots.is_empty() {
-    sum_with_no_roots(roots, k, k)
-  } else if k > 0 {
+  if roots.is_empty() {} else if k > 0 {
     newtons_identity(roots[..roots.size - 1], k)
     newtons_identity(roots[..roots.size - 1], k - 1)
     sum_with_last_root(roots, k, k)
@@ -201,11 +184,6 @@ proof fn sums_are_true(sums: [Element], factors: [Element], roots: [Int], k: Int
     sums_are_true(sums, factors, roots, k, j)
     modular.product_of_remainders(newton_term(sums, factors, j), nth(sums, k - j))
     modular.product_of_remainders(true_term(roots, j), power_sum(roots, k - j))
-    modular.sum_of_remainders(
-      newton_sum(sums, factors, k, j),
-      newton_term(sums, factors, j) * nth(sums, k - j),
-    )
-    modular.sum_of_remainders(true_sum(roots, k, j), true_term(roots, j) * power_sum(roots, k - j))
   }
 }
 
@@ -225,7 +203,6 @@ proof fn terms_are_true(sums: [Element], factors: [Element], roots: [Int], k: In
     modular.product_of_remainders(factor, -k)
     modular.substitute(0, factor, newton_sum(sums, factors, k, k), true_sum(roots, k, k))
     modular.substitute(0, true_term(roots, k), factor * -k, 1)
-    prove mod(newton_term(sums, factors, k)) == mod(true_term(roots, k))
   }
 }
 
@@ -269,12 +246,6 @@ proof fn value_of_true_terms(terms: [Int], roots: [Int], x: Int) {
   if terms.size > 0 {
     value_of_true_terms(terms[1..], roots, x)
     modular.substitute(terms[0], x, value_at(terms[1..], x), top_value(roots, terms.size - 1, x))
-    modular.substitute(
-      x * top_value(roots, terms.size - 1, x),
-      1,
-      terms[0],
-      true_term(roots, terms.size - 1),
-    )
   }
 }
 

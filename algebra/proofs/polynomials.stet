@@ -8,7 +8,7 @@ spec fn is_stepped(next: Element, term: Element, above: Element, amount: Element
 
 proof fn constant_is_shifted(constant: [Element], amount: Element) {
   require constant.size == 1
-  claim is_shifted(constant, constant, amount) by { unfold is_shifted(constant, constant, amount) }
+  claim is_shifted(constant, constant, amount)
 }
 
 // A pass is a step of Horner's rule, with x + amount in place of x.
@@ -36,21 +36,13 @@ proof fn one_more_pass(
   } by {
     if k < c.size - 1 {
       prove is_stepped(terms[start + k], before[start + k], before[start + k + 1], amount)
-      modular.product_of_remainders(b[k], d)
-      modular.sum_of_remainders(a[k], b[k] * d)
     }
   }
 
-  prove a[1..] == b and whole[1..] == higher
-  unfold is_shifted(before[start + 1..], given[start + 1..], amount)
   prove every x in 0..prime { mod(value_at(c, x)) == mod(value_at(whole, x + d)) } by {
     evaluation.value_of_combination(c, 1, a, d, b, x)
-    prove value_at(a, x) == a[0] + x * value_at(b, x)
-    prove value_at(whole, x + d) == a[0] + (x + d) * value_at(higher, x + d)
     modular.substitute(a[0], x + d, value_at(b, x), value_at(higher, x + d))
   }
-
-  unfold is_shifted(terms[start..], given[start..], amount)
 }
 
 pub proof fn horner_step(terms: [Element], k: Int, x: Int) {
@@ -63,9 +55,7 @@ pub proof fn horner_step(terms: [Element], k: Int, x: Int) {
     mod(value_at(numbers_of(terms)[k..], x)) == terms[k].number()
   }
 
-  prove numbers_of(terms)[k..][1..] == numbers_of(terms)[k + 1..]
   modular.product_of_remainders(higher, x)
-  modular.sum_of_remainders(terms[k].number(), higher * x)
 }
 
 proof fn roots_of_quotient(quotient: [Element], dividend: [Element], root: Element, x: Int) {
@@ -80,16 +70,12 @@ proof fn roots_of_quotient(quotient: [Element], dividend: [Element], root: Eleme
     mod(term_of(whole, k)) == mod(1 * term_of([0] + q, k) + -r * term_of(q, k))
   } by {
     (here, higher) = (value_at(whole[k..], r), value_at(whole[k + 1..], r))
-    prove whole[k..][1..] == whole[k + 1..] and whole[0..] == whole
-    prove here == whole[k] + r * higher
     modular.substitute(here, -r, higher, term_of(q, k))
     modular.substitute(-r * term_of(q, k), 1, here, term_of([0] + q, k))
   }
 
   evaluation.value_of_combination(whole, 1, [0] + q, -r, q, x)
-  evaluation.value_of_joined([0], q, x)
   primality.no_zero_divisors(x - r, value_at(q, x))
-  modular.same_difference(x, r)
 }
 
 spec fn is_square(squared: [Element], terms: [Element]) -> Bool {
@@ -187,7 +173,6 @@ proof fn division_is_done(
     evaluation.value_of_product(product, q, b, x)
     evaluation.value_of_joined(left, q, x)
     evaluation.value_of_joined(b, [1], x)
-    prove value_at([1], x) == 1
     remainder_at_root(
       value_at(numbers_of(given), x),
       value_at(left, x),
@@ -211,8 +196,6 @@ proof fn remainder_at_root(
   require mod(lower + top) == 0
   claim mod(left) == mod(whole)
 
-  modular.substitute(product, 1, left + top * quotient, whole - product)
-  modular.substitute(left + top * quotient, 1, product, quotient * lower)
   modular.substitute(left, quotient, lower + top, 0)
 }
 
@@ -228,13 +211,7 @@ proof fn first_power(terms: [Element], monic: [Element]) {
   require agree_at_roots(terms, [zero, one], monic)
   claim is_power_at_roots(terms, monic, 1)
 
-  field.constants()
-  prove numbers_of([zero, one]) == [0, 1]
-  prove every x in roots_of(numbers_of(monic)) { value_at([0, 1], x) == x.power(1) } by {
-    unfold value_at([0, 1], x) 3
-  }
-
-  unfold is_power_at_roots(terms, monic, 1)
+  prove every x in roots_of(numbers_of(monic)) { value_at([0, 1], x) == x.power(1) }
 }
 
 proof fn next_power(
@@ -252,10 +229,8 @@ proof fn next_power(
   require agree_at_roots(power, unreduced, monic)
   claim is_power_at_roots(power, monic, prime >> bit)
 
-  field.constants()
   (half, is_odd) = (prime >> (bit + 1), (prime >> bit) & 1 == 1)
-  prove half >= 0 and prime >> bit == 2 * half + Int(is_odd) by { cases bit }
-  unfold is_power_at_roots(before, monic, half)
+  prove half >= 0 and prime >> bit == 2 * half + Int(is_odd)
   prove every x in roots_of(numbers_of(monic)) {
     mod(value_at(numbers_of(unreduced), x)) == mod(x.power(prime >> bit))
   } by {
@@ -265,12 +240,9 @@ proof fn next_power(
     modular.product_of_powers(x, half, half)
     if is_odd {
       prove numbers_of(unreduced) == [0] + numbers_of(squared)
-      evaluation.value_of_joined([0], numbers_of(squared), x)
       modular.substitute(0, x, value_at(numbers_of(squared), x), x.power(2 * half))
     }
   }
-
-  unfold is_power_at_roots(power, monic, prime >> bit)
 }
 
 // By Fermat's theorem, x^prime and x agree at every root.
@@ -283,7 +255,6 @@ proof fn last_power(power: [Element], first: [Element], monic: [Element]) {
   claim if roots.size >= power.size { power == first }
 
   if roots.size >= power.size {
-    unfold is_power_at_roots(power, monic, prime)
     unfold is_power_at_roots(first, monic, 1)
     prove every x in roots {
       mod(value_at(numbers_of(power), x)) == mod(value_at(numbers_of(first), x))
@@ -293,7 +264,6 @@ proof fn last_power(power: [Element], first: [Element], monic: [Element]) {
 
     evaluation.same_terms(numbers_of(power), numbers_of(first), roots)
     prove every k in 0..power.size { power[k] == first[k] } by {
-      prove mod(numbers_of(power)[k]) == mod(numbers_of(first)[k])
       field.same_element(power[k], first[k])
     }
   }

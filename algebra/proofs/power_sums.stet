@@ -11,16 +11,6 @@ pub proof fn gained_more(
 ) {
   require has_gained(between, before, first), has_gained(sums, between, second)
   claim has_gained(sums, before, first + second)
-
-  prove every k in 0..sums.size {
-    sums[k].number() == mod(before[k].number() + power_sum(first + second, k + 1))
-  } by {
-    sum_join(first, second, number => number.power(k + 1))
-    modular.adding_to_remainder(
-      before[k].number() + power_sum(first, k + 1),
-      power_sum(second, k + 1),
-    )
-  }
 }
 
 // The power of a group's number. Past the group's end it's zero.
@@ -74,11 +64,6 @@ proof fn next_lane_sums(next: Row, total: Row, row: Row, group: [Int], r: Int, e
 
   prove every lane in 0..width {
     unscaled(next[lane]) == mod(lane_sum(group, lane, r + 1, exponent))
-  } by {
-    modular.sum_of_remainders(
-      lane_sum(group, lane, r, exponent),
-      padded_power(group, width * r + lane, exponent),
-    )
   }
 }
 
@@ -124,14 +109,6 @@ proof fn all_lanes(total: Row, group: [Int], row_count: Int, exponent: Int) {
 
   prove every lanes in 0..width + 1 {
     mod(rows.lane_total(total, lanes)) == mod(lane_sums(group, lanes, row_count, exponent))
-  } by {
-    if lanes > 0 {
-      modular.sum_of_remainders(rows.lane_total(total, lanes - 1), unscaled(total[lanes - 1]))
-      modular.sum_of_remainders(
-        lane_sums(group, lanes - 1, row_count, exponent),
-        lane_sum(group, lanes - 1, row_count, exponent),
-      )
-    }
   }
 
   by_lanes_or_rows(group, row_count, exponent)

@@ -14,20 +14,11 @@ spec fn accounts_for(monic: [Element], found: [Element], rest: [Element], shift:
   }
 }
 
-proof fn nothing_found_yet(monic: [Element]) {
-  claim accounts_for(monic, [], monic, zero)
-
-  field.constants()
-  unfold accounts_for(monic, [], monic, zero)
-}
+proof fn nothing_found_yet(monic: [Element]) { claim accounts_for(monic, [], monic, zero) }
 
 proof fn undoing_a_shift(x: Int, y: Int, shift: Int) {
   require 0 <= x < prime, 0 <= y < prime, 0 <= shift < prime
   claim (mod(x - shift) == y) == (x == add_mod(y, shift))
-
-  unfold mod(x - shift)
-  unfold add_mod(y, shift)
-  unfold mod(y + shift)
 }
 
 proof fn one_more_found(
@@ -47,15 +38,6 @@ proof fn one_more_found(
 
   more = found + [root.plus(shift)]
   prove numbers_of(more) == numbers_of(found) + [add_mod(root.number(), shift.number())]
-  unfold accounts_for(monic, found, before, shift)
-  prove every x in 0..prime {
-    is_root(numbers_of(monic), x)
-      == (numbers_of(more).has(x) or is_root(numbers_of(rest), mod(x - shift.number())))
-  } by {
-    undoing_a_shift(x, root.number(), shift.number())
-  }
-
-  unfold accounts_for(monic, more, rest, shift)
 }
 
 proof fn shifted_again(
@@ -71,18 +53,11 @@ proof fn shifted_again(
   claim accounts_for(monic, found, rest, shift.plus(amount))
 
   (s, d, total) = (shift.number(), amount.number(), shift.plus(amount).number())
-  modular.sum_of_remainders(s, d)
-  unfold polynomials.is_shifted(rest, before, amount)
   prove every x in 0..prime {
     is_root(numbers_of(rest), mod(x - total)) == is_root(numbers_of(before), mod(x - s))
   } by {
-    modular.adding_to_remainder(x - total, d)
-    modular.substitute(x + d, -1, total, s + d)
     evaluation.value_at_same_point(numbers_of(before), mod(x - total) + d, mod(x - s))
   }
-
-  unfold accounts_for(monic, found, before, shift)
-  unfold accounts_for(monic, found, rest, shift.plus(amount))
 }
 
 proof fn no_more_roots(monic: [Element], found: [Element], rest: [Element], shift: Element) {
@@ -90,13 +65,11 @@ proof fn no_more_roots(monic: [Element], found: [Element], rest: [Element], shif
   claim found.size + rest.size == monic.size
   claim roots_of(numbers_of(monic)).size <= found.size + roots_of(numbers_of(rest)).size
 
-  unfold accounts_for(monic, found, rest, shift)
   lowered = roots_of(numbers_of(rest))
   raised = lowered.map(y => add_mod(y, shift.number()))
   prove every x in roots_of(numbers_of(monic)) { (numbers_of(found) + raised).has(x) } by {
     y = mod(x - shift.number())
     undoing_a_shift(x, y, shift.number())
-    if lowered.find(y) is some(at) { prove raised[at] == x }
   }
 
   pigeonhole(roots_of(numbers_of(monic)), x => x, numbers_of(found) + raised)
@@ -109,7 +82,6 @@ proof fn all_found(monic: [Element], found: [Element], rest: [Element], shift: E
   claim roots.size == monic.size - 1 and has_just_roots(numbers_of(monic), numbers_of(roots))
 
   field.constants()
-  unfold accounts_for(monic, found, rest, shift)
   (s, lowest) = (shift.number(), rest[0].number())
   modular.difference_of_remainders(s, lowest)
   prove numbers_of(roots) == numbers_of(found) + if rest.size == 2 { [mod(s - lowest)] } else { [] }
@@ -117,7 +89,6 @@ proof fn all_found(monic: [Element], found: [Element], rest: [Element], shift: E
     is_root(numbers_of(rest), mod(x - s)) == (rest.size == 2 and x == mod(s - lowest))
   } by {
     unfold value_at(numbers_of(rest), mod(x - s)) 3
-    modular.adding_to_remainder(x - s, lowest)
     modular.same_difference(x, s - lowest)
   }
 }
@@ -138,20 +109,6 @@ spec fn has_values(row: WideRow, monic: [Element], k: Int, group: [Residue], r: 
   }
 }
 
-proof fn top_values(row: WideRow, monic: [Element], group: [Residue], r: Int) {
-  require monic.last() == one, every lane in 0..width { row[lane] == one.scaled }
-  claim has_values(row, monic, monic.size - 1, group, r)
-
-  prove every lane in 0..width {
-    unscaled(row[lane])
-      == mod(value_at(numbers_of(monic)[monic.size - 1..], point_at(group, width * r + lane)))
-  } by {
-    polynomials.horner_step(monic, monic.size - 1, point_at(group, width * r + lane))
-  }
-
-  unfold has_values(row, monic, monic.size - 1, group, r)
-}
-
 proof fn next_values(
   next: WideRow,
   row: WideRow,
@@ -169,17 +126,11 @@ proof fn next_values(
 
   claim has_values(next, monic, k, group, r)
 
-  unfold has_values(row, monic, k + 1, group, r)
   prove every lane in 0..width {
     unscaled(next[lane]) == mod(value_at(numbers_of(monic)[k..], point_at(group, width * r + lane)))
   } by {
     polynomials.horner_step(monic, k, point_at(group, width * r + lane))
-    product = multiply_mod(unscaled(row[lane]), unscaled(points[lane]))
-    unfold add_mod(product, monic[k].number())
-    unfold add_mod(monic[k].number(), product)
   }
-
-  unfold has_values(next, monic, k, group, r)
 }
 
 spec fn marks_roots(bits: u32, monic: [Element], group: [Residue]) -> Bool {
@@ -208,20 +159,4 @@ proof fn one_more_row(
 
   spec more = bits | u32(u32(zeros) << (width * r))
   claim marks_roots_below(more, monic, group, width * (r + 1))
-
-  unfold has_values(row, monic, 0, group, r)
-  prove numbers_of(monic)[0..] == numbers_of(monic)
-  prove every i in 0..32 {
-    ((more >> i) & 1 == 1)
-      == (i < width * (r + 1) and is_root(numbers_of(monic), point_at(group, i)))
-  } by {
-    bit_of_union(bits, zeros, r, i)
-  }
-}
-
-proof fn bit_of_union(bits: u32, zeros: u8, r: Int, i: Int) {
-  require 0 <= r < 4, 0 <= i < 32
-  claim (((bits | u32(u32(zeros) << (width * r))) >> i) & 1 == 1)
-    == ((bits >> i) & 1 == 1
-      or (0 <= i - width * r < width and (zeros >> (i - width * r)) & 1 == 1)) by bits
 }

@@ -9,27 +9,12 @@ spec fn members_of_kind(runs: [Run], is_long_kind: Bool) -> [Int] {
     + if is_long(run) == is_long_kind { range_list(run.first, run.last + 1) } else { [] }
 }
 
-proof fn sum_of_last_run(runs: [Run], is_long_kind: Bool, k: Int) {
-  require runs.size > 0
-
-  spec (earlier, run) = (runs[..runs.size - 1], runs[runs.size - 1])
-  spec own = power_sum(range_list(run.first, run.last + 1), k)
-  claim power_sum(members(runs), k) == power_sum(members(earlier), k) + own
-  claim power_sum(members_of_kind(runs, is_long_kind), k)
-    == power_sum(members_of_kind(earlier, is_long_kind), k)
-      + if is_long(run) == is_long_kind { own } else { 0 }
-}
-
 proof fn sum_of_both_kinds(runs: [Run], k: Int) {
   decreases runs.size
   claim power_sum(members(runs), k)
     == power_sum(members_of_kind(runs, true), k) + power_sum(members_of_kind(runs, false), k)
 
-  if runs.size > 0 {
-    sum_of_both_kinds(runs[..runs.size - 1], k)
-    sum_of_last_run(runs, true, k)
-    sum_of_last_run(runs, false, k)
-  }
+  if runs.size > 0 { sum_of_both_kinds(runs[..runs.size - 1], k) }
 }
 
 proof fn both_kinds_added(sums: [Element], between: [Element], before: [Element], runs: [Run]) {
@@ -43,10 +28,6 @@ proof fn both_kinds_added(sums: [Element], between: [Element], before: [Element]
     sums[k].number() == mod(before[k].number() + power_sum(members(runs), k + 1))
   } by {
     sum_of_both_kinds(runs, k + 1)
-    modular.adding_to_remainder(
-      before[k].number() + power_sum(long, k + 1),
-      power_sum(short, k + 1),
-    )
   }
 }
 
@@ -61,10 +42,8 @@ proof fn edge_power_by_remainders(run: Run, n: Int) {
   spec (u, v) = (run.last + half.number(), run.first - half.number())
   claim mod(edge_power(run, n)) == subtract_mod(mod(mod(u).power(n)), mod(mod(v).power(n)))
 
-  unfold edge_power(run, n)
   modular.power_of_same(u, mod(u), n)
   modular.power_of_same(v, mod(v), n)
-  modular.difference_of_remainders(u.power(n), v.power(n))
 }
 
 spec fn edge_sum(runs: [Run], n: Int) -> Int {
@@ -93,20 +72,6 @@ proof fn formula_sums_runs(runs: [Run], k: Int) {
     earlier = runs[..runs.size - 1]
     (u, v) = (run.last + half.number(), run.first - half.number())
     own = range_list(0, max_power + 1).map(i => edge_power(run, i + 1) * inverse_factorial(i + 1))
-    prove evaluation.combines_to(
-      k,
-      own,
-      1,
-      faulhaber.edge_terms(u),
-      -1,
-      faulhaber.edge_terms(v),
-    ) by {
-      prove every i in 0..k + 1 {
-        own[i] == faulhaber.edge_terms(u)[i] - faulhaber.edge_terms(v)[i]
-      } by {
-        unfold edge_power(run, i + 1)
-      }
-    }
 
     evaluation.product_of_combination(
       k,
@@ -117,14 +82,10 @@ proof fn formula_sums_runs(runs: [Run], k: Int) {
       faulhaber.edge_terms(v),
       formula_terms(),
     )
-    unfold faulhaber.formula_at(u, k)
-    unfold faulhaber.formula_at(v, k)
     faulhaber.formula_sums_a_run(run.first, run.last, k)
     share = Int(is_long(run))
     prove every i in 0..k + 1 {
       edge_series(runs)[i] == edge_series(earlier)[i] + share * own[i]
-    } by {
-      cases is_long(run)
     }
 
     evaluation.product_of_combination(
@@ -137,7 +98,6 @@ proof fn formula_sums_runs(runs: [Run], k: Int) {
       formula_terms(),
     )
     formula_sums_runs(earlier, k)
-    sum_of_last_run(runs, true, k)
     modular.add_multiples(
       product_term(formula_terms(), edge_series(earlier), k),
       power_sum(members_of_kind(earlier, true), k) * inverse_factorial(k),
@@ -145,7 +105,6 @@ proof fn formula_sums_runs(runs: [Run], k: Int) {
       product_term(formula_terms(), own, k),
       power_sum(range_list(run.first, run.last + 1), k) * inverse_factorial(k),
     )
-    cases is_long(run)
   } else {
     evaluation.product_of_combination(k, edge_series(runs), 0, [], 0, [], formula_terms())
   }
@@ -209,8 +168,6 @@ proof fn one_more_row(
 
   prove every k in at..min(at + width, sums.size) {
     sums[k].number() == mod(before[k].number() + power_sum(long, k + 1))
-  } by {
-    modular.sum_of_remainders(before[k].number(), power_sum(long, k + 1))
   }
 }
 
@@ -243,9 +200,6 @@ spec fn has_weighted_sums(total: Row, runs: [Run], r: Int, count: Int) -> Bool {
 proof fn no_weights_yet(total: Row, runs: [Run], r: Int) {
   require every lane in 0..width { total[lane] == 0 }
   claim has_weighted_sums(total, runs, r, 0)
-
-  field.constants()
-  unfold has_weighted_sums(total, runs, r, 0)
 }
 
 proof fn next_weighted_sum(runs: [Run], k: Int, j: Int) {
@@ -255,15 +209,8 @@ proof fn next_weighted_sum(runs: [Run], k: Int, j: Int) {
 
   prove term_of(formula_terms(), 2 * j + 1) == 0
   prove convolved(formula_terms(), edge_series(runs), k, 0, 2 * j + 2)
-      == convolved(formula_terms(), edge_series(runs), k, 0, 2 * j)
-        + term_of(formula_terms(), 2 * j) * term_of(edge_series(runs), k - 2 * j) by {
-    unfold convolved(formula_terms(), edge_series(runs), k, 0, 2 * j + 2) 2
-  }
-
-  prove term_of(edge_series(runs), k - 2 * j)
-    == if 2 * j > k { 0 } else { edge_term(runs, k - 2 * j) }
-
-  cases 2 * j > k
+    == convolved(formula_terms(), edge_series(runs), k, 0, 2 * j)
+      + term_of(formula_terms(), 2 * j) * term_of(edge_series(runs), k - 2 * j)
 }
 
 proof fn one_more_weight(
@@ -288,21 +235,17 @@ proof fn one_more_weight(
 
   claim has_weighted_sums(next, runs, r, j + 1)
 
-  unfold has_weighted_sums(total, runs, r, j)
   prove every lane in 0..width {
     unscaled(next[lane]) == mod(weighted_sum(runs, width * r + lane + 1, j + 1))
   } by {
     k = width * r + lane + 1
     next_weighted_sum(runs, k, j)
-    modular.product_of_remainders(unscaled(powers[lane]), 0)
     modular.product_of_remainders(edge_sum(runs, k + 1 - 2 * j), exact_weight(k, j))
     modular.sum_of_remainders(
       weighted_sum(runs, k, j),
       edge_sum(runs, k + 1 - 2 * j) * exact_weight(k, j),
     )
   }
-
-  unfold has_weighted_sums(next, runs, r, j + 1)
 }
 
 proof fn all_weights(total: Row, runs: [Run], r: Int) {
@@ -313,7 +256,6 @@ proof fn all_weights(total: Row, runs: [Run], r: Int) {
   claim every lane in 0..width {
     unscaled(total[lane]) == mod(power_sum(members_of_kind(runs, true), width * r + lane + 1))
   } by {
-    unfold has_weighted_sums(total, runs, r, count)
     evaluation.product_window(
       formula_terms(),
       edge_series(runs),
@@ -372,7 +314,6 @@ proof fn product_has_the_sums(
   }
 
   claim every k in 1..count + 1 { is_sum_over_factorial(terms[k], runs, k) } by {
-    field.constants()
     no_terms_that_high(factor, edges, k + terms.size, terms.size / 2, factor.size)
     evaluation.product_of_combination(k, factor, 1, formula_terms(), 0, [], edges)
     evaluation.product_of_combination(k, edges, 1, edge_series(runs), 0, [], formula_terms())
