@@ -163,7 +163,8 @@ proof fn newtons_identity(roots: [Int], k: Int) {
   decreases roots.size
   claim true_sum(roots, k, k) == -k * true_term(roots, k)
 
-  if roots.is_empty() {} else if k > 0 {
+  // With no roots, or with k = 0, both sides are zero.
+  if roots.size > 0 and k > 0 {
     newtons_identity(roots[..roots.size - 1], k)
     newtons_identity(roots[..roots.size - 1], k - 1)
     sum_with_last_root(roots, k, k)
