@@ -73,6 +73,13 @@ test "a stray ticket doesn't keep the other ranges from being named" {
   expect search.missing() is none and search.named_so_far() == [10, 11, 15]
 }
 
+test "a ticket that the elevator summed twice isn't named, since the office has it" {
+  office = ledger_of([1, 5, 9], 4)
+  var search = Search.new()
+  expect search.receive(Summary.of([1, 5, 5, 9], 4), office) fails :not_a_subset(_)
+  expect search.named_so_far() == [] and search.wanted() == [all_tickets]
+}
+
 test "a summary that a newer ticket overtook is refused, and a fresh one is accepted" {
   var elevator = ledger_of([1, 2, 3], 4), search = Search.new()
   stale = elevator.summary()
