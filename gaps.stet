@@ -26,6 +26,10 @@ fn Ledger.compare_with(self, issued: Summary) -> Outcome fails Mismatch {
     is_rising(named) and issued.agrees_with(received + named, capacity_shared)
   }
 
+  claim if succeeds and result is :missing(named) {
+    every ticket in named { not @holds(ticket) }
+  }
+
   // If the office has a subset it's never refused, and what's named is just what it lacks.
   claim every lost: List<Ticket> {
     if is_short_by(issued, received, lost) {

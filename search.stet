@@ -140,6 +140,11 @@ pub fn Search.receive(edit self, issued: Summary, office: Ledger) fails Mismatch
     }
   }
 
+  // Whatever the summary says, the office is never sent looking for a ticket that it has.
+  claim every ticket: Ticket {
+    if @has_named(ticket) and not (old self).has_named(ticket) { not office.holds(ticket) }
+  }
+
   // It only stops covering numbers that the elevator's span leaves out.
   claim every ticket: Ticket {
     if (old self).covers(ticket) and (issued.spans(ticket) or not issued.range.has(ticket)) {
