@@ -45,7 +45,7 @@ demo/main.stet is a longer day, with an outage. Build it with `stet build demo/m
 | `search.receive(summary, office)` | Names or splits one range. Replies may be lost, repeated or out of order, so just ask again for what's still wanted. |
 | `search.missing()` | Returns the missing tickets, or none until the search is done. `named_so_far()` doesn't wait. |
 
-If you store the tickets yourself, you don't need a ledger. Keep a `Summary.new(capacity, range)`, and `add` each ticket to it exactly once, or make one with `Summary.of(tickets, capacity, range)`. It passes over tickets that are outside its range. `compare(issued, received)` then returns `:missing(tickets)` or `:split(ranges)`.
+If you store the tickets yourself, you don't need a ledger. Keep a `Summary.new(capacity, range)`, and `add` each ticket to it exactly once, or make one with `Summary.of(tickets, capacity, range)` from a list with no repeats. It passes over tickets that are outside its range. `compare(issued, received)` then returns `:missing(tickets)` or `:split(ranges)`. It has no ledger to look in, so it can name a ticket that the office has, if the elevator added that ticket twice. A search refuses such a summary.
 
 - A ticket is any number from 0 to `max_ticket`, which has 19 digits. They needn't be consecutive. Check one from outside with `Ticket.of(number)`.
 - If the office has a ticket that the elevator's summary lacks, `receive` and `compare` fail with `:not_a_subset(range)`. That may only mean that a new ticket overtook the summary, so ask once more. If it fails again, the office's records need a look, and asking won't help.
@@ -85,12 +85,13 @@ The proofs cover the code that runs, at every capacity, including its vector ari
 - **Searches.** Whatever replies arrive:
   - A reply that's refused, or isn't for a range in `wanted()`, changes nothing. Any other finishes its range, or replaces it with ranges at most half as wide, rounded up.
   - The wanted and finished ranges never overlap. They cover the search's range, apart from numbers outside the span of a summary that it accepted.
-  - No ticket is named twice, and `missing()` gives an answer just when nothing is wanted.
+  - No ticket is named twice, or named when the office already has it.
+  - `missing()` gives an answer just when nothing is wanted.
 - **A search's answer.** If the replies are true, the office has a subset, and the same tickets stay lost throughout, then no reply is refused and `missing()` gives exactly the lost tickets, however replies are lost, repeated or reordered. That's proved a call at a time, by `Search.is_on_track`.
 - **Crashes.** No bytes can make `Summary.from_bytes` panic. No index, sum or conversion in the package can fail, apart from a summary's count after about 7 × 10¹⁸ additions.
 
 **Checked on every call:**
-- Tickets are only named if they're all different, and they and the office's tickets together have the elevator's summary. That takes in the count, the span, the power sums and a 64-bit sum of hashes. So a stray ticket or a wrong summary could only get a wrong ticket named if the hashes matched by chance.
+- Tickets are only named if they're all different, and they and the office's tickets together have the elevator's summary. That takes in the count, the span, the power sums and a 64-bit sum of hashes. So a stray ticket or a wrong summary could only get a wrong ticket named if the hashes matched by chance, or if it's `compare` that is given a summary with a ticket added twice.
 - Each root that the Graeffe steps propose is checked as it's divided out. A wrong one would panic, and that's the package's only call of `panic`.
 
 **Only tested:**

@@ -32,6 +32,9 @@ Mismatch is Shown {
 
 // Compares the elevator's summary with the office's. If their capacities differ, the smaller
 // counts.
+//
+// Each ticket has to have been added just once. One that the elevator added twice and the office
+// once can be named as missing, since sums don't say which tickets the office has.
 pub fn compare(issued: Summary, received: Summary) -> Outcome fails Mismatch {
   spec capacity_shared = min(issued.sums.size, received.sums.size)
   spec is_over_capacity = issued.count - received.count > capacity_shared

@@ -9,7 +9,8 @@ const max_candidates_per_root = 64
 // With more blocks than this, a pass over a whole day costs more than it saves.
 const max_blocks_to_pass = 1024
 
-// Returns what `compare(issued, @summary(issued.range))` would.
+// Returns what `compare(issued, @summary(issued.range))` would, but refuses a summary that would
+// have it name a ticket that's in the ledger.
 fn Ledger.compare_with(self, issued: Summary) -> Outcome fails Mismatch {
   spec received = @tickets_in(issued.range)
   spec capacity_shared = min(issued.sums.size, @capacity)
@@ -70,7 +71,13 @@ fn Ledger.compare_with(self, issued: Summary) -> Outcome fails Mismatch {
     completion_agrees(issued, own, received, named)
   }
 
-  compare(issued, own)
+  // A ticket that the elevator added twice looks like a lost one to `compare`.
+  outcome = compare(issued, own)
+  if outcome is :missing(named) and named.any(ticket => @has(ticket)) {
+    fail :not_a_subset(issued.range)
+  }
+
+  outcome
 }
 
 // Whether the elevator's summary is of the office's tickets and some others, which were lost.
@@ -110,7 +117,9 @@ fn name_in_gaps(
   }
 
   claim if result is some(named) {
-    is_rising(named) and issued.agrees_with(received + named, capacity)
+    is_rising(named)
+      and issued.agrees_with(received + named, capacity)
+      and every ticket in named { not received.has(ticket) }
   }
 
   claim every lost: List<Ticket> {

@@ -7,12 +7,18 @@ fn answer_of(ask: fn() -> Outcome fails Mismatch) -> Answer {
   :outcome(ask() catch e { return :refusal(e) })
 }
 
-// The plain version sums the office's tickets one by one, and looks everywhere for the roots.
+// The plain version sums the office's tickets one by one, and looks everywhere for the roots. If
+// one is a ticket that the office has, the summary has to be refused.
 fn agrees_with_compare(issued: Summary, received: [Ticket], capacity: Capacity) -> Bool {
   var office = Ledger.new(capacity)
   for ticket in received { _ = office.record(ticket) }
   plain = Summary.of(Set.of(received).keys(), capacity, issued.range)
-  answer_of(() => office.compare_with(issued)) == answer_of(() => compare(issued, plain))
+  var expected = answer_of(() => compare(issued, plain))
+  if expected is :outcome(:missing(named)) and named.any(ticket => received.has(ticket)) {
+    expected = :refusal(:not_a_subset(issued.range))
+  }
+
+  answer_of(() => office.compare_with(issued)) == expected
 }
 
 test "the office's comparison agrees with the plain one" (seed: Int) {

@@ -67,7 +67,8 @@ pub fn Summary.new(capacity: Capacity, range: TicketRange = all_tickets) -> Summ
   Summary { range, count: 0, span: none, fingerprint: 0, sums: List.filled(capacity, field.zero) }
 }
 
-// Sums up those of the tickets that are in the range. They can be in any order.
+// Sums up those of the tickets that are in the range. They can be in any order, but each has to
+// be listed just once.
 pub fn Summary.of(
   tickets: [Ticket],
   capacity: Capacity,
