@@ -66,6 +66,13 @@ test "a right checksum doesn't excuse an impossible summary" {
   expect Summary.from_bytes(with_checksum([2])) fails :unknown_version(2)
 }
 
+test "a summary with no tickets can't have a highest one" {
+  var body = Summary.new(2).to_bytes()
+  body.truncate(body.size - 4)
+  body.store_le64(span_at + 8, 77)
+  expect Summary.from_bytes(with_checksum(body)) fails :impossible
+}
+
 test "each sum is written as its value, and refused unless it's below the prime" {
   summary = Summary.of([2, max_ticket], 19)
   too_large = each(u64(field.prime), u64.max_value())
