@@ -119,6 +119,9 @@ simd fn write_sums(edit bytes: [u8], sums: [Element]) {
 pub fn Summary.from_bytes(bytes: [u8]) -> Summary fails Unreadable {
   claim never panics
   claim (fails :damaged) == not has_right_checksum(bytes)
+
+  // It accepts nothing but a summary's own bytes, so none of them is ignored.
+  claim if succeeds { is_encoding(bytes, result) }
   claim every summary: Summary {
     if is_encoding(bytes, summary) and summary.count <= max_ticket + 1 {
       succeeds and result == summary
