@@ -79,7 +79,7 @@ The proofs cover the code that runs, at every capacity, including its vector ari
 
 **Proved:**
 - **Ledgers.** A ledger holds just the tickets that it was given, and `record` returns false just for a repeat. Its summary of any range has the count, span, fingerprint and power sums of its tickets in that range, each counted once.
-- **Summaries.** `Summary.of`, `add` and `add_all` add just the tickets that are in range, and keep the capacity. A summary's bytes number 55 plus 8 times its capacity, follow the format in wire.stet, and read back as the same summary, unless tickets added twice have made its count larger than the prime. Bytes are refused as `:damaged` just when their checksum is absent or wrong.
+- **Summaries.** `Summary.of`, `add` and `add_all` add just the tickets that are in range, and keep the capacity. A summary's bytes number 55 plus 8 times its capacity, follow the format in wire.stet, and read back as the same summary, unless tickets added twice have made its count larger than the prime. No other bytes are read as a summary, and bytes are refused as `:damaged` just when their checksum is absent or wrong.
 - **Naming.** If the office has a subset of the elevator's tickets, it's never refused. If it's short by no more than the capacity, exactly the missing tickets are named. That holds for `compare`, and for the comparison that a search runs.
 - **Splitting.** For any summary at all, a comparison that isn't refused splits if the counts differ by more than the capacity, and at no other time. The parts cover the elevator's span with no gap or overlap, there are at most 256, and each is at most half as wide, rounded up.
 - **Searches.** Whatever replies arrive:

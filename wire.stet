@@ -149,6 +149,7 @@ pub fn Summary.from_bytes(bytes: [u8]) -> Summary fails Unreadable {
   count = body.load_le64(count_at)
   ends = read_range(body, span_at)
   if count > u64(all_tickets.size()) or count > 0 and not range.covers(ends) { fail :impossible }
+  if count == 0 and (ends.first, ends.last) != (0, 0) { fail :impossible }
 
   var sums = List.filled(capacity, field.zero)
   read_sums(body[sums_at..], edit sums)
