@@ -80,7 +80,7 @@ The proofs cover the code that runs, at every capacity, including its vector ari
 **Proved:**
 - **Ledgers.** A ledger holds just the tickets that it was given, and `record` returns false just for a repeat. Its summary of any range has the count, span, fingerprint and power sums of its tickets in that range, each counted once.
 - **Summaries.** `Summary.of`, `add` and `add_all` add just the tickets that are in range, and keep the capacity. A summary's bytes number 55 plus 8 times its capacity, follow the format in wire.stet, and read back as the same summary, unless tickets added twice have made its count larger than the prime. No other bytes are read as a summary, and bytes are refused as `:damaged` just when their checksum is absent or wrong.
-- **Naming.** If the office has a subset of the elevator's tickets, it's never refused. If it's short by no more than the capacity, exactly the missing tickets are named. That holds for `compare`, and for the comparison that a search runs.
+- **Naming.** If the office has a subset of the elevator's tickets, it's never refused. If it's short by no more than the capacity, exactly the missing tickets are named. That holds for `compare`, and for the comparison that a search runs. `compare` fails with `:different_ranges` just when its summaries' ranges differ.
 - **Splitting.** For any summary at all, a comparison that isn't refused splits if the counts differ by more than the capacity, and at no other time. The parts cover the elevator's span with no gap or overlap, there are at most 256, and each is at most half as wide, rounded up.
 - **Searches.** Whatever replies arrive:
   - A reply that's refused, or isn't for a range in `wanted()`, changes nothing. Any other finishes its range, or replaces it with ranges at most half as wide, rounded up.
@@ -91,7 +91,7 @@ The proofs cover the code that runs, at every capacity, including its vector ari
 - **Crashes.** No bytes can make `Summary.from_bytes` panic. No index, sum or conversion in the package can fail, apart from a summary's count after about 7 × 10¹⁸ additions.
 
 **Checked on every call:**
-- Tickets are only named if they're all different, and they and the office's tickets together have the elevator's summary. That takes in the count, the span, the power sums and a 64-bit sum of hashes. So a stray ticket or a wrong summary could only get a wrong ticket named if the hashes matched by chance, or if it's `compare` that is given a summary with a ticket added twice.
+- A range is only finished if the tickets that are named in it are all different, and they and the office's tickets together have the elevator's summary. That takes in the count, the span, the power sums and a 64-bit sum of hashes. So a stray ticket or a wrong summary could only get a wrong ticket named if the hashes matched by chance, or if it's `compare` that is given a summary with a ticket added twice.
 - Each root that the Graeffe steps propose is checked as it's divided out. A wrong one would panic, and that's the package's only call of `panic`.
 
 **Only tested:**

@@ -41,6 +41,8 @@ pub fn compare(issued: Summary, received: Summary) -> Outcome fails Mismatch {
   spec is_comparable =
     issued.range == received.range and may_be_subset(issued, received.count, received.span)
 
+  claim (fails :different_ranges) == (issued.range != received.range)
+
   // A larger shortfall leads to a split and never to a guess, and nothing else leads to one.
   claim if succeeds { (result is :split(_)) == is_over_capacity }
   claim if is_over_capacity and is_comparable { succeeds }

@@ -29,6 +29,16 @@ pub spec fn Search.has_named(self, ticket: Ticket) -> Bool {
   any branch in @tree { branch.progress is :named(tickets) and tickets.has(ticket) }
 }
 
+// Whether it has finished the summary's range, with tickets that make up the difference between the
+// office's and the summary.
+pub spec fn Search.accounts_for(self, issued: Summary, received: [Int], capacity: Int) -> Bool {
+  any branch in @tree {
+    branch.range == issued.range
+      and branch.progress is :named(tickets)
+      and issued.agrees_with(received + tickets, capacity)
+  }
+}
+
 // Whether the number is in a range that's still wanted.
 pub spec fn Search.awaits(self, ticket: Ticket) -> Bool {
   any branch in @tree { branch.progress is :wanted and branch.range.has(ticket) }
@@ -118,6 +128,8 @@ fn Search.push_wanted(self, parts: Parts, edit ranges: List<TicketRange>) {
 pub fn Search.receive(edit self, issued: Summary, office: Ledger) fails Mismatch {
   spec is_wanted = (old self).wants(issued.range)
   spec received = office.tickets_in(issued.range)
+  spec capacity = min(issued.sums.size, office.capacity)
+  spec is_over_capacity = issued.count - received.size > capacity
 
   claim if fails or not is_wanted { identical(self, old self) }
   claim is_wanted or succeeds
@@ -126,7 +138,7 @@ pub fn Search.receive(edit self, issued: Summary, office: Ledger) fails Mismatch
   claim if succeeds { not @wants(issued.range) }
   claim every range: TicketRange {
     if @wants(range) and not (old self).wants(range) {
-      issued.count - received.size > min(issued.sums.size, office.capacity)
+      is_over_capacity
         and range.size() < issued.range.size()
         and 2 * range.size() <= issued.range.size() + 1
     }
@@ -134,15 +146,21 @@ pub fn Search.receive(edit self, issued: Summary, office: Ledger) fails Mismatch
 
   // A shortfall that's over capacity gets nothing named, and no name is ever taken back.
   claim every ticket: Ticket {
-    if (old self).has_named(ticket)
-        or issued.count - received.size > min(issued.sums.size, office.capacity) {
+    if (old self).has_named(ticket) or is_over_capacity {
       @has_named(ticket) == (old self).has_named(ticket)
     }
   }
 
+  // Any other is refused, unless what's named makes up the difference.
+  claim if succeeds and is_wanted and not is_over_capacity {
+    @accounts_for(issued, received, capacity)
+  }
+
   // Whatever the summary says, the office is never sent looking for a ticket that it has.
   claim every ticket: Ticket {
-    if @has_named(ticket) and not (old self).has_named(ticket) { not office.holds(ticket) }
+    if @has_named(ticket) and not (old self).has_named(ticket) {
+      issued.range.has(ticket) and not office.holds(ticket)
+    }
   }
 
   // It only stops covering numbers that the elevator's span leaves out.
