@@ -48,7 +48,7 @@ demo/main.stet is a longer day, with an outage. Build it with `stet build demo/m
 If you store the tickets yourself, you don't need a ledger. Keep a `Summary.new(capacity, range)`, and `add` each ticket to it exactly once, or make one with `Summary.of(tickets, capacity, range)` from a list with no repeats. It passes over tickets that are outside its range. `compare(issued, received)` then returns `:missing(tickets)` or `:split(ranges)`. It has no ledger to look in, so it can name a ticket that the office has, if the elevator added that ticket twice. A search refuses such a summary.
 
 - A ticket is any number from 0 to `max_ticket`, which has 19 digits. They needn't be consecutive. Check one from outside with `Ticket.of(number)`.
-- If the office has a ticket that the elevator's summary lacks, `receive` and `compare` fail with `:not_a_subset(range)`. That may only mean that a new ticket overtook the summary, so ask once more. If it fails again, the office's records need a look, and asking won't help.
+- If the office has a ticket that the elevator's summary lacks, `receive` and `compare` fail with `:not_a_subset(range)`. That may only mean that a new ticket overtook the summary, which can happen to every reply while the elevator is still weighing. So search after it closes, or give `Search.new` a range that ends at a ticket that it has already issued. If a fresh summary is refused when its range has had no new tickets, the records need a look, and asking won't help.
 - A summary doesn't say which elevator or day it's from, and its checksum catches accidents but not forgery. Those are your link's jobs.
 
 ## Speed

@@ -90,6 +90,23 @@ test "a summary that a newer ticket overtook is refused, and a fresh one is acce
   expect search.missing() == [2, 3]
 }
 
+test "new tickets can overtake every summary of the day, but none of a range below them" {
+  var elevator = ledger_of([1, 2, 3], 4), office = ledger_of([1, 3], 4), day = Search.new()
+  issued_so_far = TicketRange { first: 0, last: 3 }
+  for ticket in 4..8 {
+    (of_day, of_range) = (elevator.summary(), elevator.summary(issued_so_far))
+    expect elevator.record(ticket) and office.record(ticket)
+    expect day.receive(of_day, office) fails :not_a_subset(_)
+
+    var search = Search.new(issued_so_far)
+    search.receive(of_range, office)
+    expect search.missing() == [2]
+  }
+
+  day.receive(elevator.summary(), office)
+  expect day.missing() == [2]
+}
+
 test "a search of one range names only the tickets in it" {
   range = TicketRange { first: 3, last: 5 }
   var search = Search.new(range)
