@@ -71,7 +71,7 @@ These were measured on one core of a shared Xeon server with AVX-512. The harves
 
 The time to name tickets grows with the square of their number, so a capacity of 16 to 64 suits most days.
 
-`ledger.summary()` sums the latest tickets afresh on each call, up to about 4,000 of them, so call it when you need one and not after every ticket. A ledger takes 1 KB. Outside its window, it takes another 16 bytes or so for each block of 64 numbers that has a ticket.
+`ledger.summary()` sums the latest tickets afresh on each call, up to about 4,000 of them, so call it when you need one and not after every ticket. Likewise, `wanted()` and `named_so_far()` go through the whole search, so in a large one, call them once a round and not after every reply. A ledger takes 1 KB. Outside its window, it takes another 16 bytes or so for each block of 64 numbers that has a ticket.
 
 ## What's proved, checked and tested
 
