@@ -91,7 +91,7 @@ The proofs cover the code that runs, at every capacity, including its vector ari
 - **Crashes.** No bytes can make `Summary.from_bytes` panic. No index, sum or conversion in the package can fail, apart from a summary's count after about 7 × 10¹⁸ additions.
 
 **Checked on every call:**
-- A range is only finished if the tickets that are named in it are all different, and they and the office's tickets together have the elevator's summary. That takes in the count, the span, the power sums and a 64-bit sum of hashes. So a stray ticket or a wrong summary could only get a wrong ticket named if the hashes matched by chance, or if it's `compare` that is given a summary with a ticket added twice.
+- A range is only finished if the tickets that are named in it are all different, and they and the office's tickets together have the elevator's summary. That takes in the count, the span, the power sums and a 64-bit sum of hashes. So a stray ticket or a damaged summary could only get a wrong ticket named if the hashes matched by chance. This can't catch a summary that adds up but is of the wrong tickets, such as another day's, or in `compare`, one with a ticket added twice.
 - Each root that the Graeffe steps propose is checked as it's divided out. A wrong one would panic, and that's the package's only call of `panic`.
 
 **Only tested:**
