@@ -20,12 +20,16 @@ pub type Mismatch =
   // The office has a ticket in this range that the elevator's summary lacks, or one end added a
   // ticket twice.
   | not_a_subset(TicketRange)
+  // A search split this range, and the replies for its parts count fewer tickets than the summary
+  // that was split, so the elevator has lost some. `compare` never fails with this.
+  | fewer_tickets(TicketRange)
 
 Mismatch is Shown {
   fn text(self) -> Text {
     match self {
       :different_ranges => "the two summaries cover different ranges of tickets"
       :not_a_subset(range) => "among {range}, the office's aren't a subset of the elevator's"
+      :fewer_tickets(range) => "among {range}, the elevator now counts fewer than it did"
     }
   }
 }

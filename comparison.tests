@@ -94,3 +94,6 @@ test "a split has two parts for each capacity's worth that's missing, up to a li
 
 expect "{Mismatch.not_a_subset(TicketRange { first: 1, last: 9 })}"
   == "among tickets 1 to 9, the office's aren't a subset of the elevator's"
+
+expect "{Mismatch.fewer_tickets(TicketRange { first: 1, last: 9 })}"
+  == "among tickets 1 to 9, the elevator now counts fewer than it did"

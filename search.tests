@@ -188,3 +188,81 @@ test "made-up summaries can't make a search's tree deep" {
 
   expect depth <= 63 and search.missing() is none and search.named_so_far() == []
 }
+
+fn between(first: Ticket, last: Ticket) -> TicketRange { TicketRange { first, last } }
+
+test "a search doesn't finish if the elevator restarts with an empty ledger" {
+  elevator = ledger_of(numbered(70_001, 600), 32)
+  office = ledger_of(numbered(70_001, 300), 32)
+  restarted = Ledger.new(32)
+  var search = Search.new()
+  search.receive(elevator.summary(), office)
+  parts = search.wanted()
+  expect parts.size == 19 and parts[0] == between(70_001, 70_032)
+
+  for part in parts[..10] { search.receive(elevator.summary(part), office) }
+  for part in parts[10..18] { search.receive(restarted.summary(part), office) }
+  expect search.receive(restarted.summary(parts[18]), office) fails :fewer_tickets(range)
+    and range == all_tickets
+  expect search.missing() is none and search.wanted() == [between(70_577, 70_600)]
+  expect search.named_so_far() == numbered(70_301, 20)
+}
+
+test "a part counts once toward its split, however often its reply arrives" {
+  elevator = ledger_of(numbered(1, 16), 4)
+  empty = Ledger.new(4)
+  var search = Search.new()
+  search.receive(elevator.summary(), empty)
+  expect search.wanted() == [between(1, 4), between(5, 8), between(9, 12), between(13, 16)]
+
+  for _ in 0..4 { search.receive(elevator.summary(between(1, 4)), empty) }
+  search.receive(empty.summary(between(13, 16)), empty)
+  search.receive(empty.summary(between(9, 12)), empty)
+  expect search.receive(empty.summary(between(5, 8)), empty) fails :fewer_tickets(range)
+    and range == all_tickets
+  expect search.wanted() == [between(5, 8)] and search.named_so_far() == [1, 2, 3, 4]
+}
+
+test "a split within a split has to add up too, and a true reply is still accepted" {
+  elevator = ledger_of(numbered(1, 16), 2)
+  office = ledger_of(numbered(5, 12), 2)
+  var search = Search.new()
+  search.receive(elevator.summary(), office)
+  expect search.wanted().size == 4
+  for part in search.wanted() { search.receive(elevator.summary(part), office) }
+  expect search.wanted() == [between(1, 2), between(3, 4)]
+
+  search.receive(elevator.summary(between(1, 2)), office)
+  expect search.receive(Ledger.new(2).summary(between(3, 4)), office) fails :fewer_tickets(range)
+    and range == between(1, 4)
+  search.receive(elevator.summary(between(3, 4)), office)
+  expect search.missing() == [1, 2, 3, 4]
+}
+
+test "a last reply that leaves its split short is refused, even if it would be split itself" {
+  office = Ledger.new(1)
+  var search = Search.new()
+  search.receive(Summary.of([1, 2, 12], 1), office)
+  for part in search.wanted()[1..] { search.receive(Summary.new(1, part), office) }
+  expect search.receive(Summary.of([1, 2], 1, between(1, 2)), office) fails :fewer_tickets(_)
+  expect search.wanted() == [between(1, 2)]
+}
+
+test "a short reply that lacks one of the office's tickets is refused as not a subset" {
+  office = ledger_of([4], 2)
+  var search = Search.new()
+  search.receive(Summary.of([1, 2, 3, 4], 2), office)
+  search.receive(Summary.of([1, 2], 2, between(1, 2)), office)
+  reply = Summary.of(each([], [3]), 2, between(3, 4))
+  expect search.receive(reply, office) fails :not_a_subset(range) and range == between(3, 4)
+}
+
+test "a split's parts may count more than it did, since the elevator may still be weighing" {
+  var elevator = ledger_of([1, 2, 3, 4, 7, 8], 2), office = Ledger.new(2), search = Search.new()
+  search.receive(elevator.summary(), office)
+  expect search.wanted() == [between(1, 2), between(3, 4), between(5, 6), between(7, 8)]
+
+  expect elevator.record(5) and office.record(1) and office.record(2)
+  for part in search.wanted() { search.receive(elevator.summary(part), office) }
+  expect search.missing() == [3, 4, 5, 7, 8]
+}
