@@ -10,8 +10,11 @@ part of tickets
 pub type Search { tree: List<Branch>, wanted_count: Size } where tree.size > 0
   claim is_tree(@tree)
   claim @wanted_count == @tree.count(branch => branch.progress is :wanted)
+  claim every at in 0..@tree.size { adds_up(@tree, at) }
 
-type Branch { range: TicketRange, progress: Progress, parent: ProofOnly<Int> }
+// `count` is that of the reply that was accepted for the range, or 0 while it's wanted.
+type Branch { range: TicketRange, progress: Progress, count: Int, parent: ProofOnly<Int> }
+  where count >= 0
 
 type Progress =
   | wanted
@@ -20,6 +23,33 @@ type Progress =
   | split(Parts)
 
 type Parts { start: Size, end: Size } where start < end
+
+// Once all of a split's parts are answered, they count at least as many tickets as it did.
+spec fn adds_up(tree: [Branch], at: Int) -> Bool {
+  opaque
+
+  0 <= at < tree.size and match tree[at].progress {
+    :wanted => tree[at].count == 0
+    :named(_) => true
+    :split(parts) => total_count(tree, parts.start, parts.end) >= tree[at].count
+      or any i in parts.start..min(parts.end, tree.size) { tree[i].progress is :wanted }
+  }
+}
+
+spec fn total_count(tree: [Branch], start: Int, end: Int) -> Int {
+  if 0 <= start <= end <= tree.size { tree[start..end].sum(branch => branch.count) } else { 0 }
+}
+
+// Whether it has accepted a reply for the range that counted this many tickets.
+pub spec fn Search.has_counted(self, range: TicketRange, count: Int) -> Bool {
+  any branch in @tree {
+    branch.progress is not :wanted and branch.range == range and branch.count == count
+  }
+}
+
+// How many tickets its first reply counted, and how many the replies for its finished ranges did.
+pub spec fn Search.first_count(self) -> Int { @tree[0].count }
+pub spec fn Search.finished_count(self) -> Int { count_among(@tree, leaves(@tree, 0, 1)) }
 
 pub spec fn Search.wants(self, range: TicketRange) -> Bool {
   any branch in @tree { branch.progress is :wanted and branch.range == range }
@@ -90,7 +120,10 @@ pub fn Search.new(range: TicketRange = all_tickets) -> Search {
     if lost.all(ticket => range.has(ticket)) { result.is_on_track(lost) }
   }
 
-  Search { tree: [Branch { range, progress: :wanted, parent: proof_only(0) }], wanted_count: 1 }
+  Search {
+    tree: [Branch { range, progress: :wanted, count: 0, parent: proof_only(0) }],
+    wanted_count: 1,
+  }
 }
 
 // Returns the ranges whose summaries are still needed, in rising order.
@@ -144,6 +177,15 @@ pub fn Search.receive(edit self, issued: Summary, office: Ledger) fails Mismatch
     }
   }
 
+  // An accepted reply's count is kept, and no other count changes.
+  claim every range: TicketRange {
+    every count: Int {
+      @has_counted(range, count)
+        == ((old self).has_counted(range, count)
+          or succeeds and is_wanted and range == issued.range and count == issued.count)
+    }
+  }
+
   // A shortfall that's over capacity gets nothing named, and no name is ever taken back.
   claim every ticket: Ticket {
     if (old self).has_named(ticket) or is_over_capacity {
@@ -181,6 +223,7 @@ pub fn Search.receive(edit self, issued: Summary, office: Ledger) fails Mismatch
   at = @find_wanted(issued.range) else return
   outcome = office.compare_with(issued)
   spec answer = outcome
+  @tree[at].count = issued.count
   match take outcome {
     :missing(tickets) => {
       @tree[at].progress = :named(tickets)
@@ -201,7 +244,7 @@ pub fn Search.receive(edit self, issued: Summary, office: Ledger) fails Mismatch
 inline fn add_parts(edit tree: List<Branch>, at: Size, parts: [TicketRange]) {
   require at < tree.size, 0 < parts.size <= max_split_parts
 
-  claim is_split_at(tree, old tree, at, parts)
+  claim is_split_at(tree, old tree, at, parts) and tree[at].count == (old tree)[at].count
   claim tree.count(branch => branch.progress is :wanted)
     == (old tree).count(branch => branch.progress is :wanted)
       + parts.size
@@ -210,7 +253,7 @@ inline fn add_parts(edit tree: List<Branch>, at: Size, parts: [TicketRange]) {
   tree[at].progress = :split(Parts { start: tree.size, end: tree.size + parts.size })
   tree.reserve(parts.size)
   for range in parts {
-    tree.push(Branch { range, progress: :wanted, parent: proof_only(at) })
+    tree.push(Branch { range, progress: :wanted, count: 0, parent: proof_only(at) })
   }
 }
 
@@ -251,6 +294,12 @@ fn Search.find_wanted(self, range: TicketRange) -> Size? {
 pub fn Search.missing(self) -> List<Ticket>? {
   claim (result is none) == any range: TicketRange { @wants(range) }
   claim if result is some(named) { is_rising(named) }
+
+  // A day isn't called complete on fewer tickets than the elevator first said that it had issued.
+  claim if result is not none { @finished_count() >= @first_count() } by {
+    leaves_add_up(@tree, 0, 1)
+  }
+
   claim every lost: List<Ticket> {
     if is_rising(lost) and @is_on_track(lost) and result is some(named) { named == lost }
   } by {

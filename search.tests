@@ -266,3 +266,46 @@ test "a split's parts may count more than it did, since the elevator may still b
   for part in search.wanted() { search.receive(elevator.summary(part), office) }
   expect search.missing() == [3, 4, 5, 7, 8]
 }
+
+// Each reply after the first may come from a ledger that has lost any of its tickets.
+test "whatever the elevator loses, a search that finishes has named every lost ticket" (seed: Int) {
+  var rng = random.new(seed)
+  issued = numbered(500, 60).filter(_ => rng.chance(0.8))
+  lost = issued.filter(ticket => rng.chance(if ticket < 530 { 0.3 } else { 0.95 }))
+  capacity = 1 + rng.below(4)
+  office = ledger_of(issued.filter(ticket => not lost.has(ticket)), capacity)
+  var search = Search.new()
+  search.receive(Summary.of(issued, capacity), office)
+
+  fault_rate = rng.float() / 4.0
+  for _ in 0..100 {
+    range = rng.choice(search.wanted()) else break
+    kept = if rng.chance(fault_rate) { issued.filter(_ => rng.chance(0.5)) } else { issued }
+    search.receive(Summary.of(kept, capacity, range), office) catch _ {}
+  }
+
+  if search.missing() is some(missing) { expect missing == lost }
+}
+
+test "an elevator that only gains tickets is never refused, however late its replies are" (
+  seed: Int,
+) {
+  var rng = random.new(seed), to_issue = numbered(500, 60)
+  rng.shuffle(edit to_issue)
+  at_first = to_issue.split_off(30)
+  capacity = 1 + rng.below(3)
+  office = ledger_of(at_first.filter(_ => rng.chance(0.3)), capacity)
+  var elevator = ledger_of(at_first, capacity), search = Search.new(), sent = List<Summary>()
+  while search.missing() is none {
+    for range in search.wanted() {
+      sent.push(elevator.summary(range))
+      if to_issue.pop() is some(ticket) { expect elevator.record(ticket) }
+    }
+
+    rng.shuffle(edit sent)
+    for summary in sent[..rng.below(sent.size + 1)] { search.receive(summary, office) }
+  }
+
+  named = search.named_so_far()
+  expect at_first.all(ticket => office.has(ticket) != named.has(ticket))
+}

@@ -243,12 +243,31 @@ proof fn named_in_order(tree: [Branch], places: [Int]) {
   }
 }
 
-// Whether the tree still has the earlier one's branches, apart from one's progress.
+spec fn count_among(tree: [Branch], places: [Int]) -> Int {
+  places.sum(at => tree.get(at)?.count else 0)
+}
+
+proof fn leaves_add_up(tree: [Branch], start: Int, end: Int) {
+  require is_tree(tree), 0 <= start <= end <= tree.size
+  require every at in 0..tree.size { adds_up(tree, at) and tree[at].progress is not :wanted }
+  decreases (max(tree.size - start, 0), max(end - start, 0))
+  claim count_among(tree, leaves(tree, start, end)) >= total_count(tree, start, end)
+
+  if start < end {
+    leaves_add_up(tree, start, end - 1)
+    unfold adds_up(tree, end - 1)
+    unfold is_sound_at(tree, end - 1)
+    if tree[end - 1].progress is :split(parts) { leaves_add_up(tree, parts.start, parts.end) }
+  }
+}
+
+// Whether the tree still has the earlier one's branches, apart from one's progress and count.
 spec fn keeps_all_but(tree: [Branch], before: [Branch], at: Int) -> Bool {
   0 <= at < before.size <= tree.size and every i in 0..before.size {
     tree[i].range == before[i].range
       and tree[i].parent == before[i].parent
-      and (i == at or identical(tree[i].progress, before[i].progress))
+      and (i == at
+        or identical(tree[i].progress, before[i].progress) and tree[i].count == before[i].count)
   }
 }
 
@@ -264,7 +283,10 @@ proof fn naming_keeps_the_tree(tree: [Branch], before: [Branch], at: Int) {
 }
 
 spec fn is_new_part(branch: Branch, range: TicketRange, parent: Int) -> Bool {
-  branch.range == range and branch.progress is :wanted and branch.parent == parent
+  branch.range == range
+    and branch.progress is :wanted
+    and branch.count == 0
+    and branch.parent == parent
 }
 
 spec fn is_split_at(tree: [Branch], before: [Branch], at: Int, ranges: [TicketRange]) -> Bool {
