@@ -3,7 +3,7 @@
 ## Open questions
 - **What if the office holds a ticket that the elevator never issued?** SPEC.md only covers a subset. For now that range is refused, and nothing in it is named. The stray ticket isn't named either, and the search never finishes. Unless the day was split, that range is the whole day. A search could instead split a refused range, and name the rest.
 - **Should a search pass over the office's tickets that are above the elevator's highest?** For now they're refused as strays, so new tickets can keep a search of the whole day from finishing while the elevator is weighing. Passing over them would hide a real stray there.
-- **Should a search notice a reply that's true of another time?** For now it takes the first reply for a range that fits the office's ledger. So a late reply to an earlier search leaves out what was lost since, and an elevator that loses its ledger during a search can hide a part that the office has nothing in. Noticing the first needs a search's number in the format, and the second a check that a split's parts add up to its count.
+- **Should a search notice a reply that's true of another time?** For now it takes the first reply for a range that fits the office's ledger. So a late reply to an earlier search leaves out what was lost since. Noticing that needs a search's number in the format.
 - **Must a bare `Summary` count a repeated ticket once?** For now that's its caller's job, and `compare` can name a ticket that the elevator added twice. `add` can't notice in a fixed size, though `Summary.of` could drop its list's repeats.
 - **How large can a ticket number be?** The sums can't tell apart two numbers that differ by the prime, so numbers run from 0 to one below it. That covers every number of 18 digits.
 - **May the running sums lag behind the tickets?** SPEC.md says that each end keeps running sums. A `Summary` updates them with each ticket. A ledger holds back its latest tickets to sum them in runs, and adds them to each summary that it's asked for, so every summary is up to date.
@@ -17,8 +17,10 @@
 5. A damaged summary, or a ticket that was never issued, doesn't get a wrong ticket named or crash the office.
 6. A ticket that reaches a ledger twice counts once, and a search's replies that are lost, repeated or out of order don't change the answer.
 7. A search never names a ticket that the office held when its range was compared.
+8. A search never finishes if a split's parts count fewer tickets than the summary that was split. True replies from an elevator that only gains tickets are never refused for that.
 
 ## Other rules
 - The ranges of a split run from the elevator's lowest ticket to its highest. Tickets that it issues later, outside those ranges, wait for the next search.
 - A split has two parts for each capacity's worth of missing tickets, or fewer if that leaves no part with more numbers than the capacity. It never has more than 256.
 - A ticket is named if it was missing when its range was compared, even if it has arrived since.
+- A reply that's both short of its split's count and not a superset of the office's tickets is refused as `:not_a_subset`.

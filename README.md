@@ -49,6 +49,7 @@ If you store the tickets yourself, you don't need a ledger. Keep a `Summary.new(
 
 - A ticket is any number from 0 to `max_ticket`, which has 19 digits. They needn't be consecutive. Check one from outside with `Ticket.of(number)`.
 - If the office has a ticket that the elevator's summary lacks, `receive` and `compare` fail with `:not_a_subset(range)`. That may only mean that a new ticket overtook the summary, which can happen to every reply while the elevator is still weighing. So search after it closes, or give `Search.new` a range that ends at a ticket that it has already issued. If a fresh summary is refused when its range has had no new tickets, the records need a look, and asking won't help.
+- The replies for a split's parts have to count at least as many tickets as the summary that was split. If the last of them would leave them short, `receive` fails with `:fewer_tickets(range)`, where the range is the one that was split. The elevator has lost tickets, so restore its ledger, and start a new search. A loss before the first summary, or one that new tickets make up for, can go unseen.
 - A summary doesn't say which elevator or day it's from, and its checksum catches accidents but not forgery. Those are your link's jobs.
 
 ## Speed
@@ -87,7 +88,8 @@ The proofs cover the code that runs, at every capacity, including its vector ari
   - The wanted and finished ranges never overlap. They cover the search's range, apart from numbers outside the span of a summary that it accepted.
   - No ticket is named twice, or named when the office already has it.
   - `missing()` gives an answer just when nothing is wanted.
-- **A search's answer.** If the replies are true, the office has a subset, and the same tickets stay lost throughout, then no reply is refused and `missing()` gives exactly the lost tickets, however replies are lost, repeated or reordered. That's proved a call at a time, by `Search.is_on_track`.
+  - Once a split's parts are all answered, at any depth, their replies count at least as many tickets as the summary that was split. So a finished search's ranges count at least as many as its first reply did.
+- **A search's answer.** If the replies are true, the office has a subset, and the same tickets stay lost throughout, then no reply is refused except as `:fewer_tickets`, and `missing()` gives exactly the lost tickets, however replies are lost, repeated or reordered. True replies to a search's own requests are never refused as `:fewer_tickets` if the elevator only gains tickets. Those are proved a call at a time, by `Search.is_on_track` and `Search.finds_none_gone`.
 - **Crashes.** No bytes can make `Summary.from_bytes` panic. No index, sum or conversion in the package can fail, apart from a summary's count after about 7 × 10¹⁸ additions.
 
 **Checked on every call:**

@@ -12,9 +12,9 @@ pub type Search { tree: List<Branch>, wanted_count: Size } where tree.size > 0
   claim @wanted_count == @tree.count(branch => branch.progress is :wanted)
   claim every at in 0..@tree.size { adds_up(@tree, at) }
 
-// `count` is that of the reply that was accepted for the range, or 0 while it's wanted.
-type Branch { range: TicketRange, progress: Progress, count: Int, parent: ProofOnly<Int> }
-  where count >= 0
+// `count` is that of the reply that was accepted for the range, or 0 while it's wanted. The root
+// is its own parent.
+type Branch { range: TicketRange, progress: Progress, count: Int, parent: Size } where count >= 0
 
 type Progress =
   | wanted
@@ -50,6 +50,20 @@ pub spec fn Search.has_counted(self, range: TicketRange, count: Int) -> Bool {
 // How many tickets its first reply counted, and how many the replies for its finished ranges did.
 pub spec fn Search.first_count(self) -> Int { @tree[0].count }
 pub spec fn Search.finished_count(self) -> Int { count_among(@tree, leaves(@tree, 0, 1)) }
+
+pub spec fn Search.has_split(self, range: TicketRange) -> Bool {
+  any branch in @tree { branch.progress is :split(_) and branch.range == range }
+}
+
+// Whether its split of the range is of no more than these tickets, and each part that's been
+// answered has counted at least its share of them.
+pub spec fn Search.finds_none_gone(self, range: TicketRange, tickets: [Ticket]) -> Bool {
+  has_shares_in(@tree, range, tickets)
+}
+
+pub spec fn share_of(range: TicketRange, tickets: [Ticket]) -> Int {
+  tickets.count(ticket => range.first <= ticket <= range.last)
+}
 
 pub spec fn Search.wants(self, range: TicketRange) -> Bool {
   any branch in @tree { branch.progress is :wanted and branch.range == range }
@@ -120,10 +134,7 @@ pub fn Search.new(range: TicketRange = all_tickets) -> Search {
     if lost.all(ticket => range.has(ticket)) { result.is_on_track(lost) }
   }
 
-  Search {
-    tree: [Branch { range, progress: :wanted, count: 0, parent: proof_only(0) }],
-    wanted_count: 1,
-  }
+  Search { tree: [Branch { range, progress: :wanted, count: 0, parent: 0 }], wanted_count: 1 }
 }
 
 // Returns the ranges whose summaries are still needed, in rising order.
@@ -158,6 +169,9 @@ fn Search.push_wanted(self, parts: Parts, edit ranges: List<TicketRange>) {
 
 // Compares one of the elevator's summaries with the office's ledger. One that isn't wanted, such as
 // a second copy, is ignored. If this fails, nothing has changed, and the range is still wanted.
+//
+// After `:fewer_tickets`, restore the elevator's ledger and start a new search, since this one may
+// already have accepted a reply that's short.
 pub fn Search.receive(edit self, issued: Summary, office: Ledger) fails Mismatch {
   spec is_wanted = (old self).wants(issued.range)
   spec received = office.tickets_in(issued.range)
@@ -216,13 +230,43 @@ pub fn Search.receive(edit self, issued: Summary, office: Ledger) fails Mismatch
   claim every lost: List<Ticket> {
     if (old self).is_on_track(lost)
         and is_short_by(issued, received, those_in(issued.range, lost)) {
-      succeeds and @is_on_track(lost)
+      (succeeds or fails :fewer_tickets(_)) and @is_on_track(lost)
+    }
+  }
+
+  // An elevator that only gains tickets is never said to have fewer. Each reply for a split's parts
+  // is made after the summary that was split, so it counts all of that one's tickets in its range.
+  claim if fails :fewer_tickets(range) { @has_split(range) }
+  claim every range: TicketRange {
+    @has_split(range)
+      == ((old self).has_split(range)
+        or succeeds and is_wanted and is_over_capacity and range == issued.range)
+  }
+
+  claim every tickets: List<Ticket> {
+    if succeeds and is_wanted and is_over_capacity and issued.is_of(tickets) {
+      @finds_none_gone(issued.range, tickets)
+    }
+  }
+
+  claim every range: TicketRange {
+    every tickets: List<Ticket> {
+      if (old self).has_split(range)
+          and (old self).finds_none_gone(range, tickets)
+          and issued.count >= share_of(issued.range, tickets) {
+        @finds_none_gone(range, tickets) and not (fails :fewer_tickets(short) and short == range)
+      }
     }
   }
 
   at = @find_wanted(issued.range) else return
   outcome = office.compare_with(issued)
   spec answer = outcome
+  if @split_left_short(at, issued.count) is some(range) {
+    proof shares_are_enough(@tree, at, issued.count)
+    fail :fewer_tickets(range)
+  }
+
   @tree[at].count = issued.count
   match take outcome {
     :missing(tickets) => {
@@ -239,6 +283,35 @@ pub fn Search.receive(edit self, issued: Summary, office: Ledger) fails Mismatch
 
   @wanted_count -= 1
   proof what_changed(@tree, old @tree, at, issued, answer)
+  proof still_adds_up(@tree, old @tree, at, issued, answer)
+  proof shares_after_reply(@tree, old @tree, at, issued, answer)
+}
+
+// Returns the range of the split that the wanted branch is a part of, if it's the last part to be
+// answered and this count would leave them short.
+fn Search.split_left_short(self, at: Size, count: Int) -> TicketRange? {
+  proved require at < @tree.size and @tree[at].progress is :wanted and count >= 0
+  claim terminates
+  claim (result is not none) == is_left_short(@tree, at, count)
+  claim if result is some(range) { range == @tree[@tree[at].parent].range }
+
+  if at == 0 { return none }
+  proof { unfold is_sound_at(@tree, at) }
+  whole = @tree[@tree[at].parent]
+  proof { unfold is_sound_at(@tree, @tree[at].parent) }
+  :split(parts) = whole.progress else never
+
+  // Replies tend to come in rising order, so going backward soon meets a part that's wanted.
+  var uncounted = whole.count - count
+  for i in reverse parts.start..parts.end {
+    invariant uncounted == whole.count - count - total_count(@tree, i, parts.end)
+    invariant every j in i..parts.end { j == at or @tree[j].progress is not :wanted }
+
+    if uncounted <= 0 or i != at and @tree[i].progress is :wanted { return none }
+    uncounted -= @tree[i].count
+  }
+
+  if uncounted > 0 { whole.range } else { none }
 }
 
 inline fn add_parts(edit tree: List<Branch>, at: Size, parts: [TicketRange]) {
@@ -253,7 +326,7 @@ inline fn add_parts(edit tree: List<Branch>, at: Size, parts: [TicketRange]) {
   tree[at].progress = :split(Parts { start: tree.size, end: tree.size + parts.size })
   tree.reserve(parts.size)
   for range in parts {
-    tree.push(Branch { range, progress: :wanted, count: 0, parent: proof_only(at) })
+    tree.push(Branch { range, progress: :wanted, count: 0, parent: at })
   }
 }
 

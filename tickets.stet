@@ -13,6 +13,7 @@ part proofs/comparison
 part proofs/blocks
 part proofs/gaps
 part proofs/search
+part proofs/counts
 
 import crc
 import masks

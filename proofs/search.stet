@@ -35,7 +35,11 @@ spec fn is_sound_at(tree: [Branch], at: Int) -> Bool {
         and every ticket in tickets { tree[at].range.has(ticket) }
       :split(parts) => at < parts.start
         and are_side_by_side(tree, parts.start, parts.end)
-        and every i in parts.start..parts.end { is_within(tree[i].range, tree[at].range) }
+        and every i in parts.start..parts.end {
+          tree[i].parent == at
+            and is_within(tree[i].range, tree[at].range)
+            and tree[i].range.size() < tree[at].range.size()
+        }
     }
 }
 
@@ -243,24 +247,6 @@ proof fn named_in_order(tree: [Branch], places: [Int]) {
   }
 }
 
-spec fn count_among(tree: [Branch], places: [Int]) -> Int {
-  places.sum(at => tree.get(at)?.count else 0)
-}
-
-proof fn leaves_add_up(tree: [Branch], start: Int, end: Int) {
-  require is_tree(tree), 0 <= start <= end <= tree.size
-  require every at in 0..tree.size { adds_up(tree, at) and tree[at].progress is not :wanted }
-  decreases (max(tree.size - start, 0), max(end - start, 0))
-  claim count_among(tree, leaves(tree, start, end)) >= total_count(tree, start, end)
-
-  if start < end {
-    leaves_add_up(tree, start, end - 1)
-    unfold adds_up(tree, end - 1)
-    unfold is_sound_at(tree, end - 1)
-    if tree[end - 1].progress is :split(parts) { leaves_add_up(tree, parts.start, parts.end) }
-  }
-}
-
 // Whether the tree still has the earlier one's branches, apart from one's progress and count.
 spec fn keeps_all_but(tree: [Branch], before: [Branch], at: Int) -> Bool {
   0 <= at < before.size <= tree.size and every i in 0..before.size {
@@ -300,7 +286,10 @@ spec fn is_split_at(tree: [Branch], before: [Branch], at: Int, ranges: [TicketRa
 
 proof fn parts_are_in_order(issued: Summary, parts: [TicketRange]) {
   require is_split_of(issued, parts)
-  claim are_in_order(parts) and every part in parts { is_within(part, issued.range) }
+  claim are_in_order(parts) and every part in parts {
+    is_within(part, issued.range) and part.size() < issued.range.size()
+  }
+
   claim every ticket: Ticket {
     if issued.spans(ticket) {
       any part in parts { part.has(ticket) }
@@ -310,7 +299,11 @@ proof fn parts_are_in_order(issued: Summary, parts: [TicketRange]) {
 
 proof fn splitting_keeps_the_tree(tree: [Branch], before: [Branch], at: Int, parts: [TicketRange]) {
   require is_tree(before), is_split_at(tree, before, at, parts), is_leaf(before[at])
-  require are_in_order(parts), every part in parts { is_within(part, before[at].range) }
+  require are_in_order(parts),
+    every part in parts {
+      is_within(part, before[at].range) and part.size() < before[at].range.size()
+    }
+
   claim every i in 0..tree.size { is_sound_at(tree, i) }
 }
 
