@@ -24,3 +24,4 @@
 - A split has two parts for each capacity's worth of missing tickets, or fewer if that leaves no part with more numbers than the capacity. It never has more than 256.
 - A ticket is named if it was missing when its range was compared, even if it has arrived since.
 - A reply that's both short of its split's count and not a superset of the office's tickets is refused as `:not_a_subset`.
+- A summary with a search's number is written as version 2 of the format, which an older office refuses as `:unknown_version`. One with no number is version 1.

@@ -2,7 +2,7 @@
 
 Names the scale tickets that an elevator issued and head office never received, without sending the list.
 
-Each end keeps running sums of its ticket numbers raised to the powers 1, 2, 3 and so on, modulo a prime. The office subtracts its sums from the elevator's, and gets a polynomial whose roots are the missing numbers. You choose the *capacity*, which is how many tickets one summary can name. A summary takes 55 bytes, and 8 more for each ticket of capacity. If more are missing than that, the day is split into smaller ranges.
+Each end keeps running sums of its ticket numbers raised to the powers 1, 2, 3 and so on, modulo a prime. The office subtracts its sums from the elevator's, and gets a polynomial whose roots are the missing numbers. You choose the *capacity*, which is how many tickets one summary can name. A summary takes 55 bytes, 8 more for each ticket of capacity, and 8 for a search's number if it has one. If more are missing than that, the day is split into smaller ranges.
 
 ## Using it
 
@@ -39,6 +39,7 @@ demo/main.stet is a longer day, with an outage. Build it with `stet build demo/m
 | `Ledger.new(capacity)` | Starts a day. The capacity is from 1 to 65,535. If the two ends differ, the smaller counts. |
 | `ledger.record(ticket)` | Records a ticket, or returns false if it's a repeat. `has(ticket)` looks one up. |
 | `ledger.summary(range)` | Sums up a range, or the whole day if you leave that out. |
+| `summary.for_search(number)` | Returns the summary with a search's number on it, or with none. `summary.search_number` reads it, and `compare` ignores it. |
 | `summary.to_bytes()`, `Summary.from_bytes(bytes)` | Write and read the format at the top of wire.stet. Reading fails with `Unreadable`. |
 | `Search.new(range)` | Starts the office's search of a range, or of the whole day. |
 | `search.wanted()` | Lists the ranges to ask the elevator for. Each is two numbers, `first` and `last`. |
@@ -80,7 +81,7 @@ The proofs cover the code that runs, at every capacity, including its vector ari
 
 **Proved:**
 - **Ledgers.** A ledger holds just the tickets that it was given, and `record` returns false just for a repeat. Its summary of any range has the count, span, fingerprint and power sums of its tickets in that range, each counted once.
-- **Summaries.** `Summary.of`, `add` and `add_all` add just the tickets that are in range, and keep the capacity. A summary's bytes number 55 plus 8 times its capacity, follow the format in wire.stet, and read back as the same summary, unless tickets added twice have made its count larger than the prime. No other bytes are read as a summary, and bytes are refused as `:damaged` just when their checksum is absent or wrong.
+- **Summaries.** `Summary.of`, `add` and `add_all` add just the tickets that are in range, and keep the capacity. A summary has no search's number until `for_search` gives it one, which changes nothing else. A summary's bytes number 55 plus 8 times its capacity, and 8 more with a search's number. They follow the format in wire.stet, and read back as the same summary with the same number, unless tickets added twice have made its count larger than the prime. No other bytes are read as a summary, and bytes are refused as `:damaged` just when their checksum is absent or wrong.
 - **Naming.** If the office has a subset of the elevator's tickets, it's never refused. If it's short by no more than the capacity, exactly the missing tickets are named. That holds for `compare`, and for the comparison that a search runs. `compare` fails with `:different_ranges` just when its summaries' ranges differ.
 - **Splitting.** For any summary at all, a comparison that isn't refused splits if the counts differ by more than the capacity, and at no other time. The parts cover the elevator's span with no gap or overlap, there are at most 256, and each is at most half as wide, rounded up.
 - **Searches.** Whatever replies arrive:

@@ -35,7 +35,7 @@ Mismatch is Shown {
 }
 
 // Compares the elevator's summary with the office's. If their capacities differ, the smaller
-// counts.
+// counts. Their searches' numbers are ignored.
 //
 // Each ticket has to have been added just once. One that the elevator added twice and the office
 // once can be named as missing, since sums don't say which tickets the office has.

@@ -77,6 +77,15 @@ test "summaries of different ranges are refused" {
   expect compare(Summary.of([1], 4, morning), Summary.new(4)) fails :different_ranges
 }
 
+test "searches' numbers make no difference" (at_elevator: SearchNumber?, at_office: SearchNumber?) {
+  issued = Summary.of([1, 2, 3], 4)
+  expect compare(issued.for_search(max_ticket), Summary.of([1, 3], 4)) == :missing([2])
+
+  received = each(Summary.of([1, 3], 4), Summary.new(1))
+  expect compare(issued.for_search(at_elevator), received.for_search(at_office))
+    == compare(issued, received)
+}
+
 test "the smaller of two capacities counts" {
   for (at_elevator, at_office) in [(2, 9), (9, 2)] {
     issued = Summary.of([1, 2, 3, 4], at_elevator)

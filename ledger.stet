@@ -34,7 +34,7 @@ type Settled {
   summed: ProofOnly<List<Int>> = proof_only([]),
 }
   claim @blocks.is_valid()
-  claim @running.range == all_tickets and @running.is_of(@summed)
+  claim @running.range == all_tickets and @running.is_of(@summed) and @running.search_number is none
   claim evaluation.is_distinct(@summed + @pending)
   claim every ticket: Ticket {
     (@summed + @pending).has(ticket) == map_holds(@blocks, ticket)
@@ -216,6 +216,7 @@ pub fn Ledger.has(self, ticket: Ticket) -> Bool {
 // range's.
 pub fn Ledger.summary(self, range: TicketRange = all_tickets) -> Summary {
   claim result.range == range and result.sums.size == @capacity and result.is_of(@tickets_in(range))
+  claim result.search_number is none
 
   if range == all_tickets and @settled is some(settled) {
     var whole = copy settled.running, latest = List<Run>()

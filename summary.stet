@@ -9,6 +9,9 @@ pub type Summary {
   pub readonly range: TicketRange,
   pub readonly count: Int,
 
+  // The number of the search that it's a reply to, if that has one.
+  pub readonly search_number: SearchNumber? = none,
+
   // From the lowest ticket to the highest. A split divides this, and not the whole range, so that
   // no rounds are spent on numbers that nobody used.
   span: TicketRange?,
@@ -62,7 +65,7 @@ pub spec fn those_in(range: TicketRange, tickets: [Ticket]) -> [Ticket] {
 
 pub fn Summary.new(capacity: Capacity, range: TicketRange = all_tickets) -> Summary {
   claim result.capacity() == capacity and result.count == 0 and result.range == range
-  claim result.is_of([])
+  claim result.is_of([]) and result.search_number is none
 
   Summary { range, count: 0, span: none, fingerprint: 0, sums: List.filled(capacity, field.zero) }
 }
@@ -74,7 +77,7 @@ pub fn Summary.of(
   capacity: Capacity,
   range: TicketRange = all_tickets,
 ) -> Summary {
-  claim result.capacity() == capacity and result.range == range
+  claim result.capacity() == capacity and result.range == range and result.search_number is none
   claim result.is_of(those_in(range, tickets))
 
   var summary = Summary.new(capacity, range)
@@ -82,11 +85,20 @@ pub fn Summary.of(
   summary
 }
 
+// Returns the summary as a reply to the search with this number, or to one that has none.
+pub fn Summary.for_search(take self, number: SearchNumber?) -> Summary {
+  claim result.search_number == number
+  claim identical(result, Summary { ..old self, search_number: number })
+
+  Summary { ..self, search_number: number }
+}
+
 pub fn Summary.capacity(self) -> Capacity { @sums.size }
 
 // Adds a ticket, if it's in the summary's range.
 pub fn Summary.add(edit self, ticket: Ticket) {
   claim @capacity() == (old self).capacity() and @range == old @range
+  claim @search_number == old @search_number
   claim @count == old @count + Int(@range.first <= ticket <= @range.last)
   claim every number: Ticket {
     if (old self).spans(number) or number == ticket and @range.has(ticket) { @spans(number) }
@@ -102,6 +114,7 @@ pub fn Summary.add(edit self, ticket: Ticket) {
 // Does what `add` does for each ticket, and is faster.
 pub fn Summary.add_all(edit self, tickets: [Ticket]) {
   claim @capacity() == (old self).capacity() and @range == old @range
+  claim @search_number == old @search_number
   claim @count == old @count + tickets.count(ticket => @range.first <= ticket <= @range.last)
   claim every ticket in tickets {
     if @range.has(ticket) { @spans(ticket) }
@@ -129,6 +142,7 @@ fn Summary.add_runs(edit self, runs: [Run]) {
   proved require is_rising(members(runs)) and @count <= max_ticket + 1
   proved require every ticket in members(runs) { @range.first <= ticket <= @range.last }
   claim @adds_to(old self, members(runs)) and @sums.size == old @sums.size
+  claim @search_number == old @search_number
 
   ends = span_of(runs) else return
   @count += count_in(runs)

@@ -24,6 +24,13 @@ test "running sums equal those made at once, in any order" (
   expect running == Summary.of(tickets, 7, range)
 }
 
+test "a summary keeps its search's number as tickets are added" {
+  var running = Summary.new(4).for_search(0)
+  running.add(1)
+  running.add_all([2, 3])
+  expect running.search_number == 0 and running == Summary.of([1, 2, 3], 4).for_search(0)
+}
+
 test "the fingerprint tells apart sets that have the same power sums" {
   left = Summary.of([1, 5, 6], 2)
   right = Summary.of([2, 3, 7], 2)

@@ -33,6 +33,9 @@ pub const max_ticket = field.prime - 1
 // An Int from 0 to max_ticket.
 pub type Ticket = field.Residue
 
+// Tells one search's replies from another's. It's an Int from 0 to max_ticket.
+pub type SearchNumber = field.Residue
+
 // A summary's bytes have 16 bits for its capacity.
 pub const max_capacity = 65_535
 

@@ -1,18 +1,20 @@
 // A summary as bytes. Numbers are unsigned and little-endian.
 //
 //   offset  size
-//        0     1  the format's version, which is 1
+//        0     1  the format's version, which is 2 if there's a search's number, and otherwise 1
 //        1     2  the capacity
 //        3    16  the first and last numbers of the range
 //       19     8  how many tickets there are
 //       27    16  the lowest and highest tickets, or zeros if there are none
 //       43     8  the fingerprint
 //       51     8  each power sum, from the first power up to the capacity
+//     then     8  the search's number, in version 2 only
 //      end     4  the CRC-32 of all the bytes before it
 
 part of tickets
 
-const format_version = 1
+const plain_version = 1
+const numbered_version = 2
 
 const capacity_at = 1
 const range_at = 3
@@ -20,6 +22,7 @@ const count_at = 19
 const span_at = 27
 const fingerprint_at = 43
 const sums_at = 51
+const search_number_size = 8
 const checksum_size = 4
 
 pub type Unreadable =
@@ -42,9 +45,12 @@ Unreadable is Shown {
 
 // Whether the bytes are the summary's, by the table at the top of this file.
 spec fn is_encoding(bytes: [u8], summary: Summary) -> Bool {
-  bytes.size == 55 + 8 * summary.sums.size
+  bytes.size == (if summary.search_number is none { 55 } else { 63 }) + 8 * summary.sums.size
     and has_right_checksum(bytes)
-    and bytes[0] == 1
+    and match summary.search_number {
+      none => bytes[0] == 1
+      some(number) => bytes[0] == 2 and bytes.load_le64(51 + 8 * summary.sums.size) == number
+    }
     and bytes.load_le16(1) == summary.sums.size
     and bytes.load_le64(3) == summary.range.first
     and bytes.load_le64(11) == summary.range.last
@@ -66,19 +72,22 @@ pub proof fn summary_reads_back(summary: Summary) {
 }
 
 pub fn Summary.to_bytes(self) -> List<u8> {
-  // The size depends on the capacity alone.
-  claim result.size == 55 + 8 * @sums.size
+  // The size doesn't depend on the tickets.
+  claim result.size == 55 + 8 * @sums.size + if @search_number is none { 0 } else { 8 }
   claim is_encoding(result, self)
 
-  checksum_at = sums_at + 8 * @sums.size
+  is_numbered = @search_number is not none
+  sums_end = sums_at + 8 * @sums.size
+  checksum_at = sums_end + if is_numbered { search_number_size } else { 0 }
   var bytes = List.filled(checksum_at + checksum_size, u8(0))
-  bytes[0] = format_version
+  bytes[0] = if is_numbered { numbered_version } else { plain_version }
   bytes.store_le16(capacity_at, u16(@capacity()))
   write_range(edit bytes, range_at, @range)
   bytes.store_le64(count_at, u64(@count))
   if @span is some(span) { write_range(edit bytes, span_at, span) }
   bytes.store_le64(fingerprint_at, @fingerprint)
-  write_sums(edit bytes[sums_at..checksum_at], @sums)
+  write_sums(edit bytes[sums_at..sums_end], @sums)
+  if @search_number is some(number) { bytes.store_le64(sums_end, u64(number)) }
   bytes.store_le32(checksum_at, crc.crc32(0, bytes[..checksum_at]))
   bytes
 }
@@ -139,11 +148,13 @@ pub fn Summary.from_bytes(bytes: [u8]) -> Summary fails Unreadable {
   if bytes.size <= checksum_size { fail :damaged }
   body = bytes[..bytes.size - checksum_size]
   if bytes.load_le32(body.size) != crc.crc32(0, body) { fail :damaged }
-  if body[0] != format_version { fail :unknown_version(body[0]) }
+  is_numbered = body[0] == numbered_version
+  if body[0] != plain_version and not is_numbered { fail :unknown_version(body[0]) }
 
   if body.size < sums_at { fail :impossible }
   capacity = Capacity.of(body.load_le16(capacity_at)) else fail :impossible
-  if body.size != sums_at + 8 * capacity { fail :impossible }
+  sums_end = sums_at + 8 * capacity
+  if body.size != sums_end + if is_numbered { search_number_size } else { 0 } { fail :impossible }
 
   range = read_range(body, range_at)
   count = body.load_le64(count_at)
@@ -152,10 +163,11 @@ pub fn Summary.from_bytes(bytes: [u8]) -> Summary fails Unreadable {
   if count == 0 and (ends.first, ends.last) != (0, 0) { fail :impossible }
 
   var sums = List.filled(capacity, field.zero)
-  read_sums(body[sums_at..], edit sums)
+  read_sums(body[sums_at..sums_end], edit sums)
   Summary {
     range,
     count: Int(count),
+    search_number: if is_numbered { read_residue(body, sums_end) } else { none },
     span: if count > 0 { ends } else { none },
     fingerprint: body.load_le64(fingerprint_at),
     sums,

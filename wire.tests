@@ -26,6 +26,46 @@ test "the format, as worked out by another program" {
   expect codec.hex(sample().to_bytes()) == fields.join("")
 }
 
+test "a search's number adds 8 bytes, as worked out by another program" {
+  summary = Summary.of([1, 2, 3], 4)
+  fields = [
+    "0000000000000000000000000000001b",
+    "0300000000000000",
+    "01000000000000000300000000000000",
+    "7c439b80af786d45",
+    "06000000000000000e0000000000000024000000000000006200000000000000",
+  ].join("")
+
+  (plain, numbered) = (summary.to_bytes(), summary.for_search(max_ticket).to_bytes())
+  expect plain.size == 87 and codec.hex(plain) == "010400" + fields + "313a063c"
+  expect numbered.size == 95
+    and codec.hex(numbered) == "020400" + fields + "000000000000001b" + "0fb32183"
+  expect Summary.from_bytes(numbered).search_number == max_ticket
+  expect summary.for_search(7).for_search(none).to_bytes() == plain
+}
+
+test "a summary reads back with its search's number" (
+  tickets: List<Ticket>,
+  number: SearchNumber?,
+) {
+  summary = Summary.of(tickets, each(1, 8, 19)).for_search(number)
+  read = Summary.from_bytes(summary.to_bytes())
+  expect read == summary and read.search_number == number
+}
+
+test "a search's number has to be in range, and be there just when the version says so" {
+  numbered = sample().for_search(0).to_bytes()
+  body = numbered[..numbered.size - 12]
+  expect Summary.from_bytes(with_checksum(body + [0; 8])).search_number == 0
+  for wrong in [
+    concat([body]),
+    concat([body, u64(field.prime).le_bytes()]),
+    concat([[1], body[1..], [0; 8]]),
+  ] {
+    expect Summary.from_bytes(with_checksum(wrong)) fails :impossible
+  }
+}
+
 test "a summary reads back the same" (tickets: List<Ticket>, range: TicketRange, extra: u8) {
   summary = Summary.of(tickets, 1 + Int(extra), range)
   expect Summary.from_bytes(summary.to_bytes()) == summary
@@ -37,7 +77,7 @@ test "a summary of the largest capacity reads back the same" {
 }
 
 test "a summary that's cut short, too long or wrong in any bit is refused" {
-  bytes = sample().to_bytes()
+  bytes = each(sample(), Summary.of([1, 2, 3], 4).for_search(max_ticket)).to_bytes()
   for size in 0..bytes.size { expect Summary.from_bytes(bytes[..size]) fails :damaged }
   expect Summary.from_bytes(bytes + [0]) fails :damaged
   for bit in 0..8 * bytes.size {
@@ -63,7 +103,9 @@ test "a right checksum doesn't excuse an impossible summary" {
   }
 
   expect Summary.from_bytes(with_checksum([1])) fails :impossible
-  expect Summary.from_bytes(with_checksum([2])) fails :unknown_version(2)
+  expect Summary.from_bytes(with_checksum([2])) fails :impossible
+  expect Summary.from_bytes(with_checksum([0])) fails :unknown_version(0)
+  expect Summary.from_bytes(with_checksum([3])) fails :unknown_version(3)
 }
 
 test "a summary with no tickets can't have a highest one" {
