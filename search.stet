@@ -7,7 +7,12 @@ part of tickets
 //
 // Its ranges make a tree, whose root is the first. A walk of that meets them in rising order, so
 // nothing has to be sorted.
-pub type Search { tree: List<Branch>, wanted_count: Size } where tree.size > 0
+pub type Search {
+  // Send this with each request, for the elevator to put on its reply.
+  pub readonly number: SearchNumber?,
+  tree: List<Branch>,
+  wanted_count: Size,
+} where tree.size > 0
   claim is_tree(@tree)
   claim @wanted_count == @tree.count(branch => branch.progress is :wanted)
   claim every at in 0..@tree.size { adds_up(@tree, at) }
@@ -127,14 +132,21 @@ pub proof fn ledger_replies_truly(
   same_set_is_permutation(elevator.tickets_in(reply.range), received + lacking)
 }
 
-pub fn Search.new(range: TicketRange = all_tickets) -> Search {
+// Give each search a fresh number. Without one, it can't tell its own replies from late ones to an
+// earlier search.
+pub fn Search.new(range: TicketRange = all_tickets, number: SearchNumber? = none) -> Search {
+  claim result.number == number
   claim every other: TicketRange { result.wants(other) == (other == range) }
   claim every ticket: Ticket { result.covers(ticket) == range.has(ticket) }
   claim every lost: List<Ticket> {
     if lost.all(ticket => range.has(ticket)) { result.is_on_track(lost) }
   }
 
-  Search { tree: [Branch { range, progress: :wanted, count: 0, parent: 0 }], wanted_count: 1 }
+  Search {
+    number,
+    tree: [Branch { range, progress: :wanted, count: 0, parent: 0 }],
+    wanted_count: 1,
+  }
 }
 
 // Returns the ranges whose summaries are still needed, in rising order.

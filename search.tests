@@ -309,3 +309,36 @@ test "an elevator that only gains tickets is never refused, however late its rep
   named = search.named_so_far()
   expect at_first.all(ticket => office.has(ticket) != named.has(ticket))
 }
+
+fn over_link(summary: Summary, number: SearchNumber?) -> Summary {
+  Summary.from_bytes(summary.for_search(number).to_bytes())
+}
+
+test "a late reply to an earlier search isn't believed" {
+  elevator = ledger_of(numbered(70_001, 600), 32)
+  office = ledger_of(numbered(70_001, 300), 32)
+  at_noon = Summary.of(numbered(70_001, 300), 32)
+  var search = Search.new(number: 2)
+  search.receive(over_link(at_noon, 1), office)
+  search.receive(over_link(at_noon, none), office)
+  expect search.missing() is none and search.wanted() == [all_tickets]
+
+  while search.wanted().first() is some(range) {
+    search.receive(over_link(elevator.summary(range), search.number), office)
+  }
+
+  expect search.missing() == numbered(70_301, 300)
+}
+
+test "zero is a number, and a reply with another is ignored and not refused" {
+  (own, other): (SearchNumber?, SearchNumber?) = each((none, 0), (0, none))
+  reply = ledger_of([1, 2, 3], 4).summary()
+  office = ledger_of([1, 3], 4)
+  var search = Search.new(number: own)
+  expect search.number == own
+  search.receive(over_link(reply, other), office)
+  search.receive(over_link(Summary.of([1], 4), 7), office)
+  expect search.wanted() == [all_tickets]
+  search.receive(over_link(reply, own), office)
+  expect search.missing() == [2]
+}
