@@ -185,16 +185,18 @@ fn Search.push_wanted(self, parts: Parts, edit ranges: List<TicketRange>) {
 // After `:fewer_tickets`, restore the elevator's ledger and start a new search, since this one may
 // already have accepted a reply that's short.
 pub fn Search.receive(edit self, issued: Summary, office: Ledger) fails Mismatch {
-  spec is_wanted = (old self).wants(issued.range)
+  spec is_own = issued.search_number == old @number
+  spec is_wanted = is_own and (old self).wants(issued.range)
   spec received = office.tickets_in(issued.range)
   spec capacity = min(issued.sums.size, office.capacity)
   spec is_over_capacity = issued.count - received.size > capacity
 
   claim if fails or not is_wanted { identical(self, old self) }
   claim is_wanted or succeeds
+  claim @number == old @number
 
   // The range is done with, and any that take its place are a split of it.
-  claim if succeeds { not @wants(issued.range) }
+  claim if succeeds and is_own { not @wants(issued.range) }
   claim every range: TicketRange {
     if @wants(range) and not (old self).wants(range) {
       is_over_capacity

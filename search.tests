@@ -342,3 +342,21 @@ test "zero is a number, and a reply with another is ignored and not refused" {
   search.receive(over_link(reply, own), office)
   expect search.missing() == [2]
 }
+
+// Replies for the same ranges come from other searches, and from a day that's since grown.
+test "other searches' replies don't change the answer, at any depth" (seed: Int) {
+  var rng = random.new(seed), numbers: List<SearchNumber?> = [none, 0, 1, max_ticket]
+  rng.shuffle(edit numbers)
+  issued = numbered(500, 60)
+  lost = issued.filter(_ => rng.chance(0.3))
+  office = ledger_of(issued.filter(ticket => not lost.has(ticket)), 3)
+  var search = Search.new(number: numbers[0])
+  while rng.choice(search.wanted()) is some(range) {
+    earlier = Summary.of(issued[..rng.below(61)], 3, range)
+    for number in numbers[1..] { search.receive(over_link(earlier, number), office) }
+    expect search.wanted().has(range)
+    search.receive(over_link(Summary.of(issued, 3, range), numbers[0]), office)
+  }
+
+  expect search.missing() == lost
+}
