@@ -19,11 +19,12 @@ fn main() {
     if ticket % 37 != 0 { _ = office.record(ticket) }
   }
 
-  var search = Search.new()
+  // Each search needs a fresh number, such as the next from a counter that the office saves.
+  var search = Search.new(number: 1)
   while search.missing() is none {
     for range in search.wanted() {
-      // In real use, the range and the reply go over your link.
-      reply = elevator.summary(range).to_bytes()
+      // In real use, the range, the number and the reply go over your link.
+      reply = elevator.summary(range).for_search(search.number).to_bytes()
       search.receive(Summary.from_bytes(reply), office)
     }
   }
@@ -31,6 +32,8 @@ fn main() {
   Console.print("{search.named_so_far()}")  // [1036, 1073, 1110, 1147, 1184]
 }
 ```
+
+Give each search a fresh number, from 0 to `max_ticket`, and have the elevator put each request's number on its reply. A search takes only replies with its own number, or with none if it has none, and ignores the rest. **A search without a number can't tell an old reply from a new one,** and nor can one whose number was used before, so a late reply can have it say that nothing is missing when tickets are.
 
 demo/main.stet is a longer day, with an outage. Build it with `stet build demo/main.stet -o tmp/demo`.
 
@@ -41,14 +44,14 @@ demo/main.stet is a longer day, with an outage. Build it with `stet build demo/m
 | `ledger.summary(range)` | Sums up a range, or the whole day if you leave that out. |
 | `summary.for_search(number)` | Returns the summary with a search's number on it, or with none. `summary.search_number` reads it, and `compare` ignores it. |
 | `summary.to_bytes()`, `Summary.from_bytes(bytes)` | Write and read the format at the top of wire.stet. Reading fails with `Unreadable`. |
-| `Search.new(range)` | Starts the office's search of a range, or of the whole day. |
+| `Search.new(range, number)` | Starts the office's search of a range, or of the whole day. `search.number` reads its number, if you gave it one. |
 | `search.wanted()` | Lists the ranges to ask the elevator for. Each is two numbers, `first` and `last`. |
 | `search.receive(summary, office)` | Names or splits one range. Replies may be lost, repeated or out of order, so just ask again for what's still wanted. |
 | `search.missing()` | Returns the missing tickets, or none until the search is done. `named_so_far()` doesn't wait. |
 
 If you store the tickets yourself, you don't need a ledger. Keep a `Summary.new(capacity, range)`, and `add` each ticket to it exactly once, or make one with `Summary.of(tickets, capacity, range)` from a list with no repeats. It passes over tickets that are outside its range. `compare(issued, received)` then returns `:missing(tickets)` or `:split(ranges)`. It has no ledger to look in, so it can name a ticket that the office has, if the elevator added that ticket twice. A search refuses such a summary.
 
-- A ticket is any number from 0 to `max_ticket`, which has 19 digits. They needn't be consecutive. Check one from outside with `Ticket.of(number)`.
+- A ticket is any number from 0 to `max_ticket`, which has 19 digits. They needn't be consecutive. Check one from outside with `Ticket.of(number)`, and a search's number with `SearchNumber.of(number)`.
 - If the office has a ticket that the elevator's summary lacks, `receive` and `compare` fail with `:not_a_subset(range)`. That may only mean that a new ticket overtook the summary, which can happen to every reply while the elevator is still weighing. So search after it closes, or give `Search.new` a range that ends at a ticket that it has already issued. If a fresh summary is refused when its range has had no new tickets, the records need a look, and asking won't help.
 - The replies for a split's parts have to count at least as many tickets as the summary that was split. If the last of them would leave them short, `receive` fails with `:fewer_tickets(range)`, where the range is the one that was split. The elevator has lost tickets, so restore its ledger, and start a new search. A loss before the first summary, or one that new tickets make up for, can go unseen.
 - A summary doesn't say which elevator or day it's from, and its checksum catches accidents but not forgery. Those are your link's jobs.
@@ -85,7 +88,7 @@ The proofs cover the code that runs, at every capacity, including its vector ari
 - **Naming.** If the office has a subset of the elevator's tickets, it's never refused. If it's short by no more than the capacity, exactly the missing tickets are named. That holds for `compare`, and for the comparison that a search runs. `compare` fails with `:different_ranges` just when its summaries' ranges differ.
 - **Splitting.** For any summary at all, a comparison that isn't refused splits if the counts differ by more than the capacity, and at no other time. The parts cover the elevator's span with no gap or overlap, there are at most 256, and each is at most half as wide, rounded up.
 - **Searches.** Whatever replies arrive:
-  - A reply that's refused, or isn't for a range in `wanted()`, changes nothing. Any other finishes its range, or replaces it with ranges at most half as wide, rounded up.
+  - A reply that has another number than the search's, or isn't for a range in `wanted()`, is ignored. It changes nothing, and nor does one that's refused. Any other finishes its range, or replaces it with ranges at most half as wide, rounded up.
   - The wanted and finished ranges never overlap. They cover the search's range, apart from numbers outside the span of a summary that it accepted.
   - No ticket is named twice, or named when the office already has it.
   - `missing()` gives an answer just when nothing is wanted.

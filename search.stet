@@ -180,7 +180,8 @@ fn Search.push_wanted(self, parts: Parts, edit ranges: List<TicketRange>) {
 }
 
 // Compares one of the elevator's summaries with the office's ledger. One that isn't wanted, such as
-// a second copy, is ignored. If this fails, nothing has changed, and the range is still wanted.
+// a second copy, is ignored, and so is one whose number isn't this search's. If this fails, nothing
+// has changed, and the range is still wanted.
 //
 // After `:fewer_tickets`, restore the elevator's ledger and start a new search, since this one may
 // already have accepted a reply that's short.
@@ -273,6 +274,7 @@ pub fn Search.receive(edit self, issued: Summary, office: Ledger) fails Mismatch
     }
   }
 
+  if issued.search_number != @number { return }
   at = @find_wanted(issued.range) else return
   outcome = office.compare_with(issued)
   spec answer = outcome

@@ -13,11 +13,12 @@ fn main() {
     if not is_lost(ticket) { _ = office.record(ticket) }
   }
 
-  var search = Search.new()
+  // The next search would be number 2, so that it ignores late replies to this one.
+  var search = Search.new(number: 1)
   while search.missing() is none {
     for range in search.wanted() {
-      // The office sends the range's two numbers, and the elevator replies with these bytes.
-      reply = elevator.summary(range).to_bytes()
+      // The office sends the range and the number, and the elevator replies with these bytes.
+      reply = elevator.summary(range).for_search(search.number).to_bytes()
       search.receive(Summary.from_bytes(reply), office)
       named = search.named_so_far().size
       Console.print("{reply.size} bytes for {range}: {named} named so far")
