@@ -1,4 +1,5 @@
 import random
+import ./arrivals { added_up }
 
 fn compare_lists(issued: [Ticket], received: [Ticket], capacity: Capacity) -> Outcome {
   compare(Summary.of(issued, capacity), Summary.of(received, capacity))
@@ -65,11 +66,11 @@ test "stray tickets that fool the power sums are still refused" {
 }
 
 test "a ticket that the office added twice is refused" {
-  expect compare_lists([1, 2, 3, 4], [1, 1, 4], 4) fails :not_a_subset(_)
+  expect compare(Summary.of([1, 2, 3, 4], 4), added_up([1, 1, 4], 4)) fails :not_a_subset(_)
 }
 
 test "a count that its span has no room for is refused, since no split would end" {
-  expect compare_lists([5, 5, 5], [], 2) fails :not_a_subset(_)
+  expect compare(added_up([5, 5, 5], 2), Summary.new(2)) fails :not_a_subset(_)
 }
 
 test "summaries of different ranges are refused" {

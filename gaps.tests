@@ -1,5 +1,5 @@
 import random
-import ./arrivals { any_arrivals, any_range }
+import ./arrivals { added_up, any_arrivals, any_range }
 
 type Answer = outcome(Outcome) | refusal(Mismatch)
 
@@ -29,7 +29,7 @@ test "the office's comparison agrees with the plain one" (seed: Int) {
   if rng.chance(0.1) { received.push(any_range(edit rng, issued).first) }
   range = if rng.chance(0.5) { all_tickets } else { any_range(edit rng, issued) }
   expect agrees_with_compare(
-    Summary.of(issued, 1 + rng.below(12), range),
+    added_up(issued, 1 + rng.below(12), range),
     received,
     1 + rng.below(12),
   )
@@ -42,7 +42,7 @@ test "it agrees on all pairs of sets of five tickets, even if the elevator adds 
     List.filled_by(32, bits => List.filled_by(5, n => Ticket(n)).filter(n => (bits >> n) & 1 == 1))
   for issued in sets {
     for received in sets {
-      expect agrees_with_compare(Summary.of(issued + again, capacity), received, capacity)
+      expect agrees_with_compare(added_up(issued + again, capacity), received, capacity)
     }
   }
 }

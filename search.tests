@@ -1,4 +1,5 @@
 import random
+import ./arrivals { added_up }
 
 fn ledger_of(tickets: [Ticket], capacity: Capacity) -> Ledger {
   var ledger = Ledger.new(capacity)
@@ -76,7 +77,7 @@ test "a stray ticket doesn't keep the other ranges from being named" {
 test "a ticket that the elevator summed twice isn't named, since the office has it" {
   office = ledger_of([1, 5, 9], 4)
   var search = Search.new()
-  expect search.receive(Summary.of([1, 5, 5, 9], 4), office) fails :not_a_subset(_)
+  expect search.receive(added_up([1, 5, 5, 9], 4), office) fails :not_a_subset(_)
   expect search.named_so_far() == [] and search.wanted() == [all_tickets]
 }
 

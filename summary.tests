@@ -8,7 +8,8 @@ test "a summary has the plain sums of the tickets in its range" (
   range: TicketRange,
   extra_capacity: u8,
 ) {
-  summary = Summary.of(tickets, 1 + Int(extra_capacity), range)
+  var summary = Summary.new(1 + Int(extra_capacity), range)
+  summary.add_all(tickets)
   inside = tickets.filter(ticket => range.first <= ticket <= range.last)
   expect summary.count == inside.size
   expect summary.span?.first == inside.min() and summary.span?.last == inside.max()
@@ -19,9 +20,10 @@ test "running sums equal those made at once, in any order" (
   tickets: List<Ticket>,
   range: TicketRange,
 ) {
-  var running = Summary.new(7, range)
+  var running = Summary.new(7, range), at_once = Summary.new(7, range)
   for ticket in reverse tickets { running.add(ticket) }
-  expect running == Summary.of(tickets, 7, range)
+  at_once.add_all(tickets)
+  expect running == at_once
 }
 
 test "a summary keeps its search's number as tickets are added" {
