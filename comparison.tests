@@ -107,3 +107,10 @@ expect "{Mismatch.not_a_subset(TicketRange { first: 1, last: 9 })}"
 
 expect "{Mismatch.fewer_tickets(TicketRange { first: 1, last: 9 })}"
   == "among tickets 1 to 9, the elevator now counts fewer than it did"
+
+test "a ticket that's listed twice isn't named, and doesn't get the day refused" {
+  repeated = Summary.of([9, 5, 1, 5], 4)
+  expect compare(repeated, Summary.of([1, 5, 9], 4)) == :missing([])
+  expect repeated.count == 3 and repeated.to_bytes() == Summary.of([1, 5, 9], 4).to_bytes()
+  expect compare_lists([1, 5, 9], [1, 5, 5], 4) == :missing([9])
+}
