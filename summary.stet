@@ -63,6 +63,39 @@ pub spec fn those_in(range: TicketRange, tickets: [Ticket]) -> [Ticket] {
   tickets.filter(ticket => range.first <= ticket <= range.last)
 }
 
+// The numbers in the range that are listed, in rising order.
+pub spec fn once_each_in(range: TicketRange, tickets: [Int]) -> [Int] {
+  opaque
+
+  claim is_rising(result)
+  claim every number in result { range.first <= number <= range.last and tickets.has(number) }
+  claim every number in tickets {
+    if range.first <= number <= range.last { result.has(number) }
+  } by {
+    prove range_list(range.first, range.last + 1)[number - range.first] == number
+  }
+
+  range_list(range.first, range.last + 1).filter(number => tickets.has(number))
+}
+
+// Lists of the same tickets have the same summary, in any order and with any repeats.
+pub proof fn repeats_are_ignored(
+  left: List<Ticket>,
+  right: List<Ticket>,
+  capacity: Capacity,
+  range: TicketRange,
+) {
+  require every ticket: Ticket { left.has(ticket) == right.has(ticket) }
+  claim Summary.of(left, capacity, range) == Summary.of(right, capacity, range) by {
+    same_rising_lists(once_each_in(range, left), once_each_in(range, right))
+    one_summary(
+      Summary.of(left, capacity, range),
+      Summary.of(right, capacity, range),
+      once_each_in(range, left),
+    )
+  }
+}
+
 pub fn Summary.new(capacity: Capacity, range: TicketRange = all_tickets) -> Summary {
   claim result.capacity() == capacity and result.count == 0 and result.range == range
   claim result.is_of([]) and result.search_number is none
@@ -78,7 +111,10 @@ pub fn Summary.of(
   range: TicketRange = all_tickets,
 ) -> Summary {
   claim result.capacity() == capacity and result.range == range and result.search_number is none
-  claim result.is_of(those_in(range, tickets))
+  claim result.is_of(once_each_in(range, tickets))
+  claim if evaluation.is_distinct(those_in(range, tickets)) {
+    result.is_of(those_in(range, tickets))
+  }
 
   var summary = Summary.new(capacity, range)
   summary.add_all(tickets)

@@ -26,6 +26,17 @@ test "running sums equal those made at once, in any order" (
   expect running == at_once
 }
 
+test "a list's summary is that of adding each of its tickets once" (
+  tickets: List<Ticket>,
+  again: List<Size>,
+  range: TicketRange,
+) {
+  var once = Summary.new(7, range)
+  for ticket in Set.of(tickets) { once.add(ticket) }
+  repeats = if tickets.is_empty() { [] } else { again.map(at => tickets[at % tickets.size]) }
+  expect Summary.of(tickets + repeats, 7, range) == once
+}
+
 test "a summary keeps its search's number as tickets are added" {
   var running = Summary.new(4).for_search(0)
   running.add(1)

@@ -48,6 +48,16 @@ proof fn summary_of_same_set(summary: Summary, tickets: [Int], rising: [Int]) {
   same_set_is_permutation(tickets, rising)
 }
 
+proof fn one_summary(left: Summary, right: Summary, tickets: [Int]) {
+  require left.is_of(tickets), right.is_of(tickets), left.sums.size == right.sums.size
+  require left.range == right.range, left.search_number == right.search_number
+  claim left == right
+
+  prove every k, sum in left.sums { sum == right.sums[k] } by {
+    field.same_element(sum, right.sums[k])
+  }
+}
+
 proof fn same_set_is_permutation(left: [Int], right: [Int]) {
   require evaluation.is_distinct(left), evaluation.is_distinct(right)
   require (every number in left { right.has(number) }), every number in right { left.has(number) }
