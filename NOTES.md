@@ -3,7 +3,6 @@
 ## Open questions
 - **What if the office holds a ticket that the elevator never issued?** SPEC.md only covers a subset. For now that range is refused, and nothing in it is named. The stray ticket isn't named either, and the search never finishes. Unless the day was split, that range is the whole day. A search could instead split a refused range, and name the rest.
 - **Should a search pass over the office's tickets that are above the elevator's highest?** For now they're refused as strays, so new tickets can keep a search of the whole day from finishing while the elevator is weighing. Passing over them would hide a real stray there.
-- **Must a bare `Summary` count a repeated ticket once?** For now that's its caller's job, and `compare` can name a ticket that the elevator added twice. `add` can't notice in a fixed size, though `Summary.of` could drop its list's repeats.
 - **How large can a ticket number be?** The sums can't tell apart two numbers that differ by the prime, so numbers run from 0 to one below it. That covers every number of 18 digits.
 - **May the running sums lag behind the tickets?** SPEC.md says that each end keeps running sums. A `Summary` updates them with each ticket. A ledger holds back its latest tickets to sum them in runs, and adds them to each summary that it's asked for, so every summary is up to date.
 - **Must a search always go through the polynomial?** Where an elevator's tickets are consecutive, the gaps in the office's ledger are already the answer. SPEC.md calls for the polynomial's roots, so a search still builds it, and names only its roots.
@@ -18,6 +17,7 @@
 7. A search never names a ticket that the office held when its range was compared.
 8. A search never finishes if a split's parts count fewer tickets than the summary that was split. True replies from an elevator that only gains tickets are never refused for that.
 9. A reply with another search's number changes nothing.
+10. Repeats in the list given to `Summary.of` don't change the summary.
 
 ## Other rules
 - The ranges of a split run from the elevator's lowest ticket to its highest. Tickets that it issues later, outside those ranges, wait for the next search.

@@ -49,7 +49,7 @@ demo/main.stet is a longer day, with an outage. Build it with `stet build demo/m
 | `search.receive(summary, office)` | Names or splits one range. Replies may be lost, repeated or out of order, so just ask again for what's still wanted. |
 | `search.missing()` | Returns the missing tickets, or none until the search is done. `named_so_far()` doesn't wait. |
 
-If you store the tickets yourself, you don't need a ledger. Keep a `Summary.new(capacity, range)`, and `add` each ticket to it exactly once, or make one with `Summary.of(tickets, capacity, range)` from a list with no repeats. It passes over tickets that are outside its range. `compare(issued, received)` then returns `:missing(tickets)` or `:split(ranges)`. It has no ledger to look in, so it can name a ticket that the office has, if the elevator added that ticket twice. A search refuses such a summary.
+If you store the tickets yourself, you don't need a ledger. Keep a `Summary.new(capacity, range)`, and give it tickets with `add` or `add_all`. Those can't notice a repeat, so it's your job to add each ticket exactly once. Or make one with `Summary.of(tickets, capacity, range)`, which counts each ticket once, however often it's listed. A summary passes over tickets that are outside its range. `compare(issued, received)` then returns `:missing(tickets)` or `:split(ranges)`. It has no ledger to look in, so it can name a ticket that the office has, if the elevator added that ticket twice. A search refuses such a summary.
 
 - A ticket is any number from 0 to `max_ticket`, which has 19 digits. They needn't be consecutive. Check one from outside with `Ticket.of(number)`, and a search's number with `SearchNumber.of(number)`.
 - If the office has a ticket that the elevator's summary lacks, `receive` and `compare` fail with `:not_a_subset(range)`. That may only mean that a new ticket overtook the summary, which can happen to every reply while the elevator is still weighing. So search after it closes, or give `Search.new` a range that ends at a ticket that it has already issued. If a fresh summary is refused when its range has had no new tickets, the records need a look, and asking won't help.
@@ -76,7 +76,7 @@ These were measured on one core of a shared Xeon server with AVX-512. The harves
 
 The time to name tickets grows with the square of their number, so a capacity of 16 to 64 suits most days.
 
-`ledger.summary()` sums the latest tickets afresh on each call, up to about 4,000 of them, so call it when you need one and not after every ticket. Likewise, `wanted()` and `named_so_far()` go through the whole search, so in a large one, call them once a round and not after every reply. A ledger takes 1 KB. Outside its window, it takes another 16 bytes or so for each block of 64 numbers that has a ticket.
+`ledger.summary()` sums the latest tickets afresh on each call, up to about 4,000 of them, so call it when you need one and not after every ticket. Likewise, `wanted()` and `named_so_far()` go through the whole search, so in a large one, call them once a round and not after every reply. `Summary.of` sorts a copy of its list to find the repeats, so `add_all` is up to twice as quick if you know that there are none. A ledger takes 1 KB. Outside its window, it takes another 16 bytes or so for each block of 64 numbers that has a ticket.
 
 ## What's proved, checked and tested
 
@@ -84,7 +84,7 @@ The proofs cover the code that runs, at every capacity, including its vector ari
 
 **Proved:**
 - **Ledgers.** A ledger holds just the tickets that it was given, and `record` returns false just for a repeat. Its summary of any range has the count, span, fingerprint and power sums of its tickets in that range, each counted once.
-- **Summaries.** `Summary.of`, `add` and `add_all` add just the tickets that are in range, and keep the capacity. A summary has no search's number until `for_search` gives it one, which changes nothing else. A summary's bytes number 55 plus 8 times its capacity, and 8 more with a search's number. They follow the format in wire.stet, and read back as the same summary with the same number, unless tickets added twice have made its count larger than the prime. No other bytes are read as a summary, and bytes are refused as `:damaged` just when their checksum is absent or wrong.
+- **Summaries.** `Summary.of`, `add` and `add_all` add just the tickets that are in range, and keep the capacity. `Summary.of` counts each once, so lists of the same tickets have the same summary, in any order and with any repeats. A summary has no search's number until `for_search` gives it one, which changes nothing else. A summary's bytes number 55 plus 8 times its capacity, and 8 more with a search's number. They follow the format in wire.stet, and read back as the same summary with the same number, unless tickets added twice have made its count larger than the prime. No other bytes are read as a summary, and bytes are refused as `:damaged` just when their checksum is absent or wrong.
 - **Naming.** If the office has a subset of the elevator's tickets, it's never refused. If it's short by no more than the capacity, exactly the missing tickets are named. That holds for `compare`, and for the comparison that a search runs. `compare` fails with `:different_ranges` just when its summaries' ranges differ.
 - **Splitting.** For any summary at all, a comparison that isn't refused splits if the counts differ by more than the capacity, and at no other time. The parts cover the elevator's span with no gap or overlap, there are at most 256, and each is at most half as wide, rounded up.
 - **Searches.** Whatever replies arrive:

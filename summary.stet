@@ -103,8 +103,8 @@ pub fn Summary.new(capacity: Capacity, range: TicketRange = all_tickets) -> Summ
   Summary { range, count: 0, span: none, fingerprint: 0, sums: List.filled(capacity, field.zero) }
 }
 
-// Sums up those of the tickets that are in the range. They can be in any order, but each has to
-// be listed just once.
+// Sums up those of the tickets that are in the range. They can be in any order, and each counts
+// once, however often it's listed.
 pub fn Summary.of(
   tickets: [Ticket],
   capacity: Capacity,
@@ -116,8 +116,12 @@ pub fn Summary.of(
     result.is_of(those_in(range, tickets))
   }
 
+  var once = tickets.filter(ticket => range.has(ticket))
+  once.sort()
+  once.dedup()
   var summary = Summary.new(capacity, range)
-  summary.add_all(tickets)
+  summary.add_all(once)
+  proof summary_of_each_once(summary, once, tickets)
   summary
 }
 
@@ -131,7 +135,7 @@ pub fn Summary.for_search(take self, number: SearchNumber?) -> Summary {
 
 pub fn Summary.capacity(self) -> Capacity { @sums.size }
 
-// Adds a ticket, if it's in the summary's range.
+// Adds a ticket, if it's in the summary's range. The caller has to add each one just once.
 pub fn Summary.add(edit self, ticket: Ticket) {
   claim @capacity() == (old self).capacity() and @range == old @range
   claim @search_number == old @search_number

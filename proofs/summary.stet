@@ -48,6 +48,28 @@ proof fn summary_of_same_set(summary: Summary, tickets: [Int], rising: [Int]) {
   same_set_is_permutation(tickets, rising)
 }
 
+proof fn summary_of_each_once(summary: Summary, once: [Ticket], tickets: [Ticket]) {
+  spec inside = those_in(summary.range, tickets)
+
+  require is_rising(once), summary.is_of(those_in(summary.range, once))
+  require (every ticket in once { inside.has(ticket) }), every ticket in inside { once.has(ticket) }
+
+  claim summary.is_of(once_each_in(summary.range, tickets))
+  claim if evaluation.is_distinct(inside) { summary.is_of(inside) }
+
+  all_are_in(summary.range, once)
+  same_rising_lists(once, once_each_in(summary.range, tickets))
+  if evaluation.is_distinct(inside) {
+    same_set_is_permutation(once, inside)
+    summary_ignores_order(summary, once, inside)
+  }
+}
+
+proof fn all_are_in(range: TicketRange, tickets: [Ticket]) {
+  require every ticket in tickets { range.first <= ticket <= range.last }
+  claim those_in(range, tickets) == tickets
+}
+
 proof fn one_summary(left: Summary, right: Summary, tickets: [Int]) {
   require left.is_of(tickets), right.is_of(tickets), left.sums.size == right.sums.size
   require left.range == right.range, left.search_number == right.search_number

@@ -24,6 +24,14 @@ fn names_a_day_of_a_million() -> Bool {
   search.missing() == lost
 }
 
+fn counts_a_million_once_each() -> Bool {
+  var elevator = Ledger.new(32)
+  listed: List<Ticket> = List.filled_by(2_000_000, i => max_ticket - 7919 * i % 1_000_000)
+  for ticket in listed { _ = elevator.record(ticket) }
+  summary = Summary.of(listed, 32)
+  summary.count == 1_000_000 and summary == elevator.summary()
+}
+
 // Tests run vector code a lane at a time, so this runs each way of summing a run as it's built.
 fn ledger_sums_agree(capacity: tickets.Capacity) -> Bool {
   numbers: List<Ticket> = List.filled_by(6000, i => max_ticket - 6000 + i)
@@ -55,4 +63,5 @@ fn main() {
   if not names_from_one_summary(3000, 2048, 2048) { panic("wrong for 2,048 missing tickets") }
   if not names_from_one_summary(500, 100, max_capacity) { panic("wrong at the largest capacity") }
   if not names_a_day_of_a_million() { panic("wrong for a day of a million tickets") }
+  if not counts_a_million_once_each() { panic("wrong for a million tickets listed twice") }
 }
