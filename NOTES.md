@@ -1,11 +1,7 @@
 # Notes
 
 ## Open questions
-- **What if the office holds a ticket that the elevator never issued?** SPEC.md only covers a subset. For now that range is refused, and nothing in it is named. The stray ticket isn't named either, and the search never finishes. Unless the day was split, that range is the whole day. A search could instead split a refused range, and name the rest.
-- **Should a search pass over the office's tickets that are above the elevator's highest?** For now they're refused as strays, so new tickets can keep a search of the whole day from finishing while the elevator is weighing. Passing over them would hide a real stray there.
-- **How large can a ticket number be?** The sums can't tell apart two numbers that differ by the prime, so numbers run from 0 to one below it. That covers every number of 18 digits.
-- **May the running sums lag behind the tickets?** SPEC.md says that each end keeps running sums. A `Summary` updates them with each ticket. A ledger holds back its latest tickets to sum them in runs, and adds them to each summary that it's asked for, so every summary is up to date.
-- **Must a search always go through the polynomial?** Where an elevator's tickets are consecutive, the gaps in the office's ledger are already the answer. SPEC.md calls for the polynomial's roots, so a search still builds it, and names only its roots.
+- **Is it acceptable that a `match` over every case of `Mismatch` needs an arm for `:fewer_tickets`?** Programs that use the package are meant to keep building, and that kind doesn't until it has the arm. A failure type of its own would break such a `match` on `receive` too, and also callers that declare `fails Mismatch`. Only reusing `:not_a_subset` would break nobody, and then the office couldn't tell the two apart.
 
 ## Rules that must always hold
 1. If the office holds some of an elevator's tickets, and is short by no more than the capacity, it's told exactly which ones are missing.
@@ -23,5 +19,9 @@
 - The ranges of a split run from the elevator's lowest ticket to its highest. Tickets that it issues later, outside those ranges, wait for the next search.
 - A split has two parts for each capacity's worth of missing tickets, or fewer if that leaves no part with more numbers than the capacity. It never has more than 256.
 - A ticket is named if it was missing when its range was compared, even if it has arrived since.
-- A reply that's both short of its split's count and not a superset of the office's tickets is refused as `:not_a_subset`.
+- A reply that leaves its split short and also lacks one of the office's tickets is refused as `:not_a_subset`.
 - A summary with a search's number is written as version 2 of the format, which an older office refuses as `:unknown_version`. One with no number is version 1.
+- A range in which the office holds a ticket that the elevator's summary lacks is refused, even if that ticket is above the elevator's highest. Nothing in that range is named, not even the stray, and the search doesn't finish.
+- Ticket numbers stop at `max_ticket`, since the sums can't tell apart two that differ by the prime.
+- A ledger's running sums may lag behind its tickets, so long as each summary is up to date.
+- A search names only the polynomial's roots, even where the gaps in the office's ledger are already the answer.

@@ -103,6 +103,7 @@ The proofs cover the code that runs, at every capacity, including its vector ari
 **Only tested:**
 - That the Graeffe steps propose only true roots, and enough of them for `roots.find` to end. `compare` uses them, and so does a search when the office's gaps are wide. They're tested on true summaries, on made-up sums, and on polynomials with repeated roots or too few.
 - That a whole search comes to an end, though each reply is proved to narrow it. The walk of a search's tree is proved to end, but not to be shallow.
+- That `compare` gives the same split whatever searches' numbers its summaries have, and that `:not_a_subset` comes before `:fewer_tickets` where both apply.
 - That the checksum catches damage. Every cut and every flipped bit of a sample is refused.
 - That the hash is SplitMix64's, that a split has two parts for each capacity's worth, and that a search tries the gaps before it falls back on `compare`.
 - That the built program agrees. test/large.stet runs each way of summing, and a day of a million tickets.
