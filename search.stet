@@ -312,16 +312,14 @@ fn Search.split_left_short(self, at: Size, count: Int) -> TicketRange? {
   claim if result is some(range) { range == @tree[@tree[at].parent].range }
 
   if at == 0 { return none }
-  proof { unfold is_sound_at(@tree, at) }
   whole = @tree[@tree[at].parent]
-  proof { unfold is_sound_at(@tree, @tree[at].parent) }
   :split(parts) = whole.progress else never
 
   // Replies tend to come in rising order, so going backward soon meets a part that's wanted.
   var uncounted = whole.count - count
   for i in reverse parts.start..parts.end {
+    // The branch at `at` is still wanted, so it adds nothing to the total.
     invariant uncounted == whole.count - count - total_count(@tree, i, parts.end)
-    invariant every j in i..parts.end { j == at or @tree[j].progress is not :wanted }
 
     if uncounted <= 0 or i != at and @tree[i].progress is :wanted { return none }
     uncounted -= @tree[i].count

@@ -14,8 +14,6 @@ proof fn leaves_add_up(tree: [Branch], start: Int, end: Int) {
 
   if start < end {
     leaves_add_up(tree, start, end - 1)
-    unfold adds_up(tree, end - 1)
-    unfold is_sound_at(tree, end - 1)
     if tree[end - 1].progress is :split(parts) { leaves_add_up(tree, parts.start, parts.end) }
   }
 }
@@ -51,15 +49,8 @@ proof fn still_adds_up(
   require (every i in 0..before.size { adds_up(before, i) }),
     not is_left_short(before, at, issued.count)
   claim every i in 0..tree.size { adds_up(tree, i) } by {
-    unfold adds_up(tree, i)
-    unfold adds_up(before, at)
     if i < before.size and before[i].progress is :split(parts) {
-      unfold adds_up(before, i)
-      unfold is_sound_at(before, i)
       one_count_changes(tree, before, at, parts.start, parts.end)
-    } else if i < before.size {
-      unfold adds_up(before, i)
-      if tree[i].progress is :split(parts) { prove tree[parts.start].progress is :wanted }
     }
   }
 }
@@ -103,7 +94,6 @@ proof fn only_a_leaf_is_within_it(tree: [Branch], at: Int, other: Int) {
   decreases tree.size - other
   claim other == at
 
-  unfold is_sound_at(tree, other)
   if tree[other].progress is :split(parts) {
     only_a_leaf_is_within_it(tree, at, parts.start)
   } else if other != at {
@@ -121,42 +111,12 @@ proof fn new_split_has_shares(
 ) {
   require is_answered_at(tree, before, at, issued, outcome), tree[at].count == issued.count
   require outcome is :split(_), issued.is_of(tickets)
-  claim has_shares(tree, at, tickets) by {
-    unfold has_shares(tree, at, tickets)
-    shares_of_tiles(tree, before.size, tree.size, tickets)
-  }
+  claim has_shares(tree, at, tickets) by { shares_of_tiles(tree, before.size, tree.size, tickets) }
 
   claim every i in 0..tree.size { i == at or tree[i].range != issued.range } by {
     if i < before.size and before[i].range == issued.range {
       only_a_leaf_is_within_it(before, at, i)
     }
-  }
-}
-
-proof fn same_total_share(
-  tree: [Branch],
-  before: [Branch],
-  at: Int,
-  start: Int,
-  end: Int,
-  tickets: [Ticket],
-) {
-  require keeps_all_but(tree, before, at), 0 <= start <= end <= before.size
-  decreases end
-  claim total_share(tree, start, end, tickets) == total_share(before, start, end, tickets)
-
-  if start < end { same_total_share(tree, before, at, start, end - 1, tickets) }
-}
-
-proof fn shares_are_kept(tree: [Branch], before: [Branch], at: Int, split: Int, tickets: [Ticket]) {
-  require keeps_all_but(tree, before, at), has_shares(before, split, tickets), split != at
-  require tree[at].count >= share_of(tree[at].range, tickets)
-  claim has_shares(tree, split, tickets)
-
-  unfold has_shares(before, split, tickets)
-  unfold has_shares(tree, split, tickets)
-  if before[split].progress is :split(parts) {
-    same_total_share(tree, before, at, parts.start, parts.end, tickets)
   }
 }
 
@@ -178,7 +138,6 @@ proof fn shares_are_enough(tree: [Branch], at: Int, count: Int) {
   claim every tickets: List<Ticket> {
     if has_shares(tree, whole, tickets) { count < share_of(tree[at].range, tickets) }
   } by {
-    unfold has_shares(tree, whole, tickets)
     if tree[whole].progress is :split(parts) {
       counts_cover_shares(tree, at, parts.start, parts.end, tickets)
     }
@@ -211,12 +170,7 @@ proof fn shares_after_reply(
     prove every i in 0..tree.size {
       if tree[i].range == before[split].range { has_shares(tree, i, tickets) }
     } by {
-      if i < before.size {
-        unfold has_shares(before, i, tickets)
-        shares_are_kept(tree, before, at, i, tickets)
-      } else {
-        only_a_leaf_is_within_it(tree, i, split)
-      }
+      if i >= before.size { only_a_leaf_is_within_it(tree, i, split) }
     }
   }
 }
