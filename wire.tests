@@ -72,7 +72,7 @@ test "a summary reads back the same" (tickets: List<Ticket>, range: TicketRange,
 }
 
 test "a summary of the largest capacity reads back the same" {
-  summary = Summary.of([0, max_ticket], max_capacity)
+  summary = Summary.of([0, max_ticket], max_capacity).for_search(each(none, max_ticket))
   expect Summary.from_bytes(summary.to_bytes()) == summary
 }
 
