@@ -2,7 +2,7 @@
 
 Names the scale tickets that an elevator issued and head office never received, without sending the list.
 
-Each end keeps running sums of its ticket numbers raised to the powers 1, 2, 3 and so on, modulo a prime. The office subtracts its sums from the elevator's, and gets a polynomial whose roots are the missing numbers. You choose the *capacity*, which is how many tickets one summary can name. A summary takes 55 bytes, 8 more for each ticket of capacity, and 8 for a search's number if it has one. If more are missing than that, the day is split into smaller ranges.
+Each end keeps running sums of its ticket numbers raised to the powers 1, 2, 3 and so on, modulo a prime. The office subtracts its sums from the elevator's, and gets a polynomial whose roots are the missing numbers. You choose the *capacity*, which is how many tickets one summary can name. A summary takes 55 bytes, 8 more for each ticket of capacity, and 8 for a search's number if it has one. If more are missing than the capacity, the day is split into smaller ranges.
 
 ## Using it
 
@@ -93,7 +93,7 @@ The proofs cover the code that runs, at every capacity, including its vector ari
   - No ticket is named twice, or named when the office already has it.
   - `missing()` gives an answer just when nothing is wanted.
   - Once a split's parts are all answered, at any depth, their replies count at least as many tickets as the summary that was split. So a finished search's ranges count at least as many as its first reply did.
-- **A search's answer.** If the replies are true, the office has a subset, and the same tickets stay lost throughout, then no reply is refused except as `:fewer_tickets`, and `missing()` gives exactly the lost tickets, however replies are lost, repeated or reordered. True replies to a search's own requests are never refused as `:fewer_tickets` if the elevator only gains tickets. Those are proved a call at a time, by `Search.is_on_track` and `Search.finds_none_gone`.
+- **A search's answer.** If the replies are true, the office has a subset, and the same tickets stay lost throughout, then no reply is refused except as `:fewer_tickets`, and any answer from `missing()` is exactly the lost tickets, however replies are lost, repeated or reordered. True replies to a search's own requests are never refused as `:fewer_tickets` if the elevator only gains tickets. Those are proved a call at a time, by `Search.is_on_track` and `Search.finds_none_gone`.
 - **Crashes.** No bytes can make `Summary.from_bytes` panic. No index, sum or conversion in the package can fail, apart from a summary's count after about 7 × 10¹⁸ additions.
 
 **Checked on every call:**
