@@ -1,7 +1,7 @@
 # Notes
 
 ## Open questions
-- **Is it acceptable that a `match` over every case of `Mismatch` needs an arm for `:fewer_tickets`?** Programs that use the package are meant to keep building, and that kind doesn't until it has the arm. A failure type of its own would break such a `match` on `receive` too, and also callers that declare `fails Mismatch`. Only reusing `:not_a_subset` would break nobody, and then the office couldn't tell the two apart.
+- **Is a 64-bit sum of hashes enough to tell that a two-way search's difference is over the capacity?** Counts and power sums can't tell, and a summary's bytes aren't to change, so that's all that is left. Rules 11 to 13 hold unless a reply's hashes also match, by chance, those of other tickets that have the same power sums and are within the capacity of the office's. No search could tell those two replies apart.
 
 ## Rules that must always hold
 1. If the office holds some of an elevator's tickets, and is short by no more than the capacity, it's told exactly which ones are missing.
@@ -14,14 +14,20 @@
 8. A search never finishes if a split's parts count fewer tickets than the summary that was split. True replies from an elevator that only gains tickets are never refused for that.
 9. A reply with another search's number changes nothing.
 10. Repeats in the list given to `Summary.of` don't change the summary.
+11. With true replies from an elevator that only gains tickets, a ticket that it recorded and then sent is never named as a stray, however tickets overtake replies.
+12. If neither ledger changes, true replies finish a two-way search with exactly the missing tickets and exactly the strays, however they're lost, repeated or reordered.
+13. A two-way search never guesses at a difference that's over the capacity. That counts the tickets in a reply's span that only the reply has, and those that only the office has when it arrives.
+14. A stray is a ticket that the office held when the search began, and none is given until the search is finished.
+15. A two-way search never refuses a true reply as `:not_a_subset`, and a reply that no set of tickets could give settles nothing.
 
 ## Other rules
 - The ranges of a split run from the elevator's lowest ticket to its highest. Tickets that it issues later, outside those ranges, wait for the next search.
 - A split has two parts for each capacity's worth of missing tickets, or fewer if that leaves no part with more numbers than the capacity. It never has more than 256.
 - A ticket is named if it was missing when its range was compared, even if it has arrived since.
-- A reply that leaves its split short and also lacks one of the office's tickets is refused as `:not_a_subset`.
+- A two-way search sizes a split by the gap between the two ends' counts in the span, or by one more than the capacity if that's larger. So with no strays and no tickets arriving, it asks for the ranges that an ordinary search would.
+- A reply that leaves its split short and also lacks one of the office's tickets is refused as `:not_a_subset` by an ordinary search, and as `:fewer_tickets` by a two-way one. If no set of tickets could give that reply, it may be refused as either.
 - A summary with a search's number is written as version 2 of the format, which an older office refuses as `:unknown_version`. One with no number is version 1.
-- A range in which the office holds a ticket that the elevator's summary lacks is refused, even if that ticket is above the elevator's highest. Nothing in that range is named, not even the stray, and the search doesn't finish.
+- In an ordinary search, a range in which the office holds a ticket that the elevator's summary lacks is refused, even if that ticket is above the elevator's highest. Nothing in that range is named, not even the stray, and the search doesn't finish.
 - Ticket numbers stop at `max_ticket`, since the sums can't tell apart two that differ by the prime.
 - A ledger's running sums may lag behind its tickets, so long as each summary is up to date.
 - A search names only the polynomial's roots, even where the gaps in the office's ledger are already the answer.
