@@ -7,6 +7,7 @@ pub module
 must only panic explicitly
 
 part ranges, fingerprint, summary, comparison, wire, blocks, window, ledger, gaps, search
+part difference
 part proofs/fingerprint
 part proofs/summary
 part proofs/comparison
@@ -25,6 +26,7 @@ import ./algebra/power_sums { power_sum }
 import ./algebra/roots
 import ./algebra/rows
 import ./algebra/run_sums { Run, members }
+import ./algebra/signed_sums
 
 // The sums can't tell a number from one that's larger by the prime, so the numbers stop below it.
 // That leaves room for any number of 18 digits.
