@@ -276,7 +276,14 @@ pub fn Search.receive(edit self, issued: Summary, office: Ledger) fails Mismatch
 
   if issued.search_number != @number { return }
   at = @find_wanted(issued.range) else return
-  outcome = office.compare_with(issued)
+  @accept(at, issued, office.compare_with(issued))
+}
+
+// Finishes or splits a wanted branch, unless the reply would leave the split that it's in short.
+inline fn Search.accept(edit self, at: Size, issued: Summary, take outcome: Outcome)
+    fails Mismatch {
+  proved require is_wanted_at(@tree, at, issued.range)
+
   spec answer = outcome
   if @split_left_short(at, issued.count) is some(range) {
     proof shares_are_enough(@tree, at, issued.count)
