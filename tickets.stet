@@ -7,7 +7,7 @@ pub module
 must only panic explicitly
 
 part ranges, fingerprint, summary, comparison, wire, blocks, window, ledger, gaps, search
-part difference
+part difference, two_way
 part proofs/fingerprint
 part proofs/summary
 part proofs/comparison

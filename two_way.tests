@@ -1,0 +1,147 @@
+import ./arrivals { added_up }
+
+fn recorded(tickets: [Ticket], capacity: Capacity) -> Ledger {
+  var ledger = Ledger.new(capacity)
+  for ticket in tickets { _ = ledger.record(ticket) }
+  ledger
+}
+
+fn from_to(first: Ticket, last: Ticket, except: [Ticket] = []) -> List<Ticket> {
+  List.filled_by(last - first + 1, i => Ticket(first + i)).filter(ticket => not except.has(ticket))
+}
+
+fn range_of(first: Ticket, last: Ticket) -> TicketRange { TicketRange { first, last } }
+
+fn reply_of(
+  elevator: Ledger,
+  range: TicketRange = all_tickets,
+  number: SearchNumber = 1,
+) -> Summary {
+  Summary.from_bytes(elevator.summary(range).for_search(number).to_bytes())
+}
+
+data Found { missing: List<Ticket>, strays: List<Ticket>, rounds: Int }
+
+// Runs a search over a perfect link.
+fn search_both_ways(elevator: Ledger, office: Ledger, range: TicketRange = all_tickets) -> Found {
+  var search = TwoWaySearch.new(office, 1, range), rounds = 0
+  loop {
+    expect (search.missing() is none) == (search.strays() is none)
+    if search.missing() is some(missing) and search.strays() is some(strays) {
+      return Found { missing, strays, rounds }
+    }
+
+    rounds += 1
+    for part in search.wanted() { search.receive(reply_of(elevator, part), office) }
+  }
+}
+
+test "one reply names the lost tickets, and the strays inside and outside its span" {
+  lost: List<Ticket> = [70_010, 70_200, 70_201, 70_455, 70_600]
+  elevator = recorded(from_to(70_001, 70_600, except: [70_300]), 32)
+  office = recorded(from_to(70_001, 70_600, except: lost) + [69_990, 700_123], 32)
+  expect search_both_ways(elevator, office)
+    == Found { missing: lost, strays: [69_990, 70_300, 700_123], rounds: 1 }
+  expect search_both_ways(elevator, office, range_of(70_201, 70_400))
+    == Found { missing: [70_201], strays: [70_300], rounds: 1 }
+
+  var ordinary = Search.new(number: 1)
+  expect ordinary.receive(reply_of(elevator), office) fails :not_a_subset(_)
+}
+
+test "a difference of exactly the capacity takes one reply, and one more is split" {
+  elevator = recorded([0, 1, 2, 5, 9], 4)
+  expect search_both_ways(elevator, recorded([1, 3, 5, 7, 9], 4))
+    == Found { missing: [0, 2], strays: [3, 7], rounds: 1 }
+  expect search_both_ways(elevator, recorded([1, 3, 7, 9], 4))
+    == Found { missing: [0, 2, 5], strays: [3, 7], rounds: 2 }
+}
+
+test "a reply is split even if the counts, spans and power sums are all equal" {
+  elevator = recorded([0, 1, 5, 8, 12, 13], 3)
+  office = recorded([0, 2, 3, 10, 11, 13], 3)
+  expect elevator.summary().sums == office.summary().sums
+  expect search_both_ways(elevator, office)
+    == Found { missing: [1, 5, 8, 12], strays: [2, 3, 10, 11], rounds: 2 }
+}
+
+test "tickets outside the span use up no capacity, and an empty reply has no span" {
+  held = from_to(69_401, 70_600, except: [70_007])
+  office = recorded(held, 4)
+  expect search_both_ways(recorded(from_to(70_001, 70_600), 4), office)
+    == Found { missing: [70_007], strays: from_to(69_401, 70_000), rounds: 1 }
+  expect held.size == 1199
+  expect search_both_ways(Ledger.new(4), office) == Found { missing: [], strays: held, rounds: 1 }
+}
+
+test "a split keeps the strays that are outside its span" {
+  found = search_both_ways(recorded(from_to(10, 17), 2), recorded([0, 9, 12, 18, max_ticket], 2))
+  expect found
+    == Found { missing: from_to(10, 17, except: [12]), strays: [0, 9, 18, max_ticket], rounds: 2 }
+}
+
+test "a ticket that arrives after the search began is only the next search's stray" {
+  var elevator = recorded(from_to(101, 110) + from_to(201, 210), 4)
+  var office = recorded(from_to(101, 110, except: [103]) + from_to(201, 210, except: [205]), 4)
+  expect office.record(150)
+  var search = TwoWaySearch.new(office, 1)
+  reply = reply_of(elevator)
+  for ticket in [111, 211] { expect elevator.record(ticket) }
+  for ticket in [111, 211, 205, 160] { expect office.record(ticket) }
+  search.receive(reply, office)
+  expect search.missing() == [103] and search.strays() == [150]
+
+  var next = TwoWaySearch.new(office, 2)
+  next.receive(reply_of(elevator, number: next.number), office)
+  expect next.missing() == [103] and next.strays() == [150, 160]
+}
+
+test "tickets that overtake a reply use up its capacity" {
+  var elevator = recorded([1, 9], 2), office = recorded([1, 9], 2)
+  var search = TwoWaySearch.new(office, 1)
+  reply = reply_of(elevator)
+  for ticket in [4, 5, 6] { expect elevator.record(ticket) and office.record(ticket) }
+  search.receive(reply, office)
+  expect search.wanted() == [range_of(1, 3), range_of(4, 6), range_of(7, 9)]
+  for part in search.wanted() { search.receive(reply_of(elevator, part), office) }
+  expect search.missing() == [] and search.strays() == []
+}
+
+test "no strays are given if the elevator loses its ledger partway" {
+  elevator = recorded(from_to(1, 16), 4)
+  office = recorded(from_to(9, 16), 4)
+  var search = TwoWaySearch.new(office, 1)
+  search.receive(reply_of(elevator), office)
+  parts = search.wanted()
+  expect parts == [range_of(1, 4), range_of(5, 8), range_of(9, 12), range_of(13, 16)]
+
+  for part in parts[..2] { search.receive(reply_of(elevator, part), office) }
+  search.receive(reply_of(Ledger.new(4), parts[2]), office)
+  expect search.receive(reply_of(Ledger.new(4), parts[3]), office) fails :fewer_tickets(range)
+    and range == all_tickets
+  expect search.wanted() == [range_of(13, 16)] and search.named_so_far() == from_to(1, 8)
+  expect search.missing() is none and search.strays() is none
+}
+
+test "a short reply that's refused leaves no strays behind" {
+  elevator = recorded(from_to(1, 8), 4)
+  office = recorded([5, 6, 7], 4)
+  var search = TwoWaySearch.new(office, 1)
+  search.receive(reply_of(elevator), office)
+  search.receive(reply_of(elevator, range_of(1, 4)), office)
+  short = reply_of(recorded([6, 8], 4), range_of(5, 8))
+  expect search.receive(short, office) fails :fewer_tickets(_)
+  search.receive(reply_of(elevator, range_of(5, 8)), office)
+  expect search.missing() == [1, 2, 3, 4, 8] and search.strays() == []
+}
+
+test "other searches' replies are ignored, and one with a ticket added twice is refused" {
+  both = recorded([1, 2, 4], 4)
+  var search = TwoWaySearch.new(both, 2)
+  search.receive(Summary.new(4).for_search(1), both)
+  search.receive(Summary.new(4), both)
+  expect search.receive(added_up([1, 2, 2, 4], 4).for_search(2), both) fails :not_a_subset(_)
+  expect search.wanted() == [all_tickets]
+  search.receive(reply_of(both, number: 2), both)
+  expect search.missing() == [] and search.strays() == []
+}
