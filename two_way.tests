@@ -1,4 +1,5 @@
-import ./arrivals { added_up }
+import random
+import ./arrivals { added_up, any_arrivals, any_range }
 
 fn recorded(tickets: [Ticket], capacity: Capacity) -> Ledger {
   var ledger = Ledger.new(capacity)
@@ -144,4 +145,78 @@ test "other searches' replies are ignored, and one with a ticket added twice is 
   expect search.wanted() == [all_tickets]
   search.receive(reply_of(both, number: 2), both)
   expect search.missing() == [] and search.strays() == []
+}
+
+fn only_in(tickets: [Ticket], other: Ledger, range: TicketRange) -> List<Ticket> {
+  Set.of(tickets.filter(ticket => range.has(ticket) and not other.has(ticket))).keys().sorted()
+}
+
+test "replies that are lost, repeated or out of order still give exactly both lists" (seed: Int) {
+  var rng = random.new(seed)
+  all = any_arrivals(edit rng, 100)
+  (lost_rate, wrong_rate) = (rng.float(), rng.float())
+  issued = all.filter(_ => not rng.chance(wrong_rate * wrong_rate))
+  received = all.filter(_ => not rng.chance(lost_rate * lost_rate))
+  range = if rng.chance(0.5) { all_tickets } else { any_range(edit rng, all) }
+  (elevator, office) = (recorded(issued, 1 + rng.below(8)), recorded(received, 1 + rng.below(8)))
+  lost = only_in(issued, office, range)
+
+  // Any reply that was ever sent may arrive in any later round.
+  var search = TwoWaySearch.new(office, 1, range), sent = List<Summary>()
+  while not search.wanted().is_empty() {
+    expect search.missing() is none and search.strays() is none
+    for part in search.wanted() { sent.push(reply_of(elevator, part)) }
+    rng.shuffle(edit sent)
+    for reply in sent[..rng.below(sent.size + 1)] { search.receive(reply, office) }
+    expect search.named_so_far().all(ticket => lost.has(ticket))
+  }
+
+  expect search.missing() == lost and search.strays() == only_in(received, elevator, range)
+}
+
+// The elevator issues numbers in any order. Good and wrong tickets reach the office at any time.
+test "however tickets overtake replies, the strays are the wrong ones that were there at first" (
+  seed: Int,
+) {
+  var rng = random.new(seed), to_issue = from_to(500, 599)
+  rng.shuffle(edit to_issue)
+  var wrong = to_issue.split_off(80), in_transit = to_issue.split_off(40)
+  wrong_at_first = wrong.split_off(rng.below(21))
+  issued_at_first = copy in_transit
+  capacity = 1 + rng.below(6)
+  var elevator = recorded(issued_at_first, capacity)
+  var office = recorded(in_transit.split_off(rng.below(41)) + wrong_at_first, capacity)
+
+  var search = TwoWaySearch.new(office, 1), sent = List<Summary>()
+  while rng.choice(search.wanted()) is some(part) {
+    match rng.below(5) {
+      0 => sent.push(reply_of(elevator, part))
+      1 => if to_issue.pop() is some(ticket) and elevator.record(ticket) { in_transit.push(ticket) }
+      2 => if in_transit.pop() is some(ticket) { expect office.record(ticket) }
+      3 => if rng.chance(0.3) and wrong.pop() is some(ticket) { expect office.record(ticket) }
+      else => if rng.choice(sent) is some(reply) { search.receive(reply, office) }
+    }
+  }
+
+  named = search.named_so_far()
+  expect search.strays() == wrong_at_first.sorted()
+  expect named.all(ticket => elevator.has(ticket))
+  expect issued_at_first.all(ticket => office.has(ticket) or named.has(ticket))
+}
+
+test "with no strays, it asks for just the ranges that an ordinary search does" (seed: Int) {
+  var rng = random.new(seed)
+  issued = any_arrivals(edit rng, 300)
+  kept_rate = rng.float()
+  elevator = recorded(issued, 1 + rng.below(8))
+  office = recorded(issued.filter(_ => rng.chance(kept_rate)), 1 + rng.below(8))
+  range = if rng.chance(0.5) { all_tickets } else { any_range(edit rng, issued) }
+  var ordinary = Search.new(range, 1), two_way = TwoWaySearch.new(office, 1, range)
+  while rng.choice(ordinary.wanted()) is some(part) {
+    ordinary.receive(reply_of(elevator, part), office)
+    two_way.receive(reply_of(elevator, part), office)
+    expect two_way.wanted() == ordinary.wanted()
+  }
+
+  expect two_way.missing() == ordinary.missing() and two_way.strays() == []
 }
