@@ -2,7 +2,7 @@
 //
 // In a list of sums, the item at index k is the sum of the numbers raised to the power k + 1.
 
-part proofs/power_sums, proofs/newton
+part proofs/power_sums, proofs/newton, proofs/quotients
 
 import ./evaluation { has_just_roots, numbers_of, product_at, value_at }
 import ./field { Element, Residue, dot, element, one, unscaled, zero }
@@ -33,6 +33,29 @@ pub spec fn has_gained(sums: [Element], before: [Element], numbers: [Int]) -> Bo
 
 pub spec fn are_sums_of(sums: [Element], numbers: [Int]) -> Bool {
   every k in 0..sums.size { sums[k].number() == mod(power_sum(numbers, k + 1)) }
+}
+
+pub spec fn are_signed_sums(sums: [Element], added: [Int], subtracted: [Int]) -> Bool {
+  every k in 0..sums.size {
+    sums[k].number() == mod(power_sum(added, k + 1) - power_sum(subtracted, k + 1))
+  }
+}
+
+// The kth term from the top, when the polynomial whose roots were added is divided by the one whose
+// roots were subtracted. The division goes on past the whole part.
+pub spec fn quotient_term(added: [Int], subtracted: [Int], k: Int) -> Int {
+  decreases (subtracted.size, max(k + 1, 0))
+
+  if k < 0 { return 0 }
+  last = subtracted.last() else return true_term(added, k)
+  quotient_term(added, subtracted[..subtracted.size - 1], k)
+    + last * quotient_term(added, subtracted, k - 1)
+}
+
+pub spec fn is_top_of_quotient(terms: [Element], added: [Int], subtracted: [Int]) -> Bool {
+  every i in 0..terms.size {
+    terms[i].number() == mod(quotient_term(added, subtracted, terms.size - 1 - i))
+  }
 }
 
 // Adds the powers of one number.
@@ -159,6 +182,12 @@ pub fn polynomial(sums: [Element]) -> List<Element> {
     }
   }
 
+  claim every added: List<Int> {
+    every subtracted: List<Int> {
+      if are_signed_sums(sums, added, subtracted) { is_top_of_quotient(result, added, subtracted) }
+    }
+  }
+
   if sums.size <= known_factors.items.size {
     return solve_newton(sums, known_factors.items[..sums.size])
   }
@@ -187,6 +216,14 @@ simd fn solve_newton(sums: [Element], factors: [Element]) -> List<Element> {
     if numbers.size == sums.size and are_sums_of(sums, numbers) {
       newton_gives_the_roots(result, sums, factors, numbers)
     }
+  }
+
+  claim every added: List<Int> {
+    every subtracted: List<Int> {
+      if are_signed_sums(sums, added, subtracted) { is_top_of_quotient(result, added, subtracted) }
+    }
+  } by {
+    terms_are_true(sums, factors, added, subtracted, sums.size)
   }
 
   degree = sums.size

@@ -121,7 +121,7 @@ proof fn division_by_factor(terms: [Int], point: Int, x: Int) {
   if terms.size > 1 { division_by_factor(terms[1..], point, x) }
 }
 
-spec fn is_zero(terms: [Int]) -> Bool {
+pub spec fn is_zero(terms: [Int]) -> Bool {
   every term in terms { mod(term) == 0 }
 }
 
@@ -133,7 +133,7 @@ proof fn zero_quotient(terms: [Int], point: Int) {
   if terms.size > 1 { zero_quotient(terms[1..], point) }
 }
 
-proof fn too_many_roots(terms: [Int], points: [Int]) {
+pub proof fn too_many_roots(terms: [Int], points: [Int]) {
   require is_distinct(points), points.size >= terms.size
   require every x in points { 0 <= x < field.prime and is_root(terms, x) }
   decreases terms.size

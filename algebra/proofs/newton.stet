@@ -171,39 +171,61 @@ proof fn newtons_identity(roots: [Int], k: Int) {
   }
 }
 
-proof fn sums_are_true(sums: [Element], factors: [Element], roots: [Int], k: Int, count: Int) {
-  require are_sums_of(sums, roots), 0 <= count <= k <= sums.size
+proof fn sums_are_true(
+  sums: [Element],
+  factors: [Element],
+  added: [Int],
+  subtracted: [Int],
+  k: Int,
+  count: Int,
+) {
+  require are_signed_sums(sums, added, subtracted), 0 <= count <= k <= sums.size
   require every j in 0..k {
-    mod(newton_term(sums, factors, j)) == mod(true_term(roots, j))
+    mod(newton_term(sums, factors, j)) == mod(quotient_term(added, subtracted, j))
   }
 
   decreases count
-  claim mod(newton_sum(sums, factors, k, count)) == mod(true_sum(roots, k, count))
+  claim mod(newton_sum(sums, factors, k, count)) == mod(quotient_sum(added, subtracted, k, count))
 
   if count > 0 {
     j = count - 1
-    sums_are_true(sums, factors, roots, k, j)
+    sums_are_true(sums, factors, added, subtracted, k, j)
     modular.product_of_remainders(newton_term(sums, factors, j), nth(sums, k - j))
-    modular.product_of_remainders(true_term(roots, j), power_sum(roots, k - j))
+    modular.product_of_remainders(
+      quotient_term(added, subtracted, j),
+      power_sum(added, k - j) - power_sum(subtracted, k - j),
+    )
   }
 }
 
-proof fn terms_are_true(sums: [Element], factors: [Element], roots: [Int], k: Int) {
-  require are_sums_of(sums, roots), are_newton_factors(factors), 0 <= k <= sums.size <= factors.size
+proof fn terms_are_true(
+  sums: [Element],
+  factors: [Element],
+  added: [Int],
+  subtracted: [Int],
+  k: Int,
+) {
+  require are_signed_sums(sums, added, subtracted), are_newton_factors(factors)
+  require 0 <= k <= sums.size <= factors.size
   decreases k
   claim every j in 0..k + 1 {
-    mod(newton_term(sums, factors, j)) == mod(true_term(roots, j))
+    mod(newton_term(sums, factors, j)) == mod(quotient_term(added, subtracted, j))
   }
 
-  outer_terms(roots, 0)
+  top_of_quotient(added, subtracted)
   if k > 0 {
-    terms_are_true(sums, factors, roots, k - 1)
-    sums_are_true(sums, factors, roots, k, k)
-    newtons_identity(roots, k)
+    terms_are_true(sums, factors, added, subtracted, k - 1)
+    sums_are_true(sums, factors, added, subtracted, k, k)
+    identity_for_quotients(added, subtracted, k)
     factor = factors[k - 1].number()
     modular.product_of_remainders(factor, -k)
-    modular.substitute(0, factor, newton_sum(sums, factors, k, k), true_sum(roots, k, k))
-    modular.substitute(0, true_term(roots, k), factor * -k, 1)
+    modular.substitute(
+      0,
+      factor,
+      newton_sum(sums, factors, k, k),
+      quotient_sum(added, subtracted, k, k),
+    )
+    modular.substitute(0, quotient_term(added, subtracted, k), factor * -k, 1)
   }
 }
 
@@ -262,7 +284,7 @@ proof fn newton_gives_the_roots(
   require roots.size == sums.size, are_sums_of(sums, roots)
   claim has_just_roots(numbers_of(terms), roots)
 
-  terms_are_true(sums, factors, roots, sums.size)
+  terms_are_true(sums, factors, roots, [], sums.size)
   prove every x in 0..field.prime { evaluation.is_root(numbers_of(terms), x) == roots.has(x) } by {
     value_of_true_terms(numbers_of(terms), roots, x)
     true_terms_make_the_product(roots, x)
