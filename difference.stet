@@ -6,9 +6,84 @@ part of tickets
 // empty after a split.
 type TwoWayOutcome { outcome: Outcome, extra: List<Ticket> }
 
+pub spec fn all_but(tickets: [Int], others: [Int]) -> [Int] {
+  tickets.filter(ticket => not others.has(ticket))
+}
+
+// How many tickets are in just one of the lists.
+pub spec fn distance(left: [Int], right: [Int]) -> Int {
+  all_but(left, right).size + all_but(right, left).size
+}
+
+// Its tickets from the summary's lowest to its highest.
+pub spec fn Ledger.in_span_of(self, issued: Summary) -> [Int] {
+  if issued.span is some(span) { @tickets_in(span) } else { [] }
+}
+
+pub spec fn Summary.is_from(self, elevator: Ledger) -> Bool { @is_of(elevator.tickets_in(@range)) }
+
+// Whether the summary adds up to the office's tickets, with the missing ones and without the extra
+// ones, and those two lists are within the capacity.
+pub spec fn Summary.differs_by(self, office: Ledger, missing: [Int], extra: [Int]) -> Bool {
+  (received, capacity) = (office.in_span_of(self), min(@sums.size, office.capacity))
+  is_rising(missing)
+    and is_rising(extra)
+    and missing.size + extra.size <= capacity
+    and (every ticket in missing { not office.holds(ticket) })
+    and (every ticket in extra { received.has(ticket) })
+    and @agrees_with(all_but(received, extra) + missing, capacity)
+}
+
+pub spec fn is_within_capacity(issued: Summary, elevator: Ledger, office: Ledger) -> Bool {
+  distance(elevator.tickets_in(issued.range), office.in_span_of(issued))
+    <= min(issued.sums.size, office.capacity)
+}
+
+// Whether a difference that's over the capacity has the same summary as one that isn't. That takes
+// two different sets of tickets with the same 64-bit sum of hashes, as well as the same power sums.
+pub spec fn is_a_collision(issued: Summary, elevator: Ledger, office: Ledger) -> Bool {
+  not is_within_capacity(issued, elevator, office) and any missing: List<Ticket> {
+    any extra: List<Ticket> { issued.differs_by(office, missing, extra) }
+  }
+}
+
 // Only the summary's span is compared, so the office's tickets outside it use up no capacity.
 fn Ledger.compare_both_ways(self, issued: Summary) -> TwoWayOutcome fails Mismatch {
+  spec received = @in_span_of(issued)
+
+  claim succeeds or fails :not_a_subset(_)
+  claim if succeeds and result.outcome is :split(parts) {
+    is_split_of(issued, parts)
+      and result.extra.is_empty()
+      and (issued.span?.size() else 0) > min(issued.sums.size, @capacity)
+  }
+
+  // This holds because every answer is checked before it's returned.
+  claim if succeeds and result.outcome is :missing(named) {
+    issued.differs_by(self, named, result.extra)
+  }
+
+  // A true summary is never refused, and a difference that's within the capacity is named exactly.
+  claim every elevator: Ledger {
+    if issued.is_from(elevator) {
+      succeeds
+        and if is_within_capacity(issued, elevator, self) {
+          result.outcome is :missing(named)
+            and named == all_but(elevator.tickets_in(issued.range), received)
+            and result.extra == all_but(received, elevator.tickets_in(issued.range))
+        }
+    }
+  }
+
   room = issued.span?.size() else 0
+  prove every elevator: Ledger {
+    if issued.is_from(elevator) {
+      issued.count <= room and distance(elevator.tickets_in(issued.range), received) <= room
+    }
+  } by {
+    span_has_room(issued, elevator.tickets_in(issued.range), received)
+  }
+
   if issued.count > room { fail :not_a_subset(issued.range) }
 
   held: List<Run> = if issued.span is some(span) { @runs(span) } else { [] }
@@ -21,6 +96,10 @@ fn Ledger.compare_both_ways(self, issued: Summary) -> TwoWayOutcome fails Mismat
   // No two sets of tickets in so few numbers could differ by more than the capacity.
   if room <= capacity { fail :not_a_subset(issued.range) }
 
+  proof if issued.span is some(span) {
+    pigeonhole_in_range(received, ticket => ticket, span.first, span.last + 1)
+  }
+
   at_least = max((issued.count - count_in(held)).abs(), capacity + 1)
   TwoWayOutcome { outcome: :split(parts_to_ask_for(issued, at_least, capacity)), extra: [] }
 }
@@ -32,23 +111,87 @@ type Difference { missing: List<Ticket>, extra: List<Ticket> }
 fn difference_from(issued: Summary, held: [Run], capacity: Capacity) -> Difference? {
   require capacity <= issued.sums.size
 
+  spec range = issued.range
+  spec received = members(held)
+  proved require is_rising(received) and issued.count <= max_ticket + 1
+  proved require every ticket in received { range.first <= ticket <= range.last }
+
+  claim if result is some(found) {
+    is_rising(found.missing)
+      and is_rising(found.extra)
+      and found.missing.size + found.extra.size <= capacity
+      and (every ticket in found.extra { received.has(ticket) })
+      and issued.agrees_with(all_but(received, found.extra) + found.missing, capacity)
+  }
+
+  claim every elevator: Ledger {
+    if is_near(issued, elevator, received, capacity) {
+      result is some(found)
+        and found.missing == all_but(elevator.tickets_in(range), received)
+        and found.extra == all_but(received, elevator.tickets_in(range))
+    }
+  }
+
   surplus = issued.count - count_in(held)
+  prove every elevator: Ledger {
+    if is_near(issued, elevator, received, capacity) {
+      surplus
+        == all_but(elevator.tickets_in(range), received).size
+          - all_but(received, elevator.tickets_in(range)).size
+    }
+  } by {
+    common_tickets_cancel(elevator.tickets_in(range), received, 0)
+  }
+
   if surplus.abs() > capacity { return none }
 
   numbers = run_sums.numbers_in(held)
   var own = Summary.new(capacity, issued.range)
   own.add_runs(held)
+  prove own.is_of(received)
 
   // The work grows with the square of the sums, so it takes no more than there are tickets.
   needed = min(capacity, issued.count + numbers.size)
   differences = List.filled_by(needed, k => issued.sums[k].minus(own.sums[k]))
   divisor = signed_sums.divisor(differences, surplus)
   (extra, kept) = roots.among(divisor, numbers)
+  proof candidates_are_divided(divisor, numbers)
+  prove kept == all_but(received, extra) by { same_rising_lists(kept, all_but(received, extra)) }
+  prove every elevator: Ledger {
+    if is_near(issued, elevator, received, capacity) {
+      extra == all_but(received, elevator.tickets_in(range)) and extra.size == divisor.size - 1
+    }
+  } by {
+    sums_of_both_differences(differences, issued, own, elevator.tickets_in(range), received)
+    prove has_just_roots(numbers_of(divisor), all_but(received, elevator.tickets_in(range)))
+    same_rising_lists(extra, all_but(received, elevator.tickets_in(range)))
+  }
+
   if extra.size != divisor.size - 1 or surplus + 2 * extra.size > capacity { return none }
 
   var subset = Summary.new(capacity, issued.range)
   subset.add_all(kept)
+  prove subset.is_of(kept) by { all_are_in(issued.range, kept) }
+  prove every elevator: Ledger {
+    if is_near(issued, elevator, received, capacity) {
+      may_be_subset(issued, subset.count, subset.span)
+        and issued.adds_to(subset, as_tickets(all_but(elevator.tickets_in(range), received)))
+        and is_rising(as_tickets(all_but(elevator.tickets_in(range), received)))
+        and as_tickets(all_but(elevator.tickets_in(range), received))
+          == all_but(elevator.tickets_in(range), received)
+    }
+  } by {
+    the_rest_are_a_subset(issued, subset, elevator.tickets_in(range), received, kept)
+  }
+
   outcome = compare(issued, subset) catch _ { return none }
   :missing(missing) = outcome else return none
+  proof completion_agrees(issued, subset, kept, missing)
+  prove every elevator: Ledger {
+    if is_near(issued, elevator, received, capacity) {
+      missing == as_tickets(all_but(elevator.tickets_in(range), received))
+    }
+  }
+
   Difference { missing, extra }
 }

@@ -283,6 +283,10 @@ pub fn Search.receive(edit self, issued: Summary, office: Ledger) fails Mismatch
 inline fn Search.accept(edit self, at: Size, issued: Summary, take outcome: Outcome)
     fails Mismatch {
   proved require is_wanted_at(@tree, at, issued.range)
+  proved require match outcome {
+    :missing(named) => is_rising(named) and every ticket in named { issued.range.has(ticket) }
+    :split(parts) => is_split_of(issued, parts)
+  }
 
   spec answer = outcome
   if @split_left_short(at, issued.count) is some(range) {

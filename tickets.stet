@@ -15,6 +15,7 @@ part proofs/blocks
 part proofs/gaps
 part proofs/search
 part proofs/counts
+part proofs/difference
 
 import crc
 import masks

@@ -1,0 +1,104 @@
+// Why a comparison in both directions names exactly the tickets that each end lacks.
+
+part of tickets
+
+// Whether the summary is of the elevator's tickets, and they're within the capacity of these.
+spec fn is_near(issued: Summary, elevator: Ledger, received: [Int], capacity: Int) -> Bool {
+  issued.is_from(elevator) and distance(elevator.tickets_in(issued.range), received) <= capacity
+}
+
+spec fn as_tickets(numbers: [Int]) -> [Ticket] {
+  claim if (every number in numbers { 0 <= number <= max_ticket }) { result == numbers }
+
+  numbers.map(number => Ticket.of(number) else 0)
+}
+
+spec fn in_both(tickets: [Int], others: [Int]) -> [Int] {
+  tickets.filter(ticket => others.has(ticket))
+}
+
+proof fn common_and_own(tickets: [Int], others: [Int]) {
+  require is_rising(tickets)
+  claim is_rising(in_both(tickets, others)) and is_rising(all_but(tickets, others))
+  claim is_permutation(tickets, in_both(tickets, others) + all_but(tickets, others))
+}
+
+proof fn common_tickets_cancel(sent: [Int], received: [Int], k: Int) {
+  require is_rising(sent), is_rising(received)
+
+  spec (missing, extra) = (all_but(sent, received), all_but(received, sent))
+  claim sent.size - received.size == missing.size - extra.size
+  claim power_sum(sent, k) - power_sum(received, k) == power_sum(missing, k) - power_sum(extra, k)
+
+  common_and_own(sent, received)
+  common_and_own(received, sent)
+  common = in_both(sent, received)
+  same_rising_lists(common, in_both(received, sent))
+  totals_ignore_order(sent, common + missing, k)
+  totals_ignore_order(received, common + extra, k)
+  totals_join(common, missing, k)
+  totals_join(common, extra, k)
+}
+
+proof fn span_has_room(issued: Summary, sent: [Int], received: [Int]) {
+  require issued.is_of(sent), is_rising(sent), is_rising(received)
+  require every ticket in received {
+    issued.span is some(ends) and ends.first <= ticket <= ends.last
+  }
+
+  spec room = issued.span?.size() else 0
+  claim issued.count <= room and distance(sent, received) <= room
+
+  if issued.span is some(span) {
+    common_and_own(received, sent)
+    pigeonhole_in_range(sent + all_but(received, sent), ticket => ticket, span.first, span.last + 1)
+  }
+}
+
+proof fn sums_of_both_differences(
+  differences: [Element],
+  issued: Summary,
+  own: Summary,
+  sent: [Int],
+  received: [Int],
+) {
+  require issued.is_of(sent), own.is_of(received), is_rising(sent), is_rising(received)
+  require differences.size <= min(issued.sums.size, own.sums.size)
+  require every k, difference in differences {
+    difference.number() == modular.subtract_mod(issued.sums[k].number(), own.sums[k].number())
+  }
+
+  spec (missing, extra) = (all_but(sent, received), all_but(received, sent))
+  claim power_sums.are_signed_sums(differences, missing, extra)
+  claim signed_sums.are_apart(missing, extra) and is_rising(extra)
+
+  common_and_own(received, sent)
+  prove every k in 0..differences.size {
+    differences[k].number() == mod(power_sum(missing, k + 1) - power_sum(extra, k + 1))
+  } by {
+    common_tickets_cancel(sent, received, k + 1)
+    modular.difference_of_remainders(power_sum(sent, k + 1), power_sum(received, k + 1))
+  }
+}
+
+proof fn the_rest_are_a_subset(
+  issued: Summary,
+  subset: Summary,
+  sent: [Int],
+  received: [Int],
+  kept: [Int],
+) {
+  require issued.is_of(sent), subset.is_of(kept), issued.range == subset.range
+  require is_rising(sent), is_rising(received), kept == all_but(received, all_but(received, sent))
+
+  spec missing = all_but(sent, received)
+  claim may_be_subset(issued, subset.count, subset.span)
+  claim issued.adds_to(subset, missing) and is_rising(missing) and as_tickets(missing) == missing
+
+  common_and_own(sent, received)
+  common_and_own(received, all_but(received, sent))
+  same_rising_lists(kept, in_both(sent, received))
+  summary_ignores_order(issued, sent, kept + missing)
+  summary_grows(issued, subset, kept, missing)
+  subset_is_possible(issued, subset.count, subset.span, sent, kept)
+}
