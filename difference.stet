@@ -34,6 +34,12 @@ pub spec fn Summary.differs_by(self, office: Ledger, missing: [Int], extra: [Int
     and @agrees_with(all_but(received, extra) + missing, capacity)
 }
 
+pub spec fn Summary.has_small_difference(self, office: Ledger) -> Bool {
+  any missing: List<Ticket> {
+    any extra: List<Ticket> { @differs_by(office, missing, extra) }
+  }
+}
+
 pub spec fn is_within_capacity(issued: Summary, elevator: Ledger, office: Ledger) -> Bool {
   distance(elevator.tickets_in(issued.range), office.in_span_of(issued))
     <= min(issued.sums.size, office.capacity)
@@ -42,9 +48,7 @@ pub spec fn is_within_capacity(issued: Summary, elevator: Ledger, office: Ledger
 // Whether a difference that's over the capacity has the same summary as one that isn't. That takes
 // two different sets of tickets with the same 64-bit sum of hashes, as well as the same power sums.
 pub spec fn is_a_collision(issued: Summary, elevator: Ledger, office: Ledger) -> Bool {
-  not is_within_capacity(issued, elevator, office) and any missing: List<Ticket> {
-    any extra: List<Ticket> { issued.differs_by(office, missing, extra) }
-  }
+  not is_within_capacity(issued, elevator, office) and issued.has_small_difference(office)
 }
 
 // Only the summary's span is compared, so the office's tickets outside it use up no capacity.

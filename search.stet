@@ -45,6 +45,8 @@ spec fn total_count(tree: [Branch], start: Int, end: Int) -> Int {
   if 0 <= start <= end <= tree.size { tree[start..end].sum(branch => branch.count) } else { 0 }
 }
 
+pub spec fn Search.range(self) -> TicketRange { @tree[0].range }
+
 // Whether it has accepted a reply for the range that counted this many tickets.
 pub spec fn Search.has_counted(self, range: TicketRange, count: Int) -> Bool {
   any branch in @tree {
@@ -288,6 +290,61 @@ inline fn Search.accept(edit self, at: Size, issued: Summary, take outcome: Outc
     :split(parts) => is_split_of(issued, parts)
   }
 
+  claim if fails { identical(self, old self) and fails :fewer_tickets(_) }
+  claim @number == old @number and @range() == (old self).range()
+  claim is_within(issued.range, @range()) and not (old self).has_split(issued.range)
+  claim every ticket: Ticket {
+    if succeeds {
+      @awaits(ticket)
+        == if issued.range.has(ticket) {
+          old outcome is :split(_) and issued.spans(ticket)
+        } else {
+          (old self).awaits(ticket)
+        }
+    }
+  }
+
+  claim every ticket: Ticket {
+    @has_named(ticket)
+      == ((old self).has_named(ticket)
+        or succeeds and old outcome is :missing(named) and named.has(ticket))
+  }
+
+  claim every range: TicketRange {
+    @has_split(range)
+      == ((old self).has_split(range)
+        or succeeds and old outcome is :split(_) and range == issued.range)
+  }
+
+  claim if succeeds {
+    not @wants(issued.range) and @has_counted(issued.range, issued.count)
+  }
+
+  claim every range: TicketRange {
+    if @wants(range) and not (old self).wants(range) {
+      range.size() < issued.range.size() and 2 * range.size() <= issued.range.size() + 1
+    }
+  }
+
+  claim if fails :fewer_tickets(range) { @has_split(range) }
+  claim every tickets: List<Ticket> {
+    if succeeds and old outcome is :split(_) and issued.is_of(tickets) {
+      @finds_none_gone(issued.range, tickets)
+    }
+  }
+
+  claim every range: TicketRange {
+    every tickets: List<Ticket> {
+      if (old self).has_split(range)
+          and (old self).finds_none_gone(range, tickets)
+          and issued.count >= share_of(issued.range, tickets) {
+        @finds_none_gone(range, tickets) and not (fails :fewer_tickets(short) and short == range)
+      }
+    }
+  }
+
+  proof wanted_range_stands_alone(@tree, at)
+
   spec answer = outcome
   if @split_left_short(at, issued.count) is some(range) {
     proof shares_are_enough(@tree, at, issued.count)
@@ -310,6 +367,7 @@ inline fn Search.accept(edit self, at: Size, issued: Summary, take outcome: Outc
 
   @wanted_count -= 1
   proof what_changed(@tree, old @tree, at, issued, answer)
+  proof parts_stay_in_the_span(issued, answer)
   proof still_adds_up(@tree, old @tree, at, issued, answer)
   proof shares_after_reply(@tree, old @tree, at, issued, answer)
 }

@@ -13,6 +13,24 @@ pub type TwoWaySearch {
   // The strays so far, in the order that replies showed them.
   found: List<Ticket>,
 }
+  claim @search.number == @number and evaluation.is_distinct(@found)
+  claim every ticket in @found {
+    @at_start.holds(ticket) and @search.range().has(ticket) and not @search.awaits(ticket)
+  }
+
+// Whether, outside the ranges that are still wanted, it has found exactly how the elevator's ledger
+// differs from the one that the search began with.
+pub spec fn TwoWaySearch.is_on_track(self, elevator: Ledger) -> Bool {
+  every ticket: Ticket {
+    is_done = @search.range().has(ticket) and not @search.awaits(ticket)
+    @search.has_named(ticket) == (is_done and has_alone(elevator, @at_start, ticket))
+      and @found.has(ticket) == (is_done and has_alone(@at_start, elevator, ticket))
+  }
+}
+
+pub spec fn has_alone(ledger: Ledger, other: Ledger, ticket: Ticket) -> Bool {
+  ledger.holds(ticket) and not other.holds(ticket)
+}
 
 // Give each search a fresh number. A reply that was made before the search began may lack good
 // tickets, which would be taken for strays.
@@ -21,11 +39,21 @@ pub fn TwoWaySearch.new(
   number: SearchNumber,
   range: TicketRange = all_tickets,
 ) -> TwoWaySearch {
+  claim result.number == number and result.search.range() == range
+  claim identical(result.at_start, office) and result.found.is_empty()
+  claim every other: TicketRange { result.search.wants(other) == (other == range) }
+  claim every elevator: Ledger { result.is_on_track(elevator) }
+
   TwoWaySearch { number, search: Search.new(range, number), at_start: office, found: [] }
 }
 
 // Returns the ranges whose summaries are still needed, in rising order.
-pub fn TwoWaySearch.wanted(self) -> List<TicketRange> { @search.wanted() }
+pub fn TwoWaySearch.wanted(self) -> List<TicketRange> {
+  claim every range: TicketRange { result.has(range) == @search.wants(range) }
+  claim are_in_order(result)
+
+  @search.wanted()
+}
 
 // Compares one of the elevator's summaries with the ledger that the search began with, which may
 // have gained tickets since. One that isn't wanted, or has another number, is ignored. If this
@@ -33,32 +61,198 @@ pub fn TwoWaySearch.wanted(self) -> List<TicketRange> { @search.wanted() }
 //
 // After `:fewer_tickets`, restore the elevator's ledger and start a new search.
 pub fn TwoWaySearch.receive(edit self, issued: Summary, office: Ledger) fails Mismatch {
+  spec before = old @search
+  spec is_wanted = issued.search_number == old @number and before.wants(issued.range)
+  spec has_only_gained = every ticket: Ticket { not has_alone(old @at_start, office, ticket) }
+
+  claim if fails or not is_wanted { identical(self, old self) }
+  claim is_wanted or succeeds
+  claim @number == old @number and @search.range() == before.range()
+  claim identical(@at_start, old @at_start)
+
+  // The range is done with, unless it's split. Then the numbers in its span are still awaited.
+  claim if succeeds and is_wanted { not @search.wants(issued.range) }
+  claim every ticket: Ticket {
+    if succeeds and is_wanted {
+      @search.awaits(ticket)
+        == if issued.range.has(ticket) {
+          @search.has_split(issued.range) and issued.spans(ticket)
+        } else {
+          before.awaits(ticket)
+        }
+    }
+  }
+
+  claim every range: TicketRange {
+    if @search.wants(range) and not before.wants(range) {
+      range.size() < issued.range.size() and 2 * range.size() <= issued.range.size() + 1
+    }
+  }
+
+  // Whatever a reply says, it only settles its range if a difference within the capacity adds up to
+  // it, and the office is never sent looking for a ticket that it has.
+  claim if succeeds and is_wanted and not @search.has_split(issued.range) {
+    issued.has_small_difference(office)
+  }
+
+  claim every ticket: Ticket {
+    if @search.has_named(ticket) and not before.has_named(ticket) {
+      issued.range.has(ticket) and not office.holds(ticket)
+    }
+  }
+
+  // A true reply is never taken for a false one, and it's split just if it's over the capacity.
+  claim every elevator: Ledger {
+    if issued.is_from(elevator) {
+      (succeeds or fails :fewer_tickets(_))
+        and if succeeds and is_wanted and not is_a_collision(issued, elevator, office) {
+          @search.has_split(issued.range) == not is_within_capacity(issued, elevator, office)
+        }
+    }
+  }
+
+  // No ticket that the elevator had when it replied becomes a stray, whatever the office has now.
+  claim every elevator: Ledger {
+    if issued.is_from(elevator) and not is_a_collision(issued, elevator, office) {
+      every ticket in @found { (old @found).has(ticket) or not elevator.holds(ticket) }
+    }
+  }
+
+  // Among the numbers that a true reply is done with, it finds just what either end lacks.
+  claim every elevator: Ledger {
+    if issued.is_from(elevator)
+        and not is_a_collision(issued, elevator, office)
+        and has_only_gained {
+      every ticket: Ticket {
+        is_done = before.awaits(ticket) and not @search.awaits(ticket)
+        @search.has_named(ticket)
+            == (before.has_named(ticket) or is_done and has_alone(elevator, office, ticket))
+          and @found.has(ticket)
+            == ((old @found).has(ticket) or is_done and has_alone(@at_start, elevator, ticket))
+      }
+    }
+  }
+
+  // So if neither ledger changes, it stays on track, whenever and however often a reply arrives.
+  claim every elevator: Ledger {
+    if issued.is_from(elevator)
+        and not is_a_collision(issued, elevator, office)
+        and (every ticket: Ticket { office.holds(ticket) == @at_start.holds(ticket) })
+        and (old self).is_on_track(elevator) {
+      @is_on_track(elevator)
+    }
+  }
+
+  // As in `Search.receive`, an accepted reply's count is kept, and an elevator that only gains
+  // tickets is never said to have fewer.
+  claim if succeeds and is_wanted { @search.has_counted(issued.range, issued.count) }
+  claim if fails :fewer_tickets(range) { @search.has_split(range) }
+  claim every range: TicketRange {
+    range == issued.range or @search.has_split(range) == before.has_split(range)
+  }
+
+  claim every tickets: List<Ticket> {
+    if succeeds and is_wanted and @search.has_split(issued.range) and issued.is_of(tickets) {
+      @search.finds_none_gone(issued.range, tickets)
+    }
+  }
+
+  claim every range: TicketRange {
+    every tickets: List<Ticket> {
+      if before.has_split(range)
+          and before.finds_none_gone(range, tickets)
+          and issued.count >= share_of(issued.range, tickets) {
+        @search.finds_none_gone(range, tickets)
+          and not (fails :fewer_tickets(short) and short == range)
+      }
+    }
+  }
+
   if issued.search_number != @number { return }
   at = @search.find_wanted(issued.range) else return
   TwoWayOutcome { outcome, extra } = office.compare_both_ways(issued)
+  prove every elevator: Ledger {
+    if issued.is_from(elevator) and not is_a_collision(issued, elevator, office) {
+      is_true_outcome(outcome, extra, issued, elevator, office)
+    }
+  } by {
+    outcome_by_ticket(outcome, extra, issued, elevator, office)
+  }
+
   @search.accept(at, issued, outcome)
 
   // A split's parts only cover the span, so the tickets outside it are dealt with now.
-  @found.extend(@at_start.outside_span(issued))
-  @found.extend(extra.filter(ticket => @at_start.has(ticket)))
+  @found.extend(@at_start.strays_of(issued, extra))
 }
 
-// Returns its tickets that are in the summary's range, but not in its span.
-fn Ledger.outside_span(self, issued: Summary) -> List<Ticket> {
-  held = run_sums.numbers_in(@runs(issued.range))
+// Returns those of its tickets in the summary's range that are outside the span, or are extra.
+fn Ledger.strays_of(self, issued: Summary, extra: [Ticket]) -> List<Ticket> {
+  proved require is_rising(extra) and every ticket in extra { issued.spans(ticket) }
+  claim evaluation.is_distinct(result)
+  claim every ticket: Ticket {
+    result.has(ticket)
+      == (@holds(ticket)
+        and issued.range.has(ticket)
+        and (not issued.spans(ticket) or extra.has(ticket)))
+  }
+
+  runs = @runs(issued.range)
+  proof pigeonhole_in_range(members(runs), ticket => ticket, 0, max_ticket + 1)
+  held = run_sums.numbers_in(runs)
   span = issued.span else return held
-  held.filter(ticket => not span.has(ticket))
+  held.filter(ticket => not span.has(ticket)) + extra.filter(ticket => @has(ticket))
 }
 
 // Returns all the missing tickets in rising order, or none while a range is still wanted.
-pub fn TwoWaySearch.missing(self) -> List<Ticket>? { @search.missing() }
+pub fn TwoWaySearch.missing(self) -> List<Ticket>? {
+  claim (result is none) == any range: TicketRange { @search.wants(range) }
+  claim if result is some(named) {
+    is_rising(named) and every ticket: Ticket { named.has(ticket) == @search.has_named(ticket) }
+  }
+
+  claim if result is not none { @search.finished_count() >= @search.first_count() }
+  claim every elevator: Ledger {
+    if @is_on_track(elevator) and result is some(named) {
+      every ticket: Ticket {
+        named.has(ticket)
+          == (@search.range().has(ticket) and has_alone(elevator, @at_start, ticket))
+      }
+    }
+  }
+
+  @search.missing()
+}
 
 // Returns the tickets that are known to be missing, in rising order. There may be more.
-pub fn TwoWaySearch.named_so_far(self) -> List<Ticket> { @search.named_so_far() }
+pub fn TwoWaySearch.named_so_far(self) -> List<Ticket> {
+  claim every ticket: Ticket { result.has(ticket) == @search.has_named(ticket) }
+  claim is_rising(result)
+
+  @search.named_so_far()
+}
 
 // Returns the tickets that the office held when the search began and the elevator doesn't have, in
 // rising order. It's none while a range is still wanted, since a later reply may yet show that the
 // elevator has lost tickets.
 pub fn TwoWaySearch.strays(self) -> List<Ticket>? {
+  claim (result is none) == any range: TicketRange { @search.wants(range) }
+  claim if result is some(strays) { is_rising(strays) and is_permutation(strays, @found) }
+  claim if result is some(strays) {
+    every ticket in strays { @at_start.holds(ticket) and @search.range().has(ticket) }
+  }
+
+  claim every elevator: Ledger {
+    if @is_on_track(elevator) and result is some(strays) {
+      every ticket: Ticket {
+        strays.has(ticket)
+          == (@search.range().has(ticket) and has_alone(@at_start, elevator, ticket))
+      }
+    }
+  }
+
+  prove every branch in @search.tree {
+    branch.progress is not :wanted or @search.wants(branch.range)
+  }
+
   if @search.wanted_count == 0 { @found.sorted() } else { none }
 }

@@ -102,3 +102,36 @@ proof fn the_rest_are_a_subset(
   summary_grows(issued, subset, kept, missing)
   subset_is_possible(issued, subset.count, subset.span, sent, kept)
 }
+
+spec fn is_true_outcome(
+  outcome: Outcome,
+  extra: [Ticket],
+  issued: Summary,
+  elevator: Ledger,
+  office: Ledger,
+) -> Bool {
+  every ticket: Ticket {
+    (issued.spans(ticket) or not (issued.range.has(ticket) and elevator.holds(ticket)))
+      and if outcome is :missing(named) {
+        named.has(ticket) == (issued.range.has(ticket) and has_alone(elevator, office, ticket))
+          and extra.has(ticket) == (issued.spans(ticket) and has_alone(office, elevator, ticket))
+      }
+  }
+}
+
+proof fn outcome_by_ticket(
+  outcome: Outcome,
+  extra: [Ticket],
+  issued: Summary,
+  elevator: Ledger,
+  office: Ledger,
+) {
+  spec (sent, received) = (elevator.tickets_in(issued.range), office.in_span_of(issued))
+
+  require issued.is_from(elevator)
+  require if outcome is :missing(named) {
+    named == all_but(sent, received) and extra == all_but(received, sent)
+  }
+
+  claim is_true_outcome(outcome, extra, issued, elevator, office)
+}

@@ -349,3 +349,32 @@ proof fn what_changed(
     }
   }
 }
+
+proof fn wanted_range_stands_alone(tree: [Branch], at: Int) {
+  require is_tree(tree), 0 <= at < tree.size, is_leaf(tree[at])
+
+  spec range = tree[at].range
+  claim is_within(range, tree[0].range) by {
+    all_are_under_the_root(tree, at)
+    if at > 0 { toward_a_descendant(tree, at, 0) }
+  }
+
+  claim every i in 0..tree.size { i == at or tree[i].range != range } by {
+    if tree[i].range == range { only_a_leaf_is_within_it(tree, at, i) }
+  }
+
+  claim every i in 0..tree.size {
+    if i != at and is_leaf(tree[i]) {
+      tree[i].range.last < range.first or range.last < tree[i].range.first
+    }
+  } by {
+    leaves_are_apart(tree, i, at)
+  }
+}
+
+proof fn parts_stay_in_the_span(issued: Summary, outcome: Outcome) {
+  require if outcome is :split(parts) { is_split_of(issued, parts) }
+  claim if outcome is :split(parts) and issued.span is some(span) {
+    every part in parts { is_within(part, span) }
+  }
+}
