@@ -197,7 +197,6 @@ fn Ledger.strays_of(self, issued: Summary, extra: [Ticket]) -> List<Ticket> {
   }
 
   runs = @runs(issued.range)
-  proof pigeonhole_in_range(members(runs), ticket => ticket, 0, max_ticket + 1)
   held = run_sums.numbers_in(runs)
   span = issued.span else return held
   held.filter(ticket => not span.has(ticket)) + extra.filter(ticket => @has(ticket))

@@ -37,21 +37,11 @@ pub fn divisor(sums: [Element], surplus: Int) -> List<Element> {
     }
   }
 
-  // This lists the terms from the last. With a negative surplus, the fraction starts with zeros.
+  // The quotient is listed from its lowest term, so its fraction is the first `count`, backward.
+  // With a negative surplus, the fraction starts with zeros that lie above the quotient's top.
   quotient = power_sums.polynomial(sums)
   count = sums.size - surplus
-  fraction = List.filled_by(count, i => term_at(quotient, count - 1 - i))
-  prove every added: List<Int> {
-    every subtracted: List<Int> {
-      if are_signed_sums(sums, added, subtracted) and surplus == added.size - subtracted.size {
-        is_fraction(fraction, added, subtracted)
-      }
-    }
-  } by {
-    field.constants()
-  }
-
-  shortest_recurrence(fraction)
+  shortest_recurrence(List.filled_by(count, i => term_at(quotient, count - 1 - i)))
 }
 
 // Returns the shortest monic polynomial whose dot product with every window on the terms is zero,
@@ -70,12 +60,12 @@ fn shortest_recurrence(terms: [Element]) -> List<Element> {
 
   proof field.constants()
 
-  // The corrector's dot product is zero with the first `degree - 1` windows, and one with the next.
   var recurrence: List<Element> = [one], corrector = List<Element>()
   for k in 0..terms.size {
-    invariant recurrence.last() == one and recurrence.size <= k + 1
-    invariant recurrence.size + corrector.size <= k + 2
+    // The recurrence fits every window that ends before term k.
     invariant is_zero_before(recurrence, terms, k + 1 - recurrence.size)
+
+    // The corrector gives zero for the first `degree - 1` windows, and one for the next.
     invariant is_corrector(corrector, terms, recurrence.size - 1)
 
     degree = recurrence.size - 1

@@ -34,10 +34,6 @@ proof fn common_tickets_cancel(sent: [Int], received: [Int], k: Int) {
   common_and_own(received, sent)
   common = in_both(sent, received)
   same_rising_lists(common, in_both(received, sent))
-  totals_ignore_order(sent, common + missing, k)
-  totals_ignore_order(received, common + extra, k)
-  totals_join(common, missing, k)
-  totals_join(common, extra, k)
 }
 
 proof fn span_has_room(issued: Summary, sent: [Int], received: [Int]) {
@@ -50,7 +46,6 @@ proof fn span_has_room(issued: Summary, sent: [Int], received: [Int]) {
   claim issued.count <= room and distance(sent, received) <= room
 
   if issued.span is some(span) {
-    common_and_own(received, sent)
     pigeonhole_in_range(sent + all_but(received, sent), ticket => ticket, span.first, span.last + 1)
   }
 }
@@ -72,7 +67,6 @@ proof fn sums_of_both_differences(
   claim power_sums.are_signed_sums(differences, missing, extra)
   claim signed_sums.are_apart(missing, extra) and is_rising(extra)
 
-  common_and_own(received, sent)
   prove every k in 0..differences.size {
     differences[k].number() == mod(power_sum(missing, k + 1) - power_sum(extra, k + 1))
   } by {

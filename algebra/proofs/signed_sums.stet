@@ -255,9 +255,6 @@ proof fn cancels_with_one_fewer(
     mod(exact_window(polynomial, added, others, start, size)) == 0
   } by {
     window_with_one_fewer(polynomial, added, subtracted, others, root, start, size)
-    here = exact_window(polynomial, added, subtracted, start, size)
-    before = exact_window(polynomial, added, subtracted, start - 1, size)
-    modular.add_multiples(here, 0, -root, before, 0)
   }
 }
 
@@ -287,8 +284,6 @@ proof fn next_window_is_zero(polynomial: [Element], added: [Int], subtracted: [I
     cancels_with_one_fewer(polynomial, added, subtracted, others, root, windows)
     next_window_is_zero(polynomial, added, others, windows - 1)
     window_with_one_fewer(polynomial, added, subtracted, others, root, start, size)
-    before = exact_window(polynomial, added, subtracted, start - 1, size)
-    modular.add_multiples(exact_window(polynomial, added, others, start, size), 0, root, before, 0)
   }
 }
 
@@ -305,10 +300,6 @@ proof fn window_with_one_root(polynomial: [Element], added: [Int], root: Int, co
   if count > 0 {
     window_with_one_root(polynomial, added, root, count - 1)
     power_sums.whole_quotient_ends(added, added.size + count)
-    prove value_at(coefficients[count - 1..], root)
-      == number_at(polynomial, count - 1) + root * value_at(coefficients[count..], root)
-    prove quotient_term(added, [root], added.size + count)
-      == root * quotient_term(added, [root], added.size + count - 1)
   }
 }
 
@@ -328,7 +319,6 @@ proof fn subtracted_is_root(polynomial: [Element], added: [Int], subtracted: [In
     subtracted_is_root(polynomial, added, others, at)
   } else {
     root = subtracted[0]
-    prove subtracted == [root]
     window_with_one_root(polynomial, added, root, polynomial.size)
     power_sums.remainder_by_one_root(added, root)
     primality.no_zero_divisors(value_at(numbers_of(polynomial), root), product_at(added, root))
@@ -378,7 +368,6 @@ proof fn recurrence_is_the_divisor(
     window_is_exact(corrector, terms, added, subtracted, degree - 1, corrector.size)
   }
 
-  prove degree <= subtracted.size
   zero_windows_cancel(recurrence, terms, added, subtracted, subtracted.size)
   coefficients = numbers_of(recurrence)
   prove every at in 0..subtracted.size { is_root(coefficients, subtracted[at]) } by {
@@ -387,7 +376,6 @@ proof fn recurrence_is_the_divisor(
   }
 
   field.constants()
-  prove mod(coefficients[degree]) == 1
   if degree < subtracted.size { evaluation.too_many_roots(coefficients, subtracted) }
   prove every x in 0..prime { subtracted.has(x) or not is_root(coefficients, x) } by {
     if is_root(coefficients, x) and not subtracted.has(x) {
