@@ -1,7 +1,7 @@
 // Times the package, and checks each answer. With an argument, it only names that many tickets from
 // one summary.
 import random
-import tickets { Capacity, Ledger, Search, Summary, Ticket, compare }
+import tickets { Capacity, Ledger, Search, Summary, Ticket, TwoWaySearch, compare }
 
 const first_ticket = 2027_01_06_0000_0000
 
@@ -55,6 +55,35 @@ fn time_day(count: Size, lost: Size, capacity: Capacity) {
   Console.print("  {rounds.with_noun("round", "rounds")}, {bytes_sent} bytes of summaries")
 }
 
+// Each end lacks `each_way` tickets that the other has.
+fn time_two_way(count: Size, each_way: Size, capacity: Capacity) {
+  all = shuffled_tickets(count)
+  (lost, strays) = (all[..each_way], all[count - each_way..])
+  var elevator = Ledger.new(capacity), office = Ledger.new(capacity)
+  for ticket in all[..count - each_way] { _ = elevator.record(ticket) }
+  for ticket in all[each_way..] { _ = office.record(ticket) }
+
+  began = Clock.monotonic()
+  var search = TwoWaySearch.new(office, 1), rounds = 0, bytes_sent = 0
+  while search.strays() is none {
+    rounds += 1
+    for range in search.wanted() {
+      reply = elevator.summary(range).for_search(search.number).to_bytes()
+      bytes_sent += reply.size
+      search.receive(Summary.from_bytes(reply), office)
+    }
+  }
+
+  searching = Clock.monotonic() - began
+  if search.missing() != lost.sorted() or search.strays() != strays.sorted() {
+    panic("a wrong answer")
+  }
+
+  Console.print("{each_way} lost and {each_way} strays of {count}, at capacity {capacity}:")
+  Console.print("  named in {searching}")
+  Console.print("  {rounds.with_noun("round", "rounds")}, {bytes_sent} bytes of summaries")
+}
+
 fn parse_capacity(argument: [u8]) -> Capacity? { Capacity.of(try argument.to_int()) }
 
 fn main() -> u8 {
@@ -73,5 +102,7 @@ fn main() -> u8 {
   time_day(2000, 200, 32)
   time_day(1_000_000, 10_000, 32)
   time_day(1_000_000, 1_000_000, 32)
+  time_two_way(2000, 100, 32)
+  time_two_way(1_000_000, 10_000, 32)
   0
 }
