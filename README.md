@@ -1,6 +1,6 @@
 # tickets
 
-Names the scale tickets that an elevator issued and head office never received, without sending the list.
+Names the scale tickets that an elevator issued and head office never received, without sending the list. A two-way search also names the office's *strays*, which are tickets that the elevator doesn't have.
 
 Each end keeps running sums of its ticket numbers raised to the powers 1, 2, 3 and so on, modulo a prime. The office subtracts its sums from the elevator's, and gets a polynomial whose roots are the missing numbers. You choose the *capacity*, which is how many tickets one summary can name. A summary takes 55 bytes, 8 more for each ticket of capacity, and 8 for a search's number if it has one. If more are missing than the capacity, the day is split into smaller ranges.
 
@@ -52,9 +52,67 @@ demo/main.stet is a longer day, with an outage. Build it with `stet build demo/m
 If you store the tickets yourself, you don't need a ledger. Keep a `Summary.new(capacity, range)`, and give it tickets with `add` or `add_all`. Those can't notice a repeat, so it's your job to add each ticket exactly once. Or make one with `Summary.of(tickets, capacity, range)`, which counts each ticket once, however often it's listed. A summary passes over tickets that are outside its range. `compare(issued, received)` then returns `:missing(tickets)` or `:split(ranges)`. It has no ledger to look in, so it can name a ticket that the office has, if the elevator added that ticket twice. A search refuses such a summary.
 
 - A ticket is any number from 0 to `max_ticket`, which has 19 digits. They needn't be consecutive. Check one from outside with `Ticket.of(number)`, and a search's number with `SearchNumber.of(number)`.
-- If the office has a ticket that the elevator's summary lacks, `receive` and `compare` fail with `:not_a_subset(range)`. That may only mean that a new ticket overtook the summary, which can happen to every reply while the elevator is still weighing. So search after it closes, or give `Search.new` a range that ends at a ticket that it has already issued. If a fresh summary is refused when its range has had no new tickets, the records need a look, and asking won't help.
+- If the office has a ticket that the elevator's summary lacks, a `Search` and `compare` fail with `:not_a_subset(range)`. That may only mean that a new ticket overtook the summary, which can happen to every reply while the elevator is still weighing. If a fresh summary is refused when its range has had no new tickets, the office probably has a stray, and asking again won't help. A two-way search copes with both.
 - The replies for a split's parts have to count at least as many tickets as the summary that was split. If the last of them would leave them short, `receive` fails with `:fewer_tickets(range)`, where the range is the one that was split. The elevator has lost tickets, so restore its ledger, and start a new search. A loss before the first summary, or one that new tickets make up for, can go unseen.
 - A summary doesn't say which elevator or day it's from, and its checksum catches accidents but not forgery. Those are your link's jobs.
+
+## Naming strays too
+
+A `TwoWaySearch` names the missing tickets and the strays, and can run while the elevator is weighing. The elevator replies just as it does to an ordinary search.
+
+```stet
+import coop/tickets { Ledger, Summary, TwoWaySearch }
+
+fn main() {
+  var elevator = Ledger.new(4), office = Ledger.new(4)
+  for ticket in 1001..=1200 {
+    _ = elevator.record(ticket)
+    if ticket % 37 != 0 { _ = office.record(ticket) }
+  }
+
+  // One of yesterday's tickets was filed under today.
+  _ = office.record(990)
+
+  // The number is required, and has to be a fresh one.
+  var search = TwoWaySearch.new(office, number: 2), next_ticket = 1201
+  while not search.wanted().is_empty() {
+    for range in search.wanted() {
+      reply = elevator.summary(range).for_search(search.number).to_bytes()
+
+      // Another truck is weighed, and its ticket overtakes the reply.
+      _ = elevator.record(next_ticket)
+      _ = office.record(next_ticket)
+      next_ticket += 1
+
+      search.receive(Summary.from_bytes(reply), office)
+    }
+  }
+
+  if search.missing() is some(missing) and search.strays() is some(strays) {
+    Console.print("{missing}")  // [1036, 1073, 1110, 1147, 1184]
+    Console.print("{strays}")  // [990]
+  }
+}
+```
+
+| Call | What it does |
+|-|-|
+| `TwoWaySearch.new(office, number, range)` | Starts a search of a range, or of the whole day. It keeps a copy of the office's ledger as it is now. |
+| `search.number`, `wanted()`, `missing()`, `named_so_far()` | Do what an ordinary search's do. |
+| `search.receive(summary, office)` | Settles or splits one range. Pass the same ledger, with whatever it has gained since. |
+| `search.strays()` | Returns the tickets in the range that the office held when the search began and the elevator doesn't have, in rising order. It's none until the search is done. |
+
+- A ticket that reaches the office after the search began is never that search's stray, and doesn't get a reply refused. If it's wrong, the next search names it.
+- A reply's *span* runs from its lowest ticket to its highest. The reply settles its range if the tickets in its span that only it has, and those that only the office has when it arrives, are together within the capacity. Otherwise the range is split. The office's tickets outside the span use up no capacity, and an empty reply always settles its range.
+- `:not_a_subset` means that no set of tickets could give the reply, as when one was added twice. Such a reply may be split instead, if its span has more numbers than the capacity, and then its span and count are believed. `:fewer_tickets` means what it does for an ordinary search, and no strays are given.
+
+**Good tickets can look like strays,** since a stray is only a ticket that a reply lacked. Rule these out before you withhold payment:
+
+- **The elevator sent a ticket before recording it.** Have it record each one first.
+- **The elevator lost tickets unseen.** A loss before the first reply goes unseen, and so may one that new tickets make up for. If its ledger is empty from the start, every ticket at the office is a stray.
+- **A search's number was used again.** A late reply to the earlier search lacks the tickets that were issued since.
+
+Counts and power sums can't show that a two-way difference is over the capacity, so that rests on the summary's 64-bit sum of hashes. A *collision* is a larger difference that has the same count, span, sums and hashes as one that's within the capacity, and it would be taken for that one. By accident, that's about one in 2⁶⁴ of the replies whose sums already fit. It could be forged.
 
 ## Speed
 
@@ -71,10 +129,14 @@ These were measured on one core of a shared Xeon server with AVX-512. The harves
 | Recording a ticket, at capacity 32 | Under 1 ns in that harvest, and 0.1 µs if a million come in no order |
 | Finding 200 lost of 2,000, at capacity 32 | 35 µs, in 2 rounds and 4 KB of summaries |
 | Finding 10,000 lost of a million, at capacity 32 | 3 ms, in 3 rounds and 293 KB of summaries |
+| Finding 100 lost and 100 strays of 2,000, at capacity 32 | 0.6 ms, in 3 rounds and 4 KB of summaries |
+| Finding 10,000 lost and 10,000 strays of a million, at capacity 32 | 130 ms, in 8 rounds and 467 KB of summaries |
 | Naming 8, 32, 256 or 4,096 tickets with `compare` | 14 µs, 75 µs, 3 ms or 0.7 s |
 | Naming 65,535 with `compare`, which is the most | About 3 minutes |
 
 The time to name tickets grows with the square of their number, so a capacity of 16 to 64 suits most days.
+
+A two-way search finds the strays' polynomial by the Berlekamp-Massey algorithm (algebra/signed_sums.stet), tries the office's tickets as its roots, and leaves the rest to `compare`. Each reply takes time in proportion to the office's tickets in its range times the capacity. When the two ends' counts are within the capacity of each other, they don't say how large the difference is, so a split has at most four parts, and the search takes more rounds.
 
 `ledger.summary()` sums the latest tickets afresh on each call, up to about 4,000 of them, so call it when you need one and not after every ticket. Likewise, `wanted()` and `named_so_far()` go through the whole search, so in a large one, call them once a round and not after every reply. `Summary.of` sorts a copy of its list to find the repeats, so `add_all` is up to twice as quick if you know that there are none. A ledger takes 1 KB. Outside its window, it takes another 16 bytes or so for each block of 64 numbers that has a ticket.
 
@@ -86,26 +148,36 @@ The proofs cover the code that runs, at every capacity, including its vector ari
 - **Ledgers.** A ledger holds just the tickets that it was given, and `record` returns false just for a repeat. Its summary of any range has the count, span, fingerprint and power sums of its tickets in that range, each counted once.
 - **Summaries.** `Summary.of`, `add` and `add_all` add just the tickets that are in range, and keep the capacity. `Summary.of` counts each once, so lists of the same tickets have the same summary, in any order and with any repeats. A summary has no search's number until `for_search` gives it one, which changes nothing else. A summary's bytes number 55 plus 8 times its capacity, and 8 more with a search's number. They follow the format in wire.stet, and read back as the same summary with the same number, unless tickets added twice have made its count larger than the prime. No other bytes are read as a summary, and bytes are refused as `:damaged` just when their checksum is absent or wrong.
 - **Naming.** If the office has a subset of the elevator's tickets, it's never refused. If it's short by no more than the capacity, exactly the missing tickets are named. That holds for `compare`, and for the comparison that a search runs. `compare` fails with `:different_ranges` just when its summaries' ranges differ.
-- **Splitting.** For any summary at all, a comparison that isn't refused splits if the counts differ by more than the capacity, and at no other time. The parts cover the elevator's span with no gap or overlap, there are at most 256, and each is at most half as wide, rounded up.
-- **Searches.** Whatever replies arrive:
+- **Splitting.** For any summary at all, `compare` or an ordinary search that doesn't refuse it splits if the counts differ by more than the capacity, and at no other time. The parts cover the elevator's span with no gap or overlap, there are at most 256, and each is at most half as wide, rounded up.
+- **Ordinary searches.** Whatever replies arrive:
   - A reply that has another number than the search's, or isn't for a range in `wanted()`, is ignored. It changes nothing, and nor does one that's refused. Any other finishes its range, or replaces it with ranges at most half as wide, rounded up.
   - The wanted and finished ranges never overlap. They cover the search's range, apart from numbers outside the span of a summary that it accepted.
   - No ticket is named twice, or named when the office already has it.
   - `missing()` gives an answer just when nothing is wanted.
   - Once a split's parts are all answered, at any depth, their replies count at least as many tickets as the summary that was split. So a finished search's ranges count at least as many as its first reply did.
-- **A search's answer.** If the replies are true, the office has a subset, and the same tickets stay lost throughout, then no reply is refused except as `:fewer_tickets`, and any answer from `missing()` is exactly the lost tickets, however replies are lost, repeated or reordered. True replies to a search's own requests are never refused as `:fewer_tickets` if the elevator only gains tickets. Those are proved a call at a time, by `Search.is_on_track` and `Search.finds_none_gone`.
+- **An ordinary search's answer.** If the replies are true, the office has a subset, and the same tickets stay lost throughout, then no reply is refused except as `:fewer_tickets`, and any answer from `missing()` is exactly the lost tickets, however replies are lost, repeated or reordered. True replies to a search's own requests are never refused as `:fewer_tickets` if the elevator only gains tickets. Those are proved a call at a time, by `Search.is_on_track` and `Search.finds_none_gone`.
+- **Two-way searches.** These are proved a call at a time. Whatever replies arrive:
+  - One that's ignored or refused changes nothing. Any other settles its range, or replaces it with ranges that cover just its span and are at most half as wide, rounded up.
+  - Both lists rise, have no repeats, and are given just when nothing is wanted. A stray is in the search's range, and was held when the search began. No ticket is named as missing when the office already has it.
+  - A finished search's ranges count at least as many tickets as its first reply did.
+- **A two-way search's answer,** if the replies are true:
+  - None is refused as `:not_a_subset`, or as `:fewer_tickets` if the elevator only gains tickets. One that's accepted settles its range if it's within the capacity, and is otherwise split, barring a collision.
+  - Barring a collision, no reply makes a stray of a ticket that the elevator had when it replied, whatever has reached the office since.
+  - Barring a collision, if neither ledger changes, the two lists are exactly the missing tickets and the strays, however replies are lost, repeated or reordered (`TwoWaySearch.is_on_track`).
 - **Crashes.** No bytes can make `Summary.from_bytes` panic. No index, sum or conversion in the package can fail, apart from a summary's count after about 7 × 10¹⁸ additions.
 
 **Checked on every call:**
 - A range is only finished if the tickets that are named in it are all different, and they and the office's tickets together have the elevator's summary. That takes in the count, the span, the power sums and a 64-bit sum of hashes. So a stray ticket or a damaged summary could only get a wrong ticket named if the hashes matched by chance. This can't catch a summary that adds up but is of the wrong tickets, such as another day's, or in `compare`, one with a ticket added twice.
+- A two-way search makes the same check, leaving out the office's tickets that are outside the span or that it found to be extra. It also checks that the missing and the extra ones are together within the capacity.
 - Each root that the Graeffe steps propose is checked as it's divided out. A wrong one would panic, and that's the package's only call of `panic`.
 
 **Only tested:**
-- That the Graeffe steps propose only true roots, and enough of them for `roots.find` to end. `compare` uses them, and so does a search when the office's gaps are wide. They're tested on true summaries, on made-up sums, and on polynomials with repeated roots or too few.
+- That the Graeffe steps propose only true roots, and enough of them for `roots.find` to end. `compare` uses them, and so does a two-way search, or an ordinary one when the office's gaps are wide. They're tested on true summaries, on made-up sums, and on polynomials with repeated roots or too few.
 - That a whole search comes to an end, though each reply is proved to narrow it. The walk of a search's tree is proved to end, but not to be shallow.
-- That `compare` gives the same split whatever searches' numbers its summaries have, and that `:not_a_subset` comes before `:fewer_tickets` where both apply.
+- That `compare` gives the same split whatever searches' numbers its summaries have, and that an ordinary search puts `:not_a_subset` before `:fewer_tickets` where both apply.
+- That a two-way search with no strays asks for the ranges that an ordinary one would, and that a reply with a ticket added twice settles nothing.
 - That the checksum catches damage. Every cut and every flipped bit of a sample is refused.
 - That the hash is SplitMix64's, that a split has two parts for each capacity's worth, and that a search tries the gaps before it falls back on `compare`.
-- That the built program agrees. test/large.stet runs each way of summing, and a day of a million tickets.
+- That the built program agrees. test/large.stet runs each way of summing, and a day of a million tickets. test/two_way.stet runs a million both ways, within 10 seconds.
 
 `stet add` counts 3 calls of `panic`, 3 guards and 3 loops, from a quicker look than `stet prove` takes. Those that remain after the proofs are the ones above, and a limit of 2⁴⁸ entries in the sorted map.

@@ -18,7 +18,7 @@ pub type Mismatch =
   // The two summaries aren't of the same range.
   | different_ranges
   // The office has a ticket in this range that the elevator's summary lacks, or one end added a
-  // ticket twice.
+  // ticket twice. A two-way search only fails with this if no set of tickets has that summary.
   | not_a_subset(TicketRange)
   // A search split this range, and the replies for its parts count fewer tickets than the summary
   // that was split, so the elevator has lost some. `compare` never fails with this.
