@@ -159,16 +159,14 @@ fn difference_from(issued: Summary, held: [Run], capacity: Capacity) -> Differen
   differences = List.filled_by(needed, k => issued.sums[k].minus(own.sums[k]))
   divisor = signed_sums.divisor(differences, surplus)
   (extra, kept) = roots.among(divisor, numbers)
-  proof candidates_are_divided(divisor, numbers)
-  prove kept == all_but(received, extra) by { same_rising_lists(kept, all_but(received, extra)) }
+  proof others_are_all_but_roots(divisor, numbers, extra, kept)
   prove every elevator: Ledger {
     if is_near(issued, elevator, received, capacity) {
       extra == all_but(received, elevator.tickets_in(range)) and extra.size == divisor.size - 1
     }
   } by {
     sums_of_both_differences(differences, issued, own, elevator.tickets_in(range), received)
-    prove has_just_roots(numbers_of(divisor), all_but(received, elevator.tickets_in(range)))
-    same_rising_lists(extra, all_but(received, elevator.tickets_in(range)))
+    roots_are_the_extra(divisor, numbers, elevator.tickets_in(range))
   }
 
   if extra.size != divisor.size - 1 or surplus + 2 * extra.size > capacity { return none }

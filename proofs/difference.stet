@@ -75,6 +75,27 @@ proof fn sums_of_both_differences(
   }
 }
 
+proof fn roots_are_the_extra(polynomial: [Element], received: [Ticket], sent: [Int]) {
+  require is_rising(received), has_just_roots(numbers_of(polynomial), all_but(received, sent))
+  claim roots.roots_among(polynomial, received) == all_but(received, sent)
+
+  same_rising_lists(roots.roots_among(polynomial, received), all_but(received, sent))
+}
+
+proof fn others_are_all_but_roots(
+  polynomial: [Element],
+  candidates: [Ticket],
+  found: [Ticket],
+  others: [Ticket],
+) {
+  require is_rising(candidates), found == roots.roots_among(polynomial, candidates)
+  require others == roots.others_among(polynomial, candidates)
+  claim is_rising(found) and others == all_but(candidates, found)
+
+  candidates_are_divided(polynomial, candidates)
+  same_rising_lists(others, all_but(candidates, found))
+}
+
 proof fn the_rest_are_a_subset(
   issued: Summary,
   subset: Summary,
