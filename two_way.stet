@@ -47,6 +47,23 @@ pub fn TwoWaySearch.new(
   TwoWaySearch { number, search: Search.new(range, number), at_start: office, found: [] }
 }
 
+// Starts a search of the range of a summary that the elevator sent unasked, and uses that in place
+// of a first reply where it can. One that has a search's number, or would be refused as a reply, is
+// passed over.
+pub fn TwoWaySearch.from_opening(
+  office: Ledger,
+  number: SearchNumber,
+  opening: Summary,
+) -> TwoWaySearch {
+  var search = TwoWaySearch.new(office, number, opening.range)
+  if opening.search_number is not none { return search }
+  search.receive(opening.for_search(number), office) catch _ { return search }
+
+  // The summary is older than the search, so what looks like a stray may be a good ticket that was
+  // issued since. Only a fresh reply can tell.
+  if search.found.is_empty() { search } else { TwoWaySearch.new(office, number, opening.range) }
+}
+
 // Returns the ranges whose summaries are still needed, in rising order.
 pub fn TwoWaySearch.wanted(self) -> List<TicketRange> {
   claim every range: TicketRange { result.has(range) == @search.wants(range) }

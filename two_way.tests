@@ -25,7 +25,11 @@ data Found { missing: List<Ticket>, strays: List<Ticket>, rounds: Int }
 
 // Runs a search over a perfect link.
 fn search_both_ways(elevator: Ledger, office: Ledger, range: TicketRange = all_tickets) -> Found {
-  var search = TwoWaySearch.new(office, 1, range), rounds = 0
+  finished(TwoWaySearch.new(office, 1, range), elevator, office)
+}
+
+fn finished(take started: TwoWaySearch, elevator: Ledger, office: Ledger) -> Found {
+  var search = started, rounds = 0
   loop {
     expect (search.missing() is none) == (search.strays() is none)
     if search.missing() is some(missing) and search.strays() is some(strays) {
@@ -33,7 +37,9 @@ fn search_both_ways(elevator: Ledger, office: Ledger, range: TicketRange = all_t
     }
 
     rounds += 1
-    for part in search.wanted() { search.receive(reply_of(elevator, part), office) }
+    for part in search.wanted() {
+      search.receive(reply_of(elevator, part, search.number), office)
+    }
   }
 }
 
@@ -219,4 +225,103 @@ test "with no strays, it asks for just the ranges that an ordinary search does" 
   }
 
   expect two_way.missing() == ordinary.missing() and two_way.strays() == []
+}
+
+// Starts a search from the elevator's summary, as it's sent unasked.
+fn opened(elevator: Ledger, office: Ledger, range: TicketRange = all_tickets) -> TwoWaySearch {
+  TwoWaySearch.from_opening(office, 1, Summary.from_bytes(elevator.summary(range).to_bytes()))
+}
+
+fn TwoWaySearch.is_finished_with(self, missing: [Ticket]) -> Bool {
+  @wanted().is_empty() and @missing() == missing and @strays() == []
+}
+
+fn TwoWaySearch.only_wants(self, ranges: [TicketRange]) -> Bool {
+  @wanted() == ranges and @named_so_far().is_empty() and @missing() is none and @strays() is none
+}
+
+test "an opening summary finishes the search at once if the office is only a few short" {
+  lost: List<Ticket> = [70_010, 70_200, 70_600]
+  office = recorded(from_to(70_001, 70_600, except: lost), 32)
+  expect opened(recorded(from_to(70_001, 70_600), 32), office).is_finished_with(lost)
+}
+
+test "an opening summary finishes the search at once if both ends agree" {
+  both = recorded(each(from_to(1, 10), []), 4)
+  expect opened(both, both).is_finished_with([])
+}
+
+test "an opening summary that's over the capacity is split, and later replies need the number" {
+  (elevator, office) = (recorded(from_to(1, 16, except: [11]), 4), recorded(from_to(9, 16), 4))
+  var search = opened(elevator, office)
+  parts = [range_of(1, 4), range_of(5, 8), range_of(9, 12), range_of(13, 16)]
+  expect search.only_wants(parts)
+  search.receive(elevator.summary(parts[0]), office)
+  expect search.only_wants(parts)
+  expect finished(search, elevator, office)
+    == Found { missing: from_to(1, 8), strays: [11], rounds: 1 }
+}
+
+test "the parts of an opening summary have to count as many tickets as it did" {
+  office = recorded(from_to(9, 16), 4)
+  var search = opened(recorded(from_to(1, 16, except: [11]), 4), office)
+  parts = search.wanted()
+  for part in parts[..3] { search.receive(reply_of(Ledger.new(4), part), office) }
+  expect search.receive(reply_of(Ledger.new(4), parts[3]), office) fails :fewer_tickets(range)
+    and range == all_tickets
+  expect search.only_wants([range_of(13, 16)])
+}
+
+test "an opening summary gives the search its range" {
+  elevator = recorded(from_to(101, 110) + from_to(201, 210), 4)
+  office = recorded(from_to(101, 110, except: [103]) + from_to(201, 210, except: [205]), 4)
+  expect opened(elevator, office, range_of(201, 300)).is_finished_with([205])
+}
+
+test "the smaller capacity counts for an opening summary" {
+  (at_elevator, at_office): (Capacity, Capacity) = each((2, 32), (32, 2))
+  elevator = recorded(from_to(1, 8), at_elevator)
+  expect opened(elevator, recorded(from_to(3, 8), at_office)).is_finished_with([1, 2])
+
+  office = recorded(from_to(4, 8), at_office)
+  search = opened(elevator, office)
+  expect search.only_wants([range_of(1, 3), range_of(4, 6), range_of(7, 8)])
+  expect finished(search, elevator, office) == Found { missing: [1, 2, 3], strays: [], rounds: 2 }
+}
+
+test "an opening summary that has a number, or would be refused, only gives the range" {
+  (elevator, office) = (recorded(from_to(1, 4), 4), recorded([1, 2, 4], 4))
+  range = each(all_tickets, range_of(1, 9))
+  opening = each(
+    reply_of(elevator, range, 1),
+    reply_of(elevator, range, 2),
+    added_up([1, 2, 2, 4], 4, range),
+  )
+  search = TwoWaySearch.from_opening(office, 2, opening)
+  expect search.number == 2 and search.only_wants([range])
+  expect finished(search, elevator, office) == Found { missing: [3], strays: [], rounds: 1 }
+}
+
+// The ticket is below, inside or above the span, and the summary is within the capacity or over it.
+test "a ticket that an opening summary lacks is a stray only if a fresh reply lacks it too" {
+  (ticket, is_good): (Ticket, Bool) = (each(5, 15, 25), each(true, false))
+  lost = each(from_to(11, 12), from_to(10, 14))
+  var elevator = recorded(from_to(10, 20, except: [15]), 4)
+  office = recorded(from_to(10, 20, except: lost + [15]) + [ticket], 4)
+  search = opened(elevator, office)
+  is_split = ticket == 15 and lost.size > 4
+  expect search.only_wants(
+    if is_split { [range_of(10, 13), range_of(14, 17), range_of(18, 20)] } else { [all_tickets] }
+  )
+
+  if is_good { expect elevator.record(ticket) }
+  found = finished(search, elevator, office)
+  expect found.missing == lost and found.strays == if is_good { [] } else { [ticket] }
+}
+
+test "an empty opening summary makes no strays of the day's tickets" {
+  both = recorded(from_to(1, 10), 4)
+  search = opened(Ledger.new(4), both)
+  expect search.only_wants([all_tickets])
+  expect finished(search, both, both) == Found { missing: [], strays: [], rounds: 1 }
 }
