@@ -325,3 +325,75 @@ test "an empty opening summary makes no strays of the day's tickets" {
   expect search.only_wants([all_tickets])
   expect finished(search, both, both) == Found { missing: [], strays: [], rounds: 1 }
 }
+
+// Each number is held in one of these ways. A new ticket is issued after the opening summary.
+table Fate | is_in_opening: Bool | is_issued: Bool | is_held: Bool {
+  unused   | false               | false           | false
+  arrived  | true                | true            | true
+  lost     | true                | true            | false
+  stray    | false               | false           | true
+  new      | false               | true            | true
+  new_lost | false               | true            | false
+}
+
+fn tickets_where(fates: [Fate], is_wanted: fn(Fate) -> Bool) -> List<Ticket> {
+  from_to(0, fates.size - 1).filter(ticket => is_wanted(fates[ticket]))
+}
+
+// Checks a search from an opening summary against the lists themselves.
+fn expect_right_after_opening(fates: [Fate], capacity: Capacity) {
+  earlier = recorded(tickets_where(fates, fate => fate.is_in_opening), capacity)
+  elevator = recorded(tickets_where(fates, fate => fate.is_issued), capacity)
+  office = recorded(tickets_where(fates, fate => fate.is_held), capacity)
+  lost = tickets_where(fates, fate => fate is :lost)
+
+  found = finished(opened(earlier, office), elevator, office)
+  is_subset = not fates.any(fate => fate is :stray | :new)
+  expect (found.rounds == 0) == (is_subset and lost.size <= capacity)
+  expect found.strays == tickets_where(fates, fate => fate is :stray)
+  expect found.missing.filter(ticket => fates[ticket] is not :new_lost) == lost
+}
+
+test "whatever becomes of four numbers, a search from an opening summary is right" {
+  capacity = each(1, 2, 3, 4)
+  for choice in 0..6.pow(4) {
+    expect_right_after_opening(List.filled_by(4, i => Fate.all[choice / 6.pow(i) % 6]), capacity)
+  }
+}
+
+test "however old an opening summary is, the strays are exact and its lost tickets are named" (
+  seed: Int,
+) {
+  var rng = random.new(seed)
+  rate = rng.float()
+  fates = List.filled_by(1 + rng.below(100), _ => if rng.chance(rate * rate) {
+    Fate.all[rng.below(6)]
+  } else {
+    Fate.arrived
+  })
+
+  expect_right_after_opening(fates, 1 + rng.below(8))
+}
+
+test "an opening summary is split as a first reply is, unless a ticket is outside its span" (
+  seed: Int,
+) {
+  var rng = random.new(seed)
+  all = any_arrivals(edit rng, 100)
+  (lost_rate, wrong_rate) = (rng.float(), rng.float())
+  issued = all.filter(_ => not rng.chance(wrong_rate * wrong_rate))
+  received = all.filter(_ => not rng.chance(lost_rate))
+  range = if rng.chance(0.5) { all_tickets } else { any_range(edit rng, all) }
+  (elevator, office) = (recorded(issued, 1 + rng.below(8)), recorded(received, 1 + rng.below(8)))
+
+  var replied = TwoWaySearch.new(office, 1, range)
+  replied.receive(reply_of(elevator, range), office)
+  parts = replied.wanted()
+  is_usable = only_in(received, elevator, range).all(ticket => parts.any(part => part.has(ticket)))
+  search = opened(elevator, office, range)
+  expect search.wanted() == if is_usable { parts } else { [range] }
+
+  found = finished(search, elevator, office)
+  expect found.missing == only_in(issued, office, range)
+  expect found.strays == only_in(received, elevator, range)
+}

@@ -8,6 +8,7 @@ fn finds_both(
   capacity: Capacity,
   is_lost: fn(Ticket) -> Bool,
   is_stray: fn(Ticket) -> Bool,
+  has_opening: Bool = false,
 ) -> Bool {
   var elevator = Ledger.new(capacity), office = Ledger.new(capacity)
   for ticket in numbers {
@@ -15,7 +16,12 @@ fn finds_both(
     if not is_lost(ticket) { _ = office.record(ticket) }
   }
 
-  var search = TwoWaySearch.new(office, 1)
+  var search = if has_opening {
+    TwoWaySearch.from_opening(office, 1, Summary.from_bytes(elevator.summary().to_bytes()))
+  } else {
+    TwoWaySearch.new(office, 1)
+  }
+
   while search.strays() is none {
     for range in search.wanted().reversed() {
       reply = elevator.summary(range).for_search(search.number).to_bytes()
@@ -34,6 +40,19 @@ fn main() {
   }
 
   if Clock.monotonic() - began > 10s { panic("a million tickets took over 10 seconds") }
+
+  // The opening summary finishes the search, is split, and has a stray above its span.
+  for (lost_every, stray) in [(40_000, 0), (100, 500_000), (100, 1_000_000)] {
+    if not finds_both(
+      million,
+      32,
+      ticket => ticket % lost_every == 37,
+      ticket => ticket == stray,
+      has_opening: true,
+    ) {
+      panic("wrong after an opening summary, with one in {lost_every} lost and the stray {stray}")
+    }
+  }
 
   highest: List<Ticket> = List.filled_by(3000, i => max_ticket - 7 * (2999 - i))
   for capacity in [1, 48, 49, 1024, 1025, 2048, max_capacity] {
