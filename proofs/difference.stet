@@ -150,3 +150,16 @@ proof fn outcome_by_ticket(
 
   claim is_true_outcome(outcome, extra, issued, elevator, office)
 }
+
+proof fn a_few_short_is_within_capacity(issued: Summary, elevator: Ledger, office: Ledger) {
+  require issued.is_from(elevator), is_a_few_short(issued, elevator, office)
+  claim is_within_capacity(issued, elevator, office)
+
+  spec (sent, received) = (elevator.tickets_in(issued.range), office.tickets_in(issued.range))
+  prove every ticket in received { sent.has(ticket) } by {
+    prove not has_alone(office, elevator, Ticket(ticket))
+  }
+
+  same_rising_lists(received, office.in_span_of(issued))
+  common_tickets_cancel(sent, received, 0)
+}
