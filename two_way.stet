@@ -125,7 +125,6 @@ pub fn TwoWaySearch.from_opening(
         and search.found.is_empty()
     }
   } by {
-    prove search.is_on_track(elevator)
     if search.found.first() is some(ticket) { prove search.found.has(ticket) }
   }
 

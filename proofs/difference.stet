@@ -156,10 +156,7 @@ proof fn a_few_short_is_within_capacity(issued: Summary, elevator: Ledger, offic
   claim is_within_capacity(issued, elevator, office)
 
   spec (sent, received) = (elevator.tickets_in(issued.range), office.tickets_in(issued.range))
-  prove every ticket in received { sent.has(ticket) } by {
-    prove not has_alone(office, elevator, Ticket(ticket))
-  }
-
+  prove every ticket in received { sent.has(ticket) }
   same_rising_lists(received, office.in_span_of(issued))
   common_tickets_cancel(sent, received, 0)
 }
