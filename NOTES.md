@@ -1,7 +1,7 @@
 # Notes
 
 ## Open questions
-None.
+- **Should the first reply have to count as many tickets as an opening summary that went unused?** When the summary would make a stray, the whole range is wanted as usual, and its count is dropped. So if the elevator loses its ledger before that first reply, good tickets look like strays, as they do without an opening summary. Keeping the count would catch that, but only a split's parts are held to a count today.
 
 ## Rules that must always hold
 1. If the office holds some of an elevator's tickets, and is short by no more than the capacity, it's told exactly which ones are missing.

@@ -112,7 +112,56 @@ fn main() {
 - **The elevator lost tickets unseen.** A loss before the first reply goes unseen, and so may one that new tickets make up for. If its ledger is empty from the start, every ticket at the office is a stray.
 - **A search's number was used again.** A late reply to the earlier search lacks the tickets that were issued since.
 
-Counts and power sums can't show that a two-way difference is over the capacity, so that rests on the summary's 64-bit sum of hashes. A *collision* is a larger difference that has the same count, span, sums and hashes as one that's within the capacity, and it would be taken for that one. By accident, that's about one in 2⁶⁴ of the replies whose sums already fit. It could be forged.
+Counts and power sums can't show that a two-way difference is over the capacity, so that rests on the summary's 64-bit sum of hashes. A *collision* is a larger difference that has the same count, span, sums and hashes as one that's within the capacity, and it would be taken for that one. By accident, that's about one in 2⁶⁴ of the replies whose sums already fit. It could be forged, and stopping that is your link's job.
+
+## Starting from a summary that's already here
+
+If an elevator sends a summary along with its tickets, unasked, start a two-way search with that *opening summary*. On most days, there's then nothing to ask for.
+
+```stet
+import coop/tickets { Ledger, Summary, TwoWaySearch }
+
+fn main() {
+  var elevator = Ledger.new(8), office = Ledger.new(8)
+  for ticket in 1001..=1200 {
+    _ = elevator.record(ticket)
+    if ticket % 37 != 0 { _ = office.record(ticket) }
+  }
+
+  // This came with the tickets, so it has no search's number.
+  opening = Summary.from_bytes(elevator.summary().to_bytes())
+
+  // Nothing is wanted today, but on another day something may be.
+  var search = TwoWaySearch.from_opening(office, number: 3, opening: opening)
+  while not search.wanted().is_empty() {
+    for range in search.wanted() {
+      reply = elevator.summary(range).for_search(search.number).to_bytes()
+      search.receive(Summary.from_bytes(reply), office)
+    }
+  }
+
+  if search.missing() is some(missing) and search.strays() is some(strays) {
+    Console.print("{missing}")  // [1036, 1073, 1110, 1147, 1184]
+    Console.print("{strays}")  // []
+  }
+}
+```
+
+`TwoWaySearch.from_opening(office, number, opening)` never fails. The search's range is the summary's, the smaller capacity counts, and later replies need the search's number, which still has to be a fresh one.
+
+The summary is older than the search, so a ticket that it lacks may just have been issued since. It never makes a stray of one, and leaves that to a fresh reply. The first row that fits applies:
+
+| The opening summary | The search starts |
+|-|-|
+| Has a search's number, even this one's, or would be refused as a reply | With its whole range wanted |
+| Has a span that leaves out one of the office's tickets in the range | With its whole range wanted |
+| Is over the capacity | With the parts that a first reply would be split into. They have to count at least as many tickets. |
+| Lacks one of the office's tickets in its span | With its whole range wanted |
+| Has all of the office's tickets in the range | Finished, with the rest of the summary's tickets missing, and no strays |
+
+With its whole range wanted, it's just the search that `TwoWaySearch.new` starts. The summary's count isn't kept, so a loss at the elevator before the first reply still goes unseen.
+
+**A lost ticket that the opening summary doesn't count may wait for the next search.** So to close a day, use a summary that was made after the last truck, or start without one.
 
 ## Speed
 
@@ -136,7 +185,7 @@ These were measured on one core of a shared Xeon server with AVX-512. The harves
 
 The time to name tickets grows with the square of their number, so a capacity of 16 to 64 suits most days.
 
-A two-way search finds the strays' polynomial by the Berlekamp-Massey algorithm (algebra/signed_sums.stet), tries the office's tickets as its roots, and leaves the rest to `compare`. Each reply takes time in proportion to the office's tickets in its range times the capacity. When the two ends' counts are within the capacity of each other, they don't say how large the difference is, so a split has at most four parts, and the search takes more rounds.
+A two-way search finds the strays' polynomial by the Berlekamp-Massey algorithm (algebra/signed_sums.stet), tries the office's tickets as its roots, and leaves the rest to `compare`. Each reply takes time in proportion to the office's tickets in its range times the capacity. When the two ends' counts are within the capacity of each other, they don't say how large the difference is, so a split has at most four parts, and the search takes more rounds. An opening summary with no number takes as long as a reply, even if it then goes unused.
 
 `ledger.summary()` sums the latest tickets afresh on each call, up to about 4,000 of them, so call it when you need one and not after every ticket. Likewise, `wanted()` and `named_so_far()` go through the whole search, so in a large one, call them once a round and not after every reply. `Summary.of` sorts a copy of its list to find the repeats, so `add_all` is up to twice as quick if you know that there are none. A ledger takes 1 KB. Outside its window, it takes another 16 bytes or so for each block of 64 numbers that has a ticket.
 
@@ -164,6 +213,11 @@ The proofs cover the code that runs, at every capacity, including its vector ari
   - None is refused as `:not_a_subset`, or as `:fewer_tickets` if the elevator only gains tickets. One that's accepted settles its range if it's within the capacity, and is otherwise split, barring a collision.
   - Barring a collision, no reply makes a stray of a ticket that the elevator had when it replied, whatever has reached the office since.
   - Barring a collision, if neither ledger changes, the two lists are exactly the missing tickets and the strays, however replies are lost, repeated or reordered (`TwoWaySearch.is_on_track`).
+- **Opening summaries.**
+  - Whatever one says, starting never fails, makes no stray, and names no ticket that the office has.
+  - If it has a number, or would be refused as a first reply, or that reply would make a stray, the search is just what `TwoWaySearch.new` gives for its range. Otherwise the search is just what that reply would leave, with the same parts and the same count to meet.
+  - If it's true and has no number, and the office has a subset that's short by no more than the capacity, the search is finished at once, with exactly the missing tickets. That doesn't rest on the hashes.
+  - If it's true, then barring a collision, every ticket in its range that only it has, or only the office has, is named as missing or is in a range that's wanted.
 - **Crashes.** No bytes can make `Summary.from_bytes` panic. No index, sum or conversion in the package can fail, apart from a summary's count after about 7 × 10¹⁸ additions.
 
 **Checked on every call:**
@@ -176,8 +230,9 @@ The proofs cover the code that runs, at every capacity, including its vector ari
 - That a whole search comes to an end, though each reply is proved to narrow it. The walk of a search's tree is proved to end, but not to be shallow.
 - That `compare` gives the same split whatever searches' numbers its summaries have, and that an ordinary search puts `:not_a_subset` before `:fewer_tickets` where both apply.
 - That a two-way search with no strays asks for the ranges that an ordinary one would, and that a reply with a ticket added twice settles nothing.
+- That a whole search from an opening summary, when the elevator has issued tickets since, ends with exactly the strays and names every lost ticket that the summary counts.
 - That the checksum catches damage. Every cut and every flipped bit of a sample is refused.
 - That the hash is SplitMix64's, that a split has two parts for each capacity's worth, and that a search tries the gaps before it falls back on `compare`.
-- That the built program agrees. test/large.stet runs each way of summing, and a day of a million tickets. test/two_way.stet runs a million both ways, within 10 seconds.
+- That the built program agrees. test/large.stet runs each way of summing, and a day of a million tickets. test/two_way.stet runs a million both ways, within 10 seconds, and again from opening summaries.
 
 `stet add` counts 3 calls of `panic`, 3 guards and 3 loops, from a quicker look than `stet prove` takes. Those that remain after the proofs are the ones above, and a limit of 2⁴⁸ entries in the sorted map.
