@@ -49,7 +49,7 @@ demo/main.stet is a longer day, with an outage. Build it with `stet build demo/m
 | `search.receive(summary, office)` | Names or splits one range. Replies may be lost, repeated or out of order, so just ask again for what's still wanted. |
 | `search.missing()` | Returns the missing tickets, or none until the search is done. `named_so_far()` doesn't wait. |
 
-If you store the tickets yourself, you don't need a ledger. Keep a `Summary.new(capacity, range)`, and give it tickets with `add` or `add_all`. Those can't notice a repeat, so it's your job to add each ticket exactly once. Or make one with `Summary.of(tickets, capacity, range)`, which counts each ticket once, however often it's listed. A summary passes over tickets that are outside its range. `compare(issued, received)` then returns `:missing(tickets)` or `:split(ranges)`. It has no ledger to look in, so it can name a ticket that the office has, if the elevator added that ticket twice. A search refuses such a summary.
+If you store the tickets yourself, you don't need a ledger. Keep a `Summary.new(capacity, range)`, and give it tickets with `add` or `add_all`. Those can't notice a repeat, so it's your job to add each ticket exactly once. Or make one with `Summary.of(tickets, capacity, range)`, which counts each ticket once, however often it's listed. A summary passes over tickets that are outside its range. `compare(issued, received)` then returns `:missing(tickets)` or `:split(ranges)`. It has no ledger to look in, so it can name a ticket that the office has, if the elevator added that ticket twice. A search never names that ticket. It refuses such a summary, or splits it and believes its count, so that true replies for the parts may be refused as `:fewer_tickets`.
 
 - A ticket is any number from 0 to `max_ticket`, which has 19 digits. They needn't be consecutive. Check one from outside with `Ticket.of(number)`, and a search's number with `SearchNumber.of(number)`.
 - If the office has a ticket that the elevator's summary lacks, a `Search` and `compare` fail with `:not_a_subset(range)`. That may only mean that a new ticket overtook the summary, which can happen to every reply while the elevator is still weighing. If a fresh summary is refused when its range has had no new tickets, the office probably has a stray, and asking again won't help. A two-way search copes with both.
@@ -191,43 +191,54 @@ A two-way search finds the strays' polynomial by the Berlekamp-Massey algorithm 
 
 ## What's proved, checked and tested
 
-The proofs cover the code that runs, at every capacity, including its vector arithmetic, Faulhaber's formula and the transform. They're about calls that return. The lemmas are in proofs/ and algebra/, and a reader can skip them: `stet doc FILE --code` prints a file without its proofs.
+The proofs cover the code that runs, at every capacity. A reader can skip the lemmas in proofs/ and algebra/, since `stet doc FILE --code` prints a file without its proofs.
+
+Three limits apply throughout:
+- **The proofs say what a call does if it returns.** That the root finder always returns, and doesn't panic or loop, is only tested. `compare` and both kinds of search use it.
+- **A search is proved one reply at a time.** Each reply that's accepted is proved to narrow it, but that a whole search ends is only tested.
+- **A rule marked † holds unless there's a collision** of the hashes, as described under "Naming strays too".
+
+A summary is *true* if it counts each of the elevator's tickets in its range once, as they were when it was made. Its *span* runs from its lowest ticket to its highest.
 
 **Proved:**
-- **Ledgers.** A ledger holds just the tickets that it was given, and `record` returns false just for a repeat. Its summary of any range has the count, span, fingerprint and power sums of its tickets in that range, each counted once.
-- **Summaries.** `Summary.of`, `add` and `add_all` add just the tickets that are in range, and keep the capacity. `Summary.of` counts each once, so lists of the same tickets have the same summary, in any order and with any repeats. A summary has no search's number until `for_search` gives it one, which changes nothing else. A summary's bytes number 55 plus 8 times its capacity, and 8 more with a search's number. They follow the format in wire.stet, and read back as the same summary with the same number, unless tickets added twice have made its count larger than the prime. No other bytes are read as a summary, and bytes are refused as `:damaged` just when their checksum is absent or wrong.
-- **Naming.** If the office has a subset of the elevator's tickets, it's never refused. If it's short by no more than the capacity, exactly the missing tickets are named. That holds for `compare`, and for the comparison that a search runs. `compare` fails with `:different_ranges` just when its summaries' ranges differ.
-- **Splitting.** For any summary at all, `compare` or an ordinary search that doesn't refuse it splits if the counts differ by more than the capacity, and at no other time. The parts cover the elevator's span with no gap or overlap, there are at most 256, and each is at most half as wide, rounded up.
-- **Ordinary searches.** Whatever replies arrive:
-  - A reply that has another number than the search's, or isn't for a range in `wanted()`, is ignored. It changes nothing, and nor does one that's refused. Any other finishes its range, or replaces it with ranges at most half as wide, rounded up.
-  - The wanted and finished ranges never overlap. They cover the search's range, apart from numbers outside the span of a summary that it accepted.
-  - No ticket is named twice, or named when the office already has it.
-  - `missing()` gives an answer just when nothing is wanted.
-  - Once a split's parts are all answered, at any depth, their replies count at least as many tickets as the summary that was split. So a finished search's ranges count at least as many as its first reply did.
-- **An ordinary search's answer.** If the replies are true, the office has a subset, and the same tickets stay lost throughout, then no reply is refused except as `:fewer_tickets`, and any answer from `missing()` is exactly the lost tickets, however replies are lost, repeated or reordered. True replies to a search's own requests are never refused as `:fewer_tickets` if the elevator only gains tickets. Those are proved a call at a time, by `Search.is_on_track` and `Search.finds_none_gone`.
-- **Two-way searches.** These are proved a call at a time. Whatever replies arrive:
-  - One that's ignored or refused changes nothing. Any other settles its range, or replaces it with ranges that cover just its span and are at most half as wide, rounded up.
-  - Both lists rise, have no repeats, and are given just when nothing is wanted. A stray is in the search's range, and was held when the search began. No ticket is named as missing when the office already has it.
-  - A finished search's ranges count at least as many tickets as its first reply did.
-- **A two-way search's answer,** if the replies are true:
-  - None is refused as `:not_a_subset`, or as `:fewer_tickets` if the elevator only gains tickets. One that's accepted settles its range if it's within the capacity, and is otherwise split, barring a collision.
-  - Barring a collision, no reply makes a stray of a ticket that the elevator had when it replied, whatever has reached the office since.
-  - Barring a collision, if neither ledger changes, the two lists are exactly the missing tickets and the strays, however replies are lost, repeated or reordered (`TwoWaySearch.is_on_track`).
-- **Opening summaries.**
-  - Whatever one says, starting never fails, makes no stray, and names no ticket that the office has.
-  - If it has a number, or would be refused as a first reply, or that reply would make a stray, the search is just what `TwoWaySearch.new` gives for its range. Otherwise the search is just what that reply would leave, with the same parts and the same count to meet.
-  - If it's true and has no number, and the office has a subset that's short by no more than the capacity, the search is finished at once, with exactly the missing tickets. That doesn't rest on the hashes.
-  - If it's true, then barring a collision, every ticket in its range that only it has, or only the office has, is named as missing or is in a range that's wanted.
+- **Ledgers.** A ledger holds just the tickets that it was given, and `record` returns false just for a repeat. Its summary of any range is true.
+- **Summaries.** `Summary.of`, `add` and `add_all` add just the tickets that are in range, and keep the capacity. `Summary.of` counts each once, so order and repeats make no difference. A new summary has no search's number, and `for_search` changes nothing but the number.
+- **Bytes.** A summary takes 55 bytes, 8 more for each ticket of capacity, and 8 for a search's number, in the format in wire.stet. It reads back the same, unless tickets added twice have made its count larger than the prime. No other bytes are read as a summary, and bytes are refused as `:damaged` just when their checksum is absent or wrong.
+- **Naming.** If the summaries are true and the office has a subset of the elevator's tickets, neither `compare` nor an ordinary search says `:not_a_subset`. If the office is short by no more than the capacity, their answer is exactly the missing tickets. `compare` fails with `:different_ranges` just when its summaries' ranges differ.
+- **Splitting.** Unless they refuse a summary, `compare` and an ordinary search split it just when it counts more tickets than the office has, by more than the capacity. The parts cover its span with no gap or overlap, there are at most 256, and each is at most half as wide, rounded up.
+- **Both kinds of search,** whatever replies arrive:
+  - A reply is ignored if its number isn't the search's, or its range isn't in `wanted()`. One that's ignored or refused changes nothing.
+  - Any other reply finishes its range, or replaces it with ranges that cover its span and are at most half as wide, rounded up.
+  - No ticket is named as missing twice, or when the office already has it.
+  - `missing()` gives an answer just when nothing is wanted, in rising order.
+- **An ordinary search:**
+  - Its wanted and finished ranges never overlap. They cover the search's range, apart from numbers outside the span of a summary that it accepted.
+  - Once a split's parts are all answered, their replies count at least as many tickets as the summary that was split. So a finished search has counted at least as many as its first reply did.
+  - True replies to its own requests are never refused as `:fewer_tickets` if the elevator only gains tickets.
+  - If the replies are true, the office has a subset, and the same tickets stay lost throughout, then any answer from `missing()` is exactly those tickets, however replies are lost, repeated or reordered.
+- **A two-way search:**
+  - Whatever replies arrive, a stray is in the search's range, and was held when the search began. `strays()` gives an answer just when nothing is wanted, in rising order with no repeats.
+  - A true reply is never refused as `:not_a_subset`, or as `:fewer_tickets` if the elevator only gains tickets.
+  - A true reply that's accepted settles its range if the difference is within the capacity, and is otherwise split. †
+  - A true reply never makes a stray of a ticket that the elevator had when it replied, whatever has reached the office since. †
+  - If the replies are true and neither ledger changes, the two lists are exactly the missing tickets and the strays, however replies are lost, repeated or reordered. †
+  - A finished search has counted at least as many tickets as its first reply did. That's proved of the counts that it holds at the end, but **that it keeps each reply's count until then is only tested.**
+- **An opening summary:**
+  - Whatever it says, starting never fails, makes no stray, and names no ticket that the office has.
+  - If it has a number, or as a first reply would be refused or make a stray, the search is just what `TwoWaySearch.new` gives for its range. Otherwise it does just what that first reply would.
+  - If it's true and has no number, and the office has a subset of its tickets and is short by no more than the capacity, the search is finished at once. It names exactly the summary's tickets that the office lacks, and none that were issued since.
+  - If it's true, no difference between it and the office is overlooked. A ticket that only it has is named or is in a wanted range, and one that only the office has is in a wanted range. †
 - **Crashes.** No bytes can make `Summary.from_bytes` panic. No index, sum or conversion in the package can fail, apart from a summary's count after about 7 × 10¹⁸ additions.
 
 **Checked on every call:**
 - A range is only finished if the tickets that are named in it are all different, and they and the office's tickets together have the elevator's summary. That takes in the count, the span, the power sums and a 64-bit sum of hashes. So a stray ticket or a damaged summary could only get a wrong ticket named if the hashes matched by chance. This can't catch a summary that adds up but is of the wrong tickets, such as another day's, or in `compare`, one with a ticket added twice.
 - A two-way search makes the same check, leaving out the office's tickets that are outside the span or that it found to be extra. It also checks that the missing and the extra ones are together within the capacity.
-- Each root that the Graeffe steps propose is checked as it's divided out. A wrong one would panic, and that's the package's only call of `panic`.
+- Each root that the root finder proposes is checked as it's divided out. A wrong one would panic, and that's the package's only call of `panic`.
 
 **Only tested:**
-- That the Graeffe steps propose only true roots, and enough of them for `roots.find` to end. `compare` uses them, and so does a two-way search, or an ordinary one when the office's gaps are wide. They're tested on true summaries, on made-up sums, and on polynomials with repeated roots or too few.
-- That a whole search comes to an end, though each reply is proved to narrow it. The walk of a search's tree is proved to end, but not to be shallow.
+- That the root finder (`roots.find`) proposes only true roots, and enough of them to end. It's tested on true summaries, on made-up sums, and on polynomials with repeated roots or too few.
+- That a whole search comes to an end, and that its splits never nest deeply enough to overflow the stack.
+- That a two-way search keeps each reply's count, and so refuses a split's parts as `:fewer_tickets` when they fall short.
 - That `compare` gives the same split whatever searches' numbers its summaries have, and that an ordinary search puts `:not_a_subset` before `:fewer_tickets` where both apply.
 - That a two-way search with no strays asks for the ranges that an ordinary one would, and that a reply with a ticket added twice settles nothing.
 - That a whole search from an opening summary, when the elevator has issued tickets since, ends with exactly the strays and names every lost ticket that the summary counts.
