@@ -26,3 +26,27 @@ None of these breaks a written rule, but each could hurt a user. The worst is fi
 
 ### What's called proved
 README.md called it proved that a finished two-way search counts at least as many tickets as its first reply did. No claim says that `TwoWaySearch.receive` keeps the counts of earlier replies, as one does of `Search.receive`. In a scratch copy, I had it set the first reply's count to 0 on each later reply. With lemmas for that edit, `stet prove` passed with every claim unchanged, and three tests failed. The committed code keeps the count, so the rule holds, but it's only tested.
+
+## 2027-01-07, a second review, at 699e987
+
+**No bug found.** This one looked where the first didn't, and didn't check README.md's proved section again.
+
+### What I tried
+All of it was through callers that aren't committed.
+
+- **Every small day.** Six numbers, close together or spread from 0 to `max_ticket`, at capacities 1 to 3. Each was issued never, before the opening summary, after it or during the search, and reached the office never, before the search or during it. In all 18 million days, the search started as README.md's table says, and ended. It named every stray and every lost ticket that the summary counted, and no wrong one.
+- **Other builds.** Summaries and both searches at every capacity from 1 to 1,030, with runs at either limit and across 2³², 2⁵³ and half the prime. The bytes match a separate Python model of the format. The plain, `--no-avx512`, `--min`, `--dev` and Wasm builds all agree. So does JavaScript, for the 222 capacities that it finished in two minutes. I ran nothing on ARM, a Mac or Windows.
+- **Older versions.** The demos, benchmarks and scripts from before each of the last three tickets still build, and unnumbered summaries have the same bytes. `stet release` passes.
+- **The root finder,** whose ending isn't proved. 1,305 sets were built to trouble it, such as up to 1,024 roots that all hide each other, multiples of its own shift, and pairs that hide for up to six rounds. Each was named exactly, in under half a second.
+- **A damaged first summary, followed to the end.** In 77,610 two-way searches, the opening summary or first reply had a byte changed after its range, with the checksum mended, and true replies followed. Six didn't finish, and the rest were right.
+- **Odd numbering at a million tickets:** 2 or 50 interleaved series, a check digit, far outliers, and bursts that keep moving the window. At capacity 32, no search took a second. Nor did one of ten million consecutive tickets.
+
+### For the owner to decide
+The first review's seven cases still stand, since no code has changed. These don't break a written rule either, unless you read rule 15 strictly (12). The worst is first. Capacities are 4 unless they're given.
+
+8. **Any restart of the elevator's program loses its ledger, unless the caller has kept the tickets too.** A `Ledger` can't be saved, and can't list its tickets. README.md says to restore one, but not how. The elevator issues 1–10, restarts with `Ledger.new`, and issues 11 and 12. The office has all but 3. The search finishes with nothing missing, and the nine good tickets below 11 as strays. README.md warns of a loss before the first reply, but not that a restart is one.
+9. **A search that has seen a loss can forget it.** The elevator has 1–16 without 15, and the office has 9–12. After the first reply the elevator loses 10, so the reply for 13–16 is refused as `:fewer_tickets`. The elevator gets 10 back and issues 15, and the office asks again. The search finishes with the stray 10, which both ends have. README.md says to start a new search after that failure, but nothing stops the old one.
+10. **A two-way search doesn't notice that it's been given another ledger.** It starts with an office that has 1–7, and `receive` is passed one that has 1–10, as the elevator does, such as another elevator's with the same numbers. It finishes with nothing missing, though 8, 9 and 10 are. It can't tell that from tickets that arrived late, so only the caller can prevent it.
+11. **An elevator with a larger capacity than the office's sends far more than is used.** A request doesn't say the office's capacity, and a ledger only replies at its own. With 187 lost of 2,000, and the office at 4, the replies take 925 KB if the elevator is at 1,024, and 59 MB at 65,535. With both at 4 they take 11 KB, and with both at 1,024, 8 KB. README.md says only that the smaller counts.
+12. **Sums beyond the smaller capacity aren't checked.** The elevator has 1–10 at capacity 8, and the office has 1–9. A reply whose eighth sum is changed, with the checksum mended, still settles its range. NOTES.md's rule 15 says that a reply that no set of tickets could give settles nothing. The answer, 10, is right, so I don't count it.
+13. **The slowness in 7 doesn't need an outage.** With a million tickets at capacity 65,535 and none lost, starting from an opening summary takes 77 s, and an ordinary search takes 0.14 s. README.md gives that cost, and no elevator has such a day.
