@@ -397,3 +397,61 @@ test "an opening summary is split as a first reply is, unless a ticket is outsid
   expect found.missing == only_in(issued, office, range)
   expect found.strays == only_in(received, elevator, range)
 }
+
+test "a first reply that counts fewer than an unused opening summary is refused" {
+  office = recorded(from_to(1, 11), 4)
+  earlier = recorded(from_to(1, 10), 4)
+  var search = opened(earlier, office)
+  expect search.only_wants([all_tickets])
+  expect search.receive(reply_of(Ledger.new(4)), office) fails :fewer_tickets(range)
+    and range == all_tickets
+  expect search.only_wants([all_tickets])
+
+  expect finished(TwoWaySearch.from_opening(office, 2, earlier.summary()), office, office)
+    == Found { missing: [], strays: [], rounds: 1 }
+}
+
+test "an unused opening summary's count is kept though it's over the capacity" {
+  (elevator, office) = (recorded(from_to(1, 16), 4), recorded(from_to(9, 16) + [990], 4))
+  var search = opened(elevator, office)
+  expect search.only_wants([all_tickets])
+  expect search.receive(reply_of(recorded(from_to(1, 15), 4)), office) fails :fewer_tickets(range)
+    and range == all_tickets
+
+  var next = TwoWaySearch.from_opening(office, 2, elevator.summary())
+  next.receive(reply_of(elevator, number: 2), office)
+  expect next.only_wants([range_of(1, 4), range_of(5, 8), range_of(9, 12), range_of(13, 16)])
+  expect finished(next, elevator, office)
+    == Found { missing: from_to(1, 8), strays: [990], rounds: 1 }
+}
+
+test "an opening summary's count is kept if it lacks a ticket in its span" {
+  (elevator, office) = (recorded(from_to(1, 10, except: [5]), 4), recorded(from_to(1, 10), 4))
+  whole = each(all_tickets, range_of(1, 20))
+  var search = opened(elevator, office, whole)
+  short = reply_of(recorded(from_to(1, 8), 4), whole)
+  expect search.receive(short, office) fails :fewer_tickets(range) and range == whole
+
+  expect finished(TwoWaySearch.from_opening(office, 2, elevator.summary(whole)), elevator, office)
+    == Found { missing: [], strays: [5], rounds: 1 }
+}
+
+test "a short first reply is refused as fewer tickets even if no set of tickets could give it" {
+  office = recorded(from_to(1, 11), 4)
+  var search = opened(recorded(from_to(1, 10), 4), office)
+  expect search.receive(added_up([1, 2, 2, 4], 4).for_search(1), office) fails :fewer_tickets(_)
+}
+
+test "a reply that's refused as not a subset doesn't use up an opening summary's count" {
+  office = recorded([1, 2, 4], 4)
+  var search = opened(recorded([1, 2], 4), office)
+  expect search.receive(added_up([1, 2, 2, 4], 4).for_search(1), office) fails :not_a_subset(_)
+  expect search.receive(reply_of(recorded([1], 4)), office) fails :fewer_tickets(_)
+}
+
+test "the count of an opening summary that's passed over isn't kept" {
+  both = recorded([1, 2, 4], 4)
+  opening = each(Summary.of(from_to(1, 10), 4).for_search(7), added_up([1, 2, 2, 4], 4))
+  expect finished(TwoWaySearch.from_opening(both, 1, opening), both, both)
+    == Found { missing: [], strays: [], rounds: 1 }
+}
