@@ -16,6 +16,7 @@ part proofs/gaps
 part proofs/search
 part proofs/counts
 part proofs/difference
+part proofs/losses
 
 import crc
 import masks

@@ -455,3 +455,28 @@ test "the count of an opening summary that's passed over isn't kept" {
   expect finished(TwoWaySearch.from_opening(both, 1, opening), both, both)
     == Found { missing: [], strays: [], rounds: 1 }
 }
+
+// Any reply may come from a ledger that has lost any of its tickets.
+test "whatever the elevator loses after its opening summary, no good ticket is a stray" (
+  seed: Int,
+) {
+  var rng = random.new(seed)
+  issued = from_to(500, 559).filter(_ => rng.chance(0.8))
+  (lost_rate, fault_rate) = (rng.float(), rng.float() / 2.0)
+  wrong = from_to(500, 600).filter(ticket => not issued.has(ticket) and rng.chance(0.02))
+  capacity = 1 + rng.below(8)
+  office = recorded(issued.filter(_ => not rng.chance(lost_rate)) + wrong, capacity)
+
+  var search = opened(recorded(issued, capacity), office)
+  for _ in 0..200 {
+    part = rng.choice(search.wanted()) else break
+    kept = if rng.chance(fault_rate) { issued.filter(_ => rng.chance(0.9)) } else { issued }
+    search.receive(reply_of(recorded(kept, capacity), part), office) catch :fewer_tickets(_) {
+      break
+    }
+  }
+
+  if search.strays() is some(strays) {
+    expect strays == wrong and search.missing() == only_in(issued, office, all_tickets)
+  }
+}

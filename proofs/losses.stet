@@ -1,0 +1,29 @@
+// What a whole search does about an elevator that loses tickets, whatever replies arrive.
+
+part of tickets
+
+// A reply, and the office's ledger when it came.
+type Delivery { reply: Summary, office: Ledger }
+
+// A finished search has counted at least as many tickets as its opening summary, unless that was
+// passed over, for having a number or because it would be refused as a reply.
+fn counts_as_many_as_its_opening(
+  office: Ledger,
+  number: SearchNumber,
+  opening: Summary,
+  deliveries: [Delivery],
+) -> ProofOnly<Bool> {
+  claim result
+
+  if opening.search_number is not none { return proof_only(true) }
+  var replied = TwoWaySearch.new(office, number, opening.range)
+  replied.receive(opening.for_search(number), office) catch _ { return proof_only(true) }
+
+  var search = TwoWaySearch.from_opening(office, number, opening)
+  for delivery in deliveries {
+    search.receive(delivery.reply, delivery.office) catch _ {}
+  }
+
+  is_finished = search.missing() is not none or search.strays() is not none
+  proof_only(not is_finished or search.search.finished_count() >= opening.count)
+}
