@@ -1,7 +1,7 @@
 # Notes
 
 ## Open questions
-- **Should the first reply have to count as many tickets as an opening summary that went unused?** When the summary would make a stray, the whole range is wanted as usual, and its count is dropped. So if the elevator loses its ledger before that first reply, good tickets look like strays, as they do without an opening summary. Keeping the count would catch that, but only a split's parts are held to a count today.
+None.
 
 ## Rules that must always hold
 1. If the office holds some of an elevator's tickets, and is short by no more than the capacity, it's told exactly which ones are missing.
@@ -11,7 +11,7 @@
 5. A damaged summary, or a ticket that was never issued, doesn't get a wrong ticket named (†) or crash the office.
 6. A ticket that reaches a ledger twice counts once, and a search's replies that are lost, repeated or out of order don't change the answer.
 7. A search never names a ticket that the office held when its range was compared.
-8. A search never finishes if a split's parts count fewer tickets than the summary that was split. True replies from an elevator that only gains tickets are never refused for that.
+8. A search never finishes if a split's parts count fewer tickets than the summary that was split.
 9. A reply with another search's number changes nothing.
 10. Repeats in the list given to `Summary.of` don't change the summary.
 11. With true replies from an elevator that only gains tickets, a ticket that it recorded and then sent is never named as a stray, however tickets overtake replies or an opening summary. (†)
@@ -21,6 +21,8 @@
 15. A two-way search never refuses a true reply as `:not_a_subset`, and a reply that no set of tickets could give settles nothing (†).
 16. If the office has a subset of an opening summary's tickets, and is short by no more than the capacity, the two-way search is finished at once, with exactly those missing and no strays.
 17. An opening summary is passed over if it has a search's number, or would be refused as a reply. It then has no effect, apart from giving the search its range.
+18. A finished search has counted at least as many tickets as its opening summary, unless that was passed over.
+19. If the elevator only gains tickets, and all its summaries are true, no reply to a search's own request is refused as `:fewer_tickets`.
 
 † This rests on the summary's 64-bit sum of hashes, which the owner has settled is enough. It holds unless a summary's hashes also match those of other tickets that have the same power sums and are within the capacity of the office's. By accident that's about one in 2⁶⁴. It could be forged, and stopping that is the link's job.
 
@@ -29,7 +31,8 @@
 - A split has two parts for each capacity's worth of missing tickets, or fewer if that leaves no part with more numbers than the capacity. It never has more than 256.
 - A ticket is named if it was missing when its range was compared, even if it has arrived since.
 - A two-way search sizes a split by the gap between the two ends' counts in the span, or by one more than the capacity if that's larger. So with no strays and no tickets arriving, it asks for the ranges that an ordinary search would.
-- An opening summary is older than its search, so a ticket that it lacks may only be newer, and it never makes a stray (rule 11). Nor may that ticket go unasked about (rule 12). So it's used as a first reply would be, unless that would make a stray of any ticket. Then the whole range is wanted, and nothing of the summary is kept, not even its count.
+- An opening summary is older than its search, so a ticket that it lacks may only be newer, and it never makes a stray (rule 11). Nor may that ticket go unasked about (rule 12). So it's used as a first reply would be, unless that would make a stray of any ticket. Then the whole range is wanted, and only the summary's count is kept.
+- A first reply that counts fewer tickets than an unused opening summary is refused as `:fewer_tickets`, for the search's range, even if no set of tickets could give it.
 - A lost ticket that an opening summary doesn't count may wait for the next search.
 - A reply that leaves its split short and also lacks one of the office's tickets is refused as `:not_a_subset` by an ordinary search, and as `:fewer_tickets` by a two-way one. If no set of tickets could give that reply, it may be refused as either.
 - A summary with a search's number is written as version 2 of the format, which an older office refuses as `:unknown_version`. One with no number is version 1.

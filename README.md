@@ -109,7 +109,7 @@ fn main() {
 **Good tickets can look like strays,** since a stray is only a ticket that a reply lacked. Rule these out before you withhold payment:
 
 - **The elevator sent a ticket before recording it.** Have it record each one first.
-- **The elevator lost tickets unseen.** A loss before the first reply goes unseen, and so may one that new tickets make up for. If its ledger is empty from the start, every ticket at the office is a stray.
+- **The elevator lost tickets unseen.** A loss before the first summary goes unseen, whether that's an opening summary or a reply, and so may one that new tickets make up for. If its ledger is empty from the start, every ticket at the office is a stray.
 - **A search's number was used again.** A late reply to the earlier search lacks the tickets that were issued since.
 
 Counts and power sums can't show that a two-way difference is over the capacity, so that rests on the summary's 64-bit sum of hashes. A *collision* is a larger difference that has the same count, span, sums and hashes as one that's within the capacity, and it would be taken for that one. By accident, that's about one in 2⁶⁴ of the replies whose sums already fit. It could be forged, and stopping that is your link's job.
@@ -153,13 +153,15 @@ The summary is older than the search, so a ticket that it lacks may just have be
 
 | The opening summary | The search starts |
 |-|-|
-| Has a search's number, even this one's, or would be refused as a reply | With its whole range wanted |
-| Has a span that leaves out one of the office's tickets in the range | With its whole range wanted |
+| Has a search's number, even this one's, or would be refused as a reply | With its whole range wanted, as `TwoWaySearch.new` would start it. The summary is *passed over*. |
+| Has a span that leaves out one of the office's tickets in the range | With its whole range wanted. The first reply has to count at least as many tickets. |
 | Is over the capacity | With the parts that a first reply would be split into. They have to count at least as many tickets. |
-| Lacks one of the office's tickets in its span | With its whole range wanted |
+| Lacks one of the office's tickets in its span | With its whole range wanted. The first reply has to count at least as many tickets. |
 | Has all of the office's tickets in the range | Finished, with the rest of the summary's tickets missing, and no strays |
 
-With its whole range wanted, it's just the search that `TwoWaySearch.new` starts. The summary's count isn't kept, so a loss at the elevator before the first reply still goes unseen.
+A first reply that counts too few is refused as `:fewer_tickets`, for the search's range.
+
+**An opening summary's count is believed,** unless it's passed over. If the summary is another day's, or had a ticket added twice, true replies may be refused as `:fewer_tickets`, so start a new search without it.
 
 **A lost ticket that the opening summary doesn't count may wait for the next search.** So to close a day, use a summary that was made after the last truck, or start without one.
 
@@ -225,7 +227,9 @@ A summary is *true* if it counts each of the elevator's tickets in its range onc
   - A finished search has counted at least as many tickets as its first reply did. That's proved of the counts that it holds at the end, but **that it keeps each reply's count until then is only tested.**
 - **An opening summary:**
   - Whatever it says, starting never fails, makes no stray, and names no ticket that the office has.
-  - If it has a number, or as a first reply would be refused or make a stray, the search is just what `TwoWaySearch.new` gives for its range. Otherwise it does just what that first reply would.
+  - If it has a number, or would be refused as a first reply, it's passed over, and the search is just what `TwoWaySearch.new` gives for its range. If that reply would make a stray, only its count is kept. Otherwise it does just what the reply would.
+  - Unless it was passed over, a first reply that counts fewer tickets is refused as `:fewer_tickets`, and a finished search has counted at least as many, whatever replies arrived.
+  - If it's true and the elevator only gains tickets, a true first reply is never refused.
   - If it's true and has no number, and the office has a subset of its tickets and is short by no more than the capacity, the search is finished at once. It names exactly the summary's tickets that the office lacks, and none that were issued since.
   - If it's true, no difference between it and the office is overlooked. A ticket that only it has is named or is in a wanted range, and one that only the office has is in a wanted range. †
 - **Crashes.** No bytes can make `Summary.from_bytes` panic. No index, sum or conversion in the package can fail, apart from a summary's count after about 7 × 10¹⁸ additions.

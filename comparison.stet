@@ -20,8 +20,9 @@ pub type Mismatch =
   // The office has a ticket in this range that the elevator's summary lacks, or one end added a
   // ticket twice. A two-way search only fails with this if no set of tickets has that summary.
   | not_a_subset(TicketRange)
-  // A search split this range, and the replies for its parts count fewer tickets than the summary
-  // that was split, so the elevator has lost some. `compare` never fails with this.
+  // The elevator has lost tickets in this range. The replies for its parts count fewer than the
+  // summary that was split, or a first reply counts fewer than the opening summary. `compare` never
+  // fails with this.
   | fewer_tickets(TicketRange)
 
 Mismatch is Shown {

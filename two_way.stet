@@ -10,6 +10,9 @@ pub type TwoWaySearch {
   search: Search,
   at_start: Ledger,
 
+  // How many tickets its opening summary counted. It's 0 if it had none, or passed it over.
+  opening_count: Int = 0,
+
   // The strays so far, in the order that replies showed them.
   found: List<Ticket>,
 }
@@ -17,6 +20,8 @@ pub type TwoWaySearch {
   claim every ticket in @found {
     @at_start.holds(ticket) and @search.range().has(ticket) and not @search.awaits(ticket)
   }
+
+  claim @search.tree[0].progress is :wanted or @search.first_count() >= @opening_count
 
 // Whether, outside the ranges that are still wanted, it has found exactly how the elevator's ledger
 // differs from the one that the search began with.
@@ -50,7 +55,7 @@ pub fn TwoWaySearch.new(
   range: TicketRange = all_tickets,
 ) -> TwoWaySearch {
   claim result.number == number and result.search.range() == range
-  claim identical(result.at_start, office) and result.found.is_empty()
+  claim identical(result.at_start, office) and result.found.is_empty() and result.opening_count == 0
   claim every other: TicketRange { result.search.wants(other) == (other == range) }
   claim every elevator: Ledger { result.is_on_track(elevator) }
 
@@ -59,7 +64,7 @@ pub fn TwoWaySearch.new(
 
 // Starts a search of the range of a summary that the elevator sent unasked, and uses that in place
 // of a first reply where it can. One that has a search's number, or would be refused as a reply, is
-// passed over.
+// passed over. The search has to count as many tickets as any other did, even if that goes unused.
 pub fn TwoWaySearch.from_opening(
   office: Ledger,
   number: SearchNumber,
@@ -78,8 +83,13 @@ pub fn TwoWaySearch.from_opening(
     not (result.search.has_named(ticket) and office.holds(ticket))
   }
 
-  // It has no effect, unless it's split or a difference within the capacity adds up to it.
-  claim if is_numbered or result.search.wants(range) { identical(result, fresh) }
+  // At most its count is kept, unless it's split or a difference within the capacity adds up to it.
+  claim if is_numbered { identical(result, fresh) }
+  claim result.opening_count == 0 or result.opening_count == opening.count
+  claim if result.search.wants(range) {
+    identical(result, TwoWaySearch { ..fresh, opening_count: result.opening_count })
+  }
+
   claim result.search.wants(range)
     or result.search.has_split(range)
     or opening.has_small_difference(office)
@@ -130,11 +140,13 @@ pub fn TwoWaySearch.from_opening(
 
   // The summary is older than the search, so what looks like a stray may be a good ticket that was
   // issued since. Only a fresh reply can tell.
-  if search.found.is_empty() { search } else { TwoWaySearch.new(office, number, opening.range) }
+  if not search.found.is_empty() { search = TwoWaySearch.new(office, number, opening.range) }
+  search.opening_count = opening.count
+  search
 }
 
-// An opening summary is passed over if it would be refused as a first reply. Otherwise it does just
-// what that reply would, unless it has a number or the reply would make a stray.
+// An opening summary is passed over if it has a number, or would be refused as a first reply.
+// Otherwise its count is kept, and it does just what that reply would, unless that makes a stray.
 fn opens_as_a_reply_would(
   office: Ledger,
   number: SearchNumber,
@@ -149,8 +161,9 @@ fn opens_as_a_reply_would(
     return proof_only(identical(opened, fresh))
   }
 
-  is_used = opening.search_number is none and replied.found.is_empty()
-  proof_only(identical(opened, if is_used { replied } else { fresh }))
+  if opening.search_number is not none { return proof_only(identical(opened, fresh)) }
+  expected = if replied.found.is_empty() { replied } else { fresh }
+  proof_only(identical(opened, TwoWaySearch { ..expected, opening_count: opening.count }))
 }
 
 // Returns the ranges whose summaries are still needed, in rising order.
@@ -170,11 +183,15 @@ pub fn TwoWaySearch.receive(edit self, issued: Summary, office: Ledger) fails Mi
   spec before = old @search
   spec is_wanted = issued.search_number == old @number and before.wants(issued.range)
   spec has_only_gained = every ticket: Ticket { not has_alone(old @at_start, office, ticket) }
+  spec is_below_opening = issued.range == before.range() and issued.count < old @opening_count
 
   claim if fails or not is_wanted { identical(self, old self) }
   claim is_wanted or succeeds
   claim @number == old @number and @search.range() == before.range()
-  claim identical(@at_start, old @at_start)
+  claim identical(@at_start, old @at_start) and @opening_count == old @opening_count
+
+  // A first reply has to count as many tickets as the opening summary did.
+  claim if is_wanted and is_below_opening { fails :fewer_tickets(range) and range == issued.range }
 
   // The range is done with, unless it's split. Then the numbers in its span are still awaited.
   claim if succeeds and is_wanted { not @search.wants(issued.range) }
@@ -252,7 +269,7 @@ pub fn TwoWaySearch.receive(edit self, issued: Summary, office: Ledger) fails Mi
   // As in `Search.receive`, an accepted reply's count is kept, and an elevator that only gains
   // tickets is never said to have fewer.
   claim if succeeds and is_wanted { @search.has_counted(issued.range, issued.count) }
-  claim if fails :fewer_tickets(range) { @search.has_split(range) }
+  claim if fails :fewer_tickets(range) { @search.has_split(range) or is_below_opening }
   claim every range: TicketRange {
     range == issued.range or @search.has_split(range) == before.has_split(range)
   }
@@ -276,6 +293,9 @@ pub fn TwoWaySearch.receive(edit self, issued: Summary, office: Ledger) fails Mi
 
   if issued.search_number != @number { return }
   at = @search.find_wanted(issued.range) else return
+  proof wanted_range_stands_alone(@search.tree, at)
+  if at == 0 and issued.count < @opening_count { fail :fewer_tickets(issued.range) }
+
   TwoWayOutcome { outcome, extra } = office.compare_both_ways(issued)
   prove every elevator: Ledger {
     if issued.is_from(elevator) and not is_a_collision(issued, elevator, office) {

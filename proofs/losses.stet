@@ -21,9 +21,34 @@ fn counts_as_many_as_its_opening(
 
   var search = TwoWaySearch.from_opening(office, number, opening)
   for delivery in deliveries {
+    invariant search.opening_count == opening.count
+
     search.receive(delivery.reply, delivery.office) catch _ {}
   }
 
   is_finished = search.missing() is not none or search.strays() is not none
   proof_only(not is_finished or search.search.finished_count() >= opening.count)
+}
+
+// If the elevator only gains tickets, a true first reply is accepted after a true opening summary.
+fn takes_a_true_first_reply(
+  office: Ledger,
+  number: SearchNumber,
+  opening: Summary,
+  delivery: Delivery,
+  earlier: Ledger,
+  later: Ledger,
+) -> ProofOnly<Bool> {
+  spec range = opening.range
+
+  proved require opening.is_from(earlier)
+  proved require delivery.reply.is_from(later) and delivery.reply.range == range
+  proved require every ticket: Ticket { not has_alone(earlier, later, ticket) }
+  claim result
+
+  prove every ticket in earlier.tickets_in(range) { later.tickets_in(range).has(ticket) }
+  proof common_tickets_cancel(later.tickets_in(range), earlier.tickets_in(range), 0)
+  var search = TwoWaySearch.from_opening(office, number, opening)
+  search.receive(delivery.reply, delivery.office) catch _ { return proof_only(false) }
+  proof_only(true)
 }
