@@ -224,7 +224,7 @@ test "a part counts once toward its split, however often its reply arrives" {
   expect search.wanted() == [between(5, 8)] and search.named_so_far() == [1, 2, 3, 4]
 }
 
-test "a split within a split has to add up too, and a true reply is still accepted" {
+test "a split within a split has to add up too, and a true reply is then refused" {
   elevator = ledger_of(numbered(1, 16), 2)
   office = ledger_of(numbered(5, 12), 2)
   var search = Search.new()
@@ -236,8 +236,67 @@ test "a split within a split has to add up too, and a true reply is still accept
   search.receive(elevator.summary(between(1, 2)), office)
   expect search.receive(Ledger.new(2).summary(between(3, 4)), office) fails :fewer_tickets(range)
     and range == between(1, 4)
-  search.receive(elevator.summary(between(3, 4)), office)
-  expect search.missing() == [1, 2, 3, 4]
+  expect search.receive(elevator.summary(between(3, 4)), office) fails :fewer_tickets(again)
+    and again == between(1, 4)
+  expect search.missing() is none and search.named_so_far() == [1, 2]
+}
+
+test "a search that has seen a loss doesn't finish when the elevator makes it up" {
+  office = ledger_of([9, 11, 12], 4)
+  var search = Search.new(number: 1)
+  search.receive(over_link(Summary.of(numbered(1, 14) + [16], 4), 1), office)
+  parts = search.wanted()
+  expect parts == [between(1, 4), between(5, 8), between(9, 12), between(13, 16)]
+
+  var elevator = ledger_of(numbered(1, 9) + [11, 12, 13, 14, 16], 4)
+  for part in parts[..3] { search.receive(over_link(elevator.summary(part), 1), office) }
+  short = over_link(elevator.summary(parts[3]), 1)
+  expect search.receive(short, office) fails :fewer_tickets(range) and range == all_tickets
+
+  expect elevator.record(10) and elevator.record(15)
+  made_up_for = over_link(elevator.summary(parts[3]), 1)
+  expect search.receive(made_up_for, office) fails :fewer_tickets(again) and again == all_tickets
+  search.receive(over_link(elevator.summary(parts[0]), 1), office)
+  search.receive(over_link(elevator.summary(parts[3]), 2), office)
+  expect search.wanted() == [between(13, 16)] and search.named_so_far() == numbered(1, 8)
+  expect search.missing() is none
+
+  var next = Search.new(number: 2)
+  while next.wanted().first() is some(part) {
+    next.receive(over_link(elevator.summary(part), 2), office)
+  }
+
+  expect next.missing() == numbered(1, 8) + [10, 13, 14, 15, 16]
+}
+
+// The empty reply for 9 to 12 would otherwise be refused as not a subset.
+test "after a loss, every wanted range is refused for the first refusal's range" {
+  (elevator, office) = (ledger_of(numbered(1, 16), 2), ledger_of(numbered(5, 12), 2))
+  var search = Search.new(number: 1)
+  for part in [all_tickets, between(1, 4), between(1, 2)] {
+    search.receive(over_link(elevator.summary(part), 1), office)
+  }
+
+  for reply in [
+    Summary.new(2, between(3, 4)),
+    elevator.summary(between(3, 4)),
+    elevator.summary(between(5, 8)),
+    Summary.new(2, between(9, 12)),
+  ] {
+    expect search.receive(over_link(reply, 1), office) fails :fewer_tickets(range)
+      and range == between(1, 4)
+  }
+
+  expect search.wanted() == [between(3, 4), between(5, 8), between(9, 12), between(13, 16)]
+  expect search.named_so_far() == [1, 2]
+}
+
+test "a reply that's refused as not a subset doesn't end the search" {
+  office = ledger_of([1, 2, 4], 4)
+  var search = Search.new(number: 1)
+  expect search.receive(over_link(Summary.of([1, 2], 4), 1), office) fails :not_a_subset(_)
+  search.receive(over_link(Summary.of([1, 2, 3, 4], 4), 1), office)
+  expect search.missing() == [3]
 }
 
 test "a last reply that leaves its split short is refused, even if it would be split itself" {

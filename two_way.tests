@@ -130,7 +130,7 @@ test "no strays are given if the elevator loses its ledger partway" {
   expect search.missing() is none and search.strays() is none
 }
 
-test "a short reply that's refused leaves no strays behind" {
+test "a short reply that's refused leaves no strays behind, and ends the search" {
   elevator = recorded(from_to(1, 8), 4)
   office = recorded([5, 6, 7], 4)
   var search = TwoWaySearch.new(office, 1)
@@ -138,8 +138,56 @@ test "a short reply that's refused leaves no strays behind" {
   search.receive(reply_of(elevator, range_of(1, 4)), office)
   short = reply_of(recorded([6, 8], 4), range_of(5, 8))
   expect search.receive(short, office) fails :fewer_tickets(_)
-  search.receive(reply_of(elevator, range_of(5, 8)), office)
-  expect search.missing() == [1, 2, 3, 4, 8] and search.strays() == []
+  expect search.found.is_empty()
+  expect search.receive(reply_of(elevator, range_of(5, 8)), office) fails :fewer_tickets(_)
+  expect search.missing() is none and search.strays() is none
+  expect search_both_ways(elevator, office)
+    == Found { missing: [1, 2, 3, 4, 8], strays: [], rounds: 2 }
+}
+
+test "a two-way search that has seen a loss doesn't finish when the elevator makes it up" {
+  office = recorded(from_to(9, 12), 4)
+  var search = TwoWaySearch.new(office, 1)
+  search.receive(reply_of(recorded(from_to(1, 16, except: [15]), 4)), office)
+  parts = search.wanted()
+  expect parts == [range_of(1, 4), range_of(5, 8), range_of(9, 12), range_of(13, 16)]
+
+  var elevator = recorded(from_to(1, 16, except: [10, 15]), 4)
+  for part in parts[..3] { search.receive(reply_of(elevator, part), office) }
+  expect search.receive(reply_of(elevator, parts[3]), office) fails :fewer_tickets(range)
+    and range == all_tickets
+
+  expect elevator.record(10) and elevator.record(15)
+  expect search.receive(reply_of(elevator, parts[3]), office) fails :fewer_tickets(again)
+    and again == all_tickets
+  search.receive(reply_of(elevator, parts[0]), office)
+  search.receive(reply_of(elevator, parts[3], number: 2), office)
+  expect search.wanted() == [range_of(13, 16)] and search.named_so_far() == from_to(1, 8)
+  expect search.missing() is none and search.strays() is none
+
+  expect finished(TwoWaySearch.new(office, 2), elevator, office)
+    == Found { missing: from_to(1, 8) + from_to(13, 16), strays: [], rounds: 2 }
+}
+
+test "after a loss, a two-way search refuses every wanted range for the first refusal's range" {
+  (elevator, office) = (recorded(from_to(1, 16), 2), recorded(from_to(5, 16), 2))
+  var search = TwoWaySearch.new(office, 1)
+  for part in [all_tickets, range_of(1, 4), range_of(1, 2)] {
+    search.receive(reply_of(elevator, part), office)
+  }
+
+  for reply in [
+    reply_of(Ledger.new(2), range_of(3, 4)),
+    reply_of(elevator, range_of(3, 4)),
+    reply_of(elevator, range_of(5, 8)),
+    reply_of(Ledger.new(2), range_of(9, 12)),
+    added_up([13, 13], 2, range_of(13, 16)).for_search(1),
+  ] {
+    expect search.receive(reply, office) fails :fewer_tickets(range) and range == range_of(1, 4)
+  }
+
+  expect search.wanted() == [range_of(3, 4), range_of(5, 8), range_of(9, 12), range_of(13, 16)]
+  expect search.named_so_far() == [1, 2]
 }
 
 test "other searches' replies are ignored, and one with a ticket added twice is refused" {
@@ -405,6 +453,8 @@ test "a first reply that counts fewer than an unused opening summary is refused"
   expect search.only_wants([all_tickets])
   expect search.receive(reply_of(Ledger.new(4)), office) fails :fewer_tickets(range)
     and range == all_tickets
+  expect search.receive(reply_of(office), office) fails :fewer_tickets(again)
+    and again == all_tickets
   expect search.only_wants([all_tickets])
 
   expect finished(TwoWaySearch.from_opening(office, 2, earlier.summary()), office, office)
