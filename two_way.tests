@@ -530,3 +530,34 @@ test "whatever the elevator loses after its opening summary, no good ticket is a
     expect strays == wrong and search.missing() == only_in(issued, office, all_tickets)
   }
 }
+
+// The elevator loses tickets, gets them back and issues others, so each reply is of any of them.
+fn unsteady_reply(edit rng: random.Rng, part: TicketRange, capacity: Capacity) -> Summary {
+  kept_rate = rng.float()
+  Summary.of(from_to(500, 559).filter(_ => rng.chance(kept_rate)), capacity, part).for_search(1)
+}
+
+test "whatever follows a refusal as fewer tickets, a two-way search stays as it was" (seed: Int) {
+  var rng = random.new(seed)
+  capacity = 1 + rng.below(4)
+  office = recorded(from_to(500, 559).filter(_ => rng.chance(0.3)), capacity)
+
+  // With a number, it's passed over.
+  opening = unsteady_reply(edit rng, all_tickets, capacity).for_search(each(none, 1))
+  var search = TwoWaySearch.from_opening(office, 1, opening), short: TicketRange? = none
+  while short is none {
+    part = rng.choice(search.wanted()) else return
+    search.receive(unsteady_reply(edit rng, part, capacity), office) catch :fewer_tickets(range) {
+      short = range
+    }
+  }
+
+  (wanted, named) = (search.wanted(), search.named_so_far())
+  for part in wanted + wanted {
+    reply = unsteady_reply(edit rng, part, capacity)
+    search.receive(reply.for_search(2), office)
+    expect search.receive(reply, office) fails :fewer_tickets(range) and range == short
+    expect search.wanted() == wanted and search.named_so_far() == named
+    expect search.missing() is none and search.strays() is none
+  }
+}

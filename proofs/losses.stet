@@ -52,3 +52,38 @@ fn takes_a_true_first_reply(
   search.receive(delivery.reply, delivery.office) catch _ { return proof_only(false) }
   proof_only(true)
 }
+
+// A search that has refused a reply as fewer tickets never finishes.
+fn never_finishes_after_a_loss(
+  take started: Search,
+  first: Delivery,
+  later: [Delivery],
+) -> ProofOnly<Bool> {
+  claim result
+
+  var search = started, has_seen_loss = false
+  search.receive(first.reply, first.office) catch e { has_seen_loss = e is :fewer_tickets(_) }
+  for delivery in later {
+    search.receive(delivery.reply, delivery.office) catch _ {}
+  }
+
+  is_finished = search.missing() is not none
+  proof_only(not (has_seen_loss and is_finished))
+}
+
+fn two_way_never_finishes_after_a_loss(
+  take started: TwoWaySearch,
+  first: Delivery,
+  later: [Delivery],
+) -> ProofOnly<Bool> {
+  claim result
+
+  var search = started, has_seen_loss = false
+  search.receive(first.reply, first.office) catch e { has_seen_loss = e is :fewer_tickets(_) }
+  for delivery in later {
+    search.receive(delivery.reply, delivery.office) catch _ {}
+  }
+
+  is_finished = search.missing() is not none or search.strays() is not none
+  proof_only(not (has_seen_loss and is_finished))
+}
