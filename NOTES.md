@@ -1,7 +1,7 @@
 # Notes
 
 ## Open questions
-None.
+- **Should an ordinary search also end when a reply is both short and not a subset?** It's refused as `:not_a_subset`, which changes nothing, so the loss isn't remembered. Say the elevator has 1–16 without 15, at capacity 4, and the office has 9 and 14. After the first reply it loses 10 and 14, so the reply for 13–16 is refused that way. If it gets both back and issues 15, asking again finishes the search without naming 10. A two-way search refuses that reply as `:fewer_tickets`, and ends.
 
 ## Rules that must always hold
 1. If the office holds some of an elevator's tickets, and is short by no more than the capacity, it's told exactly which ones are missing.
@@ -23,6 +23,7 @@ None.
 17. An opening summary is passed over if it has a search's number, or would be refused as a reply. It then has no effect, apart from giving the search its range.
 18. A finished search has counted at least as many tickets as its opening summary, unless that was passed over.
 19. If the elevator only gains tickets, and all its summaries are true, no reply to a search's own request is refused as `:fewer_tickets`.
+20. A search that has refused a reply as `:fewer_tickets` never finishes.
 
 † This rests on the summary's 64-bit sum of hashes, which the owner has settled is enough. It holds unless a summary's hashes also match those of other tickets that have the same power sums and are within the capacity of the office's. By accident that's about one in 2⁶⁴. It could be forged, and stopping that is the link's job.
 

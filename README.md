@@ -53,7 +53,8 @@ If you store the tickets yourself, you don't need a ledger. Keep a `Summary.new(
 
 - A ticket is any number from 0 to `max_ticket`, which has 19 digits. They needn't be consecutive. Check one from outside with `Ticket.of(number)`, and a search's number with `SearchNumber.of(number)`.
 - If the office has a ticket that the elevator's summary lacks, a `Search` and `compare` fail with `:not_a_subset(range)`. That may only mean that a new ticket overtook the summary, which can happen to every reply while the elevator is still weighing. If a fresh summary is refused when its range has had no new tickets, the office probably has a stray, and asking again won't help. A two-way search copes with both.
-- The replies for a split's parts have to count at least as many tickets as the summary that was split. If the last of them would leave them short, `receive` fails with `:fewer_tickets(range)`, where the range is the one that was split. The elevator has lost tickets, so restore its ledger, and start a new search. A loss before the first summary, or one that new tickets make up for, can go unseen.
+- The replies for a split's parts have to count at least as many tickets as the summary that was split. If the last of them would leave them short, `receive` fails with `:fewer_tickets(range)`, where the range is the one that was split. The elevator has lost tickets. A loss before the first summary, or one that new tickets make up for, can go unseen.
+- **After `:fewer_tickets`, a search never finishes,** so stop asking, restore the elevator's ledger, and start a new search. Each later reply that has its number and is for a wanted range is refused in the same way, for the same range, whatever it holds. Other replies are still ignored, and `wanted()` and `named_so_far()` stay as they were. `:not_a_subset` doesn't end a search.
 - A summary doesn't say which elevator or day it's from, and its checksum catches accidents but not forgery. Those are your link's jobs.
 
 ## Naming strays too
@@ -209,7 +210,8 @@ A summary is *true* if it counts each of the elevator's tickets in its range onc
 - **Naming.** If the summaries are true and the office has a subset of the elevator's tickets, neither `compare` nor an ordinary search says `:not_a_subset`. If the office is short by no more than the capacity, their answer is exactly the missing tickets. `compare` fails with `:different_ranges` just when its summaries' ranges differ.
 - **Splitting.** Unless they refuse a summary, `compare` and an ordinary search split it just when it counts more tickets than the office has, by more than the capacity. The parts cover its span with no gap or overlap, there are at most 256, and each is at most half as wide, rounded up.
 - **Both kinds of search,** whatever replies arrive:
-  - A reply is ignored if its number isn't the search's, or its range isn't in `wanted()`. One that's ignored or refused changes nothing.
+  - A reply is ignored if its number isn't the search's, or its range isn't in `wanted()`. One that's ignored, or refused as `:not_a_subset`, changes nothing.
+  - A refusal as `:fewer_tickets` leaves what's wanted and named as it was. The search then never finishes, and refuses each reply that it doesn't ignore in the same way, for the same range.
   - Any other reply finishes its range, or replaces it with ranges that cover its span and are at most half as wide, rounded up.
   - No ticket is named as missing twice, or when the office already has it.
   - `missing()` gives an answer just when nothing is wanted, in rising order.

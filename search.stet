@@ -12,10 +12,15 @@ pub type Search {
   pub readonly number: SearchNumber?,
   tree: List<Branch>,
   wanted_count: Size,
+
+  // The range of its first refusal as `:fewer_tickets`. It may already have accepted a reply that
+  // was short, so it then accepts no more.
+  short_range: TicketRange? = none,
 } where tree.size > 0
   claim is_tree(@tree)
   claim @wanted_count == @tree.count(branch => branch.progress is :wanted)
   claim every at in 0..@tree.size { adds_up(@tree, at) }
+  claim @short_range is none or @wanted_count > 0
 
 // `count` is that of the reply that was accepted for the range, or 0 while it's wanted. The root
 // is its own parent.
@@ -137,7 +142,7 @@ pub proof fn ledger_replies_truly(
 // Give each search a fresh number. Without one, it can't tell its own replies from late ones to an
 // earlier search.
 pub fn Search.new(range: TicketRange = all_tickets, number: SearchNumber? = none) -> Search {
-  claim result.number == number
+  claim result.number == number and result.short_range is none
   claim every other: TicketRange { result.wants(other) == (other == range) }
   claim every ticket: Ticket { result.covers(ticket) == range.has(ticket) }
   claim every lost: List<Ticket> {
@@ -182,11 +187,11 @@ fn Search.push_wanted(self, parts: Parts, edit ranges: List<TicketRange>) {
 }
 
 // Compares one of the elevator's summaries with the office's ledger. One that isn't wanted, such as
-// a second copy, is ignored, and so is one whose number isn't this search's. If this fails, nothing
-// has changed, and the range is still wanted.
+// a second copy, is ignored, and so is one whose number isn't this search's. If this fails, the
+// range is still wanted, and nothing more is named.
 //
-// After `:fewer_tickets`, restore the elevator's ledger and start a new search, since this one may
-// already have accepted a reply that's short.
+// After `:fewer_tickets`, it refuses each wanted reply in the same way, and never finishes. So
+// restore the elevator's ledger, and start a new search.
 pub fn Search.receive(edit self, issued: Summary, office: Ledger) fails Mismatch {
   spec is_own = issued.search_number == old @number
   spec is_wanted = is_own and (old self).wants(issued.range)
@@ -194,9 +199,23 @@ pub fn Search.receive(edit self, issued: Summary, office: Ledger) fails Mismatch
   spec capacity = min(issued.sums.size, office.capacity)
   spec is_over_capacity = issued.count - received.size > capacity
 
-  claim if fails or not is_wanted { identical(self, old self) }
   claim is_wanted or succeeds
   claim @number == old @number
+
+  // A refusal as fewer tickets is remembered and repeated, and no refusal changes anything else.
+  claim if fails or not is_wanted {
+    identical(self, Search { ..old self, short_range: @short_range })
+  }
+
+  claim if fails :fewer_tickets(range) {
+    @short_range == range
+  } else {
+    @short_range == old @short_range
+  }
+
+  claim if is_wanted and old @short_range is some(short) {
+    fails :fewer_tickets(range) and range == short
+  }
 
   // The range is done with, and any that take its place are a split of it.
   claim if succeeds and is_own { not @wants(issued.range) }
@@ -253,7 +272,7 @@ pub fn Search.receive(edit self, issued: Summary, office: Ledger) fails Mismatch
 
   // An elevator that only gains tickets is never said to have fewer. Each reply for a split's parts
   // is made after the summary that was split, so it counts all of that one's tickets in its range.
-  claim if fails :fewer_tickets(range) { @has_split(range) }
+  claim if fails :fewer_tickets(range) { @has_split(range) or old @short_range == range }
   claim every range: TicketRange {
     @has_split(range)
       == ((old self).has_split(range)
@@ -270,27 +289,40 @@ pub fn Search.receive(edit self, issued: Summary, office: Ledger) fails Mismatch
     every tickets: List<Ticket> {
       if (old self).has_split(range)
           and (old self).finds_none_gone(range, tickets)
-          and issued.count >= share_of(issued.range, tickets) {
+          and issued.count >= share_of(issued.range, tickets)
+          and old @short_range != range {
         @finds_none_gone(range, tickets) and not (fails :fewer_tickets(short) and short == range)
       }
     }
   }
 
-  if issued.search_number != @number { return }
-  at = @find_wanted(issued.range) else return
+  at = @place_for(issued) else return
   @accept(at, issued, office.compare_with(issued))
+}
+
+// Returns the place in the tree that a reply is for, or none if the reply is to be ignored.
+inline fn Search.place_for(self, issued: Summary) -> Size? fails Mismatch {
+  if issued.search_number != @number { return none }
+  at = try @find_wanted(issued.range)
+  if @short_range is some(range) { fail :fewer_tickets(range) }
+  at
 }
 
 // Finishes or splits a wanted branch, unless the reply would leave the split that it's in short.
 inline fn Search.accept(edit self, at: Size, issued: Summary, take outcome: Outcome)
     fails Mismatch {
-  proved require is_wanted_at(@tree, at, issued.range)
+  proved require is_wanted_at(@tree, at, issued.range) and @short_range is none
   proved require match outcome {
     :missing(named) => is_rising(named) and every ticket in named { issued.range.has(ticket) }
     :split(parts) => is_split_of(issued, parts)
   }
 
-  claim if fails { identical(self, old self) and fails :fewer_tickets(_) }
+  claim if fails {
+    fails :fewer_tickets(range) and identical(self, Search { ..old self, short_range: range })
+  } else {
+    @short_range is none
+  }
+
   claim @number == old @number and @range() == (old self).range()
   claim is_within(issued.range, @range()) and not (old self).has_split(issued.range)
   claim every ticket: Ticket {
@@ -348,6 +380,7 @@ inline fn Search.accept(edit self, at: Size, issued: Summary, take outcome: Outc
   spec answer = outcome
   if @split_left_short(at, issued.count) is some(range) {
     proof shares_are_enough(@tree, at, issued.count)
+    @short_range = range
     fail :fewer_tickets(range)
   }
 

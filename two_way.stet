@@ -55,6 +55,7 @@ pub fn TwoWaySearch.new(
   range: TicketRange = all_tickets,
 ) -> TwoWaySearch {
   claim result.number == number and result.search.range() == range
+  claim result.search.short_range is none
   claim identical(result.at_start, office) and result.found.is_empty() and result.opening_count == 0
   claim every other: TicketRange { result.search.wants(other) == (other == range) }
   claim every elevator: Ledger { result.is_on_track(elevator) }
@@ -75,7 +76,7 @@ pub fn TwoWaySearch.from_opening(
   spec is_numbered = opening.search_number is not none
 
   claim result.number == number and result.search.range() == range
-  claim identical(result.at_start, office)
+  claim identical(result.at_start, office) and result.search.short_range is none
 
   // Whatever it says, it makes no stray, and the office is never sent looking for a ticket it has.
   claim result.found.is_empty()
@@ -176,22 +177,40 @@ pub fn TwoWaySearch.wanted(self) -> List<TicketRange> {
 
 // Compares one of the elevator's summaries with the ledger that the search began with, which may
 // have gained tickets since. One that isn't wanted, or has another number, is ignored. If this
-// fails, nothing has changed, and the range is still wanted.
+// fails, the range is still wanted, and nothing more is named.
 //
-// After `:fewer_tickets`, restore the elevator's ledger and start a new search.
+// After `:fewer_tickets`, it refuses each wanted reply in the same way, and never finishes. So
+// restore the elevator's ledger, and start a new search.
 pub fn TwoWaySearch.receive(edit self, issued: Summary, office: Ledger) fails Mismatch {
   spec before = old @search
   spec is_wanted = issued.search_number == old @number and before.wants(issued.range)
   spec has_only_gained = every ticket: Ticket { not has_alone(old @at_start, office, ticket) }
   spec is_below_opening = issued.range == before.range() and issued.count < old @opening_count
 
-  claim if fails or not is_wanted { identical(self, old self) }
   claim is_wanted or succeeds
   claim @number == old @number and @search.range() == before.range()
   claim identical(@at_start, old @at_start) and @opening_count == old @opening_count
 
+  // A refusal as fewer tickets is remembered and repeated, and no refusal changes anything else.
+  claim if fails or not is_wanted {
+    identical(@search, Search { ..before, short_range: @search.short_range })
+      and @found == old @found
+  }
+
+  claim if fails :fewer_tickets(range) {
+    @search.short_range == range
+  } else {
+    @search.short_range == before.short_range
+  }
+
+  claim if is_wanted and before.short_range is some(short) {
+    fails :fewer_tickets(range) and range == short
+  }
+
   // A first reply has to count as many tickets as the opening summary did.
-  claim if is_wanted and is_below_opening { fails :fewer_tickets(range) and range == issued.range }
+  claim if is_wanted and is_below_opening and before.short_range is none {
+    fails :fewer_tickets(range) and range == issued.range
+  }
 
   // The range is done with, unless it's split. Then the numbers in its span are still awaited.
   claim if succeeds and is_wanted { not @search.wants(issued.range) }
@@ -269,7 +288,10 @@ pub fn TwoWaySearch.receive(edit self, issued: Summary, office: Ledger) fails Mi
   // As in `Search.receive`, an accepted reply's count is kept, and an elevator that only gains
   // tickets is never said to have fewer.
   claim if succeeds and is_wanted { @search.has_counted(issued.range, issued.count) }
-  claim if fails :fewer_tickets(range) { @search.has_split(range) or is_below_opening }
+  claim if fails :fewer_tickets(range) {
+    @search.has_split(range) or is_below_opening or before.short_range == range
+  }
+
   claim every range: TicketRange {
     range == issued.range or @search.has_split(range) == before.has_split(range)
   }
@@ -284,17 +306,20 @@ pub fn TwoWaySearch.receive(edit self, issued: Summary, office: Ledger) fails Mi
     every tickets: List<Ticket> {
       if before.has_split(range)
           and before.finds_none_gone(range, tickets)
-          and issued.count >= share_of(issued.range, tickets) {
+          and issued.count >= share_of(issued.range, tickets)
+          and before.short_range != range {
         @search.finds_none_gone(range, tickets)
           and not (fails :fewer_tickets(short) and short == range)
       }
     }
   }
 
-  if issued.search_number != @number { return }
-  at = @search.find_wanted(issued.range) else return
+  at = @search.place_for(issued) else return
   proof wanted_range_stands_alone(@search.tree, at)
-  if at == 0 and issued.count < @opening_count { fail :fewer_tickets(issued.range) }
+  if at == 0 and issued.count < @opening_count {
+    @search.short_range = issued.range
+    fail :fewer_tickets(issued.range)
+  }
 
   TwoWayOutcome { outcome, extra } = office.compare_both_ways(issued)
   prove every elevator: Ledger {

@@ -64,6 +64,8 @@ fn never_finishes_after_a_loss(
   var search = started, has_seen_loss = false
   search.receive(first.reply, first.office) catch e { has_seen_loss = e is :fewer_tickets(_) }
   for delivery in later {
+    invariant not has_seen_loss or search.short_range is not none
+
     search.receive(delivery.reply, delivery.office) catch _ {}
   }
 
@@ -81,6 +83,8 @@ fn two_way_never_finishes_after_a_loss(
   var search = started, has_seen_loss = false
   search.receive(first.reply, first.office) catch e { has_seen_loss = e is :fewer_tickets(_) }
   for delivery in later {
+    invariant not has_seen_loss or search.search.short_range is not none
+
     search.receive(delivery.reply, delivery.office) catch _ {}
   }
 
