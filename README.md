@@ -39,7 +39,7 @@ demo/main.stet is a longer day, with an outage. Build it with `stet build demo/m
 
 | Call | What it does |
 |-|-|
-| `Ledger.new(capacity)` | Starts a day. The capacity is from 1 to 65,535. If the two ends differ, the smaller counts. |
+| `Ledger.new(capacity)` | Starts a day, in memory only. The capacity is from 1 to 65,535. If the two ends differ, the smaller counts. |
 | `ledger.record(ticket)` | Records a ticket, or returns false if it's a repeat. `has(ticket)` looks one up. |
 | `ledger.summary(range)` | Sums up a range, or the whole day if you leave that out. |
 | `summary.for_search(number)` | Returns the summary with a search's number on it, or with none. `summary.search_number` reads it, and `compare` ignores it. |
@@ -56,6 +56,27 @@ If you store the tickets yourself, you don't need a ledger. Keep a `Summary.new(
 - The replies for a split's parts have to count at least as many tickets as the summary that was split. If the last of them would leave them short, `receive` fails with `:fewer_tickets(range)`, where the range is the one that was split. The elevator has lost tickets. A loss before the first summary, or one that new tickets make up for, can go unseen.
 - **After `:fewer_tickets`, a search never finishes,** so stop asking, restore the elevator's ledger, and start a new search. Each later reply that has its number and is for a wanted range is refused in the same way, for the same range, whatever it holds. Other replies are still ignored, and `wanted()` and `named_so_far()` stay as they were. `:not_a_subset` doesn't end a search.
 - A summary doesn't say which elevator or day it's from, and its checksum catches accidents but not forgery. Those are your link's jobs.
+
+## Restoring a ledger after a restart
+
+**A ledger is only in memory, so a restart loses it, and no reply can show that.** If an elevator carries on with a new ledger, its earlier tickets that the office has look like strays, and those that were lost are never named. If the office does, tickets that it had are named as missing, and its earlier strays are overlooked.
+
+- Each end must store its tickets itself. This package saves nothing.
+- The elevator must store a ticket before it sends it, or any summary that counts it.
+- After a restart, each end must record all of its stored tickets again, before it replies or searches. Order and repeats make no difference.
+
+```stet
+import coop/tickets { Ledger, Ticket }
+
+// `stored` is every ticket that this end has stored for the elevator and day.
+fn restored(stored: [Ticket]) -> Ledger {
+  var ledger = Ledger.new(4)
+  for ticket in stored { _ = ledger.record(ticket) }
+  ledger
+}
+```
+
+A search is only in memory too, so after the office restarts, start a new one with a fresh number.
 
 ## Naming strays too
 
@@ -110,6 +131,7 @@ fn main() {
 **Good tickets can look like strays,** since a stray is only a ticket that a reply lacked. Rule these out before you withhold payment:
 
 - **The elevator sent a ticket before recording it.** Have it record each one first.
+- **The elevator restarted, and didn't record its stored tickets again.** See "Restoring a ledger after a restart".
 - **The elevator lost tickets unseen.** A loss before the first summary goes unseen, whether that's an opening summary or a reply, and so may one that new tickets make up for. If its ledger is empty from the start, every ticket at the office is a stray.
 - **A search's number was used again.** A late reply to the earlier search lacks the tickets that were issued since.
 

@@ -15,7 +15,8 @@ const batch_size = 32
 const usual_runs = 32
 
 // Keeps the tickets as well as their running sums, so that it can notice a repeated one, and sum up
-// any range that a split asks for.
+// any range that a split asks for. It's only in memory, so the caller has to store the tickets, and
+// record them all again after a restart.
 //
 // Tickets are far quicker to sum a run at a time than one by one. So those in the window only join
 // the running sums when it moves on, and until then each summary adds them to a copy.

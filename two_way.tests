@@ -130,6 +130,14 @@ test "no strays are given if the elevator loses its ledger partway" {
   expect search.missing() is none and search.strays() is none
 }
 
+test "an elevator that records its stored tickets again after a restart makes no strays" {
+  stored = from_to(1, 10)
+  var restarted = recorded(stored.reversed(), 4)
+  expect restarted.record(11) and restarted.record(12)
+  expect search_both_ways(restarted, recorded(from_to(1, 12, except: [3]), 4))
+    == Found { missing: [3], strays: [], rounds: 1 }
+}
+
 test "a short reply that's refused leaves no strays behind, and ends the search" {
   elevator = recorded(from_to(1, 8), 4)
   office = recorded([5, 6, 7], 4)
