@@ -14,3 +14,19 @@ test "each number of a range is in exactly one part" {
     }
   }
 }
+
+// The best that an elevator's program can do to check a request.
+fn requested(first: Int, last: Int) -> TicketRange? {
+  TicketRange { first: try Ticket.of(first), last: try Ticket.of(last) }
+}
+
+test "a damaged request gives no range" {
+  expect requested(9, 5) is none
+  expect requested(-1, 5) is none
+  expect requested(0, max_ticket + 1) is none
+}
+
+test "a request may be for one number, or for the whole day" {
+  expect requested(5, 5) == between(5, 5)
+  expect requested(0, max_ticket) == all_tickets
+}
