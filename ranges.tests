@@ -30,3 +30,14 @@ test "a request may be for one number, or for the whole day" {
   expect requested(5, 5) == between(5, 5)
   expect requested(0, max_ticket) == all_tickets
 }
+
+test "any two integers give just their own range, or none" (near_first: i8, near_last: i8) {
+  ends: List<Int> = [Int.min_value() + 128, 0, max_ticket, Int.max_value() - 128]
+  for (first, last) in ends.flat_map(a => ends.map(b => (a + near_first, b + near_last))) {
+    if 0 <= first <= last <= max_ticket {
+      expect requested(first, last) is some(range) and range.first == first and range.last == last
+    } else {
+      expect requested(first, last) is none
+    }
+  }
+}
