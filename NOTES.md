@@ -24,6 +24,7 @@
 18. A finished search has counted at least as many tickets as its opening summary, unless that was passed over.
 19. If the elevator only gains tickets, and all its summaries are true, no reply to a search's own request is refused as `:fewer_tickets`.
 20. A search that has refused a reply as `:fewer_tickets` never finishes.
+21. A damaged request that's checked with `TicketRange.of` doesn't crash the elevator.
 
 † This rests on the summary's 64-bit sum of hashes, which the owner has settled is enough. It holds unless a summary's hashes also match those of other tickets that have the same power sums and are within the capacity of the office's. By accident that's about one in 2⁶⁴. It could be forged, and stopping that is the link's job.
 

@@ -41,6 +41,7 @@ demo/main.stet is a longer day, with an outage. Build it with `stet build demo/m
 |-|-|
 | `Ledger.new(capacity)` | Starts a day, in memory only. The capacity is from 1 to 65,535. If the two ends differ, the smaller counts. |
 | `ledger.record(ticket)` | Records a ticket, or returns false if it's a repeat. `has(ticket)` looks one up. |
+| `TicketRange.of(first, last)` | Makes a range from any two integers. It's none if either isn't a ticket number, or if the first is above the last. |
 | `ledger.summary(range)` | Sums up a range, or the whole day if you leave that out. |
 | `summary.for_search(number)` | Returns the summary with a search's number on it, or with none. `summary.search_number` reads it, and `compare` ignores it. |
 | `summary.to_bytes()`, `Summary.from_bytes(bytes)` | Write and read the format at the top of wire.stet. Reading fails with `Unreadable`. |
@@ -52,6 +53,7 @@ demo/main.stet is a longer day, with an outage. Build it with `stet build demo/m
 If you store the tickets yourself, you don't need a ledger. Keep a `Summary.new(capacity, range)`, and give it tickets with `add` or `add_all`. Those can't notice a repeat, so it's your job to add each ticket exactly once. Or make one with `Summary.of(tickets, capacity, range)`, which counts each ticket once, however often it's listed. A summary passes over tickets that are outside its range. `compare(issued, received)` then returns `:missing(tickets)` or `:split(ranges)`. It has no ledger to look in, so it can name a ticket that the office has, if the elevator added that ticket twice. A search never names that ticket. It refuses such a summary, or splits it and believes its count, so that true replies for the parts may be refused as `:fewer_tickets`.
 
 - A ticket is any number from 0 to `max_ticket`, which has 19 digits. They needn't be consecutive. Check one from outside with `Ticket.of(number)`, and a search's number with `SearchNumber.of(number)`.
+- **At the elevator, check each request** with `TicketRange.of(first, last)`, as well as its search's number, and don't reply if either is none. The office will ask again. Writing `TicketRange { first, last }` panics if a damaged request has its first number above its last.
 - If the office has a ticket that the elevator's summary lacks, a `Search` and `compare` fail with `:not_a_subset(range)`. That may only mean that a new ticket overtook the summary, which can happen to every reply while the elevator is still weighing. If a fresh summary is refused when its range has had no new tickets, the office probably has a stray, and asking again won't help. A two-way search copes with both.
 - The replies for a split's parts have to count at least as many tickets as the summary that was split. If the last of them would leave them short, `receive` fails with `:fewer_tickets(range)`, where the range is the one that was split. The elevator has lost tickets. A loss before the first summary, or one that new tickets make up for, can go unseen.
 - **After `:fewer_tickets`, a search never finishes,** so stop asking, restore the elevator's ledger, and start a new search. Each later reply that has its number and is for a wanted range is refused in the same way, for the same range, whatever it holds. Other replies are still ignored, and `wanted()` and `named_so_far()` stay as they were. `:not_a_subset` doesn't end a search.
@@ -227,6 +229,7 @@ A summary is *true* if it counts each of the elevator's tickets in its range onc
 
 **Proved:**
 - **Ledgers.** A ledger holds just the tickets that it was given, and `record` returns false just for a repeat. Its summary of any range is true.
+- **Ranges.** `TicketRange.of` never panics. It gives the range from its first number to its last if both are ticket numbers and are in order, and otherwise none.
 - **Summaries.** `Summary.of`, `add` and `add_all` add just the tickets that are in range, and keep the capacity. `Summary.of` counts each once, so order and repeats make no difference. A new summary has no search's number, and `for_search` changes nothing but the number.
 - **Bytes.** A summary takes 55 bytes, 8 more for each ticket of capacity, and 8 for a search's number, in the format in wire.stet. It reads back the same, unless tickets added twice have made its count larger than the prime. No other bytes are read as a summary, and bytes are refused as `:damaged` just when their checksum is absent or wrong.
 - **Naming.** If the summaries are true and the office has a subset of the elevator's tickets, neither `compare` nor an ordinary search says `:not_a_subset`. If the office is short by no more than the capacity, their answer is exactly the missing tickets. `compare` fails with `:different_ranges` just when its summaries' ranges differ.

@@ -11,6 +11,18 @@ TicketRange is Shown {
 
 pub const all_tickets: TicketRange = TicketRange { first: 0, last: max_ticket }
 
+// Makes a range from numbers that came from outside, as in a request. It's none if either isn't a
+// ticket, or if the first is above the last. They're i128s so that a u64 needs no conversion, which
+// could panic.
+pub fn TicketRange.of(first: i128, last: i128) -> TicketRange? {
+  claim never panics
+  claim (result is not none) == (0 <= first <= last <= max_ticket)
+  claim if result is some(range) { range.first == first and range.last == last }
+
+  if first > last { return none }
+  TicketRange { first: try Ticket.of(first), last: try Ticket.of(last) }
+}
+
 pub fn TicketRange.has(self, ticket: Ticket) -> Bool { @first <= ticket <= @last }
 
 fn TicketRange.covers(self, other: TicketRange) -> Bool {

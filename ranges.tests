@@ -15,29 +15,27 @@ test "each number of a range is in exactly one part" {
   }
 }
 
-// The best that an elevator's program can do to check a request.
-fn requested(first: Int, last: Int) -> TicketRange? {
-  TicketRange { first: try Ticket.of(first), last: try Ticket.of(last) }
-}
-
 test "a damaged request gives no range" {
-  expect requested(9, 5) is none
-  expect requested(-1, 5) is none
-  expect requested(0, max_ticket + 1) is none
+  expect TicketRange.of(9, 5) is none
+  expect TicketRange.of(-1, 5) is none
+  expect TicketRange.of(0, max_ticket + 1) is none
+  expect TicketRange.of(u64(0), u64.max_value()) is none
 }
 
 test "a request may be for one number, or for the whole day" {
-  expect requested(5, 5) == between(5, 5)
-  expect requested(0, max_ticket) == all_tickets
+  expect TicketRange.of(5, 5) == between(5, 5)
+  expect TicketRange.of(0, max_ticket) == all_tickets
 }
 
 test "any two integers give just their own range, or none" (near_first: i8, near_last: i8) {
   ends: List<Int> = [Int.min_value() + 128, 0, max_ticket, Int.max_value() - 128]
   for (first, last) in ends.flat_map(a => ends.map(b => (a + near_first, b + near_last))) {
     if 0 <= first <= last <= max_ticket {
-      expect requested(first, last) is some(range) and range.first == first and range.last == last
+      expect TicketRange.of(first, last) is some(range)
+        and range.first == first
+        and range.last == last
     } else {
-      expect requested(first, last) is none
+      expect TicketRange.of(first, last) is none
     }
   }
 }
