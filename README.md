@@ -239,10 +239,10 @@ A summary is *true* if it counts each of the elevator's tickets in its range onc
   - A refusal as `:fewer_tickets` leaves what's wanted and named as it was. The search then never finishes, and refuses each reply that it doesn't ignore in the same way, for the same range.
   - Any other reply finishes its range, or replaces it with ranges that cover its span and are at most half as wide, rounded up.
   - No ticket is named as missing twice, or when the office already has it.
+  - Each accepted reply's count is kept, and no other count changes. Once a split's parts are all answered, their replies count at least as many tickets as the summary that was split. So a finished search has counted at least as many as its first reply did.
   - `missing()` gives an answer just when nothing is wanted, in rising order.
 - **An ordinary search:**
   - Its wanted and finished ranges never overlap. They cover the search's range, apart from numbers outside the span of a summary that it accepted.
-  - Once a split's parts are all answered, their replies count at least as many tickets as the summary that was split. So a finished search has counted at least as many as its first reply did.
   - True replies to its own requests are never refused as `:fewer_tickets` if the elevator only gains tickets.
   - If the replies are true, the office has a subset, and the same tickets stay lost throughout, then any answer from `missing()` is exactly those tickets, however replies are lost, repeated or reordered.
 - **A two-way search:**
@@ -251,7 +251,6 @@ A summary is *true* if it counts each of the elevator's tickets in its range onc
   - A true reply that's accepted settles its range if the difference is within the capacity, and is otherwise split. †
   - A true reply never makes a stray of a ticket that the elevator had when it replied, whatever has reached the office since. †
   - If the replies are true and neither ledger changes, the two lists are exactly the missing tickets and the strays, however replies are lost, repeated or reordered. †
-  - A finished search has counted at least as many tickets as its first reply did. That's proved of the counts that it holds at the end, but **that it keeps each reply's count until then is only tested.**
 - **An opening summary:**
   - Whatever it says, starting never fails, makes no stray, and names no ticket that the office has.
   - If it has a number, or would be refused as a first reply, it's passed over, and the search is just what `TwoWaySearch.new` gives for its range. If that reply would make a stray, only its count is kept. Otherwise it does just what the reply would.
@@ -269,7 +268,6 @@ A summary is *true* if it counts each of the elevator's tickets in its range onc
 **Only tested:**
 - That the root finder (`roots.find`) proposes only true roots, and enough of them to end. It's tested on true summaries, on made-up sums, and on polynomials with repeated roots or too few.
 - That a whole search comes to an end, and that its splits never nest deeply enough to overflow the stack.
-- That a two-way search keeps each reply's count, and so refuses a split's parts as `:fewer_tickets` when they fall short.
 - That `compare` gives the same split whatever searches' numbers its summaries have, and that an ordinary search puts `:not_a_subset` before `:fewer_tickets` where both apply.
 - That a two-way search with no strays asks for the ranges that an ordinary one would, and that a reply with a ticket added twice settles nothing.
 - That a whole search from an opening summary, when the elevator has issued tickets since, ends with exactly the strays and names every lost ticket that the summary counts.

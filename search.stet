@@ -348,8 +348,13 @@ inline fn Search.accept(edit self, at: Size, issued: Summary, take outcome: Outc
         or succeeds and old outcome is :split(_) and range == issued.range)
   }
 
-  claim if succeeds {
-    not @wants(issued.range) and @has_counted(issued.range, issued.count)
+  claim if succeeds { not @wants(issued.range) }
+  claim every range: TicketRange {
+    every count: Int {
+      @has_counted(range, count)
+        == ((old self).has_counted(range, count)
+          or succeeds and range == issued.range and count == issued.count)
+    }
   }
 
   claim every range: TicketRange {

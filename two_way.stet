@@ -285,9 +285,16 @@ pub fn TwoWaySearch.receive(edit self, issued: Summary, office: Ledger) fails Mi
     }
   }
 
-  // As in `Search.receive`, an accepted reply's count is kept, and an elevator that only gains
-  // tickets is never said to have fewer.
-  claim if succeeds and is_wanted { @search.has_counted(issued.range, issued.count) }
+  // An accepted reply's count is kept, and no other count changes.
+  claim every range: TicketRange {
+    every count: Int {
+      @search.has_counted(range, count)
+        == (before.has_counted(range, count)
+          or succeeds and is_wanted and range == issued.range and count == issued.count)
+    }
+  }
+
+  // As in `Search.receive`, an elevator that only gains tickets is never said to have fewer.
   claim if fails :fewer_tickets(range) {
     @search.has_split(range) or is_below_opening or before.short_range == range
   }
