@@ -393,6 +393,8 @@ inline fn Search.accept(edit self, at: Size, issued: Summary, take outcome: Outc
   match take outcome {
     :missing(tickets) => {
       @tree[at].progress = :named(tickets)
+
+      // Either way, it's still a tree.
       proof naming_keeps_the_tree(@tree, old @tree, at)
     }
     :split(parts) => {
@@ -404,6 +406,8 @@ inline fn Search.accept(edit self, at: Size, issued: Summary, take outcome: Outc
   }
 
   @wanted_count -= 1
+
+  // The range is no longer wanted, and any parts that take its place cover just the span.
   proof what_changed(@tree, old @tree, at, issued, answer)
   proof parts_stay_in_the_span(issued, answer)
   proof still_adds_up(@tree, old @tree, at, issued, answer)

@@ -59,13 +59,11 @@ pub proof fn roots_of_one_differ(level: Int) {
   powers_differ(base, level - 1, prime)
   remainder_of_power(base, 1 << (level - 1), 1 << (level - 1), prime)
   prove every i, x in roots { 0 <= x < prime and mod(x.power(1 << level)) == 1 } by {
-    power_of_remainder(base, i, prime)
     power_of_remainder(base.power(i), 1 << level, prime)
     power_of_power(base, i, 1 << level)
     power_of_power(base, 1 << level, i)
     power_of_remainder(base.power(1 << level), i, prime)
     power_of_one(i)
-    unfold mod(x.power(1 << level))
   }
 }
 

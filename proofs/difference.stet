@@ -92,7 +92,6 @@ proof fn others_are_all_but_roots(
   require others == roots.others_among(polynomial, candidates)
   claim is_rising(found) and others == all_but(candidates, found)
 
-  candidates_are_divided(polynomial, candidates)
   same_rising_lists(others, all_but(candidates, found))
 }
 

@@ -116,10 +116,7 @@ proof fn gaps_less_unused(
   claim every k in 0..differences.size {
     differences[k].number() == mod(power_sum(lost, k + 1))
   } by {
-    totals_ignore_order(received + gaps, numbers_of_run(whole), k + 1)
-    totals_join(received, gaps, k + 1)
     (in_gaps, in_whole) = (power_sum(gaps, k + 1), power_sum(numbers_of_run(whole), k + 1))
-    modular.substitute(in_gaps, -1, unused_sums[k].number(), in_whole - issued.sums[k].number())
     modular.substitute(
       in_gaps - in_whole,
       1,
@@ -171,12 +168,10 @@ proof fn all_but_unused(
 
   (all, kept) = (numbers_of_run(whole), received + named)
   prove is_permutation(all, kept + unused)
-  prove every number in kept + unused { whole.first <= number <= whole.last }
   prove all.has(whole.first) and all.has(whole.last)
   prove every k in 0..unused_sums.size {
     issued.sums[k].number() == mod(power_sum(kept, k + 1))
   } by {
-    totals_join(kept, unused, k + 1)
     modular.substitute(
       power_sum(all, k + 1),
       -1,

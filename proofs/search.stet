@@ -242,8 +242,6 @@ proof fn named_in_order(tree: [Branch], places: [Int]) {
     } by {
       unfold is_sound_at(tree, at)
     }
-
-    unfold is_sound_at(tree, last)
   }
 }
 

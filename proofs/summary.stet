@@ -18,20 +18,12 @@ pub proof fn summary_grows(summary: Summary, earlier: Summary, first: [Int], sec
   prove every k in 0..min(summary.sums.size, earlier.sums.size) {
     mod(earlier.sums[k].number() + power_sum(second, k + 1))
       == mod(power_sum(first + second, k + 1))
-  } by {
-    totals_join(first, second, k + 1)
-    modular.adding_to_remainder(power_sum(first, k + 1), power_sum(second, k + 1))
   }
 }
 
 proof fn spans_join(span: TicketRange?, earlier: TicketRange?, first: [Int], second: [Int]) {
   require is_widened(earlier, none, first)
   claim is_widened(span, earlier, second) == is_widened(span, none, first + second)
-}
-
-proof fn totals_ignore_order(tickets: [Int], others: [Int], k: Int) {
-  require is_permutation(tickets, others)
-  claim hash_sum(tickets) == hash_sum(others) and power_sum(tickets, k) == power_sum(others, k)
 }
 
 pub proof fn summary_ignores_order(summary: Summary, tickets: [Int], others: [Int]) {

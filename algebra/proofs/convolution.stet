@@ -26,7 +26,6 @@ proof fn root_is_right(block: Int) {
   prove field.is_scaled_product(scaled, inverse_roots[block].scaled, one.scaled)
   field.scaled_product(scaled, scaled, square)
   field.constants()
-  field.unscaled_difference(0, parent, -Int(parent))
 }
 
 spec fn is_level(size: Int, blocks: Int, total: Int) -> Bool {
@@ -178,7 +177,6 @@ proof fn one_more_split(
       before[start + i + half],
       root,
     )
-    modular.product_of_remainders(highs[i], root)
     modular.sum_of_remainders(lows[i], highs[i] * root)
     modular.difference_of_remainders(lows[i], highs[i] * root)
   }
@@ -411,7 +409,6 @@ proof fn value_of_row_sum(total: Row, left: Row, right: Row, x: Int, a: Int, b: 
   }
 
   evaluation.value_of_combination(numbers_in(total), 1, numbers_in(left), 1, numbers_in(right), x)
-  modular.sum_of_remainders(value_at(numbers_in(left), x), value_at(numbers_in(right), x))
 }
 
 spec fn term_at(point: Point, j: Int, x: Int) -> Int {
@@ -565,7 +562,6 @@ proof fn scaled_evenly(scaled: [Int], even_terms: [Element], scale: Int, row_cou
 
   prove every k in 0..scaled.size { mod(factor[k]) == mod(row_count * scaled[k]) } by {
     modular.substitute(0, row_count, scaled[k], factor[k] * scale)
-    modular.substitute(0, factor[k], scale * row_count, 1)
   }
 }
 

@@ -181,7 +181,6 @@ proof fn derivative_of_product(y: Int, z: Int, n: Int, end: Int) {
     derivative_of_exponential(y, i)
     derivative_of_exponential(z, n - i)
     (earlier, now) = (convolved(a, b, n - 1, 0, i - 1), convolved(a, b, n - 1, 0, i))
-    prove convolved(a, b, n - 1, 0, end) == now + term_of(a, i) * term_of(b, n - i - 1)
     sum = n * convolved(a, b, n, 0, i)
     modular.add_multiples(
       sum,

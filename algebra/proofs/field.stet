@@ -125,8 +125,6 @@ proof fn one_more_inverse(inverse: Int, before: Int, number: Int) {
 
   modular.product_of_remainders(before, inverse)
   modular.product_of_remainders(before * inverse, number)
-  modular.product_of_remainders(mod(inverse * number), before)
-  modular.product_of_remainders(inverse * number, before)
 }
 
 // A test of a product that the prover can work out on constants.

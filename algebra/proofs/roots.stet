@@ -83,13 +83,11 @@ proof fn all_found(monic: [Element], found: [Element], rest: [Element], shift: E
 
   field.constants()
   (s, lowest) = (shift.number(), rest[0].number())
-  modular.difference_of_remainders(s, lowest)
   prove numbers_of(roots) == numbers_of(found) + if rest.size == 2 { [mod(s - lowest)] } else { [] }
   prove every x in 0..prime {
     is_root(numbers_of(rest), mod(x - s)) == (rest.size == 2 and x == mod(s - lowest))
   } by {
     unfold value_at(numbers_of(rest), mod(x - s)) 3
-    modular.same_difference(x, s - lowest)
   }
 }
 
