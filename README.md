@@ -237,7 +237,7 @@ A summary is *true* if it counts each of the elevator's tickets in its range onc
 - **Both kinds of search,** whatever replies arrive:
   - A reply is ignored if its number isn't the search's, or its range isn't in `wanted()`. One that's ignored, or refused as `:not_a_subset`, changes nothing.
   - A refusal as `:fewer_tickets` leaves what's wanted and named as it was. The search then never finishes, and refuses each reply that it doesn't ignore in the same way, for the same range.
-  - Any other reply finishes its range, or replaces it with ranges that cover its span and are at most half as wide, rounded up.
+  - A reply that's accepted finishes its range, or replaces it with ranges that cover its span and are at most half as wide, rounded up.
   - No ticket is named as missing twice, or when the office already has it.
   - Each accepted reply's count is kept, and no other count changes. Once a split's parts are all answered, their replies count at least as many tickets as the summary that was split. So a finished search has counted at least as many as its first reply did.
   - `missing()` gives an answer just when nothing is wanted, in rising order.
@@ -247,7 +247,7 @@ A summary is *true* if it counts each of the elevator's tickets in its range onc
   - If the replies are true, the office has a subset, and the same tickets stay lost throughout, then any answer from `missing()` is exactly those tickets, however replies are lost, repeated or reordered.
 - **A two-way search:**
   - Whatever replies arrive, a stray is in the search's range, and was held when the search began. `strays()` gives an answer just when nothing is wanted, in rising order with no repeats.
-  - A true reply is never refused as `:not_a_subset`, or as `:fewer_tickets` if the elevator only gains tickets.
+  - A true reply is never refused as `:not_a_subset`, or as `:fewer_tickets` if the elevator only gains tickets and its earlier summaries were true too.
   - A true reply that's accepted settles its range if the difference is within the capacity, and is otherwise split. †
   - A true reply never makes a stray of a ticket that the elevator had when it replied, whatever has reached the office since. †
   - If the replies are true and neither ledger changes, the two lists are exactly the missing tickets and the strays, however replies are lost, repeated or reordered. †

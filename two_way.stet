@@ -65,7 +65,7 @@ pub fn TwoWaySearch.new(
 
 // Starts a search of the range of a summary that the elevator sent unasked, and uses that in place
 // of a first reply where it can. One that has a search's number, or would be refused as a reply, is
-// passed over. The search has to count as many tickets as any other did, even if that goes unused.
+// passed over. Otherwise the search has to count as many tickets as it did, even if it goes unused.
 pub fn TwoWaySearch.from_opening(
   office: Ledger,
   number: SearchNumber,
