@@ -1,7 +1,7 @@
 // Generates the tickets that might reach a ledger, for other tests to share.
 
 import random
-import ./tickets { Capacity, Summary, Ticket, TicketRange, all_tickets, max_ticket }
+import ./tickets { Ticket, TicketRange, max_ticket }
 
 // Returns a few stretches of tickets, which may overlap. Each may be short or long, consecutive or
 // spaced out, and have holes, repeats and tickets out of order.
@@ -37,17 +37,6 @@ pub fn any_range(edit rng: random.Rng, among: [Ticket]) -> TicketRange {
     _ => Ticket(((rng.choice(among) else 0) + rng.below(5) - 2).clamp(0, max_ticket)),
   )
   TicketRange { first: min(ends[0], ends[1]), last: max(ends[0], ends[1]) }
-}
-
-// Sums up tickets as they arrive, so that one which is listed twice is added twice.
-pub fn added_up(
-  tickets: [Ticket],
-  capacity: Capacity,
-  range: TicketRange = all_tickets,
-) -> Summary {
-  var summary = Summary.new(capacity, range)
-  for ticket in tickets { summary.add(ticket) }
-  summary
 }
 
 fn any_of(edit rng: random.Rng, choices: [Int]) -> Int { choices[rng.below(choices.size)] }

@@ -1,11 +1,9 @@
 import random
-import ./arrivals { added_up }
+import ./helpers { added_up, from_to, subset }
 
 fn compare_lists(issued: [Ticket], received: [Ticket], capacity: Capacity) -> Outcome {
   compare(Summary.of(issued, capacity), Summary.of(received, capacity))
 }
-
-fn run_of(first: Ticket, count: Size) -> List<Ticket> { List.filled_by(count, i => first + i) }
 
 expect compare_lists([], [], 1) == :missing([])
 expect compare_lists([101, 102, 105, 109], [102, 109], 2) == :missing([101, 105])
@@ -30,15 +28,13 @@ test "a shortfall within capacity is named exactly, and a larger one is split" (
 test "a shortfall of exactly the capacity is named, and one more is split" {
   var rng = random.new(3)
   for capacity in [1, 2, 8, 32, 100] {
-    var issued = run_of(2027_01_06_0000, 500)
+    var issued = from_to(2027_01_06_0000, 2027_01_06_0499)
     rng.shuffle(edit issued)
     expect compare_lists(issued, issued[capacity..], capacity)
       == :missing(issued[..capacity].sorted())
     expect compare_lists(issued, issued[capacity + 1..], capacity) is :split(_)
   }
 }
-
-fn subset(bits: Int) -> List<Ticket> { run_of(0, 6).filter(ticket => (bits >> ticket) & 1 == 1) }
 
 test "of all pairs of sets of six tickets, only a subset gets tickets named" {
   capacity = each(1, 2, 3, 6)
@@ -96,7 +92,7 @@ test "the smaller of two capacities counts" {
 }
 
 test "a split has two parts for each capacity's worth that's missing, up to a limit" {
-  issued = run_of(1000, 6000)
+  issued = from_to(1000, 6999)
   expect compare_lists(issued, issued[30..], 10) is :split(few) and few.size == 6
   expect compare_lists(issued, [], 10) is :split(many) and many.size == 250
   expect compare_lists(issued[..40], [], 10) is :split(full) and full.size == 4

@@ -1,11 +1,6 @@
 import random
-import ./arrivals { added_up, any_arrivals, any_range }
-
-fn office_with(tickets: [Ticket], capacity: Capacity) -> Ledger {
-  var ledger = Ledger.new(capacity)
-  for ticket in tickets { _ = ledger.record(ticket) }
-  ledger
-}
+import ./arrivals { any_arrivals, any_range }
+import ./helpers { added_up, ledger_of, subset }
 
 // Checks a true summary's comparison against one of the lists themselves.
 fn compares_as_lists_do(
@@ -19,7 +14,7 @@ fn compares_as_lists_do(
   missing = sent.difference(held).keys().sorted()
   extra = held.difference(sent).keys().filter(ticket => lowest <= ticket <= highest).sorted()
 
-  office = office_with(received, capacities.1)
+  office = ledger_of(received, capacities.1)
   answer = office.compare_both_ways(Summary.of(issued, capacities.0, range))
   if missing.size + extra.size <= min(capacities.0, capacities.1) {
     return answer.outcome == :missing(missing) and answer.extra == extra
@@ -34,17 +29,13 @@ fn compares_as_lists_do(
     and every i in 1..parts.size { parts[i].first == parts[i - 1].last + 1 }
 }
 
-fn chosen(bits: Int, first: Ticket) -> List<Ticket> {
-  List.filled_by(6, i => Ticket(first + i)).filter(ticket => (bits >> (ticket - first)) & 1 == 1)
-}
-
 test "any two sets among six numbers are settled just when they're within the capacity" {
   (first, capacity): (Ticket, Capacity) = each((0, 1), (0, 2), (0, 3), (0, 6), (max_ticket - 5, 4))
   for issued in 0..64 {
     for received in 0..64 {
       expect compares_as_lists_do(
-        chosen(issued, first),
-        chosen(received, first),
+        subset(issued, first),
+        subset(received, first),
         (capacity, capacity),
       )
     }
@@ -79,12 +70,12 @@ test "a larger difference that has the sums of a small one is split" {
 test "a summary with a ticket added twice settles nothing" {
   capacity = each(1, 3, 6)
   for issued in 1..64 by 3 {
-    tickets = chosen(issued, 0)
+    tickets = subset(issued)
     is_wide = tickets[tickets.size - 1] - tickets[0] >= capacity
     for twice in tickets {
       for received in 0..64 {
         reply = added_up(tickets + [twice], capacity)
-        answer = office_with(chosen(received, 0), capacity).compare_both_ways(reply) catch e {
+        answer = ledger_of(subset(received), capacity).compare_both_ways(reply) catch e {
           expect e == :not_a_subset(all_tickets)
           continue
         }
@@ -107,6 +98,6 @@ test "a summary whose span, sums or hashes are of no set of tickets is refused" 
     Summary { ..right, count: max_ticket },
   )
   for received in 0..64 {
-    expect office_with(chosen(received, 1), 8).compare_both_ways(wrong) fails :not_a_subset(_)
+    expect ledger_of(subset(received, 1), 8).compare_both_ways(wrong) fails :not_a_subset(_)
   }
 }

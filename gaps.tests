@@ -1,5 +1,6 @@
 import random
-import ./arrivals { added_up, any_arrivals, any_range }
+import ./arrivals { any_arrivals, any_range }
+import ./helpers { added_up, from_to, ledger_of, subset }
 
 type Answer = outcome(Outcome) | refusal(Mismatch)
 
@@ -10,8 +11,7 @@ fn answer_of(ask: fn() -> Outcome fails Mismatch) -> Answer {
 // The plain version sums the office's tickets one by one, and looks everywhere for the roots. If
 // one is a ticket that the office has, the summary has to be refused.
 fn agrees_with_compare(issued: Summary, received: [Ticket], capacity: Capacity) -> Bool {
-  var office = Ledger.new(capacity)
-  for ticket in received { _ = office.record(ticket) }
+  office = ledger_of(received, capacity)
   plain = Summary.of(Set.of(received).keys(), capacity, issued.range)
   var expected = answer_of(() => compare(issued, plain))
   if expected is :outcome(:missing(named)) and named.any(ticket => received.has(ticket)) {
@@ -38,8 +38,7 @@ test "the office's comparison agrees with the plain one" (seed: Int) {
 test "it agrees on all pairs of sets of five tickets, even if the elevator adds one twice" {
   capacity = each(1, 2, 5)
   again: List<Ticket> = each([], [0], [2])
-  sets: List<List<Ticket>> =
-    List.filled_by(32, bits => List.filled_by(5, n => Ticket(n)).filter(n => (bits >> n) & 1 == 1))
+  sets = List.filled_by(32, bits => subset(bits))
   for issued in sets {
     for received in sets {
       expect agrees_with_compare(added_up(issued + again, capacity), received, capacity)
@@ -49,11 +48,10 @@ test "it agrees on all pairs of sets of five tickets, even if the elevator adds 
 
 test "it refuses a summary that's wrong in any one number" {
   never_issued = each(0, 30)
-  issued = List.filled_by(40, n => Ticket(10 + n)).filter(ticket => ticket != never_issued)
+  issued = from_to(10, 49, except: [never_issued])
   received = issued.filter(ticket => ticket % 20 != 5)
   right = Summary.of(issued, 6)
-  var office = Ledger.new(6)
-  for ticket in received { _ = office.record(ticket) }
+  office = ledger_of(received, 6)
   expect office.compare_with(right) == :missing([25, 45])
 
   var wrong: List<Summary> = [
@@ -74,8 +72,7 @@ test "it refuses a summary that's wrong in any one number" {
 // `compare` would make up for a slip that only made this give up.
 test "the gaps are enough for a day with few unused numbers" {
   lost = each(0, 1, 9, 33, 70)
-  issued = List.filled_by(300, n => Ticket(9000 + n)).filter(ticket => lost == 0 or ticket != 9200)
-  var office = Ledger.new(70)
-  for ticket in issued[lost..] { _ = office.record(ticket) }
+  issued = from_to(9000, 9299).filter(ticket => lost == 0 or ticket != 9200)
+  office = ledger_of(issued[lost..], 70)
   expect name_in_gaps(Summary.of(issued, 70), office.runs(all_tickets), lost, 70) == issued[..lost]
 }

@@ -1,5 +1,6 @@
 import random
 import ./arrivals { any_arrivals, any_range }
+import ./helpers { ledger_of }
 
 test "a ticket counts once, however often it arrives" (arrivals: List<u8>) {
   var ledger = Ledger.new(5), seen = List<Ticket>()
@@ -14,8 +15,7 @@ test "a ticket counts once, however often it arrives" (arrivals: List<u8>) {
 
 test "a range's summary has the tickets at both its ends, and none beyond them" {
   tickets: List<Ticket> = [6, 0, 3, 4, 8]
-  var ledger = Ledger.new(3)
-  for ticket in tickets { _ = ledger.record(ticket) }
+  ledger = ledger_of(tickets, 3)
   for first in 0..10 {
     for last in first..10 {
       range = TicketRange { first, last }

@@ -1,4 +1,4 @@
-fn between(first: Ticket, last: Ticket) -> TicketRange { TicketRange { first, last } }
+import ./helpers { between }
 
 expect between(10, 19).split(3) == [between(10, 13), between(14, 17), between(18, 19)]
 expect all_tickets.split(2) == [between(0, max_ticket / 2), between(max_ticket / 2 + 1, max_ticket)]

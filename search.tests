@@ -1,13 +1,5 @@
 import random
-import ./arrivals { added_up }
-
-fn ledger_of(tickets: [Ticket], capacity: Capacity) -> Ledger {
-  var ledger = Ledger.new(capacity)
-  for ticket in tickets { _ = ledger.record(ticket) }
-  ledger
-}
-
-fn numbered(first: Ticket, count: Size) -> List<Ticket> { List.filled_by(count, i => first + i) }
+import ./helpers { added_up, between, from_to, ledger_of, reply_of }
 
 data Finished { missing: List<Ticket>, rounds: Int }
 
@@ -19,9 +11,7 @@ fn finish(issued: [Ticket], received: [Ticket], capacity: Capacity) -> Finished 
   loop {
     if search.missing() is some(missing) { return Finished { missing, rounds } }
     rounds += 1
-    for range in search.wanted() {
-      search.receive(Summary.from_bytes(elevator.summary(range).to_bytes()), office)
-    }
+    for range in search.wanted() { search.receive(reply_of(elevator, range, none), office) }
   }
 }
 
@@ -36,13 +26,13 @@ test "a search names exactly the missing tickets, however many there are" (
 
 // The parts have 60 numbers, and then 12 at the outage's two edges, which takes one more split.
 test "a long outage is named in four rounds" {
-  issued = numbered(2027_01_06_0000, 3000)
+  issued = from_to(2027_01_06_0000, 2027_01_06_2999)
   expect finish(issued, issued[..700] + issued[900..], 8)
     == Finished { missing: issued[700..900], rounds: 4 }
 }
 
 test "a day that was lost whole is named" {
-  issued = numbered(max_ticket - 599, 600)
+  issued = from_to(max_ticket - 599, max_ticket)
   expect finish(issued, [], each(1, 2, 16)).missing == issued
 }
 
@@ -111,13 +101,13 @@ test "new tickets can overtake every summary of the day, but none of a range bel
 test "a search of one range names only the tickets in it" {
   range = TicketRange { first: 3, last: 5 }
   var search = Search.new(range)
-  search.receive(ledger_of(numbered(1, 9), 4).summary(range), ledger_of([1, 4], 4))
+  search.receive(ledger_of(from_to(1, 9), 4).summary(range), ledger_of([1, 4], 4))
   expect search.missing() == [3, 5]
 }
 
 test "summaries that are lost, repeated or out of order don't change the answer" (seed: Int) {
   var rng = random.new(seed)
-  issued = numbered(500, 60)
+  issued = from_to(500, 559)
   lost = issued.filter(_ => rng.chance(0.3))
   elevator = ledger_of(issued, 3)
   office = ledger_of(issued.filter(ticket => not lost.has(ticket)), 3)
@@ -135,7 +125,7 @@ test "summaries that are lost, repeated or out of order don't change the answer"
 }
 
 test "a ticket that arrives before its range is compared isn't named" {
-  elevator = ledger_of(numbered(1, 8), 2)
+  elevator = ledger_of(from_to(1, 8), 2)
   var office = ledger_of([1, 2, 5, 6], 2), search = Search.new()
   search.receive(elevator.summary(), office)
   _ = office.record(7)
@@ -144,7 +134,7 @@ test "a ticket that arrives before its range is compared isn't named" {
 }
 
 test "only a summary of exactly a wanted range moves a search on" {
-  elevator = ledger_of(numbered(2, 8), 1)
+  elevator = ledger_of(from_to(2, 9), 1)
   office = ledger_of([2, 3, 6, 7, 8], 1)
   var search = Search.new(TicketRange { first: 1, last: 10 })
   while search.wanted().first() is some(next) {
@@ -190,11 +180,9 @@ test "made-up summaries can't make a search's tree deep" {
   expect depth <= 63 and search.missing() is none and search.named_so_far() == []
 }
 
-fn between(first: Ticket, last: Ticket) -> TicketRange { TicketRange { first, last } }
-
 test "a search doesn't finish if the elevator restarts with an empty ledger" {
-  elevator = ledger_of(numbered(70_001, 600), 32)
-  office = ledger_of(numbered(70_001, 300), 32)
+  elevator = ledger_of(from_to(70_001, 70_600), 32)
+  office = ledger_of(from_to(70_001, 70_300), 32)
   restarted = Ledger.new(32)
   var search = Search.new()
   search.receive(elevator.summary(), office)
@@ -206,11 +194,11 @@ test "a search doesn't finish if the elevator restarts with an empty ledger" {
   expect search.receive(restarted.summary(parts[18]), office) fails :fewer_tickets(range)
     and range == all_tickets
   expect search.missing() is none and search.wanted() == [between(70_577, 70_600)]
-  expect search.named_so_far() == numbered(70_301, 20)
+  expect search.named_so_far() == from_to(70_301, 70_320)
 }
 
 test "a part counts once toward its split, however often its reply arrives" {
-  elevator = ledger_of(numbered(1, 16), 4)
+  elevator = ledger_of(from_to(1, 16), 4)
   empty = Ledger.new(4)
   var search = Search.new()
   search.receive(elevator.summary(), empty)
@@ -225,8 +213,8 @@ test "a part counts once toward its split, however often its reply arrives" {
 }
 
 test "a split within a split has to add up too, and a true reply is then refused" {
-  elevator = ledger_of(numbered(1, 16), 2)
-  office = ledger_of(numbered(5, 12), 2)
+  elevator = ledger_of(from_to(1, 16), 2)
+  office = ledger_of(from_to(5, 16), 2)
   var search = Search.new()
   search.receive(elevator.summary(), office)
   expect search.wanted().size == 4
@@ -244,47 +232,44 @@ test "a split within a split has to add up too, and a true reply is then refused
 test "a search that has seen a loss doesn't finish when the elevator makes it up" {
   office = ledger_of([9, 11, 12], 4)
   var search = Search.new(number: 1)
-  search.receive(over_link(Summary.of(numbered(1, 14) + [16], 4), 1), office)
+  search.receive(reply_of(ledger_of(from_to(1, 14) + [16], 4)), office)
   parts = search.wanted()
   expect parts == [between(1, 4), between(5, 8), between(9, 12), between(13, 16)]
 
-  var elevator = ledger_of(numbered(1, 9) + [11, 12, 13, 14, 16], 4)
-  for part in parts[..3] { search.receive(over_link(elevator.summary(part), 1), office) }
-  short = over_link(elevator.summary(parts[3]), 1)
+  var elevator = ledger_of(from_to(1, 9) + [11, 12, 13, 14, 16], 4)
+  for part in parts[..3] { search.receive(reply_of(elevator, part), office) }
+  short = reply_of(elevator, parts[3])
   expect search.receive(short, office) fails :fewer_tickets(range) and range == all_tickets
 
   expect elevator.record(10) and elevator.record(15)
-  made_up_for = over_link(elevator.summary(parts[3]), 1)
+  made_up_for = reply_of(elevator, parts[3])
   expect search.receive(made_up_for, office) fails :fewer_tickets(again) and again == all_tickets
-  search.receive(over_link(elevator.summary(parts[0]), 1), office)
-  search.receive(over_link(elevator.summary(parts[3]), 2), office)
-  expect search.wanted() == [between(13, 16)] and search.named_so_far() == numbered(1, 8)
+  search.receive(reply_of(elevator, parts[0]), office)
+  search.receive(reply_of(elevator, parts[3], 2), office)
+  expect search.wanted() == [between(13, 16)] and search.named_so_far() == from_to(1, 8)
   expect search.missing() is none
 
   var next = Search.new(number: 2)
-  while next.wanted().first() is some(part) {
-    next.receive(over_link(elevator.summary(part), 2), office)
-  }
+  while next.wanted().first() is some(part) { next.receive(reply_of(elevator, part, 2), office) }
 
-  expect next.missing() == numbered(1, 8) + [10, 13, 14, 15, 16]
+  expect next.missing() == from_to(1, 8) + [10, 13, 14, 15, 16]
 }
 
 // The empty reply for 9 to 12 would otherwise be refused as not a subset.
 test "after a loss, every wanted range is refused for the first refusal's range" {
-  (elevator, office) = (ledger_of(numbered(1, 16), 2), ledger_of(numbered(5, 12), 2))
+  (elevator, office) = (ledger_of(from_to(1, 16), 2), ledger_of(from_to(5, 16), 2))
   var search = Search.new(number: 1)
   for part in [all_tickets, between(1, 4), between(1, 2)] {
-    search.receive(over_link(elevator.summary(part), 1), office)
+    search.receive(reply_of(elevator, part), office)
   }
 
   for reply in [
-    Summary.new(2, between(3, 4)),
-    elevator.summary(between(3, 4)),
-    elevator.summary(between(5, 8)),
-    Summary.new(2, between(9, 12)),
+    reply_of(Ledger.new(2), between(3, 4)),
+    reply_of(elevator, between(3, 4)),
+    reply_of(elevator, between(5, 8)),
+    reply_of(Ledger.new(2), between(9, 12)),
   ] {
-    expect search.receive(over_link(reply, 1), office) fails :fewer_tickets(range)
-      and range == between(1, 4)
+    expect search.receive(reply, office) fails :fewer_tickets(range) and range == between(1, 4)
   }
 
   expect search.wanted() == [between(3, 4), between(5, 8), between(9, 12), between(13, 16)]
@@ -294,8 +279,8 @@ test "after a loss, every wanted range is refused for the first refusal's range"
 test "a reply that's refused as not a subset doesn't end the search" {
   office = ledger_of([1, 2, 4], 4)
   var search = Search.new(number: 1)
-  expect search.receive(over_link(Summary.of([1, 2], 4), 1), office) fails :not_a_subset(_)
-  search.receive(over_link(Summary.of([1, 2, 3, 4], 4), 1), office)
+  expect search.receive(reply_of(ledger_of([1, 2], 4)), office) fails :not_a_subset(_)
+  search.receive(reply_of(ledger_of([1, 2, 3, 4], 4)), office)
   expect search.missing() == [3]
 }
 
@@ -330,7 +315,7 @@ test "a split's parts may count more than it did, since the elevator may still b
 // Each reply after the first may come from a ledger that has lost any of its tickets.
 test "whatever the elevator loses, a search that finishes has named every lost ticket" (seed: Int) {
   var rng = random.new(seed)
-  issued = numbered(500, 60).filter(_ => rng.chance(0.8))
+  issued = from_to(500, 559).filter(_ => rng.chance(0.8))
   lost = issued.filter(ticket => rng.chance(if ticket < 530 { 0.3 } else { 0.95 }))
   capacity = 1 + rng.below(4)
   office = ledger_of(issued.filter(ticket => not lost.has(ticket)), capacity)
@@ -350,7 +335,7 @@ test "whatever the elevator loses, a search that finishes has named every lost t
 test "an elevator that only gains tickets is never refused, however late its replies are" (
   seed: Int,
 ) {
-  var rng = random.new(seed), to_issue = numbered(500, 60)
+  var rng = random.new(seed), to_issue = from_to(500, 559)
   rng.shuffle(edit to_issue)
   at_first = to_issue.split_off(30)
   capacity = 1 + rng.below(3)
@@ -370,36 +355,32 @@ test "an elevator that only gains tickets is never refused, however late its rep
   expect at_first.all(ticket => office.has(ticket) != named.has(ticket))
 }
 
-fn over_link(summary: Summary, number: SearchNumber?) -> Summary {
-  Summary.from_bytes(summary.for_search(number).to_bytes())
-}
-
 test "a late reply to an earlier search isn't believed" {
-  elevator = ledger_of(numbered(70_001, 600), 32)
-  office = ledger_of(numbered(70_001, 300), 32)
-  at_noon = Summary.of(numbered(70_001, 300), 32)
+  elevator = ledger_of(from_to(70_001, 70_600), 32)
+  office = ledger_of(from_to(70_001, 70_300), 32)
+  at_noon = ledger_of(from_to(70_001, 70_300), 32)
   var search = Search.new(number: 2)
-  search.receive(over_link(at_noon, 1), office)
-  search.receive(over_link(at_noon, none), office)
+  search.receive(reply_of(at_noon, number: 1), office)
+  search.receive(reply_of(at_noon, number: none), office)
   expect search.missing() is none and search.wanted() == [all_tickets]
 
   while search.wanted().first() is some(range) {
-    search.receive(over_link(elevator.summary(range), search.number), office)
+    search.receive(reply_of(elevator, range, search.number), office)
   }
 
-  expect search.missing() == numbered(70_301, 300)
+  expect search.missing() == from_to(70_301, 70_600)
 }
 
 test "zero is a number, and a reply with another is ignored and not refused" {
   (own, other): (SearchNumber?, SearchNumber?) = each((none, 0), (0, none))
-  reply = ledger_of([1, 2, 3], 4).summary()
+  elevator = ledger_of([1, 2, 3], 4)
   office = ledger_of([1, 3], 4)
   var search = Search.new(number: own)
   expect search.number == own
-  search.receive(over_link(reply, other), office)
-  search.receive(over_link(Summary.of([1], 4), 7), office)
+  search.receive(reply_of(elevator, number: other), office)
+  search.receive(reply_of(ledger_of([1], 4), number: 7), office)
   expect search.wanted() == [all_tickets]
-  search.receive(over_link(reply, own), office)
+  search.receive(reply_of(elevator, number: own), office)
   expect search.missing() == [2]
 }
 
@@ -407,15 +388,15 @@ test "zero is a number, and a reply with another is ignored and not refused" {
 test "other searches' replies don't change the answer, at any depth" (seed: Int) {
   var rng = random.new(seed), numbers: List<SearchNumber?> = [none, 0, 1, max_ticket]
   rng.shuffle(edit numbers)
-  issued = numbered(500, 60)
+  issued = from_to(500, 559)
   lost = issued.filter(_ => rng.chance(0.3))
   office = ledger_of(issued.filter(ticket => not lost.has(ticket)), 3)
   var search = Search.new(number: numbers[0])
   while rng.choice(search.wanted()) is some(range) {
-    earlier = Summary.of(issued[..rng.below(61)], 3, range)
-    for number in numbers[1..] { search.receive(over_link(earlier, number), office) }
+    earlier = ledger_of(issued[..rng.below(61)], 3)
+    for number in numbers[1..] { search.receive(reply_of(earlier, range, number), office) }
     expect search.wanted().has(range)
-    search.receive(over_link(Summary.of(issued, 3, range), numbers[0]), office)
+    search.receive(reply_of(ledger_of(issued, 3), range, numbers[0]), office)
   }
 
   expect search.missing() == lost

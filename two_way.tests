@@ -1,25 +1,6 @@
 import random
-import ./arrivals { added_up, any_arrivals, any_range }
-
-fn recorded(tickets: [Ticket], capacity: Capacity) -> Ledger {
-  var ledger = Ledger.new(capacity)
-  for ticket in tickets { _ = ledger.record(ticket) }
-  ledger
-}
-
-fn from_to(first: Ticket, last: Ticket, except: [Ticket] = []) -> List<Ticket> {
-  List.filled_by(last - first + 1, i => Ticket(first + i)).filter(ticket => not except.has(ticket))
-}
-
-fn range_of(first: Ticket, last: Ticket) -> TicketRange { TicketRange { first, last } }
-
-fn reply_of(
-  elevator: Ledger,
-  range: TicketRange = all_tickets,
-  number: SearchNumber = 1,
-) -> Summary {
-  Summary.from_bytes(elevator.summary(range).for_search(number).to_bytes())
-}
+import ./arrivals { any_arrivals, any_range }
+import ./helpers { added_up, between, from_to, ledger_of, reply_of }
 
 data Found { missing: List<Ticket>, strays: List<Ticket>, rounds: Int }
 
@@ -45,11 +26,11 @@ fn finished(take started: TwoWaySearch, elevator: Ledger, office: Ledger) -> Fou
 
 test "one reply names the lost tickets, and the strays inside and outside its span" {
   lost: List<Ticket> = [70_010, 70_200, 70_201, 70_455, 70_600]
-  elevator = recorded(from_to(70_001, 70_600, except: [70_300]), 32)
-  office = recorded(from_to(70_001, 70_600, except: lost) + [69_990, 700_123], 32)
+  elevator = ledger_of(from_to(70_001, 70_600, except: [70_300]), 32)
+  office = ledger_of(from_to(70_001, 70_600, except: lost) + [69_990, 700_123], 32)
   expect search_both_ways(elevator, office)
     == Found { missing: lost, strays: [69_990, 70_300, 700_123], rounds: 1 }
-  expect search_both_ways(elevator, office, range_of(70_201, 70_400))
+  expect search_both_ways(elevator, office, between(70_201, 70_400))
     == Found { missing: [70_201], strays: [70_300], rounds: 1 }
 
   var ordinary = Search.new(number: 1)
@@ -57,16 +38,16 @@ test "one reply names the lost tickets, and the strays inside and outside its sp
 }
 
 test "a difference of exactly the capacity takes one reply, and one more is split" {
-  elevator = recorded([0, 1, 2, 5, 9], 4)
-  expect search_both_ways(elevator, recorded([1, 3, 5, 7, 9], 4))
+  elevator = ledger_of([0, 1, 2, 5, 9], 4)
+  expect search_both_ways(elevator, ledger_of([1, 3, 5, 7, 9], 4))
     == Found { missing: [0, 2], strays: [3, 7], rounds: 1 }
-  expect search_both_ways(elevator, recorded([1, 3, 7, 9], 4))
+  expect search_both_ways(elevator, ledger_of([1, 3, 7, 9], 4))
     == Found { missing: [0, 2, 5], strays: [3, 7], rounds: 2 }
 }
 
 test "a reply is split even if the counts, spans and power sums are all equal" {
-  elevator = recorded([0, 1, 5, 8, 12, 13], 3)
-  office = recorded([0, 2, 3, 10, 11, 13], 3)
+  elevator = ledger_of([0, 1, 5, 8, 12, 13], 3)
+  office = ledger_of([0, 2, 3, 10, 11, 13], 3)
   expect elevator.summary().sums == office.summary().sums
   expect search_both_ways(elevator, office)
     == Found { missing: [1, 5, 8, 12], strays: [2, 3, 10, 11], rounds: 2 }
@@ -74,22 +55,22 @@ test "a reply is split even if the counts, spans and power sums are all equal" {
 
 test "tickets outside the span use up no capacity, and an empty reply has no span" {
   held = from_to(69_401, 70_600, except: [70_007])
-  office = recorded(held, 4)
-  expect search_both_ways(recorded(from_to(70_001, 70_600), 4), office)
+  office = ledger_of(held, 4)
+  expect search_both_ways(ledger_of(from_to(70_001, 70_600), 4), office)
     == Found { missing: [70_007], strays: from_to(69_401, 70_000), rounds: 1 }
   expect held.size == 1199
   expect search_both_ways(Ledger.new(4), office) == Found { missing: [], strays: held, rounds: 1 }
 }
 
 test "a split keeps the strays that are outside its span" {
-  found = search_both_ways(recorded(from_to(10, 17), 2), recorded([0, 9, 12, 18, max_ticket], 2))
+  found = search_both_ways(ledger_of(from_to(10, 17), 2), ledger_of([0, 9, 12, 18, max_ticket], 2))
   expect found
     == Found { missing: from_to(10, 17, except: [12]), strays: [0, 9, 18, max_ticket], rounds: 2 }
 }
 
 test "a ticket that arrives after the search began is only the next search's stray" {
-  var elevator = recorded(from_to(101, 110) + from_to(201, 210), 4)
-  var office = recorded(from_to(101, 110, except: [103]) + from_to(201, 210, except: [205]), 4)
+  var elevator = ledger_of(from_to(101, 110) + from_to(201, 210), 4)
+  var office = ledger_of(from_to(101, 110, except: [103]) + from_to(201, 210, except: [205]), 4)
   expect office.record(150)
   var search = TwoWaySearch.new(office, 1)
   reply = reply_of(elevator)
@@ -104,63 +85,63 @@ test "a ticket that arrives after the search began is only the next search's str
 }
 
 test "tickets that overtake a reply use up its capacity" {
-  var elevator = recorded([1, 9], 2), office = recorded([1, 9], 2)
+  var elevator = ledger_of([1, 9], 2), office = ledger_of([1, 9], 2)
   var search = TwoWaySearch.new(office, 1)
   reply = reply_of(elevator)
   for ticket in [4, 5, 6] { expect elevator.record(ticket) and office.record(ticket) }
   search.receive(reply, office)
-  expect search.wanted() == [range_of(1, 3), range_of(4, 6), range_of(7, 9)]
+  expect search.wanted() == [between(1, 3), between(4, 6), between(7, 9)]
   for part in search.wanted() { search.receive(reply_of(elevator, part), office) }
   expect search.missing() == [] and search.strays() == []
 }
 
 test "no strays are given if the elevator loses its ledger partway" {
-  elevator = recorded(from_to(1, 16), 4)
-  office = recorded(from_to(9, 16), 4)
+  elevator = ledger_of(from_to(1, 16), 4)
+  office = ledger_of(from_to(9, 16), 4)
   var search = TwoWaySearch.new(office, 1)
   search.receive(reply_of(elevator), office)
   parts = search.wanted()
-  expect parts == [range_of(1, 4), range_of(5, 8), range_of(9, 12), range_of(13, 16)]
+  expect parts == [between(1, 4), between(5, 8), between(9, 12), between(13, 16)]
 
   for part in parts[..2] { search.receive(reply_of(elevator, part), office) }
   search.receive(reply_of(Ledger.new(4), parts[2]), office)
   expect search.receive(reply_of(Ledger.new(4), parts[3]), office) fails :fewer_tickets(range)
     and range == all_tickets
-  expect search.wanted() == [range_of(13, 16)] and search.named_so_far() == from_to(1, 8)
+  expect search.wanted() == [between(13, 16)] and search.named_so_far() == from_to(1, 8)
   expect search.missing() is none and search.strays() is none
 }
 
 test "an elevator that records its stored tickets again after a restart makes no strays" {
   stored = from_to(1, 10)
-  var restarted = recorded(stored.reversed(), 4)
+  var restarted = ledger_of(stored.reversed(), 4)
   expect restarted.record(11) and restarted.record(12)
-  expect search_both_ways(restarted, recorded(from_to(1, 12, except: [3]), 4))
+  expect search_both_ways(restarted, ledger_of(from_to(1, 12, except: [3]), 4))
     == Found { missing: [3], strays: [], rounds: 1 }
 }
 
 test "a short reply that's refused leaves no strays behind, and ends the search" {
-  elevator = recorded(from_to(1, 8), 4)
-  office = recorded([5, 6, 7], 4)
+  elevator = ledger_of(from_to(1, 8), 4)
+  office = ledger_of([5, 6, 7], 4)
   var search = TwoWaySearch.new(office, 1)
   search.receive(reply_of(elevator), office)
-  search.receive(reply_of(elevator, range_of(1, 4)), office)
-  short = reply_of(recorded([6, 8], 4), range_of(5, 8))
+  search.receive(reply_of(elevator, between(1, 4)), office)
+  short = reply_of(ledger_of([6, 8], 4), between(5, 8))
   expect search.receive(short, office) fails :fewer_tickets(_)
   expect search.found.is_empty()
-  expect search.receive(reply_of(elevator, range_of(5, 8)), office) fails :fewer_tickets(_)
+  expect search.receive(reply_of(elevator, between(5, 8)), office) fails :fewer_tickets(_)
   expect search.missing() is none and search.strays() is none
   expect search_both_ways(elevator, office)
     == Found { missing: [1, 2, 3, 4, 8], strays: [], rounds: 2 }
 }
 
 test "a two-way search that has seen a loss doesn't finish when the elevator makes it up" {
-  office = recorded(from_to(9, 12), 4)
+  office = ledger_of(from_to(9, 12), 4)
   var search = TwoWaySearch.new(office, 1)
-  search.receive(reply_of(recorded(from_to(1, 16, except: [15]), 4)), office)
+  search.receive(reply_of(ledger_of(from_to(1, 16, except: [15]), 4)), office)
   parts = search.wanted()
-  expect parts == [range_of(1, 4), range_of(5, 8), range_of(9, 12), range_of(13, 16)]
+  expect parts == [between(1, 4), between(5, 8), between(9, 12), between(13, 16)]
 
-  var elevator = recorded(from_to(1, 16, except: [10, 15]), 4)
+  var elevator = ledger_of(from_to(1, 16, except: [10, 15]), 4)
   for part in parts[..3] { search.receive(reply_of(elevator, part), office) }
   expect search.receive(reply_of(elevator, parts[3]), office) fails :fewer_tickets(range)
     and range == all_tickets
@@ -170,7 +151,7 @@ test "a two-way search that has seen a loss doesn't finish when the elevator mak
     and again == all_tickets
   search.receive(reply_of(elevator, parts[0]), office)
   search.receive(reply_of(elevator, parts[3], number: 2), office)
-  expect search.wanted() == [range_of(13, 16)] and search.named_so_far() == from_to(1, 8)
+  expect search.wanted() == [between(13, 16)] and search.named_so_far() == from_to(1, 8)
   expect search.missing() is none and search.strays() is none
 
   expect finished(TwoWaySearch.new(office, 2), elevator, office)
@@ -178,28 +159,28 @@ test "a two-way search that has seen a loss doesn't finish when the elevator mak
 }
 
 test "after a loss, a two-way search refuses every wanted range for the first refusal's range" {
-  (elevator, office) = (recorded(from_to(1, 16), 2), recorded(from_to(5, 16), 2))
+  (elevator, office) = (ledger_of(from_to(1, 16), 2), ledger_of(from_to(5, 16), 2))
   var search = TwoWaySearch.new(office, 1)
-  for part in [all_tickets, range_of(1, 4), range_of(1, 2)] {
+  for part in [all_tickets, between(1, 4), between(1, 2)] {
     search.receive(reply_of(elevator, part), office)
   }
 
   for reply in [
-    reply_of(Ledger.new(2), range_of(3, 4)),
-    reply_of(elevator, range_of(3, 4)),
-    reply_of(elevator, range_of(5, 8)),
-    reply_of(Ledger.new(2), range_of(9, 12)),
-    added_up([13, 13], 2, range_of(13, 16)).for_search(1),
+    reply_of(Ledger.new(2), between(3, 4)),
+    reply_of(elevator, between(3, 4)),
+    reply_of(elevator, between(5, 8)),
+    reply_of(Ledger.new(2), between(9, 12)),
+    added_up([13, 13], 2, between(13, 16)).for_search(1),
   ] {
-    expect search.receive(reply, office) fails :fewer_tickets(range) and range == range_of(1, 4)
+    expect search.receive(reply, office) fails :fewer_tickets(range) and range == between(1, 4)
   }
 
-  expect search.wanted() == [range_of(3, 4), range_of(5, 8), range_of(9, 12), range_of(13, 16)]
+  expect search.wanted() == [between(3, 4), between(5, 8), between(9, 12), between(13, 16)]
   expect search.named_so_far() == [1, 2]
 }
 
 test "other searches' replies are ignored, and one with a ticket added twice is refused" {
-  both = recorded([1, 2, 4], 4)
+  both = ledger_of([1, 2, 4], 4)
   var search = TwoWaySearch.new(both, 2)
   search.receive(Summary.new(4).for_search(1), both)
   search.receive(Summary.new(4), both)
@@ -220,7 +201,7 @@ test "replies that are lost, repeated or out of order still give exactly both li
   issued = all.filter(_ => not rng.chance(wrong_rate * wrong_rate))
   received = all.filter(_ => not rng.chance(lost_rate * lost_rate))
   range = if rng.chance(0.5) { all_tickets } else { any_range(edit rng, all) }
-  (elevator, office) = (recorded(issued, 1 + rng.below(8)), recorded(received, 1 + rng.below(8)))
+  (elevator, office) = (ledger_of(issued, 1 + rng.below(8)), ledger_of(received, 1 + rng.below(8)))
   lost = only_in(issued, office, range)
 
   // Any reply that was ever sent may arrive in any later round.
@@ -246,8 +227,8 @@ test "however tickets overtake replies, the strays are the wrong ones that were 
   wrong_at_first = wrong.split_off(rng.below(21))
   issued_at_first = copy in_transit
   capacity = 1 + rng.below(6)
-  var elevator = recorded(issued_at_first, capacity)
-  var office = recorded(in_transit.split_off(rng.below(41)) + wrong_at_first, capacity)
+  var elevator = ledger_of(issued_at_first, capacity)
+  var office = ledger_of(in_transit.split_off(rng.below(41)) + wrong_at_first, capacity)
 
   var search = TwoWaySearch.new(office, 1), sent = List<Summary>()
   while rng.choice(search.wanted()) is some(part) {
@@ -270,8 +251,8 @@ test "with no strays, it asks for just the ranges that an ordinary search does" 
   var rng = random.new(seed)
   issued = any_arrivals(edit rng, 300)
   kept_rate = rng.float()
-  elevator = recorded(issued, 1 + rng.below(8))
-  office = recorded(issued.filter(_ => rng.chance(kept_rate)), 1 + rng.below(8))
+  elevator = ledger_of(issued, 1 + rng.below(8))
+  office = ledger_of(issued.filter(_ => rng.chance(kept_rate)), 1 + rng.below(8))
   range = if rng.chance(0.5) { all_tickets } else { any_range(edit rng, issued) }
   var ordinary = Search.new(range, 1), two_way = TwoWaySearch.new(office, 1, range)
   while rng.choice(ordinary.wanted()) is some(part) {
@@ -285,7 +266,7 @@ test "with no strays, it asks for just the ranges that an ordinary search does" 
 
 // Starts a search from the elevator's summary, as it's sent unasked.
 fn opened(elevator: Ledger, office: Ledger, range: TicketRange = all_tickets) -> TwoWaySearch {
-  TwoWaySearch.from_opening(office, 1, Summary.from_bytes(elevator.summary(range).to_bytes()))
+  TwoWaySearch.from_opening(office, 1, reply_of(elevator, range, none))
 }
 
 fn TwoWaySearch.is_finished_with(self, missing: [Ticket]) -> Bool {
@@ -298,19 +279,19 @@ fn TwoWaySearch.only_wants(self, ranges: [TicketRange]) -> Bool {
 
 test "an opening summary finishes the search at once if the office is only a few short" {
   lost: List<Ticket> = [70_010, 70_200, 70_600]
-  office = recorded(from_to(70_001, 70_600, except: lost), 32)
-  expect opened(recorded(from_to(70_001, 70_600), 32), office).is_finished_with(lost)
+  office = ledger_of(from_to(70_001, 70_600, except: lost), 32)
+  expect opened(ledger_of(from_to(70_001, 70_600), 32), office).is_finished_with(lost)
 }
 
 test "an opening summary finishes the search at once if both ends agree" {
-  both = recorded(each(from_to(1, 10), []), 4)
+  both = ledger_of(each(from_to(1, 10), []), 4)
   expect opened(both, both).is_finished_with([])
 }
 
 test "an opening summary that's over the capacity is split, and later replies need the number" {
-  (elevator, office) = (recorded(from_to(1, 16, except: [11]), 4), recorded(from_to(9, 16), 4))
+  (elevator, office) = (ledger_of(from_to(1, 16, except: [11]), 4), ledger_of(from_to(9, 16), 4))
   var search = opened(elevator, office)
-  parts = [range_of(1, 4), range_of(5, 8), range_of(9, 12), range_of(13, 16)]
+  parts = [between(1, 4), between(5, 8), between(9, 12), between(13, 16)]
   expect search.only_wants(parts)
   search.receive(elevator.summary(parts[0]), office)
   expect search.only_wants(parts)
@@ -319,35 +300,35 @@ test "an opening summary that's over the capacity is split, and later replies ne
 }
 
 test "the parts of an opening summary have to count as many tickets as it did" {
-  office = recorded(from_to(9, 16), 4)
-  var search = opened(recorded(from_to(1, 16, except: [11]), 4), office)
+  office = ledger_of(from_to(9, 16), 4)
+  var search = opened(ledger_of(from_to(1, 16, except: [11]), 4), office)
   parts = search.wanted()
   for part in parts[..3] { search.receive(reply_of(Ledger.new(4), part), office) }
   expect search.receive(reply_of(Ledger.new(4), parts[3]), office) fails :fewer_tickets(range)
     and range == all_tickets
-  expect search.only_wants([range_of(13, 16)])
+  expect search.only_wants([between(13, 16)])
 }
 
 test "an opening summary gives the search its range" {
-  elevator = recorded(from_to(101, 110) + from_to(201, 210), 4)
-  office = recorded(from_to(101, 110, except: [103]) + from_to(201, 210, except: [205]), 4)
-  expect opened(elevator, office, range_of(201, 300)).is_finished_with([205])
+  elevator = ledger_of(from_to(101, 110) + from_to(201, 210), 4)
+  office = ledger_of(from_to(101, 110, except: [103]) + from_to(201, 210, except: [205]), 4)
+  expect opened(elevator, office, between(201, 300)).is_finished_with([205])
 }
 
 test "the smaller capacity counts for an opening summary" {
   (at_elevator, at_office): (Capacity, Capacity) = each((2, 32), (32, 2))
-  elevator = recorded(from_to(1, 8), at_elevator)
-  expect opened(elevator, recorded(from_to(3, 8), at_office)).is_finished_with([1, 2])
+  elevator = ledger_of(from_to(1, 8), at_elevator)
+  expect opened(elevator, ledger_of(from_to(3, 8), at_office)).is_finished_with([1, 2])
 
-  office = recorded(from_to(4, 8), at_office)
+  office = ledger_of(from_to(4, 8), at_office)
   search = opened(elevator, office)
-  expect search.only_wants([range_of(1, 3), range_of(4, 6), range_of(7, 8)])
+  expect search.only_wants([between(1, 3), between(4, 6), between(7, 8)])
   expect finished(search, elevator, office) == Found { missing: [1, 2, 3], strays: [], rounds: 2 }
 }
 
 test "an opening summary that has a number, or would be refused, only gives the range" {
-  (elevator, office) = (recorded(from_to(1, 4), 4), recorded([1, 2, 4], 4))
-  range = each(all_tickets, range_of(1, 9))
+  (elevator, office) = (ledger_of(from_to(1, 4), 4), ledger_of([1, 2, 4], 4))
+  range = each(all_tickets, between(1, 9))
   opening = each(
     reply_of(elevator, range, 1),
     reply_of(elevator, range, 2),
@@ -362,12 +343,12 @@ test "an opening summary that has a number, or would be refused, only gives the 
 test "a ticket that an opening summary lacks is a stray only if a fresh reply lacks it too" {
   (ticket, is_good): (Ticket, Bool) = (each(5, 15, 25), each(true, false))
   lost = each(from_to(11, 12), from_to(10, 14))
-  var elevator = recorded(from_to(10, 20, except: [15]), 4)
-  office = recorded(from_to(10, 20, except: lost + [15]) + [ticket], 4)
+  var elevator = ledger_of(from_to(10, 20, except: [15]), 4)
+  office = ledger_of(from_to(10, 20, except: lost + [15]) + [ticket], 4)
   search = opened(elevator, office)
   is_split = ticket == 15 and lost.size > 4
   expect search.only_wants(
-    if is_split { [range_of(10, 13), range_of(14, 17), range_of(18, 20)] } else { [all_tickets] }
+    if is_split { [between(10, 13), between(14, 17), between(18, 20)] } else { [all_tickets] }
   )
 
   if is_good { expect elevator.record(ticket) }
@@ -376,7 +357,7 @@ test "a ticket that an opening summary lacks is a stray only if a fresh reply la
 }
 
 test "an empty opening summary makes no strays of the day's tickets" {
-  both = recorded(from_to(1, 10), 4)
+  both = ledger_of(from_to(1, 10), 4)
   search = opened(Ledger.new(4), both)
   expect search.only_wants([all_tickets])
   expect finished(search, both, both) == Found { missing: [], strays: [], rounds: 1 }
@@ -398,9 +379,9 @@ fn tickets_where(fates: [Fate], is_wanted: fn(Fate) -> Bool) -> List<Ticket> {
 
 // Checks a search from an opening summary against the lists themselves.
 fn expect_right_after_opening(fates: [Fate], capacity: Capacity) {
-  earlier = recorded(tickets_where(fates, fate => fate.is_in_opening), capacity)
-  elevator = recorded(tickets_where(fates, fate => fate.is_issued), capacity)
-  office = recorded(tickets_where(fates, fate => fate.is_held), capacity)
+  earlier = ledger_of(tickets_where(fates, fate => fate.is_in_opening), capacity)
+  elevator = ledger_of(tickets_where(fates, fate => fate.is_issued), capacity)
+  office = ledger_of(tickets_where(fates, fate => fate.is_held), capacity)
   lost = tickets_where(fates, fate => fate is :lost)
 
   found = finished(opened(earlier, office), elevator, office)
@@ -440,7 +421,7 @@ test "an opening summary is split as a first reply is, unless a ticket is outsid
   issued = all.filter(_ => not rng.chance(wrong_rate * wrong_rate))
   received = all.filter(_ => not rng.chance(lost_rate))
   range = if rng.chance(0.5) { all_tickets } else { any_range(edit rng, all) }
-  (elevator, office) = (recorded(issued, 1 + rng.below(8)), recorded(received, 1 + rng.below(8)))
+  (elevator, office) = (ledger_of(issued, 1 + rng.below(8)), ledger_of(received, 1 + rng.below(8)))
 
   var replied = TwoWaySearch.new(office, 1, range)
   replied.receive(reply_of(elevator, range), office)
@@ -455,8 +436,8 @@ test "an opening summary is split as a first reply is, unless a ticket is outsid
 }
 
 test "a first reply that counts fewer than an unused opening summary is refused" {
-  office = recorded(from_to(1, 11), 4)
-  earlier = recorded(from_to(1, 10), 4)
+  office = ledger_of(from_to(1, 11), 4)
+  earlier = ledger_of(from_to(1, 10), 4)
   var search = opened(earlier, office)
   expect search.only_wants([all_tickets])
   expect search.receive(reply_of(Ledger.new(4)), office) fails :fewer_tickets(range)
@@ -470,24 +451,24 @@ test "a first reply that counts fewer than an unused opening summary is refused"
 }
 
 test "an unused opening summary's count is kept though it's over the capacity" {
-  (elevator, office) = (recorded(from_to(1, 16), 4), recorded(from_to(9, 16) + [990], 4))
+  (elevator, office) = (ledger_of(from_to(1, 16), 4), ledger_of(from_to(9, 16) + [990], 4))
   var search = opened(elevator, office)
   expect search.only_wants([all_tickets])
-  expect search.receive(reply_of(recorded(from_to(1, 15), 4)), office) fails :fewer_tickets(range)
+  expect search.receive(reply_of(ledger_of(from_to(1, 15), 4)), office) fails :fewer_tickets(range)
     and range == all_tickets
 
   var next = TwoWaySearch.from_opening(office, 2, elevator.summary())
   next.receive(reply_of(elevator, number: 2), office)
-  expect next.only_wants([range_of(1, 4), range_of(5, 8), range_of(9, 12), range_of(13, 16)])
+  expect next.only_wants([between(1, 4), between(5, 8), between(9, 12), between(13, 16)])
   expect finished(next, elevator, office)
     == Found { missing: from_to(1, 8), strays: [990], rounds: 1 }
 }
 
 test "an opening summary's count is kept if it lacks a ticket in its span" {
-  (elevator, office) = (recorded(from_to(1, 10, except: [5]), 4), recorded(from_to(1, 10), 4))
-  whole = each(all_tickets, range_of(1, 20))
+  (elevator, office) = (ledger_of(from_to(1, 10, except: [5]), 4), ledger_of(from_to(1, 10), 4))
+  whole = each(all_tickets, between(1, 20))
   var search = opened(elevator, office, whole)
-  short = reply_of(recorded(from_to(1, 8), 4), whole)
+  short = reply_of(ledger_of(from_to(1, 8), 4), whole)
   expect search.receive(short, office) fails :fewer_tickets(range) and range == whole
 
   expect finished(TwoWaySearch.from_opening(office, 2, elevator.summary(whole)), elevator, office)
@@ -495,20 +476,20 @@ test "an opening summary's count is kept if it lacks a ticket in its span" {
 }
 
 test "a short first reply is refused as fewer tickets even if no set of tickets could give it" {
-  office = recorded(from_to(1, 11), 4)
-  var search = opened(recorded(from_to(1, 10), 4), office)
+  office = ledger_of(from_to(1, 11), 4)
+  var search = opened(ledger_of(from_to(1, 10), 4), office)
   expect search.receive(added_up([1, 2, 2, 4], 4).for_search(1), office) fails :fewer_tickets(_)
 }
 
 test "a reply that's refused as not a subset doesn't use up an opening summary's count" {
-  office = recorded([1, 2, 4], 4)
-  var search = opened(recorded([1, 2], 4), office)
+  office = ledger_of([1, 2, 4], 4)
+  var search = opened(ledger_of([1, 2], 4), office)
   expect search.receive(added_up([1, 2, 2, 4], 4).for_search(1), office) fails :not_a_subset(_)
-  expect search.receive(reply_of(recorded([1], 4)), office) fails :fewer_tickets(_)
+  expect search.receive(reply_of(ledger_of([1], 4)), office) fails :fewer_tickets(_)
 }
 
 test "the count of an opening summary that's passed over isn't kept" {
-  both = recorded([1, 2, 4], 4)
+  both = ledger_of([1, 2, 4], 4)
   opening = each(Summary.of(from_to(1, 10), 4).for_search(7), added_up([1, 2, 2, 4], 4))
   expect finished(TwoWaySearch.from_opening(both, 1, opening), both, both)
     == Found { missing: [], strays: [], rounds: 1 }
@@ -523,13 +504,13 @@ test "whatever the elevator loses after its opening summary, no good ticket is a
   (lost_rate, fault_rate) = (rng.float(), rng.float() / 2.0)
   wrong = from_to(500, 600).filter(ticket => not issued.has(ticket) and rng.chance(0.02))
   capacity = 1 + rng.below(8)
-  office = recorded(issued.filter(_ => not rng.chance(lost_rate)) + wrong, capacity)
+  office = ledger_of(issued.filter(_ => not rng.chance(lost_rate)) + wrong, capacity)
 
-  var search = opened(recorded(issued, capacity), office)
+  var search = opened(ledger_of(issued, capacity), office)
   for _ in 0..200 {
     part = rng.choice(search.wanted()) else break
     kept = if rng.chance(fault_rate) { issued.filter(_ => rng.chance(0.9)) } else { issued }
-    search.receive(reply_of(recorded(kept, capacity), part), office) catch :fewer_tickets(_) {
+    search.receive(reply_of(ledger_of(kept, capacity), part), office) catch :fewer_tickets(_) {
       break
     }
   }
@@ -548,7 +529,7 @@ fn unsteady_reply(edit rng: random.Rng, part: TicketRange, capacity: Capacity) -
 test "whatever follows a refusal as fewer tickets, a two-way search stays as it was" (seed: Int) {
   var rng = random.new(seed)
   capacity = 1 + rng.below(4)
-  office = recorded(from_to(500, 559).filter(_ => rng.chance(0.3)), capacity)
+  office = ledger_of(from_to(500, 559).filter(_ => rng.chance(0.3)), capacity)
 
   // With a number, it's passed over.
   opening = unsteady_reply(edit rng, all_tickets, capacity).for_search(each(none, 1))

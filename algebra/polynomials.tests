@@ -1,7 +1,6 @@
 import ./field { Residue }
+import ./helpers { elements }
 import ./plain
-
-fn elements(numbers: [Int]) -> List<Element> { numbers.map(n => element(n.floor_mod(field.prime))) }
 
 fn with_roots(roots: [Int]) -> List<Element> { elements(plain.polynomial_with_roots(roots)) }
 

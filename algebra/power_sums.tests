@@ -1,7 +1,6 @@
 import random
+import ./helpers { values }
 import ./plain
-
-fn values(elements: [Element]) -> List<Int> { elements.map(each => Int(each.value())) }
 
 test "the sums of 2 and 3, worked by hand" {
   var sums = List.filled(5, zero)

@@ -1,11 +1,10 @@
 import random
+import ./helpers { elements, values }
 import ./plain
-
-fn elements(numbers: [Int]) -> List<Element> { numbers.map(n => element(n)) }
 
 fn sorted_roots(polynomial: [Int]) -> List<Int>? {
   found = try find(elements(polynomial))
-  found.map(root => Int(root.value())).sorted()
+  values(found).sorted()
 }
 
 fn finds_again(roots: [Int]) -> Bool {

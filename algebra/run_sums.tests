@@ -1,11 +1,12 @@
 import random
+import ./helpers { values }
 import ./plain
 
 fn agrees_with_plain_sums(runs: [Run], count: Size) -> Bool {
   var sums = List.filled(count, zero)
   power_sums.add(edit sums, 3)
   add(edit sums, runs)
-  sums.map(sum => Int(sum.value())) == plain.power_sums(numbers_in(runs) + [3], count)
+  values(sums) == plain.power_sums(numbers_in(runs) + [3], count)
 }
 
 expect numbers_in([Run { first: 3, last: 5 }, Run { first: 9, last: 9 }]) == [3, 4, 5, 9]

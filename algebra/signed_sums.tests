@@ -1,8 +1,7 @@
 import random
 import ./field { Residue, element, prime }
+import ./helpers { values }
 import ./plain
-
-fn values(elements: [Element]) -> List<Int> { elements.map(each => Int(each.value())) }
 
 fn finds_subtracted(added: [Int], subtracted: [Int], spare_sums: Size) -> Bool {
   count = added.size + subtracted.size + spare_sums
