@@ -1,3 +1,5 @@
+// Tests an ordinary search. Those about an elevator that loses tickets are in losses.tests.
+
 import random
 import ./helpers { added_up, between, from_to, ledger_of, reply_of }
 
@@ -15,6 +17,8 @@ fn finish(issued: [Ticket], received: [Ticket], capacity: Capacity) -> Finished 
   }
 }
 
+// --- Naming and splitting ---
+
 test "a search names exactly the missing tickets, however many there are" (
   arrivals: Map<Ticket, Bool>,
   extra_capacity: u8,
@@ -22,6 +26,13 @@ test "a search names exactly the missing tickets, however many there are" (
   lost = arrivals.keys().filter(ticket => arrivals.get(ticket) == false)
   received = arrivals.keys().filter(ticket => not lost.has(ticket))
   expect finish(arrivals.keys(), received, 1 + Int(extra_capacity) % 4).missing == lost.sorted()
+}
+
+test "a search of one range names only the tickets in it" {
+  range = TicketRange { first: 3, last: 5 }
+  var search = Search.new(range)
+  search.receive(ledger_of(from_to(1, 9), 4).summary(range), ledger_of([1, 4], 4))
+  expect search.missing() == [3, 5]
 }
 
 // The parts have 60 numbers, and then 12 at the outage's two edges, which takes one more split.
@@ -41,6 +52,57 @@ test "a search ends however unevenly the numbers are spread" {
   finished = finish(issued, [], 1)
   expect finished.missing == issued and finished.rounds <= 62
 }
+
+test "made-up summaries can't make a search's tree deep" {
+  var search = Search.new(), depth = 0
+  office = Ledger.new(1)
+  while search.wanted().first() is some(range) and range.size() > 1 {
+    search.receive(Summary { ..Summary.new(1, range), count: 2, span: range }, office)
+    depth += 1
+  }
+
+  expect depth <= 63 and search.missing() is none and search.named_so_far() == []
+}
+
+// --- Tickets that arrive during a search ---
+
+test "a ticket that arrives before its range is compared isn't named" {
+  elevator = ledger_of(from_to(1, 8), 2)
+  var office = ledger_of([1, 2, 5, 6], 2), search = Search.new()
+  search.receive(elevator.summary(), office)
+  _ = office.record(7)
+  for range in search.wanted() { search.receive(elevator.summary(range), office) }
+  expect search.missing() == [3, 4, 8]
+}
+
+test "a summary that a newer ticket overtook is refused, and a fresh one is accepted" {
+  var elevator = ledger_of([1, 2, 3], 4), search = Search.new()
+  stale = elevator.summary()
+  _ = elevator.record(4)
+  office = ledger_of([1, 4], 4)
+  expect search.receive(stale, office) fails :not_a_subset(_)
+  search.receive(elevator.summary(), office)
+  expect search.missing() == [2, 3]
+}
+
+test "new tickets can overtake every summary of the day, but none of a range below them" {
+  var elevator = ledger_of([1, 2, 3], 4), office = ledger_of([1, 3], 4), day = Search.new()
+  issued_so_far = TicketRange { first: 0, last: 3 }
+  for ticket in 4..8 {
+    (of_day, of_range) = (elevator.summary(), elevator.summary(issued_so_far))
+    expect elevator.record(ticket) and office.record(ticket)
+    expect day.receive(of_day, office) fails :not_a_subset(_)
+
+    var search = Search.new(issued_so_far)
+    search.receive(of_range, office)
+    expect search.missing() == [2]
+  }
+
+  day.receive(elevator.summary(), office)
+  expect day.missing() == [2]
+}
+
+// --- Replies that are refused as not a subset ---
 
 test "a stray ticket is refused wherever it is, and however many are missing" {
   issued: List<Ticket> = List.filled_by(40, i => 10 + 2 * i)
@@ -71,39 +133,30 @@ test "a ticket that the elevator summed twice isn't named, since the office has 
   expect search.named_so_far() == [] and search.wanted() == [all_tickets]
 }
 
-test "a summary that a newer ticket overtook is refused, and a fresh one is accepted" {
-  var elevator = ledger_of([1, 2, 3], 4), search = Search.new()
-  stale = elevator.summary()
-  _ = elevator.record(4)
-  office = ledger_of([1, 4], 4)
-  expect search.receive(stale, office) fails :not_a_subset(_)
-  search.receive(elevator.summary(), office)
-  expect search.missing() == [2, 3]
+// The tickets are far apart, so the search has to find the polynomial's roots the long way.
+test "a summary with made-up sums is refused, and the true one is still accepted" (seed: Int) {
+  var rng = random.new(seed)
+  issued: List<Ticket> = List.filled_by(20, i => 1_000_000 * i)
+  lost = 1 + rng.below(8)
+  office = ledger_of(issued[lost..], 8)
+  right = Summary.of(issued, 8)
+  wrong = Summary { ..right, sums: List.filled_by(8, _ => field.element(rng.below(field.prime))) }
+
+  var search = Search.new()
+  expect search.receive(Summary.from_bytes(wrong.to_bytes()), office) fails :not_a_subset(_)
+  search.receive(right, office)
+  expect search.missing() == issued[..lost]
 }
 
-test "new tickets can overtake every summary of the day, but none of a range below them" {
-  var elevator = ledger_of([1, 2, 3], 4), office = ledger_of([1, 3], 4), day = Search.new()
-  issued_so_far = TicketRange { first: 0, last: 3 }
-  for ticket in 4..8 {
-    (of_day, of_range) = (elevator.summary(), elevator.summary(issued_so_far))
-    expect elevator.record(ticket) and office.record(ticket)
-    expect day.receive(of_day, office) fails :not_a_subset(_)
-
-    var search = Search.new(issued_so_far)
-    search.receive(of_range, office)
-    expect search.missing() == [2]
-  }
-
-  day.receive(elevator.summary(), office)
-  expect day.missing() == [2]
+test "a reply that's refused as not a subset doesn't end the search" {
+  office = ledger_of([1, 2, 4], 4)
+  var search = Search.new(number: 1)
+  expect search.receive(reply_of(ledger_of([1, 2], 4)), office) fails :not_a_subset(_)
+  search.receive(reply_of(ledger_of([1, 2, 3, 4], 4)), office)
+  expect search.missing() == [3]
 }
 
-test "a search of one range names only the tickets in it" {
-  range = TicketRange { first: 3, last: 5 }
-  var search = Search.new(range)
-  search.receive(ledger_of(from_to(1, 9), 4).summary(range), ledger_of([1, 4], 4))
-  expect search.missing() == [3, 5]
-}
+// --- Replies that are ignored ---
 
 test "summaries that are lost, repeated or out of order don't change the answer" (seed: Int) {
   var rng = random.new(seed)
@@ -122,15 +175,6 @@ test "summaries that are lost, repeated or out of order don't change the answer"
   }
 
   expect search.missing() == lost
-}
-
-test "a ticket that arrives before its range is compared isn't named" {
-  elevator = ledger_of(from_to(1, 8), 2)
-  var office = ledger_of([1, 2, 5, 6], 2), search = Search.new()
-  search.receive(elevator.summary(), office)
-  _ = office.record(7)
-  for range in search.wanted() { search.receive(elevator.summary(range), office) }
-  expect search.missing() == [3, 4, 8]
 }
 
 test "only a summary of exactly a wanted range moves a search on" {
@@ -152,207 +196,6 @@ test "only a summary of exactly a wanted range moves a search on" {
   }
 
   expect search.missing() == [4, 5, 9]
-}
-
-// The tickets are far apart, so the search has to find the polynomial's roots the long way.
-test "a summary with made-up sums is refused, and the true one is still accepted" (seed: Int) {
-  var rng = random.new(seed)
-  issued: List<Ticket> = List.filled_by(20, i => 1_000_000 * i)
-  lost = 1 + rng.below(8)
-  office = ledger_of(issued[lost..], 8)
-  right = Summary.of(issued, 8)
-  wrong = Summary { ..right, sums: List.filled_by(8, _ => field.element(rng.below(field.prime))) }
-
-  var search = Search.new()
-  expect search.receive(Summary.from_bytes(wrong.to_bytes()), office) fails :not_a_subset(_)
-  search.receive(right, office)
-  expect search.missing() == issued[..lost]
-}
-
-test "made-up summaries can't make a search's tree deep" {
-  var search = Search.new(), depth = 0
-  office = Ledger.new(1)
-  while search.wanted().first() is some(range) and range.size() > 1 {
-    search.receive(Summary { ..Summary.new(1, range), count: 2, span: range }, office)
-    depth += 1
-  }
-
-  expect depth <= 63 and search.missing() is none and search.named_so_far() == []
-}
-
-test "a search doesn't finish if the elevator restarts with an empty ledger" {
-  elevator = ledger_of(from_to(70_001, 70_600), 32)
-  office = ledger_of(from_to(70_001, 70_300), 32)
-  restarted = Ledger.new(32)
-  var search = Search.new()
-  search.receive(elevator.summary(), office)
-  parts = search.wanted()
-  expect parts.size == 19 and parts[0] == between(70_001, 70_032)
-
-  for part in parts[..10] { search.receive(elevator.summary(part), office) }
-  for part in parts[10..18] { search.receive(restarted.summary(part), office) }
-  expect search.receive(restarted.summary(parts[18]), office) fails :fewer_tickets(range)
-    and range == all_tickets
-  expect search.missing() is none and search.wanted() == [between(70_577, 70_600)]
-  expect search.named_so_far() == from_to(70_301, 70_320)
-}
-
-test "a part counts once toward its split, however often its reply arrives" {
-  elevator = ledger_of(from_to(1, 16), 4)
-  empty = Ledger.new(4)
-  var search = Search.new()
-  search.receive(elevator.summary(), empty)
-  expect search.wanted() == [between(1, 4), between(5, 8), between(9, 12), between(13, 16)]
-
-  for _ in 0..4 { search.receive(elevator.summary(between(1, 4)), empty) }
-  search.receive(empty.summary(between(13, 16)), empty)
-  search.receive(empty.summary(between(9, 12)), empty)
-  expect search.receive(empty.summary(between(5, 8)), empty) fails :fewer_tickets(range)
-    and range == all_tickets
-  expect search.wanted() == [between(5, 8)] and search.named_so_far() == [1, 2, 3, 4]
-}
-
-test "a split within a split has to add up too, and a true reply is then refused" {
-  elevator = ledger_of(from_to(1, 16), 2)
-  office = ledger_of(from_to(5, 16), 2)
-  var search = Search.new()
-  search.receive(elevator.summary(), office)
-  expect search.wanted().size == 4
-  for part in search.wanted() { search.receive(elevator.summary(part), office) }
-  expect search.wanted() == [between(1, 2), between(3, 4)]
-
-  search.receive(elevator.summary(between(1, 2)), office)
-  expect search.receive(Ledger.new(2).summary(between(3, 4)), office) fails :fewer_tickets(range)
-    and range == between(1, 4)
-  expect search.receive(elevator.summary(between(3, 4)), office) fails :fewer_tickets(again)
-    and again == between(1, 4)
-  expect search.missing() is none and search.named_so_far() == [1, 2]
-}
-
-test "a search that has seen a loss doesn't finish when the elevator makes it up" {
-  office = ledger_of([9, 11, 12], 4)
-  var search = Search.new(number: 1)
-  search.receive(reply_of(ledger_of(from_to(1, 14) + [16], 4)), office)
-  parts = search.wanted()
-  expect parts == [between(1, 4), between(5, 8), between(9, 12), between(13, 16)]
-
-  var elevator = ledger_of(from_to(1, 9) + [11, 12, 13, 14, 16], 4)
-  for part in parts[..3] { search.receive(reply_of(elevator, part), office) }
-  short = reply_of(elevator, parts[3])
-  expect search.receive(short, office) fails :fewer_tickets(range) and range == all_tickets
-
-  expect elevator.record(10) and elevator.record(15)
-  made_up_for = reply_of(elevator, parts[3])
-  expect search.receive(made_up_for, office) fails :fewer_tickets(again) and again == all_tickets
-  search.receive(reply_of(elevator, parts[0]), office)
-  search.receive(reply_of(elevator, parts[3], 2), office)
-  expect search.wanted() == [between(13, 16)] and search.named_so_far() == from_to(1, 8)
-  expect search.missing() is none
-
-  var next = Search.new(number: 2)
-  while next.wanted().first() is some(part) { next.receive(reply_of(elevator, part, 2), office) }
-
-  expect next.missing() == from_to(1, 8) + [10, 13, 14, 15, 16]
-}
-
-// The empty reply for 9 to 12 would otherwise be refused as not a subset.
-test "after a loss, every wanted range is refused for the first refusal's range" {
-  (elevator, office) = (ledger_of(from_to(1, 16), 2), ledger_of(from_to(5, 16), 2))
-  var search = Search.new(number: 1)
-  for part in [all_tickets, between(1, 4), between(1, 2)] {
-    search.receive(reply_of(elevator, part), office)
-  }
-
-  for reply in [
-    reply_of(Ledger.new(2), between(3, 4)),
-    reply_of(elevator, between(3, 4)),
-    reply_of(elevator, between(5, 8)),
-    reply_of(Ledger.new(2), between(9, 12)),
-  ] {
-    expect search.receive(reply, office) fails :fewer_tickets(range) and range == between(1, 4)
-  }
-
-  expect search.wanted() == [between(3, 4), between(5, 8), between(9, 12), between(13, 16)]
-  expect search.named_so_far() == [1, 2]
-}
-
-test "a reply that's refused as not a subset doesn't end the search" {
-  office = ledger_of([1, 2, 4], 4)
-  var search = Search.new(number: 1)
-  expect search.receive(reply_of(ledger_of([1, 2], 4)), office) fails :not_a_subset(_)
-  search.receive(reply_of(ledger_of([1, 2, 3, 4], 4)), office)
-  expect search.missing() == [3]
-}
-
-test "a last reply that leaves its split short is refused, even if it would be split itself" {
-  office = Ledger.new(1)
-  var search = Search.new()
-  search.receive(Summary.of([1, 2, 12], 1), office)
-  for part in search.wanted()[1..] { search.receive(Summary.new(1, part), office) }
-  expect search.receive(Summary.of([1, 2], 1, between(1, 2)), office) fails :fewer_tickets(_)
-  expect search.wanted() == [between(1, 2)]
-}
-
-test "a short reply that lacks one of the office's tickets is refused as not a subset" {
-  office = ledger_of([4], 2)
-  var search = Search.new()
-  search.receive(Summary.of([1, 2, 3, 4], 2), office)
-  search.receive(Summary.of([1, 2], 2, between(1, 2)), office)
-  reply = Summary.of(each([], [3]), 2, between(3, 4))
-  expect search.receive(reply, office) fails :not_a_subset(range) and range == between(3, 4)
-}
-
-test "a split's parts may count more than it did, since the elevator may still be weighing" {
-  var elevator = ledger_of([1, 2, 3, 4, 7, 8], 2), office = Ledger.new(2), search = Search.new()
-  search.receive(elevator.summary(), office)
-  expect search.wanted() == [between(1, 2), between(3, 4), between(5, 6), between(7, 8)]
-
-  expect elevator.record(5) and office.record(1) and office.record(2)
-  for part in search.wanted() { search.receive(elevator.summary(part), office) }
-  expect search.missing() == [3, 4, 5, 7, 8]
-}
-
-// Each reply after the first may come from a ledger that has lost any of its tickets.
-test "whatever the elevator loses, a search that finishes has named every lost ticket" (seed: Int) {
-  var rng = random.new(seed)
-  issued = from_to(500, 559).filter(_ => rng.chance(0.8))
-  lost = issued.filter(ticket => rng.chance(if ticket < 530 { 0.3 } else { 0.95 }))
-  capacity = 1 + rng.below(4)
-  office = ledger_of(issued.filter(ticket => not lost.has(ticket)), capacity)
-  var search = Search.new()
-  search.receive(Summary.of(issued, capacity), office)
-
-  fault_rate = rng.float() / 4.0
-  for _ in 0..100 {
-    range = rng.choice(search.wanted()) else break
-    kept = if rng.chance(fault_rate) { issued.filter(_ => rng.chance(0.5)) } else { issued }
-    search.receive(Summary.of(kept, capacity, range), office) catch _ {}
-  }
-
-  if search.missing() is some(missing) { expect missing == lost }
-}
-
-test "an elevator that only gains tickets is never refused, however late its replies are" (
-  seed: Int,
-) {
-  var rng = random.new(seed), to_issue = from_to(500, 559)
-  rng.shuffle(edit to_issue)
-  at_first = to_issue.split_off(30)
-  capacity = 1 + rng.below(3)
-  office = ledger_of(at_first.filter(_ => rng.chance(0.3)), capacity)
-  var elevator = ledger_of(at_first, capacity), search = Search.new(), sent = List<Summary>()
-  while search.missing() is none {
-    for range in search.wanted() {
-      sent.push(elevator.summary(range))
-      if to_issue.pop() is some(ticket) { expect elevator.record(ticket) }
-    }
-
-    rng.shuffle(edit sent)
-    for summary in sent[..rng.below(sent.size + 1)] { search.receive(summary, office) }
-  }
-
-  named = search.named_so_far()
-  expect at_first.all(ticket => office.has(ticket) != named.has(ticket))
 }
 
 test "a late reply to an earlier search isn't believed" {

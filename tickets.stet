@@ -6,8 +6,8 @@ pub module
 // A bad summary mustn't crash the office, so each index, sum and conversion has to be proved.
 must only panic explicitly
 
-part ranges, fingerprint, summary, comparison, wire, blocks, window, ledger, gaps, search
-part difference, two_way
+part ranges, fingerprint, summary, comparison, wire, blocks, window, ledger, gaps, difference
+part search, losses, two_way, opening
 part proofs/fingerprint
 part proofs/summary
 part proofs/comparison

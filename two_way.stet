@@ -37,16 +37,6 @@ pub spec fn has_alone(ledger: Ledger, other: Ledger, ticket: Ticket) -> Bool {
   ledger.holds(ticket) and not other.holds(ticket)
 }
 
-// Whether the office has a subset of the elevator's tickets in the summary's range, and is short by
-// no more than the capacity.
-pub spec fn is_a_few_short(issued: Summary, elevator: Ledger, office: Ledger) -> Bool {
-  (every ticket: Ticket {
-    not (issued.range.has(ticket) and has_alone(office, elevator, ticket))
-  })
-    and issued.count - office.tickets_in(issued.range).size
-      <= min(issued.sums.size, office.capacity)
-}
-
 // Give each search a fresh number. A reply that was made before the search began may lack good
 // tickets, which would be taken for strays.
 pub fn TwoWaySearch.new(
@@ -61,110 +51,6 @@ pub fn TwoWaySearch.new(
   claim every elevator: Ledger { result.is_on_track(elevator) }
 
   TwoWaySearch { number, search: Search.new(range, number), at_start: office, found: [] }
-}
-
-// Starts a search of the range of a summary that the elevator sent unasked, and uses that in place
-// of a first reply where it can. One that has a search's number, or would be refused as a reply, is
-// passed over. Otherwise the search has to count as many tickets as it did, even if it goes unused.
-pub fn TwoWaySearch.from_opening(
-  office: Ledger,
-  number: SearchNumber,
-  opening: Summary,
-) -> TwoWaySearch {
-  spec range = opening.range
-  spec fresh = TwoWaySearch.new(office, number, range)
-  spec is_numbered = opening.search_number is not none
-
-  claim result.number == number and result.search.range() == range
-  claim identical(result.at_start, office) and result.search.short_range is none
-
-  // Whatever it says, it makes no stray, and the office is never sent looking for a ticket it has.
-  claim result.found.is_empty()
-  claim every ticket: Ticket {
-    not (result.search.has_named(ticket) and office.holds(ticket))
-  }
-
-  // At most its count is kept, unless it's split or a difference within the capacity adds up to it.
-  claim if is_numbered { identical(result, fresh) }
-  claim result.opening_count == 0 or result.opening_count == opening.count
-  claim if result.search.wants(range) {
-    identical(result, TwoWaySearch { ..fresh, opening_count: result.opening_count })
-  }
-
-  claim result.search.wants(range)
-    or result.search.has_split(range)
-    or opening.has_small_difference(office)
-
-  // If the office has a subset, and is short by no more than the capacity, the search is finished.
-  claim every elevator: Ledger {
-    if not is_numbered and opening.is_from(elevator) and is_a_few_short(opening, elevator, office) {
-      result.is_on_track(elevator) and every other: TicketRange { not result.search.wants(other) }
-    }
-  }
-
-  // Every ticket that only one end had is named or still awaited, so no stray is overlooked.
-  claim every elevator: Ledger {
-    if opening.is_from(elevator) and not is_a_collision(opening, elevator, office) {
-      result.is_on_track(elevator)
-    }
-  }
-
-  // If it's used, its count is kept, and a split is held to it as a first reply's is.
-  claim result.search.wants(range) or result.search.has_counted(range, opening.count)
-  claim every tickets: List<Ticket> {
-    if result.search.has_split(range) and opening.is_of(tickets) {
-      result.search.finds_none_gone(range, tickets)
-    }
-  }
-
-  var search = TwoWaySearch.new(office, number, opening.range)
-  if opening.search_number is not none { return search }
-  reply = opening.for_search(number)
-  prove every elevator: Ledger {
-    if opening.is_from(elevator) and is_a_few_short(opening, elevator, office) {
-      reply.is_from(elevator) and is_within_capacity(reply, elevator, office)
-    }
-  } by {
-    a_few_short_is_within_capacity(reply, elevator, office)
-  }
-
-  search.receive(reply, office) catch _ { return search }
-  prove every elevator: Ledger {
-    if opening.is_from(elevator) and is_a_few_short(opening, elevator, office) {
-      search.is_on_track(elevator)
-        and not search.search.has_split(range)
-        and search.found.is_empty()
-    }
-  } by {
-    if search.found.first() is some(ticket) { prove search.found.has(ticket) }
-  }
-
-  // The summary is older than the search, so what looks like a stray may be a good ticket that was
-  // issued since. Only a fresh reply can tell.
-  if not search.found.is_empty() { search = TwoWaySearch.new(office, number, opening.range) }
-  search.opening_count = opening.count
-  search
-}
-
-// An opening summary is passed over if it has a number, or would be refused as a first reply.
-// Otherwise its count is kept, and it does just what that reply would, unless that makes a stray.
-fn opens_as_a_reply_would(
-  office: Ledger,
-  number: SearchNumber,
-  opening: Summary,
-) -> ProofOnly<Bool> {
-  claim result
-
-  opened = TwoWaySearch.from_opening(office, number, opening)
-  fresh = TwoWaySearch.new(office, number, opening.range)
-  var replied = copy fresh
-  replied.receive(opening.for_search(number), office) catch _ {
-    return proof_only(identical(opened, fresh))
-  }
-
-  if opening.search_number is not none { return proof_only(identical(opened, fresh)) }
-  expected = if replied.found.is_empty() { replied } else { fresh }
-  proof_only(identical(opened, TwoWaySearch { ..expected, opening_count: opening.count }))
 }
 
 // Returns the ranges whose summaries are still needed, in rising order.
