@@ -160,6 +160,21 @@ test "an opening summary's count is kept if it lacks a ticket in its span" {
     == Found { missing: [], strays: [5], rounds: 1 }
 }
 
+test "an opening summary's count is believed, even if a ticket was added twice" {
+  issued = from_to(1, 10, except: [3])
+  (elevator, office) = (ledger_of(issued, 4), ledger_of(from_to(1, 10, except: [3, 7]), 4))
+  var search = TwoWaySearch.from_opening(office, 1, added_up(issued + [5], 4))
+  parts = search.wanted()
+  expect parts == [between(1, 4), between(5, 8), between(9, 10)]
+
+  for part in parts[..2] { search.receive(reply_of(elevator, part), office) }
+  expect search.receive(reply_of(elevator, parts[2]), office) fails :fewer_tickets(range)
+    and range == all_tickets
+  expect search.named_so_far() == [7]
+  expect finished(TwoWaySearch.new(office, 2), elevator, office)
+    == Found { missing: [7], strays: [], rounds: 1 }
+}
+
 test "the count of an opening summary that's passed over isn't kept" {
   both = ledger_of([1, 2, 4], 4)
   opening = each(Summary.of(from_to(1, 10), 4).for_search(7), added_up([1, 2, 2, 4], 4))
@@ -201,6 +216,43 @@ test "a short reply that lacks one of the office's tickets is refused as not a s
   search.receive(Summary.of([1, 2], 2, between(1, 2)), office)
   reply = Summary.of(each([], [3]), 2, between(3, 4))
   expect search.receive(reply, office) fails :not_a_subset(range) and range == between(3, 4)
+}
+
+test "an ordinary search carries on after such a reply, and a two-way search ends" {
+  (elevator, office) = (ledger_of(from_to(1, 4), 2), ledger_of([4], 2))
+  var ordinary = Search.new(number: 1), two_way = TwoWaySearch.new(office, 1)
+  for part in [all_tickets, between(1, 2)] {
+    ordinary.receive(reply_of(elevator, part), office)
+    two_way.receive(reply_of(elevator, part), office)
+  }
+
+  last = between(3, 4)
+  (short, whole) = (reply_of(ledger_of([3], 2), last), reply_of(elevator, last))
+  expect ordinary.receive(short, office) fails :not_a_subset(part) and part == last
+  ordinary.receive(whole, office)
+  expect ordinary.missing() == [1, 2, 3]
+
+  for reply in [short, whole] {
+    expect two_way.receive(reply, office) fails :fewer_tickets(range) and range == all_tickets
+  }
+
+  expect two_way.wanted() == [last] and two_way.named_so_far() == [1, 2]
+}
+
+// README.md warns of this. Ticket 10 is lost, and 15 makes up for it.
+test "an ordinary search doesn't remember such a loss, so a lost ticket can go unnamed" {
+  office = ledger_of([9, 14], 4)
+  var search = Search.new(number: 1)
+  search.receive(reply_of(ledger_of(from_to(1, 16, except: [15]), 4)), office)
+  parts = search.wanted()
+
+  var elevator = ledger_of(from_to(1, 16, except: [10, 14, 15]), 4)
+  for part in parts[..3] { search.receive(reply_of(elevator, part), office) }
+  expect search.receive(reply_of(elevator, parts[3]), office) fails :not_a_subset(_)
+
+  expect elevator.record(10) and elevator.record(14) and elevator.record(15)
+  search.receive(reply_of(elevator, parts[3]), office)
+  expect search.missing() == from_to(1, 16, except: [9, 10, 14])
 }
 
 test "a short reply that's refused leaves no strays behind, and ends the search" {

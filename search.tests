@@ -5,15 +5,19 @@ import ./helpers { added_up, between, from_to, ledger_of, reply_of }
 
 data Finished { missing: List<Ticket>, rounds: Int }
 
-// Runs a search over a perfect link.
 fn finish(issued: [Ticket], received: [Ticket], capacity: Capacity) -> Finished {
-  elevator = ledger_of(issued, capacity)
-  office = ledger_of(received, capacity)
-  var search = Search.new(), rounds = 0
+  carried_on(Search.new(), ledger_of(issued, capacity), ledger_of(received, capacity))
+}
+
+// Runs a search to its end, over a perfect link.
+fn carried_on(take started: Search, elevator: Ledger, office: Ledger) -> Finished {
+  var search = started, rounds = 0
   loop {
     if search.missing() is some(missing) { return Finished { missing, rounds } }
     rounds += 1
-    for range in search.wanted() { search.receive(reply_of(elevator, range, none), office) }
+    for range in search.wanted() {
+      search.receive(reply_of(elevator, range, search.number), office)
+    }
   }
 }
 
@@ -33,6 +37,18 @@ test "a search of one range names only the tickets in it" {
   var search = Search.new(range)
   search.receive(ledger_of(from_to(1, 9), 4).summary(range), ledger_of([1, 4], 4))
   expect search.missing() == [3, 5]
+}
+
+test "one reply names tickets that are far apart, unless the office has a stray" {
+  issued = from_to(1, 2000).map(n => Ticket(1000 * n))
+  elevator = ledger_of(issued, 4)
+  var office = ledger_of(issued.filter(ticket => ticket != 5000 and ticket != 1_500_000), 4)
+  expect carried_on(Search.new(number: 1), elevator, office)
+    == Finished { missing: [5000, 1_500_000], rounds: 1 }
+
+  expect office.record(2500)
+  var next = Search.new(number: 2)
+  expect next.receive(reply_of(elevator, number: 2), office) fails :not_a_subset(_)
 }
 
 // The parts have 60 numbers, and then 12 at the outage's two edges, which takes one more split.
@@ -73,6 +89,18 @@ test "a ticket that arrives before its range is compared isn't named" {
   _ = office.record(7)
   for range in search.wanted() { search.receive(elevator.summary(range), office) }
   expect search.missing() == [3, 4, 8]
+}
+
+test "a ticket stays named if it arrives late, and one that's issued late waits for a new search" {
+  var elevator = ledger_of(from_to(1, 16), 4), office = ledger_of(from_to(9, 16), 4)
+  var search = Search.new(number: 1)
+  search.receive(reply_of(elevator), office)
+  expect search.wanted() == [between(1, 4), between(5, 8), between(9, 12), between(13, 16)]
+  search.receive(reply_of(elevator, between(1, 4)), office)
+
+  expect office.record(2) and office.record(6) and elevator.record(17)
+  expect carried_on(search, elevator, office).missing == [1, 2, 3, 4, 5, 7, 8]
+  expect carried_on(Search.new(number: 2), elevator, office).missing == [1, 3, 4, 5, 7, 8, 17]
 }
 
 test "a summary that a newer ticket overtook is refused, and a fresh one is accepted" {
@@ -146,6 +174,19 @@ test "a summary with made-up sums is refused, and the true one is still accepted
   expect search.receive(Summary.from_bytes(wrong.to_bytes()), office) fails :not_a_subset(_)
   search.receive(right, office)
   expect search.missing() == issued[..lost]
+}
+
+test "a wrong sum is only noticed if it's within the smaller capacity" {
+  (elevator, office) = (ledger_of(from_to(1, 10), 8), ledger_of(from_to(1, 9), 4))
+  var fifth = reply_of(elevator), fourth = reply_of(elevator)
+  fifth.sums[4] = fifth.sums[4].plus(field.one)
+  fourth.sums[3] = fourth.sums[3].plus(field.one)
+
+  var unnoticed = Search.new(number: 1), noticed = Search.new(number: 1)
+  unnoticed.receive(Summary.from_bytes(fifth.to_bytes()), office)
+  expect unnoticed.missing() == [10]
+  expect noticed.receive(Summary.from_bytes(fourth.to_bytes()), office) fails :not_a_subset(_)
+  expect carried_on(noticed, elevator, office).missing == [10]
 }
 
 test "a reply that's refused as not a subset doesn't end the search" {

@@ -4,7 +4,7 @@
 import random
 import ./arrivals { any_arrivals, any_range }
 import ./helpers {
-  Found, added_up, between, from_to, ledger_of, only_in, reply_of, search_both_ways,
+  Found, added_up, between, finished, from_to, ledger_of, only_in, reply_of, search_both_ways,
 }
 
 // --- Naming and splitting ---
@@ -20,6 +20,27 @@ test "one reply names the lost tickets, and the strays inside and outside its sp
 
   var ordinary = Search.new(number: 1)
   expect ordinary.receive(reply_of(elevator), office) fails :not_a_subset(_)
+}
+
+test "one reply names tickets that are far apart, and a stray among them" {
+  issued = from_to(1, 2000).map(n => Ticket(1000 * n))
+  elevator = ledger_of(issued, 4)
+  var office = ledger_of(issued.filter(ticket => ticket != 5000 and ticket != 1_500_000), 4)
+  expect search_both_ways(elevator, office)
+    == Found { missing: [5000, 1_500_000], strays: [], rounds: 1 }
+
+  expect office.record(2500)
+  expect finished(TwoWaySearch.new(office, 2), elevator, office)
+    == Found { missing: [5000, 1_500_000], strays: [2500], rounds: 1 }
+}
+
+test "a search of just the largest ticket finds it at either end" {
+  (with_it, without_it) = (ledger_of([5, max_ticket], 4), ledger_of([6], 4))
+  range = between(max_ticket, max_ticket)
+  expect search_both_ways(without_it, with_it, range)
+    == Found { missing: [], strays: [max_ticket], rounds: 1 }
+  expect search_both_ways(with_it, without_it, range)
+    == Found { missing: [max_ticket], strays: [], rounds: 1 }
 }
 
 test "a difference of exactly the capacity takes one reply, and one more is split" {
@@ -88,6 +109,20 @@ test "a ticket that arrives after the search began is only the next search's str
   expect next.missing() == [103] and next.strays() == [150, 160]
 }
 
+test "tickets that arrive or are issued partway through a split make no strays" {
+  var elevator = ledger_of(from_to(1, 16), 4), office = ledger_of(from_to(9, 16), 4)
+  var search = TwoWaySearch.new(office, 1)
+  search.receive(reply_of(elevator), office)
+  expect search.wanted() == [between(1, 4), between(5, 8), between(9, 12), between(13, 16)]
+  search.receive(reply_of(elevator, between(1, 4)), office)
+
+  expect office.record(2) and office.record(6) and elevator.record(17)
+  expect finished(search, elevator, office)
+    == Found { missing: [1, 2, 3, 4, 5, 7, 8], strays: [], rounds: 1 }
+  expect finished(TwoWaySearch.new(office, 2), elevator, office)
+    == Found { missing: [1, 3, 4, 5, 7, 8, 17], strays: [], rounds: 2 }
+}
+
 test "tickets that overtake a reply use up its capacity" {
   var elevator = ledger_of([1, 9], 2), office = ledger_of([1, 9], 2)
   var search = TwoWaySearch.new(office, 1)
@@ -140,6 +175,20 @@ test "other searches' replies are ignored, and one with a ticket added twice is 
   expect search.wanted() == [all_tickets]
   search.receive(reply_of(both, number: 2), both)
   expect search.missing() == [] and search.strays() == []
+}
+
+test "a wrong sum gets a reply split if it's within the smaller capacity, and is otherwise unseen" {
+  (elevator, office) = (ledger_of(from_to(1, 10), 8), ledger_of(from_to(1, 9), 4))
+  var fifth = reply_of(elevator), fourth = reply_of(elevator)
+  fifth.sums[4] = fifth.sums[4].plus(field.one)
+  fourth.sums[3] = fourth.sums[3].plus(field.one)
+
+  var unnoticed = TwoWaySearch.new(office, 1), noticed = TwoWaySearch.new(office, 1)
+  unnoticed.receive(Summary.from_bytes(fifth.to_bytes()), office)
+  expect unnoticed.missing() == [10] and unnoticed.strays() == []
+  noticed.receive(Summary.from_bytes(fourth.to_bytes()), office)
+  expect noticed.wanted() == [between(1, 4), between(5, 8), between(9, 10)]
+  expect finished(noticed, elevator, office) == Found { missing: [10], strays: [], rounds: 1 }
 }
 
 test "replies that are lost, repeated or out of order still give exactly both lists" (seed: Int) {
