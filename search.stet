@@ -156,67 +156,21 @@ fn Search.push_wanted(self, parts: Parts, edit ranges: List<TicketRange>) {
 // After `:fewer_tickets`, it refuses each wanted reply in the same way, and never finishes. So
 // restore the elevator's ledger, and start a new search.
 pub fn Search.receive(edit self, issued: Summary, office: Ledger) fails Mismatch {
-  spec is_own = issued.search_number == old @number
-  spec is_wanted = is_own and (old self).wants(issued.range)
+  spec refusal = if fails problem { some(problem) } else { none }
+  spec turn = Turn { before: old self, reply: issued, refusal }
   spec received = office.tickets_in(issued.range)
   spec capacity = min(issued.sums.size, office.capacity)
-  spec is_over_capacity = issued.count - received.size > capacity
 
-  claim is_wanted or succeeds
-  claim @number == old @number
+  claim turn.follows_the_rules(self) and turn.names_nothing_held(self, office)
+  claim if fails :fewer_tickets(range) { @has_split(range) or old @short_range == range }
 
-  // A refusal as fewer tickets is remembered and repeated, and no refusal changes anything else.
-  claim if fails or not is_wanted {
-    identical(self, Search { ..old self, short_range: @short_range })
+  // A shortfall that's over capacity is split. Any other is refused, unless what's named makes up
+  // the difference.
+  claim if turn.is_accepted() {
+    turn.is_split(self) == (issued.count - received.size > capacity)
   }
 
-  claim if fails :fewer_tickets(range) {
-    @short_range == range
-  } else {
-    @short_range == old @short_range
-  }
-
-  claim if is_wanted and old @short_range is some(short) {
-    fails :fewer_tickets(range) and range == short
-  }
-
-  // The range is done with, and any that take its place are a split of it.
-  claim if succeeds and is_own { not @wants(issued.range) }
-  claim every range: TicketRange {
-    if @wants(range) and not (old self).wants(range) {
-      is_over_capacity
-        and range.size() < issued.range.size()
-        and 2 * range.size() <= issued.range.size() + 1
-    }
-  }
-
-  // An accepted reply's count is kept, and no other count changes.
-  claim every range: TicketRange {
-    every count: Int {
-      @has_counted(range, count)
-        == ((old self).has_counted(range, count)
-          or succeeds and is_wanted and range == issued.range and count == issued.count)
-    }
-  }
-
-  // A shortfall that's over capacity gets nothing named, and no name is ever taken back.
-  claim every ticket: Ticket {
-    if (old self).has_named(ticket) or is_over_capacity {
-      @has_named(ticket) == (old self).has_named(ticket)
-    }
-  }
-
-  // Any other is refused, unless what's named makes up the difference.
-  claim if succeeds and is_wanted and not is_over_capacity {
-    @accounts_for(issued, received, capacity)
-  }
-
-  // Whatever the summary says, the office is never sent looking for a ticket that it has.
-  claim every ticket: Ticket {
-    if @has_named(ticket) and not (old self).has_named(ticket) {
-      issued.range.has(ticket) and not office.holds(ticket)
-    }
-  }
+  claim if turn.is_settled(self) { @accounts_for(issued, received, capacity) }
 
   // It only stops covering numbers that the elevator's span leaves out.
   claim every ticket: Ticket {
@@ -230,32 +184,6 @@ pub fn Search.receive(edit self, issued: Summary, office: Ledger) fails Mismatch
     if (old self).is_on_track(lost)
         and is_short_by(issued, received, those_in(issued.range, lost)) {
       (succeeds or fails :fewer_tickets(_)) and @is_on_track(lost)
-    }
-  }
-
-  // An elevator that only gains tickets is never said to have fewer. Each reply for a split's parts
-  // is made after the summary that was split, so it counts all of that one's tickets in its range.
-  claim if fails :fewer_tickets(range) { @has_split(range) or old @short_range == range }
-  claim every range: TicketRange {
-    @has_split(range)
-      == ((old self).has_split(range)
-        or succeeds and is_wanted and is_over_capacity and range == issued.range)
-  }
-
-  claim every tickets: List<Ticket> {
-    if succeeds and is_wanted and is_over_capacity and issued.is_of(tickets) {
-      @finds_none_gone(issued.range, tickets)
-    }
-  }
-
-  claim every range: TicketRange {
-    every tickets: List<Ticket> {
-      if (old self).has_split(range)
-          and (old self).finds_none_gone(range, tickets)
-          and issued.count >= share_of(issued.range, tickets)
-          and old @short_range != range {
-        @finds_none_gone(range, tickets) and not (fails :fewer_tickets(short) and short == range)
-      }
     }
   }
 
@@ -274,72 +202,22 @@ inline fn Search.place_for(self, issued: Summary) -> Size? fails Mismatch {
 // Finishes or splits a wanted branch, unless the reply would leave the split that it's in short.
 inline fn Search.accept(edit self, at: Size, issued: Summary, take outcome: Outcome)
     fails Mismatch {
-  proved require is_wanted_at(@tree, at, issued.range) and @short_range is none
+  spec refusal = if fails problem { some(problem) } else { none }
+  spec turn = Turn { before: old self, reply: issued, refusal }
+
+  proved require is_wanted_at(@tree, at, issued.range) and issued.search_number == @number
+  proved require @short_range is none
   proved require match outcome {
     :missing(named) => is_rising(named) and every ticket in named { issued.range.has(ticket) }
     :split(parts) => is_split_of(issued, parts)
   }
 
-  claim if fails {
-    fails :fewer_tickets(range) and identical(self, Search { ..old self, short_range: range })
-  } else {
-    @short_range is none
-  }
-
-  claim @number == old @number and @range() == (old self).range()
-  claim is_within(issued.range, @range()) and not (old self).has_split(issued.range)
-  claim every ticket: Ticket {
-    if succeeds {
-      @awaits(ticket)
-        == if issued.range.has(ticket) {
-          old outcome is :split(_) and issued.spans(ticket)
-        } else {
-          (old self).awaits(ticket)
-        }
-    }
-  }
-
-  claim every ticket: Ticket {
-    @has_named(ticket)
-      == ((old self).has_named(ticket)
-        or succeeds and old outcome is :missing(named) and named.has(ticket))
-  }
-
-  claim every range: TicketRange {
-    @has_split(range)
-      == ((old self).has_split(range)
-        or succeeds and old outcome is :split(_) and range == issued.range)
-  }
-
-  claim if succeeds { not @wants(issued.range) }
-  claim every range: TicketRange {
-    every count: Int {
-      @has_counted(range, count)
-        == ((old self).has_counted(range, count)
-          or succeeds and range == issued.range and count == issued.count)
-    }
-  }
-
-  claim every range: TicketRange {
-    if @wants(range) and not (old self).wants(range) {
-      range.size() < issued.range.size() and 2 * range.size() <= issued.range.size() + 1
-    }
-  }
-
-  claim if fails :fewer_tickets(range) { @has_split(range) }
-  claim every tickets: List<Ticket> {
-    if succeeds and old outcome is :split(_) and issued.is_of(tickets) {
-      @finds_none_gone(issued.range, tickets)
-    }
-  }
-
-  claim every range: TicketRange {
-    every tickets: List<Ticket> {
-      if (old self).has_split(range)
-          and (old self).finds_none_gone(range, tickets)
-          and issued.count >= share_of(issued.range, tickets) {
-        @finds_none_gone(range, tickets) and not (fails :fewer_tickets(short) and short == range)
-      }
+  claim turn.follows_the_rules(self) and is_within(issued.range, @range())
+  claim if fails { fails :fewer_tickets(range) and @has_split(range) }
+  claim if succeeds { turn.is_split(self) == (old outcome is :split(_)) }
+  claim if succeeds and old outcome is :missing(named) {
+    every ticket: Ticket {
+      @has_named(ticket) == ((old self).has_named(ticket) or named.has(ticket))
     }
   }
 

@@ -7,7 +7,7 @@ pub module
 must only panic explicitly
 
 part ranges, fingerprint, summary, comparison, wire, blocks, window, ledger, gaps, difference
-part search, losses, two_way, opening
+part replies, search, losses, two_way, opening
 part proofs/fingerprint
 part proofs/summary
 part proofs/comparison

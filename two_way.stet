@@ -37,6 +37,40 @@ pub spec fn has_alone(ledger: Ledger, other: Ledger, ticket: Ticket) -> Bool {
   ledger.holds(ticket) and not other.holds(ticket)
 }
 
+// No ticket that the elevator had when it replied becomes a stray, whatever the office has now.
+spec fn TwoWaySearch.makes_no_false_stray(self, before: TwoWaySearch, elevator: Ledger) -> Bool {
+  every ticket in @found { before.found.has(ticket) or not elevator.holds(ticket) }
+}
+
+// If the office has only gained tickets since the search began, then among the numbers that a reply
+// is done with, the search finds just what either end lacks.
+spec fn TwoWaySearch.finds_what_each_lacks(
+  self,
+  before: TwoWaySearch,
+  elevator: Ledger,
+  office: Ledger,
+) -> Bool {
+  has_only_gained = every ticket: Ticket { not has_alone(@at_start, office, ticket) }
+  not has_only_gained or every ticket: Ticket {
+    is_done = before.search.awaits(ticket) and not @search.awaits(ticket)
+    @search.has_named(ticket)
+        == (before.search.has_named(ticket) or is_done and has_alone(elevator, office, ticket))
+      and @found.has(ticket)
+        == (before.found.has(ticket) or is_done and has_alone(@at_start, elevator, ticket))
+  }
+}
+
+// If neither ledger changes, it stays on track, whenever and however often a reply arrives.
+spec fn TwoWaySearch.stays_on_track(
+  self,
+  before: TwoWaySearch,
+  elevator: Ledger,
+  office: Ledger,
+) -> Bool {
+  is_unchanged = every ticket: Ticket { office.holds(ticket) == @at_start.holds(ticket) }
+  if is_unchanged and before.is_on_track(elevator) { @is_on_track(elevator) }
+}
+
 // Give each search a fresh number. A reply that was made before the search began may lack good
 // tickets, which would be taken for strays.
 pub fn TwoWaySearch.new(
@@ -68,142 +102,41 @@ pub fn TwoWaySearch.wanted(self) -> List<TicketRange> {
 // After `:fewer_tickets`, it refuses each wanted reply in the same way, and never finishes. So
 // restore the elevator's ledger, and start a new search.
 pub fn TwoWaySearch.receive(edit self, issued: Summary, office: Ledger) fails Mismatch {
-  spec before = old @search
-  spec is_wanted = issued.search_number == old @number and before.wants(issued.range)
-  spec has_only_gained = every ticket: Ticket { not has_alone(old @at_start, office, ticket) }
-  spec is_below_opening = issued.range == before.range() and issued.count < old @opening_count
+  spec refusal = if fails problem { some(problem) } else { none }
+  spec turn = Turn { before: old @search, reply: issued, refusal }
+  spec is_below_opening = issued.range == turn.before.range() and issued.count < old @opening_count
 
-  claim is_wanted or succeeds
-  claim @number == old @number and @search.range() == before.range()
-  claim identical(@at_start, old @at_start) and @opening_count == old @opening_count
-
-  // A refusal as fewer tickets is remembered and repeated, and no refusal changes anything else.
-  claim if fails or not is_wanted {
-    identical(@search, Search { ..before, short_range: @search.short_range })
-      and @found == old @found
-  }
-
-  claim if fails :fewer_tickets(range) {
-    @search.short_range == range
-  } else {
-    @search.short_range == before.short_range
-  }
-
-  claim if is_wanted and before.short_range is some(short) {
-    fails :fewer_tickets(range) and range == short
-  }
+  claim turn.follows_the_rules(@search) and turn.names_nothing_held(@search, office)
+  claim @number == old @number and identical(@at_start, old @at_start)
+  claim turn.is_accepted() or @found == old @found
 
   // A first reply has to count as many tickets as the opening summary did.
-  claim if is_wanted and is_below_opening and before.short_range is none {
-    fails :fewer_tickets(range) and range == issued.range
+  claim @opening_count == old @opening_count
+  claim if turn.is_wanted() and is_below_opening and turn.before.short_range is none {
+    turn.loss() == issued.range
   }
 
-  // The range is done with, unless it's split. Then the numbers in its span are still awaited.
-  claim if succeeds and is_wanted { not @search.wants(issued.range) }
-  claim every ticket: Ticket {
-    if succeeds and is_wanted {
-      @search.awaits(ticket)
-        == if issued.range.has(ticket) {
-          @search.has_split(issued.range) and issued.spans(ticket)
-        } else {
-          before.awaits(ticket)
-        }
-    }
+  claim if fails :fewer_tickets(range) {
+    @search.has_split(range) or is_below_opening or turn.before.short_range == range
   }
 
-  claim every range: TicketRange {
-    if @search.wants(range) and not before.wants(range) {
-      range.size() < issued.range.size() and 2 * range.size() <= issued.range.size() + 1
-    }
-  }
+  // Whatever a reply says, it only settles its range if a small enough difference adds up to it.
+  claim if turn.is_settled(@search) { issued.has_small_difference(office) }
 
-  // Whatever a reply says, it only settles its range if a difference within the capacity adds up to
-  // it, and the office is never sent looking for a ticket that it has.
-  claim if succeeds and is_wanted and not @search.has_split(issued.range) {
-    issued.has_small_difference(office)
-  }
-
-  claim every ticket: Ticket {
-    if @search.has_named(ticket) and not before.has_named(ticket) {
-      issued.range.has(ticket) and not office.holds(ticket)
-    }
-  }
-
-  // A true reply is never taken for a false one, and it's split just if it's over the capacity.
+  // A true reply is never taken for a false one.
   claim every elevator: Ledger {
-    if issued.is_from(elevator) {
-      (succeeds or fails :fewer_tickets(_))
-        and if succeeds and is_wanted and not is_a_collision(issued, elevator, office) {
-          @search.has_split(issued.range) == not is_within_capacity(issued, elevator, office)
-        }
-    }
+    if issued.is_from(elevator) { succeeds or fails :fewer_tickets(_) }
   }
 
-  // No ticket that the elevator had when it replied becomes a stray, whatever the office has now.
+  // Barring a collision, it's split just if it's over the capacity, and shows the true difference.
   claim every elevator: Ledger {
     if issued.is_from(elevator) and not is_a_collision(issued, elevator, office) {
-      every ticket in @found { (old @found).has(ticket) or not elevator.holds(ticket) }
-    }
-  }
-
-  // Among the numbers that a true reply is done with, it finds just what either end lacks.
-  claim every elevator: Ledger {
-    if issued.is_from(elevator)
-        and not is_a_collision(issued, elevator, office)
-        and has_only_gained {
-      every ticket: Ticket {
-        is_done = before.awaits(ticket) and not @search.awaits(ticket)
-        @search.has_named(ticket)
-            == (before.has_named(ticket) or is_done and has_alone(elevator, office, ticket))
-          and @found.has(ticket)
-            == ((old @found).has(ticket) or is_done and has_alone(@at_start, elevator, ticket))
-      }
-    }
-  }
-
-  // So if neither ledger changes, it stays on track, whenever and however often a reply arrives.
-  claim every elevator: Ledger {
-    if issued.is_from(elevator)
-        and not is_a_collision(issued, elevator, office)
-        and (every ticket: Ticket { office.holds(ticket) == @at_start.holds(ticket) })
-        and (old self).is_on_track(elevator) {
-      @is_on_track(elevator)
-    }
-  }
-
-  // An accepted reply's count is kept, and no other count changes.
-  claim every range: TicketRange {
-    every count: Int {
-      @search.has_counted(range, count)
-        == (before.has_counted(range, count)
-          or succeeds and is_wanted and range == issued.range and count == issued.count)
-    }
-  }
-
-  // As in `Search.receive`, an elevator that only gains tickets is never said to have fewer.
-  claim if fails :fewer_tickets(range) {
-    @search.has_split(range) or is_below_opening or before.short_range == range
-  }
-
-  claim every range: TicketRange {
-    range == issued.range or @search.has_split(range) == before.has_split(range)
-  }
-
-  claim every tickets: List<Ticket> {
-    if succeeds and is_wanted and @search.has_split(issued.range) and issued.is_of(tickets) {
-      @search.finds_none_gone(issued.range, tickets)
-    }
-  }
-
-  claim every range: TicketRange {
-    every tickets: List<Ticket> {
-      if before.has_split(range)
-          and before.finds_none_gone(range, tickets)
-          and issued.count >= share_of(issued.range, tickets)
-          and before.short_range != range {
-        @search.finds_none_gone(range, tickets)
-          and not (fails :fewer_tickets(short) and short == range)
-      }
+      (if turn.is_accepted() {
+        turn.is_split(@search) != is_within_capacity(issued, elevator, office)
+      })
+        and @makes_no_false_stray(old self, elevator)
+        and @finds_what_each_lacks(old self, elevator, office)
+        and @stays_on_track(old self, elevator, office)
     }
   }
 
