@@ -1,4 +1,7 @@
 // Notices when an elevator has lost tickets, from the counts in its summaries.
+//
+// Each branch of a search keeps a count, and the replies that take its place have to add up to at
+// least that. For a wanted branch that's its own reply, and for a split it's those for its parts.
 
 part of tickets
 
@@ -7,7 +10,7 @@ spec fn adds_up(tree: [Branch], at: Int) -> Bool {
   opaque
 
   0 <= at < tree.size and match tree[at].progress {
-    :wanted => tree[at].count == 0
+    :wanted => at == 0 or tree[at].count == 0
     :named(_) => true
     :split(parts) => total_count(tree, parts.start, parts.end) >= tree[at].count
       or any i in parts.start..min(parts.end, tree.size) { tree[i].progress is :wanted }
@@ -25,8 +28,11 @@ pub spec fn Search.has_counted(self, range: TicketRange, count: Int) -> Bool {
   }
 }
 
-// How many tickets its first reply counted, and how many the replies for its finished ranges did.
+// How many tickets its first reply counted. Until there is one, it's the count of an opening
+// summary that went unused, or 0.
 pub spec fn Search.first_count(self) -> Int { @tree[0].count }
+
+// How many tickets the replies for its finished ranges counted.
 pub spec fn Search.finished_count(self) -> Int { count_among(@tree, leaves(@tree, 0, 1)) }
 
 // Whether its split of the range is of no more than these tickets, and each part that's been
@@ -39,8 +45,26 @@ pub spec fn share_of(range: TicketRange, tickets: [Ticket]) -> Int {
   tickets.count(ticket => range.first <= ticket <= range.last)
 }
 
+// Refuses a wanted reply if the search has already seen a loss, or if the reply counts fewer than
+// its branch does. This comes before the reply is compared, so it doesn't matter what else it says.
+inline fn Search.check_count(edit self, at: Size, count: Int) fails Mismatch {
+  proved require at < @tree.size and @tree[at].progress is :wanted
+
+  if @loss_seen_in is some(range) { @refuse_as_fewer(range) }
+  if count < @tree[at].count { @refuse_as_fewer(@tree[at].range) }
+}
+
+// Always fails, and remembers the loss, so that the search never finishes.
+inline fn Search.refuse_as_fewer(edit self, range: TicketRange) fails Mismatch {
+  proved require @wanted_count > 0
+
+  @loss_seen_in = range
+  fail :fewer_tickets(range)
+}
+
 // Returns the range of the split that the wanted branch is a part of, if it's the last part to be
-// answered and this count would leave them short.
+// answered and this count would leave them short. `accept` asks this after the reply has been
+// compared, so a refusal as not a subset comes first.
 fn Search.split_left_short(self, at: Size, count: Int) -> TicketRange? {
   proved require at < @tree.size and @tree[at].progress is :wanted and count >= 0
   claim terminates

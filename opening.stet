@@ -22,10 +22,11 @@ pub fn TwoWaySearch.from_opening(
 ) -> TwoWaySearch {
   spec range = opening.range
   spec fresh = TwoWaySearch.new(office, number, range)
+  spec count_only = TwoWaySearch { ..fresh, search: Search.held_to(opening.count, range, number) }
   spec is_numbered = opening.search_number is not none
 
   claim result.number == number and result.search.range() == range
-  claim identical(result.at_start, office) and result.search.short_range is none
+  claim identical(result.at_start, office) and result.search.loss_seen_in is none
 
   // Whatever it says, it makes no stray, and the office is never sent looking for a ticket it has.
   claim result.found.is_empty()
@@ -35,10 +36,8 @@ pub fn TwoWaySearch.from_opening(
 
   // At most its count is kept, unless it's split or a difference within the capacity adds up to it.
   claim if is_numbered { identical(result, fresh) }
-  claim result.opening_count == 0 or result.opening_count == opening.count
-  claim if result.search.wants(range) {
-    identical(result, TwoWaySearch { ..fresh, opening_count: result.opening_count })
-  }
+  claim result.search.first_count() == 0 or result.search.first_count() == opening.count
+  claim if result.search.wants(range) { identical(result, fresh) or identical(result, count_only) }
 
   claim result.search.wants(range)
     or result.search.has_split(range)
@@ -88,11 +87,11 @@ pub fn TwoWaySearch.from_opening(
     if search.found.first() is some(ticket) { prove search.found.has(ticket) }
   }
 
+  if search.found.is_empty() { return search }
+
   // The summary is older than the search, so what looks like a stray may be a good ticket that was
   // issued since. Only a fresh reply can tell.
-  if not search.found.is_empty() { search = TwoWaySearch.new(office, number, opening.range) }
-  search.opening_count = opening.count
-  search
+  TwoWaySearch { ..search, search: Search.held_to(opening.count, opening.range, number), found: [] }
 }
 
 // An opening summary is passed over if it has a number, or would be refused as a first reply.
@@ -112,6 +111,7 @@ fn opens_as_a_reply_would(
   }
 
   if opening.search_number is not none { return proof_only(identical(opened, fresh)) }
-  expected = if replied.found.is_empty() { replied } else { fresh }
-  proof_only(identical(opened, TwoWaySearch { ..expected, opening_count: opening.count }))
+  held = Search.held_to(opening.count, opening.range, number)
+  expected = if replied.found.is_empty() { replied } else { TwoWaySearch { ..fresh, search: held } }
+  proof_only(identical(opened, expected) and opened.search.first_count() == opening.count)
 }

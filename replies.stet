@@ -25,6 +25,11 @@ spec fn Turn.loss(self) -> TicketRange? {
   if @refusal is some(:fewer_tickets(range)) { range } else { none }
 }
 
+// Whether it's a first reply that counts fewer tickets than an opening summary that went unused.
+spec fn Turn.is_below_opening(self) -> Bool {
+  @is_wanted() and @reply.range == @before.range() and @reply.count < @before.first_count()
+}
+
 // These hold whatever the reply says.
 spec fn Turn.follows_the_rules(self, after: Search) -> Bool {
   @changes_only_if_accepted(after)
@@ -33,6 +38,8 @@ spec fn Turn.follows_the_rules(self, after: Search) -> Bool {
     and @keeps_its_splits(after)
     and @keeps_its_names(after)
     and @keeps_its_counts(after)
+    and @holds_to_the_opening_count(after)
+    and @has_grounds_for_a_loss(after)
     and @sees_no_false_loss(after)
 }
 
@@ -40,15 +47,15 @@ spec fn Turn.follows_the_rules(self, after: Search) -> Bool {
 // search remembers of a loss, and no reply changes its number or its range.
 spec fn Turn.changes_only_if_accepted(self, after: Search) -> Bool {
   (@is_wanted() or @refusal is none)
-    and (@is_accepted() or identical(after, Search { ..@before, short_range: after.short_range }))
+    and (@is_accepted() or identical(after, Search { ..@before, loss_seen_in: after.loss_seen_in }))
     and after.number == @before.number
     and after.range() == @before.range()
 }
 
 // A refusal as fewer tickets is remembered, and is then repeated for each wanted reply.
 spec fn Turn.remembers_a_loss(self, after: Search) -> Bool {
-  after.short_range == (@loss() else @before.short_range)
-    and if @is_wanted() and @before.short_range is some(range) { @loss() == range }
+  after.loss_seen_in == (@loss() else @before.loss_seen_in)
+    and if @is_wanted() and @before.loss_seen_in is some(range) { @loss() == range }
 }
 
 // An accepted reply's range is done with, unless it's split. Then the numbers in its span are still
@@ -101,6 +108,22 @@ spec fn Turn.keeps_its_counts(self, after: Search) -> Bool {
   }
 }
 
+// A first reply has to count as many tickets as the opening summary did, and only a first reply
+// replaces that count.
+spec fn Turn.holds_to_the_opening_count(self, after: Search) -> Bool {
+  is_first = @is_accepted() and @reply.range == @before.range()
+  (if @is_below_opening() and @before.loss_seen_in is none { @loss() == @reply.range })
+    and after.first_count() == (if is_first { @reply.count } else { @before.first_count() })
+    and after.first_count() >= @before.first_count()
+}
+
+// A refusal as fewer tickets is for a split, for the opening summary's count, or a repeat.
+spec fn Turn.has_grounds_for_a_loss(self, after: Search) -> Bool {
+  if @loss() is some(range) {
+    after.has_split(range) or @is_below_opening() or @before.loss_seen_in == range
+  }
+}
+
 // An elevator that only gains tickets is never said to have fewer. Each reply for a split's parts
 // is made after the summary that was split, so it counts all of that one's tickets in its range.
 spec fn Turn.sees_no_false_loss(self, after: Search) -> Bool {
@@ -110,7 +133,7 @@ spec fn Turn.sees_no_false_loss(self, after: Search) -> Bool {
         if @before.has_split(range)
             and @before.finds_none_gone(range, tickets)
             and @reply.count >= share_of(@reply.range, tickets)
-            and @before.short_range != range {
+            and @before.loss_seen_in != range {
           after.finds_none_gone(range, tickets) and @loss() != range
         }
       }

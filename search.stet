@@ -15,15 +15,16 @@ pub type Search {
 
   // The range of its first refusal as `:fewer_tickets`. It may already have accepted a reply that
   // was short, so it then accepts no more.
-  short_range: TicketRange? = none,
+  loss_seen_in: TicketRange? = none,
 } where tree.size > 0
   claim is_tree(@tree)
   claim @wanted_count == @tree.count(branch => branch.progress is :wanted)
   claim every at in 0..@tree.size { adds_up(@tree, at) }
-  claim @short_range is none or @wanted_count > 0
+  claim @loss_seen_in is none or @wanted_count > 0
 
-// `count` is that of the reply that was accepted for the range, or 0 while it's wanted. The root
-// is its own parent.
+// `count` is how many tickets the elevator last said that it had in the range, and later replies
+// have to count at least that many (losses.stet). It's the accepted reply's count. Until there is
+// one it's 0, unless the root has an opening summary's. The root is its own parent.
 type Branch { range: TicketRange, progress: Progress, count: Int, parent: Size } where count >= 0
 
 type Progress =
@@ -105,18 +106,21 @@ pub proof fn ledger_replies_truly(
 // Give each search a fresh number. Without one, it can't tell its own replies from late ones to an
 // earlier search.
 pub fn Search.new(range: TicketRange = all_tickets, number: SearchNumber? = none) -> Search {
-  claim result.number == number and result.short_range is none
+  claim result.number == number and result.loss_seen_in is none and result.first_count() == 0
   claim every other: TicketRange { result.wants(other) == (other == range) }
   claim every ticket: Ticket { result.covers(ticket) == range.has(ticket) }
   claim every lost: List<Ticket> {
     if lost.all(ticket => range.has(ticket)) { result.is_on_track(lost) }
   }
 
-  Search {
-    number,
-    tree: [Branch { range, progress: :wanted, count: 0, parent: 0 }],
-    wanted_count: 1,
-  }
+  Search.held_to(0, range, number)
+}
+
+// Starts a search whose first reply has to count at least this many tickets.
+inline fn Search.held_to(count: Int, range: TicketRange, number: SearchNumber?) -> Search {
+  proved require count >= 0
+
+  Search { number, tree: [Branch { range, progress: :wanted, count, parent: 0 }], wanted_count: 1 }
 }
 
 // Returns the ranges whose summaries are still needed, in rising order.
@@ -162,7 +166,6 @@ pub fn Search.receive(edit self, issued: Summary, office: Ledger) fails Mismatch
   spec capacity = min(issued.sums.size, office.capacity)
 
   claim turn.follows_the_rules(self) and turn.names_nothing_held(self, office)
-  claim if fails :fewer_tickets(range) { @has_split(range) or old @short_range == range }
 
   // A shortfall that's over capacity is split. Any other is refused, unless what's named makes up
   // the difference.
@@ -188,15 +191,23 @@ pub fn Search.receive(edit self, issued: Summary, office: Ledger) fails Mismatch
   }
 
   at = @place_for(issued) else return
+  @check_count(at, issued.count)
   @accept(at, issued, office.compare_with(issued))
 }
 
 // Returns the place in the tree that a reply is for, or none if the reply is to be ignored.
-inline fn Search.place_for(self, issued: Summary) -> Size? fails Mismatch {
+inline fn Search.place_for(self, issued: Summary) -> Size? {
+  claim (result is not none) == (issued.search_number == @number and @wants(issued.range))
+  claim if result is some(at) {
+    is_wanted_at(@tree, at, issued.range)
+      and is_within(issued.range, @range())
+      and (at == 0) == (issued.range == @range())
+  } by {
+    if result is some(at) { wanted_range_stands_alone(@tree, at) }
+  }
+
   if issued.search_number != @number { return none }
-  at = try @find_wanted(issued.range)
-  if @short_range is some(range) { fail :fewer_tickets(range) }
-  at
+  @find_wanted(issued.range)
 }
 
 // Finishes or splits a wanted branch, unless the reply would leave the split that it's in short.
@@ -206,14 +217,14 @@ inline fn Search.accept(edit self, at: Size, issued: Summary, take outcome: Outc
   spec turn = Turn { before: old self, reply: issued, refusal }
 
   proved require is_wanted_at(@tree, at, issued.range) and issued.search_number == @number
-  proved require @short_range is none
+  proved require @loss_seen_in is none and issued.count >= @tree[at].count
   proved require match outcome {
     :missing(named) => is_rising(named) and every ticket in named { issued.range.has(ticket) }
     :split(parts) => is_split_of(issued, parts)
   }
 
-  claim turn.follows_the_rules(self) and is_within(issued.range, @range())
-  claim if fails { fails :fewer_tickets(range) and @has_split(range) }
+  claim turn.follows_the_rules(self)
+  claim succeeds or fails :fewer_tickets(_)
   claim if succeeds { turn.is_split(self) == (old outcome is :split(_)) }
   claim if succeeds and old outcome is :missing(named) {
     every ticket: Ticket {
@@ -226,8 +237,7 @@ inline fn Search.accept(edit self, at: Size, issued: Summary, take outcome: Outc
   spec answer = outcome
   if @split_left_short(at, issued.count) is some(range) {
     proof shares_are_enough(@tree, at, issued.count)
-    @short_range = range
-    fail :fewer_tickets(range)
+    @refuse_as_fewer(range)
   }
 
   @tree[at].count = issued.count
@@ -320,8 +330,14 @@ pub fn Search.missing(self) -> List<Ticket>? {
     if result is some(named) { same_rising_lists(named, lost) }
   }
 
+  if @is_finished() { @named_so_far() } else { none }
+}
+
+inline fn Search.is_finished(self) -> Bool {
+  claim result == not any range: TicketRange { @wants(range) }
+
   prove every branch in @tree { branch.progress is not :wanted or @wants(branch.range) }
-  if @wanted_count == 0 { @named_so_far() } else { none }
+  @wanted_count == 0
 }
 
 // Returns the tickets that are known to be missing, in rising order. There may be more.

@@ -10,9 +10,6 @@ pub type TwoWaySearch {
   search: Search,
   at_start: Ledger,
 
-  // How many tickets its opening summary counted. It's 0 if it had none, or passed it over.
-  opening_count: Int = 0,
-
   // The strays so far, in the order that replies showed them.
   found: List<Ticket>,
 }
@@ -20,8 +17,6 @@ pub type TwoWaySearch {
   claim every ticket in @found {
     @at_start.holds(ticket) and @search.range().has(ticket) and not @search.awaits(ticket)
   }
-
-  claim @search.tree[0].progress is :wanted or @search.first_count() >= @opening_count
 
 // Whether, outside the ranges that are still wanted, it has found exactly how the elevator's ledger
 // differs from the one that the search began with.
@@ -79,8 +74,8 @@ pub fn TwoWaySearch.new(
   range: TicketRange = all_tickets,
 ) -> TwoWaySearch {
   claim result.number == number and result.search.range() == range
-  claim result.search.short_range is none
-  claim identical(result.at_start, office) and result.found.is_empty() and result.opening_count == 0
+  claim result.search.loss_seen_in is none and result.search.first_count() == 0
+  claim identical(result.at_start, office) and result.found.is_empty()
   claim every other: TicketRange { result.search.wants(other) == (other == range) }
   claim every elevator: Ledger { result.is_on_track(elevator) }
 
@@ -104,21 +99,10 @@ pub fn TwoWaySearch.wanted(self) -> List<TicketRange> {
 pub fn TwoWaySearch.receive(edit self, issued: Summary, office: Ledger) fails Mismatch {
   spec refusal = if fails problem { some(problem) } else { none }
   spec turn = Turn { before: old @search, reply: issued, refusal }
-  spec is_below_opening = issued.range == turn.before.range() and issued.count < old @opening_count
 
   claim turn.follows_the_rules(@search) and turn.names_nothing_held(@search, office)
   claim @number == old @number and identical(@at_start, old @at_start)
   claim turn.is_accepted() or @found == old @found
-
-  // A first reply has to count as many tickets as the opening summary did.
-  claim @opening_count == old @opening_count
-  claim if turn.is_wanted() and is_below_opening and turn.before.short_range is none {
-    turn.loss() == issued.range
-  }
-
-  claim if fails :fewer_tickets(range) {
-    @search.has_split(range) or is_below_opening or turn.before.short_range == range
-  }
 
   // Whatever a reply says, it only settles its range if a small enough difference adds up to it.
   claim if turn.is_settled(@search) { issued.has_small_difference(office) }
@@ -141,12 +125,7 @@ pub fn TwoWaySearch.receive(edit self, issued: Summary, office: Ledger) fails Mi
   }
 
   at = @search.place_for(issued) else return
-  proof wanted_range_stands_alone(@search.tree, at)
-  if at == 0 and issued.count < @opening_count {
-    @search.short_range = issued.range
-    fail :fewer_tickets(issued.range)
-  }
-
+  @search.check_count(at, issued.count)
   TwoWayOutcome { outcome, extra } = office.compare_both_ways(issued)
   prove every elevator: Ledger {
     if issued.is_from(elevator) and not is_a_collision(issued, elevator, office) {
@@ -226,9 +205,5 @@ pub fn TwoWaySearch.strays(self) -> List<Ticket>? {
     }
   }
 
-  prove every branch in @search.tree {
-    branch.progress is not :wanted or @search.wants(branch.range)
-  }
-
-  if @search.wanted_count == 0 { @found.sorted() } else { none }
+  if @search.is_finished() { @found.sorted() } else { none }
 }

@@ -21,7 +21,7 @@ fn counts_as_many_as_its_opening(
 
   var search = TwoWaySearch.from_opening(office, number, opening)
   for delivery in deliveries {
-    invariant search.opening_count == opening.count
+    invariant search.search.first_count() >= opening.count
 
     search.receive(delivery.reply, delivery.office) catch _ {}
   }
@@ -53,6 +53,25 @@ fn takes_a_true_first_reply(
   proof_only(true)
 }
 
+// An ordinary search has no opening summary, so it only ever sees a loss in a range that it split.
+fn sees_losses_only_in_splits(
+  range: TicketRange,
+  number: SearchNumber?,
+  deliveries: [Delivery],
+) -> ProofOnly<Bool> {
+  claim result
+
+  var search = Search.new(range, number)
+  for delivery in deliveries {
+    invariant search.range() == range and (search.first_count() == 0 or not search.wants(range))
+    invariant if search.loss_seen_in is some(short) { search.has_split(short) }
+
+    search.receive(delivery.reply, delivery.office) catch _ {}
+  }
+
+  proof_only(if search.loss_seen_in is some(short) { search.has_split(short) } else { true })
+}
+
 // A search that has refused a reply as fewer tickets never finishes.
 fn never_finishes_after_a_loss(
   take started: Search,
@@ -64,7 +83,7 @@ fn never_finishes_after_a_loss(
   var search = started, has_seen_loss = false
   search.receive(first.reply, first.office) catch e { has_seen_loss = e is :fewer_tickets(_) }
   for delivery in later {
-    invariant not has_seen_loss or search.short_range is not none
+    invariant not has_seen_loss or search.loss_seen_in is not none
 
     search.receive(delivery.reply, delivery.office) catch _ {}
   }
@@ -83,7 +102,7 @@ fn two_way_never_finishes_after_a_loss(
   var search = started, has_seen_loss = false
   search.receive(first.reply, first.office) catch e { has_seen_loss = e is :fewer_tickets(_) }
   for delivery in later {
-    invariant not has_seen_loss or search.search.short_range is not none
+    invariant not has_seen_loss or search.search.loss_seen_in is not none
 
     search.receive(delivery.reply, delivery.office) catch _ {}
   }
