@@ -41,8 +41,8 @@ Mismatch is Shown {
 // Each ticket has to have been added just once. One that the elevator added twice and the office
 // once can be named as missing, since sums don't say which tickets the office has.
 pub fn compare(issued: Summary, received: Summary) -> Outcome fails Mismatch {
-  spec capacity_shared = min(issued.sums.size, received.sums.size)
-  spec is_over_capacity = issued.count - received.count > capacity_shared
+  spec is_over_capacity =
+    issued.count - received.count > smaller_capacity(issued, received.sums.size)
   spec is_comparable =
     issued.range == received.range and may_be_subset(issued, received.count, received.span)
 
@@ -62,7 +62,7 @@ pub fn compare(issued: Summary, received: Summary) -> Outcome fails Mismatch {
   claim every lost: List<Ticket> {
     if is_comparable
         and is_rising(lost)
-        and lost.size <= capacity_shared
+        and lost.size <= smaller_capacity(issued, received.sums.size)
         and issued.adds_to(received, lost) {
       succeeds and result is :missing(named) and named == lost
     }
@@ -72,7 +72,7 @@ pub fn compare(issued: Summary, received: Summary) -> Outcome fails Mismatch {
   if not could_hold(issued, received.count, received.span) { fail :not_a_subset(issued.range) }
 
   shortfall = issued.count - received.count
-  capacity = shared_capacity(issued, received)
+  capacity = issued.smaller_capacity(received.capacity())
   if shortfall > capacity { return :split(parts_to_ask_for(issued, shortfall, capacity)) }
 
   differences = List.filled_by(shortfall, k => issued.sums[k].minus(received.sums[k]))
@@ -171,10 +171,6 @@ inline fn parts_to_ask_for(
   span.split(min(parts_needed, max_split_parts))
 }
 
-fn shared_capacity(left: Summary, right: Summary) -> Capacity {
-  min(left.capacity(), right.capacity())
-}
-
 // Whether the counts and spans allow that the office has a subset, with nothing added twice.
 fn could_hold(issued: Summary, received_count: Int, received_span: TicketRange?) -> Bool {
   claim result == may_be_subset(issued, received_count, received_span)
@@ -193,7 +189,7 @@ fn makes_up_difference(named: [Ticket], issued: Summary, received: Summary) -> B
   var completed = copy received
   completed.add_all(named)
   proof one_completion(completed, issued, received, named)
-  capacity = shared_capacity(issued, received)
+  capacity = issued.smaller_capacity(received.capacity())
   named.size == issued.count - received.count
     and completed.count == issued.count
     and completed.span == issued.span

@@ -25,7 +25,7 @@ pub spec fn Summary.is_from(self, elevator: Ledger) -> Bool { @is_of(elevator.ti
 // Whether the summary adds up to the office's tickets, with the missing ones and without the extra
 // ones, and those two lists are within the capacity.
 pub spec fn Summary.differs_by(self, office: Ledger, missing: [Int], extra: [Int]) -> Bool {
-  (received, capacity) = (office.in_span_of(self), min(@sums.size, office.capacity))
+  (received, capacity) = (office.in_span_of(self), smaller_capacity(self, office.capacity))
   is_rising(missing)
     and is_rising(extra)
     and missing.size + extra.size <= capacity
@@ -42,7 +42,7 @@ pub spec fn Summary.has_small_difference(self, office: Ledger) -> Bool {
 
 pub spec fn is_within_capacity(issued: Summary, elevator: Ledger, office: Ledger) -> Bool {
   distance(elevator.tickets_in(issued.range), office.in_span_of(issued))
-    <= min(issued.sums.size, office.capacity)
+    <= smaller_capacity(issued, office.capacity)
 }
 
 // Whether a difference that's over the capacity has the same summary as one that isn't. That takes
@@ -59,7 +59,7 @@ fn Ledger.compare_both_ways(self, issued: Summary) -> TwoWayOutcome fails Mismat
   claim if succeeds and result.outcome is :split(parts) {
     is_split_of(issued, parts)
       and result.extra.is_empty()
-      and (issued.span?.size() else 0) > min(issued.sums.size, @capacity)
+      and (issued.span?.size() else 0) > smaller_capacity(issued, @capacity)
   }
 
   // This holds because every answer is checked before it's returned.
@@ -91,7 +91,7 @@ fn Ledger.compare_both_ways(self, issued: Summary) -> TwoWayOutcome fails Mismat
   if issued.count > room { fail :not_a_subset(issued.range) }
 
   held: List<Run> = if issued.span is some(span) { @runs(span) } else { [] }
-  capacity = min(issued.capacity(), @capacity)
+  capacity = issued.smaller_capacity(@capacity)
   if difference_from(issued, held, capacity) is some(difference)
       and not difference.missing.any(ticket => @has(ticket)) {
     return TwoWayOutcome { outcome: :missing(difference.missing), extra: difference.extra }

@@ -13,18 +13,17 @@ const max_blocks_to_pass = 1024
 // have it name a ticket that's in the ledger.
 fn Ledger.compare_with(self, issued: Summary) -> Outcome fails Mismatch {
   spec received = @tickets_in(issued.range)
-  spec capacity_shared = min(issued.sums.size, @capacity)
 
   // A larger shortfall leads to a split and never to a guess, and nothing else leads to one.
   claim if succeeds {
-    (result is :split(_)) == (issued.count - received.size > capacity_shared)
+    (result is :split(_)) == (issued.count - received.size > smaller_capacity(issued, @capacity))
   }
 
   claim if succeeds and result is :split(parts) { is_split_of(issued, parts) }
 
   // This holds because every answer is checked before it's returned.
   claim if succeeds and result is :missing(named) {
-    is_rising(named) and issued.agrees_with(received + named, capacity_shared)
+    is_rising(named) and issued.agrees_with(received + named, smaller_capacity(issued, @capacity))
   }
 
   claim if succeeds and result is :missing(named) {
@@ -51,7 +50,7 @@ fn Ledger.compare_with(self, issued: Summary) -> Outcome fails Mismatch {
     if not could_hold(issued, count, span) { fail :not_a_subset(issued.range) }
 
     shortfall = issued.count - count
-    capacity = min(issued.capacity(), @capacity)
+    capacity = issued.smaller_capacity(@capacity)
     if shortfall > capacity { return :split(parts_to_ask_for(issued, shortfall, capacity)) }
     if name_in_gaps(issued, held, shortfall, capacity) is some(named) { return :missing(named) }
   }
@@ -66,7 +65,9 @@ fn Ledger.compare_with(self, issued: Summary) -> Outcome fails Mismatch {
   }
 
   prove every named: List<Ticket> {
-    if issued.adds_to(own, named) { issued.agrees_with(received + named, capacity_shared) }
+    if issued.adds_to(own, named) {
+      issued.agrees_with(received + named, smaller_capacity(issued, @capacity))
+    }
   } by {
     completion_agrees(issued, own, received, named)
   }

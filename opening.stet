@@ -9,7 +9,7 @@ pub spec fn is_a_few_short(issued: Summary, elevator: Ledger, office: Ledger) ->
     not (issued.range.has(ticket) and has_alone(office, elevator, ticket))
   })
     and issued.count - office.tickets_in(issued.range).size
-      <= min(issued.sums.size, office.capacity)
+      <= smaller_capacity(issued, office.capacity)
 }
 
 // Starts a search of the range of a summary that the elevator sent unasked, and uses that in place

@@ -163,7 +163,7 @@ pub fn Search.receive(edit self, issued: Summary, office: Ledger) fails Mismatch
   spec refusal = if fails problem { some(problem) } else { none }
   spec turn = Turn { before: old self, reply: issued, refusal }
   spec received = office.tickets_in(issued.range)
-  spec capacity = min(issued.sums.size, office.capacity)
+  spec capacity = smaller_capacity(issued, office.capacity)
 
   claim turn.follows_the_rules(self) and turn.names_nothing_held(self, office)
 

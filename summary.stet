@@ -44,7 +44,7 @@ pub spec fn Summary.adds_to(self, earlier: Summary, tickets: [Int]) -> Bool {
     and (every ticket in tickets { @range.first <= ticket <= @range.last })
     and is_widened(@span, earlier.span, tickets)
     and @fingerprint == low_bits(earlier.fingerprint + hash_sum(tickets))
-    and every k in 0..min(@sums.size, earlier.sums.size) {
+    and every k in 0..smaller_capacity(self, earlier.sums.size) {
       @sums[k].number() == mod(earlier.sums[k].number() + power_sum(tickets, k + 1))
     }
 }
@@ -134,6 +134,16 @@ pub fn Summary.for_search(take self, number: SearchNumber?) -> Summary {
 }
 
 pub fn Summary.capacity(self) -> Capacity { @sums.size }
+
+// Returns the capacity that counts when it's compared with an end that has the other one.
+fn Summary.smaller_capacity(self, other: Capacity) -> Capacity {
+  claim result == smaller_capacity(self, other)
+
+  min(@capacity(), other)
+}
+
+// The claims' own definition of that, so that a slip in the code can't change them too.
+spec fn smaller_capacity(summary: Summary, other: Int) -> Int { min(summary.sums.size, other) }
 
 // Adds a ticket, if it's in the summary's range. The caller has to add each one just once.
 pub fn Summary.add(edit self, ticket: Ticket) {

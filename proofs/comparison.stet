@@ -9,7 +9,7 @@ proof fn sums_of_the_difference(
   lost: [Int],
 ) {
   require issued.adds_to(received, lost),
-    differences.size <= min(issued.sums.size, received.sums.size)
+    differences.size <= smaller_capacity(issued, received.sums.size)
   require every k, difference in differences {
     difference.number() == modular.subtract_mod(issued.sums[k].number(), received.sums[k].number())
   }
@@ -54,7 +54,7 @@ proof fn one_completion(completed: Summary, issued: Summary, received: Summary, 
   require completed.adds_to(received, those_in(received.range, named))
   require issued.range == received.range, completed.sums.size == received.sums.size
 
-  spec capacity = min(issued.sums.size, received.sums.size)
+  spec capacity = smaller_capacity(issued, received.sums.size)
   claim issued.adds_to(received, named)
     == (named.size == issued.count - received.count
       and completed.count == issued.count
@@ -102,7 +102,7 @@ pub proof fn compare_names_what_was_lost(
   require issued.range == received.range, issued.is_of(all), received.is_of(held)
   require evaluation.is_distinct(all), is_permutation(all, held + lost), is_rising(lost)
 
-  spec capacity = min(issued.sums.size, received.sums.size)
+  spec capacity = smaller_capacity(issued, received.sums.size)
   claim if outcome_of(issued, received) returns outcome {
     if lost.size <= capacity { outcome == :missing(lost) } else { outcome is some(:split(_)) }
   }

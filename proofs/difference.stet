@@ -58,7 +58,7 @@ proof fn sums_of_both_differences(
   received: [Int],
 ) {
   require issued.is_of(sent), own.is_of(received), is_rising(sent), is_rising(received)
-  require differences.size <= min(issued.sums.size, own.sums.size)
+  require differences.size <= smaller_capacity(issued, own.sums.size)
   require every k, difference in differences {
     difference.number() == modular.subtract_mod(issued.sums[k].number(), own.sums[k].number())
   }

@@ -22,7 +22,7 @@ proof fn shortfall_is_possible(issued: Summary, span: TicketRange?, received: [I
 proof fn completion_agrees(issued: Summary, own: Summary, received: [Int], named: [Int]) {
   require own.is_of(received), issued.adds_to(own, named)
 
-  spec capacity = min(issued.sums.size, own.sums.size)
+  spec capacity = smaller_capacity(issued, own.sums.size)
   claim issued.agrees_with(received + named, capacity)
 
   totals_join(received, named, 0)

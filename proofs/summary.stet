@@ -15,7 +15,7 @@ pub proof fn summary_grows(summary: Summary, earlier: Summary, first: [Int], sec
     summary.is_of(first + second)
   }
 
-  prove every k in 0..min(summary.sums.size, earlier.sums.size) {
+  prove every k in 0..smaller_capacity(summary, earlier.sums.size) {
     mod(earlier.sums[k].number() + power_sum(second, k + 1))
       == mod(power_sum(first + second, k + 1))
   }
