@@ -69,12 +69,12 @@ pub fn compare(issued: Summary, received: Summary) -> Outcome fails Mismatch {
   }
 
   if issued.range != received.range { fail :different_ranges }
-  if not could_hold(issued, received.count, received.span) { fail :not_a_subset(issued.range) }
+  capacity = issued.smaller_capacity(received.capacity())
+  if split_by_counts(issued, received.count, received.span, capacity) is some(parts) {
+    return :split(parts)
+  }
 
   shortfall = issued.count - received.count
-  capacity = issued.smaller_capacity(received.capacity())
-  if shortfall > capacity { return :split(parts_to_ask_for(issued, shortfall, capacity)) }
-
   differences = List.filled_by(shortfall, k => issued.sums[k].minus(received.sums[k]))
   prove every lost: List<Ticket> {
     if issued.adds_to(received, lost) { power_sums.are_sums_of(differences, lost) }
@@ -113,6 +113,24 @@ pub spec fn is_split_of(issued: Summary, parts: [TicketRange]) -> Bool {
     and every part in parts {
       part.size() < span.size() and 2 * part.size() <= span.size() + 1
     }
+}
+
+// Takes a comparison as far as the office's count and span allow. It refuses a summary that they
+// rule out, and returns a split if the shortfall is over the capacity.
+inline fn split_by_counts(
+  issued: Summary,
+  count: Int,
+  span: TicketRange?,
+  capacity: Capacity,
+) -> List<TicketRange>? fails Mismatch {
+  proved require count >= 0
+  claim if may_be_subset(issued, count, span) { succeeds } else { fails :not_a_subset(_) }
+  claim if succeeds { (result is not none) == (issued.count - count > capacity) }
+  claim if succeeds and result is some(parts) { is_split_of(issued, parts) }
+
+  if not could_hold(issued, count, span) { fail :not_a_subset(issued.range) }
+  shortfall = issued.count - count
+  if shortfall > capacity { parts_to_ask_for(issued, shortfall, capacity) } else { none }
 }
 
 // Returns as many different tickets as there are sums, in rising order.

@@ -11,49 +11,71 @@ const max_blocks_to_pass = 1024
 
 // Returns what `compare(issued, @summary(issued.range))` would, but refuses a summary that would
 // have it name a ticket that's in the ledger.
+//
+// It tries the gaps first, which is far quicker when tickets are nearly consecutive. It leaves the
+// job to `compare` if the ledger is too long to pass over, if the gaps are too wide to try, or if
+// the numbers in them don't make up the difference.
 fn Ledger.compare_with(self, issued: Summary) -> Outcome fails Mismatch {
+  claim if succeeds { @is_right_outcome(issued, result) }
+  claim if @has_a_subset_of(issued) { succeeds }
+
+  if not @is_too_long_to_pass(issued.range) and @compare_by_gaps(issued) is some(outcome) {
+    return outcome
+  }
+
+  @compare_by_sums(issued)
+}
+
+// A shortfall that's over the capacity leads to a split and never to a guess, and nothing else
+// leads to one. Named tickets make up the difference, since every answer is checked before it's
+// returned. If the office has a subset, they're just what it lacks.
+spec fn Ledger.is_right_outcome(self, issued: Summary, outcome: Outcome) -> Bool {
+  (received, capacity) = (@tickets_in(issued.range), smaller_capacity(issued, @capacity))
+  match outcome {
+    :split(parts) => issued.count - received.size > capacity and is_split_of(issued, parts)
+    :missing(named) => issued.count - received.size <= capacity
+      and is_rising(named)
+      and issued.agrees_with(received + named, capacity)
+      and (every ticket in named { not @holds(ticket) })
+      and every lost: List<Ticket> {
+        if is_short_by(issued, received, lost) { named == lost }
+      }
+  }
+}
+
+spec fn Ledger.has_a_subset_of(self, issued: Summary) -> Bool {
+  any lost: List<Ticket> { is_short_by(issued, @tickets_in(issued.range), lost) }
+}
+
+// Only the whole day has running sums to use instead. Any other range takes a pass either way.
+inline fn Ledger.is_too_long_to_pass(self, range: TicketRange) -> Bool {
+  range == all_tickets and (@settled?.blocks.size else 0) > max_blocks_to_pass
+}
+
+// Returns none if the summary is neither refused nor split, and the gaps don't give the answer.
+inline fn Ledger.compare_by_gaps(self, issued: Summary) -> Outcome? fails Mismatch {
   spec received = @tickets_in(issued.range)
 
-  // A larger shortfall leads to a split and never to a guess, and nothing else leads to one.
-  claim if succeeds {
-    (result is :split(_)) == (issued.count - received.size > smaller_capacity(issued, @capacity))
+  claim if succeeds and result is some(outcome) { @is_right_outcome(issued, outcome) }
+  claim if @has_a_subset_of(issued) { succeeds }
+
+  held = @runs(issued.range)
+  (count, span, capacity) = (count_in(held), span_of(held), issued.smaller_capacity(@capacity))
+  prove every lost: List<Ticket> {
+    if is_short_by(issued, received, lost) { may_be_subset(issued, count, span) }
+  } by {
+    shortfall_is_possible(issued, span, received, lost)
   }
 
-  claim if succeeds and result is :split(parts) { is_split_of(issued, parts) }
+  if split_by_counts(issued, count, span, capacity) is some(parts) { return :split(parts) }
+  :missing(try name_in_gaps(issued, held, issued.count - count, capacity))
+}
 
-  // This holds because every answer is checked before it's returned.
-  claim if succeeds and result is :missing(named) {
-    is_rising(named) and issued.agrees_with(received + named, smaller_capacity(issued, @capacity))
-  }
+inline fn Ledger.compare_by_sums(self, issued: Summary) -> Outcome fails Mismatch {
+  spec received = @tickets_in(issued.range)
 
-  claim if succeeds and result is :missing(named) {
-    every ticket in named { not @holds(ticket) }
-  }
-
-  // If the office has a subset it's never refused, and what's named is just what it lacks.
-  claim every lost: List<Ticket> {
-    if is_short_by(issued, received, lost) {
-      succeeds and if result is :missing(named) { named == lost }
-    }
-  }
-
-  is_too_long = issued.range == all_tickets and (@settled?.blocks.size else 0) > max_blocks_to_pass
-  if not is_too_long {
-    held = @runs(issued.range)
-    (count, span) = (count_in(held), span_of(held))
-    prove every lost: List<Ticket> {
-      if is_short_by(issued, received, lost) { may_be_subset(issued, count, span) }
-    } by {
-      shortfall_is_possible(issued, span, received, lost)
-    }
-
-    if not could_hold(issued, count, span) { fail :not_a_subset(issued.range) }
-
-    shortfall = issued.count - count
-    capacity = issued.smaller_capacity(@capacity)
-    if shortfall > capacity { return :split(parts_to_ask_for(issued, shortfall, capacity)) }
-    if name_in_gaps(issued, held, shortfall, capacity) is some(named) { return :missing(named) }
-  }
+  claim if succeeds { @is_right_outcome(issued, result) }
+  claim if @has_a_subset_of(issued) { succeeds }
 
   own = @summary(issued.range)
   prove every lost: List<Ticket> {
@@ -61,6 +83,7 @@ fn Ledger.compare_with(self, issued: Summary) -> Outcome fails Mismatch {
       may_be_subset(issued, own.count, own.span) and issued.adds_to(own, lost)
     }
   } by {
+    shortfall_is_possible(issued, own.span, received, lost)
     summary_grows(issued, own, received, lost)
   }
 
