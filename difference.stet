@@ -22,6 +22,16 @@ pub spec fn Ledger.in_span_of(self, issued: Summary) -> [Int] {
 
 pub spec fn Summary.is_from(self, elevator: Ledger) -> Bool { @is_of(elevator.tickets_in(@range)) }
 
+// The tickets in the summary's range that the elevator has and that weren't received.
+spec fn only_at_elevator(issued: Summary, elevator: Ledger, received: [Int]) -> [Int] {
+  all_but(elevator.tickets_in(issued.range), received)
+}
+
+// The received tickets that the elevator doesn't have in that range.
+spec fn only_at_office(issued: Summary, elevator: Ledger, received: [Int]) -> [Int] {
+  all_but(received, elevator.tickets_in(issued.range))
+}
+
 // Whether the summary adds up to the office's tickets, with the missing ones and without the extra
 // ones, and those two lists are within the capacity.
 pub spec fn Summary.differs_by(self, office: Ledger, missing: [Int], extra: [Int]) -> Bool {
@@ -73,8 +83,8 @@ fn Ledger.compare_both_ways(self, issued: Summary) -> TwoWayOutcome fails Mismat
       succeeds
         and if is_within_capacity(issued, elevator, self) {
           result.outcome is :missing(named)
-            and named == all_but(elevator.tickets_in(issued.range), received)
-            and result.extra == all_but(received, elevator.tickets_in(issued.range))
+            and named == only_at_elevator(issued, elevator, received)
+            and result.extra == only_at_office(issued, elevator, received)
         }
     }
   }
@@ -110,15 +120,24 @@ fn Ledger.compare_both_ways(self, issued: Summary) -> TwoWayOutcome fails Mismat
 
 type Difference { missing: List<Ticket>, extra: List<Ticket> }
 
+// Whether the summary is of the elevator's tickets, and they're within the capacity of these.
+spec fn is_near(issued: Summary, elevator: Ledger, received: [Int], capacity: Int) -> Bool {
+  issued.is_from(elevator) and distance(elevator.tickets_in(issued.range), received) <= capacity
+}
+
+spec fn can_be_compared(issued: Summary, received: [Int]) -> Bool {
+  issued.count <= max_ticket + 1
+    and is_rising(received)
+    and every ticket in received { issued.range.first <= ticket <= issued.range.last }
+}
+
 // Finds the extra tickets first. Without those the office has a subset, so `compare` can name the
 // missing ones, and its check of the answer covers both lists.
 fn difference_from(issued: Summary, held: [Run], capacity: Capacity) -> Difference? {
   require capacity <= issued.sums.size
 
-  spec range = issued.range
   spec received = members(held)
-  proved require is_rising(received) and issued.count <= max_ticket + 1
-  proved require every ticket in received { range.first <= ticket <= range.last }
+  proved require can_be_compared(issued, received)
 
   claim if result is some(found) {
     is_rising(found.missing)
@@ -131,69 +150,81 @@ fn difference_from(issued: Summary, held: [Run], capacity: Capacity) -> Differen
   claim every elevator: Ledger {
     if is_near(issued, elevator, received, capacity) {
       result is some(found)
-        and found.missing == all_but(elevator.tickets_in(range), received)
-        and found.extra == all_but(received, elevator.tickets_in(range))
+        and found.missing == only_at_elevator(issued, elevator, received)
+        and found.extra == only_at_office(issued, elevator, received)
+    }
+  }
+
+  (extra, kept) = try find_extra(issued, held, capacity)
+  proof the_rest_are_a_subset(issued, received, kept)
+  missing = try find_missing(issued, kept, capacity)
+  Difference { missing, extra }
+}
+
+// Returns the held tickets that the summary lacks, and then the others. The first are the roots of
+// the divisor that the two ends' sums give. It's none if the difference can't be within the
+// capacity.
+inline fn find_extra(
+  issued: Summary,
+  held: [Run],
+  capacity: Capacity,
+) -> (List<Ticket>, List<Ticket>)? {
+  spec received = members(held)
+  proved require capacity <= issued.sums.size and can_be_compared(issued, received)
+
+  claim if result is some((extra, kept)) {
+    is_rising(extra)
+      and (every ticket in extra { received.has(ticket) })
+      and kept == all_but(received, extra)
+      and issued.count - kept.size + extra.size <= capacity
+  }
+
+  claim every elevator: Ledger {
+    if is_near(issued, elevator, received, capacity) {
+      result is some((extra, _)) and extra == only_at_office(issued, elevator, received)
     }
   }
 
   surplus = issued.count - count_in(held)
-  prove every elevator: Ledger {
-    if is_near(issued, elevator, received, capacity) {
-      surplus
-        == all_but(elevator.tickets_in(range), received).size
-          - all_but(received, elevator.tickets_in(range)).size
-    }
-  } by {
-    common_tickets_cancel(elevator.tickets_in(range), received, 0)
-  }
-
+  proof counts_of_both_differences(issued, received)
   if surplus.abs() > capacity { return none }
 
   numbers = run_sums.numbers_in(held)
   var own = Summary.new(capacity, issued.range)
   own.add_runs(held)
-  prove own.is_of(received)
 
   // The work grows with the square of the sums, so it takes no more than there are tickets.
   needed = min(capacity, issued.count + numbers.size)
   differences = List.filled_by(needed, k => issued.sums[k].minus(own.sums[k]))
+  proof sums_of_both_differences(differences, issued, own, received)
   divisor = signed_sums.divisor(differences, surplus)
   (extra, kept) = roots.among(divisor, numbers)
   proof others_are_all_but_roots(divisor, numbers, extra, kept)
-  prove every elevator: Ledger {
-    if is_near(issued, elevator, received, capacity) {
-      extra == all_but(received, elevator.tickets_in(range)) and extra.size == divisor.size - 1
-    }
-  } by {
-    sums_of_both_differences(differences, issued, own, elevator.tickets_in(range), received)
-    roots_are_the_extra(divisor, numbers, elevator.tickets_in(range))
-  }
+  proof roots_are_the_extra(divisor, issued, numbers)
 
   if extra.size != divisor.size - 1 or surplus + 2 * extra.size > capacity { return none }
+  (extra, kept)
+}
+
+// Returns the tickets that the summary has beyond the kept ones, or none if `compare` names none.
+inline fn find_missing(issued: Summary, kept: [Ticket], capacity: Capacity) -> List<Ticket>? {
+  proved require capacity <= issued.sums.size and can_be_compared(issued, kept)
+
+  claim if result is some(missing) {
+    is_rising(missing) and issued.agrees_with(kept + missing, capacity)
+  }
+
+  claim every lost: List<Ticket> {
+    if is_short_by(issued, kept, lost) and lost.size <= capacity { result == lost }
+  }
 
   var subset = Summary.new(capacity, issued.range)
   subset.add_all(kept)
   prove subset.is_of(kept) by { all_are_in(issued.range, kept) }
-  prove every elevator: Ledger {
-    if is_near(issued, elevator, received, capacity) {
-      may_be_subset(issued, subset.count, subset.span)
-        and issued.adds_to(subset, as_tickets(all_but(elevator.tickets_in(range), received)))
-        and is_rising(as_tickets(all_but(elevator.tickets_in(range), received)))
-        and as_tickets(all_but(elevator.tickets_in(range), received))
-          == all_but(elevator.tickets_in(range), received)
-    }
-  } by {
-    the_rest_are_a_subset(issued, subset, elevator.tickets_in(range), received, kept)
-  }
+  proof lost_tickets_add_up(issued, subset, kept)
 
   outcome = compare(issued, subset) catch _ { return none }
   :missing(missing) = outcome else return none
   proof completion_agrees(issued, subset, kept, missing)
-  prove every elevator: Ledger {
-    if is_near(issued, elevator, received, capacity) {
-      missing == as_tickets(all_but(elevator.tickets_in(range), received))
-    }
-  }
-
-  Difference { missing, extra }
+  missing
 }

@@ -78,15 +78,7 @@ inline fn Ledger.compare_by_sums(self, issued: Summary) -> Outcome fails Mismatc
   claim if @has_a_subset_of(issued) { succeeds }
 
   own = @summary(issued.range)
-  prove every lost: List<Ticket> {
-    if is_short_by(issued, received, lost) {
-      may_be_subset(issued, own.count, own.span) and issued.adds_to(own, lost)
-    }
-  } by {
-    shortfall_is_possible(issued, own.span, received, lost)
-    summary_grows(issued, own, received, lost)
-  }
-
+  proof lost_tickets_add_up(issued, own, received)
   prove every named: List<Ticket> {
     if issued.adds_to(own, named) {
       issued.agrees_with(received + named, smaller_capacity(issued, @capacity))

@@ -2,11 +2,6 @@
 
 part of tickets
 
-// Whether the summary is of the elevator's tickets, and they're within the capacity of these.
-spec fn is_near(issued: Summary, elevator: Ledger, received: [Int], capacity: Int) -> Bool {
-  issued.is_from(elevator) and distance(elevator.tickets_in(issued.range), received) <= capacity
-}
-
 spec fn as_tickets(numbers: [Int]) -> [Ticket] {
   claim if (every number in numbers { 0 <= number <= max_ticket }) { result == numbers }
 
@@ -50,36 +45,61 @@ proof fn span_has_room(issued: Summary, sent: [Int], received: [Int]) {
   }
 }
 
+proof fn counts_of_both_differences(issued: Summary, received: [Int]) {
+  require is_rising(received)
+  claim every elevator: Ledger {
+    if issued.is_from(elevator) {
+      issued.count - received.size
+        == only_at_elevator(issued, elevator, received).size
+          - only_at_office(issued, elevator, received).size
+    }
+  } by {
+    common_tickets_cancel(elevator.tickets_in(issued.range), received, 0)
+  }
+}
+
 proof fn sums_of_both_differences(
   differences: [Element],
   issued: Summary,
   own: Summary,
-  sent: [Int],
   received: [Int],
 ) {
-  require issued.is_of(sent), own.is_of(received), is_rising(sent), is_rising(received)
+  require own.is_of(received), is_rising(received)
   require differences.size <= smaller_capacity(issued, own.sums.size)
   require every k, difference in differences {
     difference.number() == modular.subtract_mod(issued.sums[k].number(), own.sums[k].number())
   }
 
-  spec (missing, extra) = (all_but(sent, received), all_but(received, sent))
-  claim power_sums.are_signed_sums(differences, missing, extra)
-  claim signed_sums.are_apart(missing, extra) and is_rising(extra)
-
-  prove every k in 0..differences.size {
-    differences[k].number() == mod(power_sum(missing, k + 1) - power_sum(extra, k + 1))
+  claim every elevator: Ledger {
+    missing = only_at_elevator(issued, elevator, received)
+    extra = only_at_office(issued, elevator, received)
+    if issued.is_from(elevator) {
+      power_sums.are_signed_sums(differences, missing, extra)
+        and signed_sums.are_apart(missing, extra)
+        and is_rising(extra)
+    }
   } by {
-    common_tickets_cancel(sent, received, k + 1)
-    modular.difference_of_remainders(power_sum(sent, k + 1), power_sum(received, k + 1))
+    sent = elevator.tickets_in(issued.range)
+    (only_sent, only_held) = (all_but(sent, received), all_but(received, sent))
+    prove every k in 0..differences.size {
+      differences[k].number() == mod(power_sum(only_sent, k + 1) - power_sum(only_held, k + 1))
+    } by {
+      common_tickets_cancel(sent, received, k + 1)
+      modular.difference_of_remainders(power_sum(sent, k + 1), power_sum(received, k + 1))
+    }
   }
 }
 
-proof fn roots_are_the_extra(polynomial: [Element], received: [Ticket], sent: [Int]) {
-  require is_rising(received), has_just_roots(numbers_of(polynomial), all_but(received, sent))
-  claim roots.roots_among(polynomial, received) == all_but(received, sent)
+proof fn roots_are_the_extra(polynomial: [Element], issued: Summary, received: [Ticket]) {
+  require is_rising(received)
 
-  same_rising_lists(roots.roots_among(polynomial, received), all_but(received, sent))
+  spec found = roots.roots_among(polynomial, received)
+  claim every elevator: Ledger {
+    extra = only_at_office(issued, elevator, received)
+    if has_just_roots(numbers_of(polynomial), extra) { found == extra }
+  } by {
+    same_rising_lists(found, only_at_office(issued, elevator, received))
+  }
 }
 
 proof fn others_are_all_but_roots(
@@ -91,30 +111,36 @@ proof fn others_are_all_but_roots(
   require is_rising(candidates), found == roots.roots_among(polynomial, candidates)
   require others == roots.others_among(polynomial, candidates)
   claim is_rising(found) and others == all_but(candidates, found)
+  claim found.size + others.size == candidates.size
 
   same_rising_lists(others, all_but(candidates, found))
 }
 
-proof fn the_rest_are_a_subset(
-  issued: Summary,
-  subset: Summary,
-  sent: [Int],
-  received: [Int],
-  kept: [Int],
-) {
-  require issued.is_of(sent), subset.is_of(kept), issued.range == subset.range
-  require is_rising(sent), is_rising(received), kept == all_but(received, all_but(received, sent))
+proof fn short_by_the_rest(issued: Summary, sent: [Int], received: [Int], kept: [Int]) {
+  require issued.is_of(sent), is_rising(sent), is_rising(received)
+  require kept == all_but(received, all_but(received, sent))
 
   spec missing = all_but(sent, received)
-  claim may_be_subset(issued, subset.count, subset.span)
-  claim issued.adds_to(subset, missing) and is_rising(missing) and as_tickets(missing) == missing
+  claim as_tickets(missing) == missing and is_short_by(issued, kept, as_tickets(missing))
 
   common_and_own(sent, received)
   common_and_own(received, all_but(received, sent))
   same_rising_lists(kept, in_both(sent, received))
-  summary_ignores_order(issued, sent, kept + missing)
-  summary_grows(issued, subset, kept, missing)
-  subset_is_possible(issued, subset.count, subset.span, sent, kept)
+  prove as_tickets(missing) == missing
+  summary_ignores_order(issued, sent, kept + as_tickets(missing))
+}
+
+proof fn the_rest_are_a_subset(issued: Summary, received: [Int], kept: [Int]) {
+  require is_rising(received)
+  claim every elevator: Ledger {
+    missing = only_at_elevator(issued, elevator, received)
+    if issued.is_from(elevator)
+        and kept == all_but(received, only_at_office(issued, elevator, received)) {
+      as_tickets(missing) == missing and is_short_by(issued, kept, as_tickets(missing))
+    }
+  } by {
+    short_by_the_rest(issued, elevator.tickets_in(issued.range), received, kept)
+  }
 }
 
 spec fn is_true_outcome(

@@ -19,6 +19,19 @@ proof fn shortfall_is_possible(issued: Summary, span: TicketRange?, received: [I
   subset_is_possible(issued, received.size, span, received + lost, received)
 }
 
+// If the office is only short, its summary is one that `compare` can name the lost tickets from.
+proof fn lost_tickets_add_up(issued: Summary, own: Summary, received: [Int]) {
+  require own.is_of(received), is_rising(received), own.range == issued.range
+  claim every lost: List<Ticket> {
+    if is_short_by(issued, received, lost) {
+      may_be_subset(issued, own.count, own.span) and issued.adds_to(own, lost)
+    }
+  } by {
+    shortfall_is_possible(issued, own.span, received, lost)
+    summary_grows(issued, own, received, lost)
+  }
+}
+
 proof fn completion_agrees(issued: Summary, own: Summary, received: [Int], named: [Int]) {
   require own.is_of(received), issued.adds_to(own, named)
 
