@@ -93,25 +93,3 @@ pub fn TwoWaySearch.from_opening(
   // issued since. Only a fresh reply can tell.
   TwoWaySearch { ..search, search: Search.held_to(opening.count, opening.range, number), found: [] }
 }
-
-// An opening summary is passed over if it has a number, or would be refused as a first reply.
-// Otherwise its count is kept, and it does just what that reply would, unless that makes a stray.
-fn opens_as_a_reply_would(
-  office: Ledger,
-  number: SearchNumber,
-  opening: Summary,
-) -> ProofOnly<Bool> {
-  claim result
-
-  opened = TwoWaySearch.from_opening(office, number, opening)
-  fresh = TwoWaySearch.new(office, number, opening.range)
-  var replied = copy fresh
-  replied.receive(opening.for_search(number), office) catch _ {
-    return proof_only(identical(opened, fresh))
-  }
-
-  if opening.search_number is not none { return proof_only(identical(opened, fresh)) }
-  held = Search.held_to(opening.count, opening.range, number)
-  expected = if replied.found.is_empty() { replied } else { TwoWaySearch { ..fresh, search: held } }
-  proof_only(identical(opened, expected) and opened.search.first_count() == opening.count)
-}

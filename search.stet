@@ -77,32 +77,6 @@ pub spec fn Search.is_on_track(self, lost: [Ticket]) -> Bool {
     and every ticket in lost { @has_named(ticket) or @awaits(ticket) }
 }
 
-pub proof fn ranges_never_overlap(search: Search, i: Int, j: Int) {
-  require 0 <= i < j < search.tree.size, is_leaf(search.tree[i]), is_leaf(search.tree[j])
-
-  spec (one, other) = (search.tree[i].range, search.tree[j].range)
-  claim one.last < other.first or other.last < one.first by { leaves_are_apart(search.tree, i, j) }
-}
-
-// What an elevator's ledger replies is a true summary, as `receive` means it.
-pub proof fn ledger_replies_truly(
-  reply: Summary,
-  elevator: Ledger,
-  office: Ledger,
-  lost: List<Ticket>,
-) {
-  require reply.is_of(elevator.tickets_in(reply.range)), is_rising(lost)
-  require every ticket: Ticket {
-    elevator.holds(ticket) == (office.holds(ticket) or lost.has(ticket))
-      and not (office.holds(ticket) and lost.has(ticket))
-  }
-
-  spec (received, lacking) = (office.tickets_in(reply.range), those_in(reply.range, lost))
-  claim is_short_by(reply, received, lacking)
-
-  same_set_is_permutation(elevator.tickets_in(reply.range), received + lacking)
-}
-
 // Give each search a fresh number. Without one, it can't tell its own replies from late ones to an
 // earlier search.
 pub fn Search.new(range: TicketRange = all_tickets, number: SearchNumber? = none) -> Search {

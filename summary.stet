@@ -78,24 +78,6 @@ pub spec fn once_each_in(range: TicketRange, tickets: [Int]) -> [Int] {
   range_list(range.first, range.last + 1).filter(number => tickets.has(number))
 }
 
-// Lists of the same tickets have the same summary, in any order and with any repeats.
-pub proof fn repeats_are_ignored(
-  left: List<Ticket>,
-  right: List<Ticket>,
-  capacity: Capacity,
-  range: TicketRange,
-) {
-  require every ticket: Ticket { left.has(ticket) == right.has(ticket) }
-  claim Summary.of(left, capacity, range) == Summary.of(right, capacity, range) by {
-    same_rising_lists(once_each_in(range, left), once_each_in(range, right))
-    one_summary(
-      Summary.of(left, capacity, range),
-      Summary.of(right, capacity, range),
-      once_each_in(range, left),
-    )
-  }
-}
-
 pub fn Summary.new(capacity: Capacity, range: TicketRange = all_tickets) -> Summary {
   claim result.capacity() == capacity and result.count == 0 and result.range == range
   claim result.is_of([]) and result.search_number is none

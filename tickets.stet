@@ -8,6 +8,9 @@ must only panic explicitly
 
 part ranges, fingerprint, summary, comparison, wire, blocks, window, ledger, gaps, difference
 part replies, search, losses, two_way, opening
+part promises
+
+// These only have the steps that the proofs take, and no rule that a user relies on.
 part proofs/fingerprint
 part proofs/summary
 part proofs/comparison
@@ -16,7 +19,6 @@ part proofs/gaps
 part proofs/search
 part proofs/counts
 part proofs/difference
-part proofs/losses
 
 import crc
 import masks

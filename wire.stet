@@ -65,12 +65,6 @@ spec fn has_right_checksum(bytes: [u8]) -> Bool {
   bytes.size > 4 and bytes.load_le32(bytes.size - 4) == crc.crc32(0, bytes[..bytes.size - 4])
 }
 
-// Only tickets that were added twice can make a larger count, which is refused as `:impossible`.
-pub proof fn summary_reads_back(summary: Summary) {
-  require summary.count <= max_ticket + 1
-  claim Summary.from_bytes(summary.to_bytes()) == summary
-}
-
 pub fn Summary.to_bytes(self) -> List<u8> {
   // The size doesn't depend on the tickets.
   claim result.size == 55 + 8 * @sums.size + if @search_number is none { 0 } else { 8 }

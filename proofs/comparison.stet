@@ -89,30 +89,3 @@ proof fn subset_is_possible(
     pigeonhole_in_range(all, ticket => ticket, ends.first, ends.last + 1)
   }
 }
-
-// Rules 1 and 2. The elevator issued the held and the lost tickets, in any order, and the office
-// has just the held ones.
-pub proof fn compare_names_what_was_lost(
-  issued: Summary,
-  received: Summary,
-  all: List<Ticket>,
-  held: List<Ticket>,
-  lost: List<Ticket>,
-) {
-  require issued.range == received.range, issued.is_of(all), received.is_of(held)
-  require evaluation.is_distinct(all), is_permutation(all, held + lost), is_rising(lost)
-
-  spec capacity = smaller_capacity(issued, received.sums.size)
-  claim if outcome_of(issued, received) returns outcome {
-    if lost.size <= capacity { outcome == :missing(lost) } else { outcome is some(:split(_)) }
-  }
-
-  summary_ignores_order(issued, all, held + lost)
-  summary_grows(issued, received, held, lost)
-  subset_is_possible(issued, received.count, received.span, all, held)
-}
-
-// A refusal is none, so that a claim about the calls that return takes it in.
-fn outcome_of(issued: Summary, received: Summary) -> Outcome? {
-  compare(issued, received) catch _ { return none }
-}

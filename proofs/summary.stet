@@ -7,28 +7,9 @@ proof fn totals_join(first: [Int], second: [Int], k: Int) {
   claim power_sum(first + second, k) == power_sum(first, k) + power_sum(second, k)
 }
 
-// A summary of all the tickets is one of the earlier tickets with the rest added, and the reverse.
-pub proof fn summary_grows(summary: Summary, earlier: Summary, first: [Int], second: [Int]) {
-  require earlier.is_of(first), summary.range == earlier.range
-  claim if summary.is_of(first + second) { summary.adds_to(earlier, second) }
-  claim if summary.adds_to(earlier, second) and summary.sums.size <= earlier.sums.size {
-    summary.is_of(first + second)
-  }
-
-  prove every k in 0..smaller_capacity(summary, earlier.sums.size) {
-    mod(earlier.sums[k].number() + power_sum(second, k + 1))
-      == mod(power_sum(first + second, k + 1))
-  }
-}
-
 proof fn spans_join(span: TicketRange?, earlier: TicketRange?, first: [Int], second: [Int]) {
   require is_widened(earlier, none, first)
   claim is_widened(span, earlier, second) == is_widened(span, none, first + second)
-}
-
-pub proof fn summary_ignores_order(summary: Summary, tickets: [Int], others: [Int]) {
-  require summary.is_of(tickets), is_permutation(tickets, others)
-  claim summary.is_of(others)
 }
 
 proof fn summary_of_same_set(summary: Summary, tickets: [Int], rising: [Int]) {
