@@ -67,10 +67,6 @@ pub proof fn product_of_powers(x: Int, i: Int, j: Int) {
   power_of_sum(x, i, j)
 }
 
-pub proof fn adding_to_remainder(a: Int, b: Int) { claim mod(mod(a) + b) == mod(a + b) }
-
-pub proof fn same_difference(a: Int, b: Int) { claim (mod(a) == mod(b)) == (mod(a - b) == 0) }
-
 // A number can be replaced by any other that has the same remainder.
 pub proof fn substitute(rest: Int, factor: Int, a: Int, b: Int) {
   require mod(a) == mod(b)

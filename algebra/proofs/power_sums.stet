@@ -2,17 +2,6 @@
 
 part of power_sums
 
-pub proof fn gained_more(
-  sums: [Element],
-  between: [Element],
-  before: [Element],
-  first: [Int],
-  second: [Int],
-) {
-  require has_gained(between, before, first), has_gained(sums, between, second)
-  claim has_gained(sums, before, first + second)
-}
-
 // The power of a group's number. Past the group's end it's zero.
 spec fn padded_power(group: [Int], at: Int, exponent: Int) -> Int {
   (group.get(at) else 0).power(exponent)
