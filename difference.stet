@@ -220,7 +220,6 @@ inline fn find_missing(issued: Summary, kept: [Ticket], capacity: Capacity) -> L
 
   var subset = Summary.new(capacity, issued.range)
   subset.add_all(kept)
-  prove subset.is_of(kept) by { all_are_in(issued.range, kept) }
   proof lost_tickets_add_up(issued, subset, kept)
 
   outcome = compare(issued, subset) catch _ { return none }

@@ -198,6 +198,8 @@ fn sees_losses_only_in_splits(
   var search = Search.new(range, number)
   for delivery in deliveries {
     invariant search.range() == range and (search.first_count() == 0 or not search.wants(range))
+
+    // No reply can count fewer than 0, so any loss that it has seen is a split's.
     invariant if search.loss_seen_in is some(short) { search.has_split(short) }
 
     search.receive(delivery.reply, delivery.office) catch _ {}

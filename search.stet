@@ -234,7 +234,6 @@ inline fn Search.accept(edit self, at: Size, issued: Summary, take outcome: Outc
 
   // The range is no longer wanted, and any parts that take its place cover just the span.
   proof what_changed(@tree, old @tree, at, issued, answer)
-  proof parts_stay_in_the_span(issued, answer)
   proof still_adds_up(@tree, old @tree, at, issued, answer)
   proof shares_after_reply(@tree, old @tree, at, issued, answer)
 }

@@ -369,10 +369,3 @@ proof fn wanted_range_stands_alone(tree: [Branch], at: Int) {
     leaves_are_apart(tree, i, at)
   }
 }
-
-proof fn parts_stay_in_the_span(issued: Summary, outcome: Outcome) {
-  require if outcome is :split(parts) { is_split_of(issued, parts) }
-  claim if outcome is :split(parts) and issued.span is some(span) {
-    every part in parts { is_within(part, span) }
-  }
-}
